@@ -1,0 +1,140 @@
+// Exact fractions of any size. An ounce in grams, times one pan's area over another's, times a
+// third of the flour, soon outgrows an Int.
+import big { Nat }
+
+// A fraction that's 0 or more. It's kept in lowest terms, so `==` compares values.
+pub type Ratio { pub readonly top: Nat, pub readonly bottom: Nat } where not bottom.is_zero()
+
+pub fn Ratio.new(top: Int, bottom: Int = 1) -> Ratio {
+  require top >= 0, bottom > 0
+
+  reduced(Nat.from_u64(u64(top)), Nat.from_u64(u64(bottom)))
+}
+
+fn reduced(top: Nat, bottom: Nat) -> Ratio {
+  divisor = top.gcd(bottom)
+  Ratio { top: quotient(top, divisor), bottom: quotient(bottom, divisor) }
+}
+
+fn quotient(number: Nat, divisor: Nat) -> Nat {
+  (number.div_rem(divisor) else panic("a fraction's bottom isn't 0")).quotient
+}
+
+pub fn Ratio.is_zero(self) -> Bool { @top.is_zero() }
+
+pub fn Ratio.is_whole(self) -> Bool { @bottom == Nat.from_u64(1) }
+
+pub fn Ratio.is_below(self, other: Ratio) -> Bool {
+  @top.mul(other.bottom).compare(other.top.mul(@bottom)) < 0
+}
+
+pub fn Ratio.plus(self, other: Ratio) -> Ratio {
+  reduced(@top.mul(other.bottom).add(other.top.mul(@bottom)), @bottom.mul(other.bottom))
+}
+
+// Returns the difference, or none if `other` is the larger.
+pub fn Ratio.minus(self, other: Ratio) -> Ratio? {
+  top = try @top.mul(other.bottom).checked_sub(other.top.mul(@bottom))
+  reduced(top, @bottom.mul(other.bottom))
+}
+
+pub fn Ratio.distance(self, other: Ratio) -> Ratio {
+  @minus(other) else other.minus(self) else panic("one of two fractions is the larger")
+}
+
+pub fn Ratio.times(self, other: Ratio) -> Ratio {
+  reduced(@top.mul(other.top), @bottom.mul(other.bottom))
+}
+
+pub fn Ratio.over(self, other: Ratio) -> Ratio {
+  require not other.is_zero()
+
+  reduced(@top.mul(other.bottom), @bottom.mul(other.top))
+}
+
+pub fn Ratio.floor(self) -> Ratio { reduced(quotient(@top, @bottom), Nat.from_u64(1)) }
+
+// Returns the nearest whole number. A half rounds up.
+pub fn Ratio.rounded(self) -> Ratio { @plus(Ratio(1, 2)).floor() }
+
+// Returns the nearest multiple of `step`.
+pub fn Ratio.rounded_to(self, step: Ratio) -> Ratio { @over(step).rounded().times(step) }
+
+pub fn total(ratios: [Ratio]) -> Ratio {
+  var sum = Ratio(0)
+  for ratio in ratios { sum = sum.plus(ratio) }
+  sum
+}
+
+const glyphs: List<(Text, Int, Int)> = [
+  ("½", 1, 2),
+  ("⅓", 1, 3),
+  ("⅔", 2, 3),
+  ("¼", 1, 4),
+  ("¾", 3, 4),
+  ("⅙", 1, 6),
+  ("⅚", 5, 6),
+  ("⅛", 1, 8),
+  ("⅜", 3, 8),
+  ("⅝", 5, 8),
+  ("⅞", 7, 8),
+]
+
+// Writes it exactly, as a cook would: 2, ¾, 1½ or 2 3/7.
+pub fn Ratio.written(self) -> Text {
+  whole = @floor()
+  part = @distance(whole)
+  if part.is_zero() { return whole.top.decimal() }
+
+  digits = if whole.is_zero() { "" } else { whole.top.decimal() }
+  for (glyph, top, bottom) in glyphs {
+    if part == Ratio(top, bottom) { return digits + glyph }
+  }
+
+  "{digits} {part.top}/{part.bottom}".trim()
+}
+
+// Reads 2, 1.5, .5, 3/4, ¾ or 1¾.
+pub fn parse(word: Str) -> Ratio? {
+  for (glyph, top, bottom) in glyphs {
+    digits = word.strip_suffix(glyph) else continue
+    return Ratio(top, bottom).plus(if digits.is_empty() { Ratio(0) } else { try whole(digits) })
+  }
+
+  if word.cut('/') is (above, some(below)) {
+    divisor = try whole(below)
+    return if divisor.is_zero() { none } else { (try whole(above)).over(divisor) }
+  }
+
+  (units, some(decimals)) = word.cut('.') else return whole(word)
+  if decimals.is_empty() { return none }
+  (try whole("{units}{decimals}")).over(try whole("1{"0".repeat(decimals.size)}"))
+}
+
+fn whole(digits: Str) -> Ratio? { reduced(try Nat.parse_decimal(digits), Nat.from_u64(1)) }
+
+// Reads the number that starts a text, such as "1 1/2 cups" or "250g". Returns it and what follows.
+pub fn parse_start(text: Str) -> (Ratio, Str)? {
+  size = number_size(text)
+  number = try parse(text[..size])
+  rest = text[size..].trim_start()
+
+  next_size = number_size(rest)
+  next = rest[..next_size]
+  if number.is_whole() and not next.has('.') and parse(next) is some(part) and not part.is_whole() {
+    return (number.plus(part), rest[next_size..].trim_start())
+  }
+
+  (number, rest)
+}
+
+const numerals = ascii_set("0123456789./")
+
+fn number_size(text: Str) -> Size {
+  size = text.bytes.skip(0, numerals)
+  for (glyph, _, _) in glyphs {
+    if text[size..].starts_with(glyph) { return size + glyph.size }
+  }
+
+  size
+}

@@ -95,7 +95,10 @@ pub fn written(measures: [Measure]) -> Text {
 // How awkward it is to measure, as the error in percent that a cook would accept to avoid that.
 pub fn Measure.fuss(self) -> F64 {
   match @scale {
-    :cups | :spoons => 4.0 * F64(used(@terms()) - 1)
+    :cups | :spoons => {
+      part_spoon = if @ticks % 8 == 0 { 0.0 } else if @ticks % 4 == 0 { 1.5 } else { 3.0 }
+      4.0 * F64(used(@terms()) - 1) + part_spoon
+    }
     :grams => if @ticks % 10 == 0 { 0.0 } else if @ticks % 5 == 0 { 0.3 } else { 2.0 }
     :milliliters => if @ticks % 5 == 0 { 0.0 } else if @ticks % 2 == 0 { 0.5 } else { 2.0 }
     :ounces => if @ticks % 4 == 0 { 0.0 } else if @ticks % 2 == 0 { 1.0 } else { 2.5 }

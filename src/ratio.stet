@@ -57,6 +57,16 @@ pub fn Ratio.floor(self) -> Ratio { reduced(quotient(@top, @bottom), Nat.from_u6
 // Returns the nearest whole number. A half rounds up.
 pub fn Ratio.rounded(self) -> Ratio { @plus(Ratio(1, 2)).floor() }
 
+// The same as an Int, for a fraction that's known to be small enough.
+pub fn Ratio.rounded_int(self) -> Int {
+  @rounded().top.to_integer().to_int() else panic("the fraction fits in an Int")
+}
+
+// Returns the nearest float, which may be infinite.
+pub fn Ratio.to_float(self) -> F64 {
+  @top.to_integer().divide_to_float(@bottom.to_integer()) else F64.infinity()
+}
+
 // Returns the nearest multiple of `step`.
 pub fn Ratio.rounded_to(self, step: Ratio) -> Ratio { @over(step).rounded().times(step) }
 

@@ -1,0 +1,73 @@
+// Ingredients' names, which may need to be singular on one page and plural on another.
+import unicode
+
+pub data Name { one: Text, many: Text }
+
+// The name of something that's measured and not counted, which never changes.
+pub fn unchanging(text: Str) -> Name { Name { one: text, many: text } }
+
+// Works out the other form of a counted thing's name. "bay leaf | bay leaves" gives both.
+pub fn counted(text: Str, is_plural: Bool) -> Name {
+  if text.cut('|') is (one, some(many)) { return Name { one: one.trim(), many: many.trim() } }
+
+  words = text.words().list()
+  at = noun_position(words) else return unchanging(text)
+  var changed = words.map(word => Text(word))
+  changed[at] = if is_plural { singular(words[at]) } else { plural(words[at]) }
+  other = changed.join(" ")
+  if is_plural { Name { one: other, many: text } } else { Name { one: text, many: other } }
+}
+
+const holders = "bunch can clove dash head jar packet pinch sheet slice sprig stalk stick"
+
+// Finds the word that's counted: "cloves" in "cloves garlic", but "whites" in "egg whites".
+fn noun_position(words: [Str]) -> Int? {
+  end = words.find_where(word => word == "of" or word.starts_with("(")) else words.size
+  if end == 0 { return none }
+  words[..end].find_where(word => holders.words().has(singular(word))) else end - 1
+}
+
+// The first ending that fits is used.
+const endings: List<(Text, Text)> = [
+  ("leaf", "leaves"),
+  ("loaf", "loaves"),
+  ("half", "halves"),
+  ("cookie", "cookies"),
+  ("brownie", "brownies"),
+  ("pie", "pies"),
+  ("chili", "chilies"),
+  ("chilli", "chillies"),
+  ("tomato", "tomatoes"),
+  ("potato", "potatoes"),
+  ("mango", "mangoes"),
+  ("brioche", "brioches"),
+  ("ch", "ches"),
+  ("sh", "shes"),
+  ("x", "xes"),
+  ("ss", "sses"),
+  ("ay", "ays"),
+  ("ey", "eys"),
+  ("y", "ies"),
+  ("", "s"),
+]
+
+fn plural(word: Str) -> Text {
+  for (one, many) in endings {
+    if word.strip_suffix(one) is some(stem) { return stem + many }
+  }
+
+  word
+}
+
+fn singular(word: Str) -> Text {
+  for (one, many) in endings {
+    if word.strip_suffix(many) is some(stem) { return stem + one }
+  }
+
+  word
+}
+
+// Names that differ only in case or spacing have the same key.
+pub fn key(text: Str) -> Text { unicode.words(unicode.name_key(text)).join(" ") }
+
+pub fn Name.keys(self) -> List<Text> { [key(@one), key(@many)] }

@@ -1,0 +1,73 @@
+// Amounts as the cook writes them, such as "1 cup + 2 tbsp" or "250g".
+import unicode
+import ./ratio { Ratio }
+
+// Volumes are kept in milliliters, and weights in grams.
+pub type Kind = volume | weight | count
+
+pub data Quantity { kind: Kind, amount: Ratio }
+
+pub table Unit | kind: Kind | top: Int   | bottom: Int | spellings: Str {
+  teaspoon     | :volume    | 5          | 1           | "tsp tsps teaspoon teaspoons"
+  tablespoon   | :volume    | 15         | 1           | "tbsp tbsps tbs tablespoon tablespoons"
+  fluid_ounce  | :volume    | 30         | 1           | "floz"
+  cup          | :volume    | 240        | 1           | "cup cups"
+  pint         | :volume    | 480        | 1           | "pint pints"
+  quart        | :volume    | 960        | 1           | "quart quarts"
+  milliliter   | :volume    | 1          | 1           | "ml milliliter milliliters millilitre millilitres"
+  liter        | :volume    | 1000       | 1           | "l liter liters litre litres"
+  gram         | :weight    | 1          | 1           | "g gram grams"
+  kilogram     | :weight    | 1000       | 1           | "kg kilogram kilograms"
+  ounce        | :weight    | 45_359_237 | 1_600_000   | "oz ounce ounces"
+  pound        | :weight    | 45_359_237 | 100_000     | "lb lbs pound pounds"
+}
+
+pub fn Unit.size(self) -> Ratio { Ratio(@top, @bottom) }
+
+// Reads the unit that starts a text. Returns it and what follows.
+pub fn parse_unit(text: Str) -> (Unit, Str)? {
+  (word, rest) = first_word(text)
+  if word == "fl" or word == "fluid" {
+    (second, after) = first_word(rest)
+    return if Unit.ounce.spellings.words().has(second) { (:fluid_ounce, after) } else { none }
+  }
+
+  (try Unit.all.first_where(unit => unit.spellings.words().has(word)), rest)
+}
+
+fn first_word(text: Str) -> (Text, Str) {
+  (word, rest) = unicode.split_prefix_where(text, c => unicode.is_letter(c))
+  (word.lower_ascii(), rest.trim_prefix(".").trim_start())
+}
+
+// Reads the quantity that starts a text. Returns it and what follows. A number with no unit counts
+// things.
+pub fn parse_start(text: Str) -> (Quantity, Str)? {
+  (number, after_number) = try ratio.parse_start(text)
+  (unit, after_unit) =
+    parse_unit(after_number) else return (Quantity { kind: :count, amount: number }, after_number)
+
+  var amount = number.times(unit.size()), rest = after_unit
+  loop {
+    more = rest.trim_prefix("+").trim_prefix("plus ").trim_start()
+    (extra, after_extra) = ratio.parse_start(more) else break
+    (extra_unit, after) = parse_unit(after_extra) else break
+    if extra_unit.kind != unit.kind { break }
+    amount = amount.plus(extra.times(extra_unit.size()))
+    rest = after
+  }
+
+  (Quantity { kind: unit.kind, amount }, rest)
+}
+
+// Returns the same quantity as another kind. Only a cup's weight links a volume to a weight.
+pub fn Quantity.as_kind(self, kind: Kind, grams_per_cup: Ratio?) -> Ratio? {
+  if kind == @kind { return @amount }
+
+  density = (try grams_per_cup).over(Unit.cup.size())
+  match (@kind, kind) {
+    (:volume, :weight) => @amount.times(density)
+    (:weight, :volume) => @amount.over(density)
+    else => none
+  }
+}

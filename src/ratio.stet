@@ -70,6 +70,11 @@ pub fn Ratio.to_float(self) -> F64 {
 // Returns the nearest multiple of `step`.
 pub fn Ratio.rounded_to(self, step: Ratio) -> Ratio { @over(step).rounded().times(step) }
 
+// Returns the square root, rounded down to a multiple of 1/1000.
+pub fn Ratio.square_root(self) -> Ratio {
+  reduced(@times(Ratio(1_000_000)).floor().top.sqrt(), Nat.from_u64(1000))
+}
+
 pub fn total(ratios: [Ratio]) -> Ratio {
   var sum = Ratio(0)
   for ratio in ratios { sum = sum.plus(ratio) }

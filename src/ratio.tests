@@ -32,3 +32,4 @@ expect Ratio(17, 7).written() == "2 3/7"
 expect Ratio(7, 4).written() == "1¾"
 expect Ratio(5, 2).rounded() == Ratio(3)
 expect Ratio(177).rounded_to(Ratio(5)) == Ratio(175)
+expect Ratio(2).square_root() == Ratio(1414, 1000)

@@ -1,0 +1,45 @@
+fn pan(text: Str) -> Pan { parse_pan(text) else panic("it's a pan") }
+
+fn described(text: Str) -> Text {
+  size = parse(text) else return "none"
+  "{size.slug()}; {size.written(:inches)}; {size.written(:centimeters)}"
+}
+
+test described {
+  "6 servings"      => "serves-6; 6 servings; 6 servings"
+  "1 serving"       => "serves-1; 1 serving; 1 serving"
+  "2 x 9 in round"  => "2x9in-round; two 9-inch round pans; two 23 cm round pans"
+  "9x13-inch"       => "9x13in; one 9 × 13-inch pan; one 23 × 33 cm pan"
+  "20cm Square"     => "20cm-square; one 8-inch square pan; one 20 cm square pan"
+  `8 1/2 × 4"`      => "8_1-2x4in; one 8½ × 4-inch pan; one 22 × 10 cm pan"
+  "12 x 2 in round" => "12x2in-round; 12 × 2-inch round pans; 12 × 5 cm round pans"
+}
+
+test "refuses a size that's empty, unclear or impossible" {
+  text = each(
+    "",
+    "0 servings",
+    "2.5 servings",
+    "9 in",
+    "9 round",
+    "0 in round",
+    "1.5 x 9 in round",
+    "2 x 9 x 9 in round",
+    "9 in oval",
+    "9 x in",
+  )
+  expect parse(text) is none
+}
+
+test "area takes in the number of pans, their shape and their unit" {
+  expect pan("10 x 20 cm").area() == Ratio(200)
+  expect pan("3 x 10 cm square").area() == Ratio(300)
+  expect pan("10 in square").area() == pan("25.4 cm square").area()
+  expect pan("20 cm round").area().rounded() == Ratio(314)
+}
+
+test "a different batch gets pans that hold it" {
+  expect pan("2 x 9 in round").scaled(Ratio(1, 2)) == pan("9 in round")
+  expect pan("2 x 9 in round").scaled(Ratio(2)) == pan("4 x 9 in round")
+  expect pan("9 x 13 in").scaled(Ratio(1, 2)) == pan("6.5 x 9 in")
+}

@@ -1,0 +1,56 @@
+import ./mistakes { Mistake }
+
+const kitchen_text = """
+  # My kitchen
+  tolerance: 2.5%
+  Tolerance for salt: 20 %
+  nudge: 0%
+  systems: metric, cups
+  cup of salt: 288 g
+  cup of Flour: 4 oz
+  can be cut: lemons, onion
+  """
+
+test "reads a kitchen" {
+  kitchen = parse(kitchen_text)
+  expect kitchen.tolerance == 250 and kitchen.nudge == 0
+  expect kitchen.systems is some([:metric, :cups])
+  expect handling(names.unchanging("salt"), Settings {}, kitchen, 250)
+    == Handling { tolerance: 2000, grams_per_cup: Ratio(288), can_be_cut: false }
+  expect handling(names.counted("lemon", is_plural: false), Settings {}, kitchen, 250)
+    == Handling { tolerance: 250, grams_per_cup: none, can_be_cut: true }
+}
+
+test "a recipe's own settings come first" {
+  own = parse("tolerance for salt: 1%\ncup of salt: 140 g")
+  expect handling(names.unchanging("Salt"), own, parse(kitchen_text), 250)
+    == Handling { tolerance: 100, grams_per_cup: Ratio(140), can_be_cut: false }
+}
+
+test "almond flour doesn't get flour's weight" {
+  found = handling(names.unchanging("almond flour"), Settings {}, parse(kitchen_text), 250)
+  expect found.grams_per_cup is none
+}
+
+test "refuses a bad setting, and gives its line" {
+  line = each(
+    "tolerance 5%",
+    "tolerance: 5",
+    "tolerance: 100%",
+    "tolerance: 0.001%",
+    "tolerence: 5%",
+    "nudge: 5%",
+    "systems:",
+    "systems: furlongs",
+    "cup of flour: 0 g",
+    "cup of flour: 125 ml",
+    "cup of flour: 125 g or so",
+  )
+  expect parse("nudge: 5%\n\n{line}") fails Mistake { line: some(3), .. }
+}
+
+test percent_text {
+  0    => "0%"
+  250  => "2.5%"
+  1000 => "10%"
+}

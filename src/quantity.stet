@@ -44,6 +44,7 @@ fn first_word(text: Str) -> (Text, Str) {
 // things.
 pub fn parse_start(text: Str) -> (Quantity, Str)? {
   (number, after_number) = try ratio.parse_start(text)
+  if after_number.starts_with("%") { return none }  // It's a name, such as "70% chocolate".
   (unit, after_unit) =
     parse_unit(after_number) else return (Quantity { kind: :count, amount: number }, after_number)
 
@@ -70,4 +71,19 @@ pub fn Quantity.as_kind(self, kind: Kind, grams_per_cup: Ratio?) -> Ratio? {
     (:weight, :volume) => @amount.over(density)
     else => none
   }
+}
+
+// Returns the first quantity anywhere in a text that `accepts` picks, as it's written there.
+// `accepts` is given its kind and the text after it.
+pub fn find(text: Str, accepts: fn(Kind, Str) -> Bool) -> Str? {
+  var is_in_number = false
+  for (at, c) in unicode.char_indices(text) {
+    if not is_in_number and parse_start(text[at..]) is some((quantity, rest)) {
+      if accepts(quantity.kind, rest) { return text[at..text.size - rest.size].trim() }
+    }
+
+    is_in_number = c.is_digit() or (is_in_number and c is '.' | '/')
+  }
+
+  none
 }

@@ -26,3 +26,6 @@ test "a cup's weight converts both ways, and nothing converts without it" {
   expect half_cup.as_kind(:weight, none) is none
   expect half_cup.as_kind(:count, Ratio(200)) is none
 }
+
+expect parse_start("70% chocolate") is none
+expect find("Bake 12.5 minutes, add 1½ cups milk", (kind, _) => kind != :count) == "1½ cups"

@@ -1,0 +1,136 @@
+// A recipe's ingredient list, and how its steps share each ingredient out.
+import ./marks { Use }
+import ./mistakes { Mistake, Problem }
+import ./names { Name }
+import ./quantity { Quantity }
+import ./ratio { Ratio }
+import ./settings { Handling }
+
+// One with no amount, such as "salt, to taste", is the same in every size.
+pub data Ingredient { line: Int, name: Name, note: Text, amount: Quantity?, handling: Handling }
+
+// Reads a line such as "3 eggs, beaten".
+pub fn parse(line: Int, text: Str, handling_for: fn(Name) -> Handling) -> Ingredient {
+  var amount: Quantity? = none, rest = text
+  if quantity.parse_start(text) is some((found, after)) {
+    if found.amount.is_zero() { fail Problem { message: "an amount can't be 0" } }
+    amount = found
+    rest = after.trim_prefix("of ")
+  }
+
+  (name_text, note_text) = rest.cut(',')
+  written = plain_text(name_text)
+  note = plain_text(note_text else "")
+  if written.is_empty() { fail Problem { message: "the ingredient has no name" } }
+
+  count = if amount is some(found) and found.kind == :count { found.amount } else { none }
+  name = if count is some(n) {
+    names.counted(written, Ratio(1).is_below(n))
+  } else {
+    names.unchanging(written)
+  }
+
+  handling = handling_for(name)
+  if count is some(n) and not n.is_whole() and not handling.can_be_cut {
+    fail Problem { message: "to use part of one, add the setting \"can be cut: {name.one}\"" }
+  }
+
+  Ingredient { line, name, note, amount, handling }
+}
+
+// A second number, as in "1 cup butter (2 sticks)", would be wrong in every other size.
+fn plain_text(text: Str) -> Text {
+  var plain = ""
+  for mark in marks.parse(text) {
+    match mark {
+      :words(words) => {
+        if quantity.find(words, (_, _) => true) is some(found) {
+          fail Problem {
+            message: "\"{found}\" wouldn't be scaled. Leave it out, or write \{={found}} if it's the same in every size",
+          }
+        }
+
+        plain.add(words)
+      }
+      :fixed(words) => plain.add(words)
+      else => fail Problem { message: "only steps can have marks, apart from \{=...}" }
+    }
+  }
+
+  plain.trim()
+}
+
+// Finds ingredients by their names, or by the last words of them: "flour" for "bread flour".
+pub type Index { exact: Map<Text, Int>, endings: Map<Text, List<Int>> }
+
+pub fn Index.new(ingredients: [Ingredient]) -> Index {
+  var index = Index { exact: Map(), endings: Map() }
+  for at, ingredient in ingredients {
+    if ingredient.amount is none { continue }
+    for key in ingredient.name.keys() {
+      if index.exact.get_or_insert(key, at) != at {
+        fail Mistake {
+          line: ingredient.line,
+          message: "{key} is listed twice. List the total once, and use portions of it in the steps",
+        }
+      }
+
+      var rest = key[..]
+      while rest.cut(' ') is (_, some(ending)) {
+        index.endings.get_or_insert(ending, []).push_unique(at)
+        rest = ending
+      }
+    }
+  }
+
+  index
+}
+
+// Returns the positions of the ingredients with amounts that a name could mean.
+pub fn Index.find(self, name: Str) -> List<Int> {
+  key = names.key(name)
+  if @exact.get(key) is some(at) { [at] } else { @endings.get(key) else [] }
+}
+
+// Returns how much each use takes, in the same kind as the list. They add up to the listed amount.
+pub fn Ingredient.portions(self, listed: Quantity, uses: [Use]) -> List<Ratio> {
+  name = @name.many
+  if uses.is_empty() { fail Problem { message: "no step uses the {name}" } }
+  if uses.count(use => use is :rest) > 1 {
+    fail Problem { message: "more than one step uses the rest of the {name}" }
+  }
+
+  var portions = List<Ratio>()
+  for use in uses {
+    portions.push(match use {
+      :all => listed.amount
+      :rest => Ratio(0)  // This is filled in below.
+      :share(share) => listed.amount.times(share)
+      :quantity(used) => used.as_kind(listed.kind, @handling.grams_per_cup)
+        else fail Problem { message: kind_problem(name, listed, used) }
+    })
+  }
+
+  used = ratio.total(portions)
+  share = used.over(listed.amount).written()
+  left = listed.amount.minus(used)
+    else fail Problem { message: "the steps use {share} times the {name} that's listed" }
+
+  if uses.find_where(use => use is :rest) is some(at) {
+    if left.is_zero() {
+      fail Problem { message: "none of the {name} is left for \"the rest\"" }
+    }
+
+    portions[at] = left
+  } else if not left.is_zero() {
+    fail Problem { message: "the steps use only {share} of the {name}" }
+  }
+
+  portions
+}
+
+fn kind_problem(name: Str, listed: Quantity, used: Quantity) -> Text {
+  kinds = "the list gives the {name} by {listed.kind.name}, but a step gives it by {used.kind.name}"
+  if listed.kind == :count or used.kind == :count { return kinds }
+  "{kinds}. Add a setting such as \"cup of {name}: 125 g\""
+}

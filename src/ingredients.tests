@@ -1,0 +1,74 @@
+fn parsed(text: Str, grams_per_cup: Ratio? = none) -> Ingredient {
+  parse(1, text, name => Handling {
+    tolerance: 500,
+    grams_per_cup,
+    can_be_cut: name.one == "lemon",
+  })
+}
+
+test "reads a name, a note and an amount" {
+  eggs = parsed("3 large eggs, beaten, then strained")
+  expect eggs.name == Name { one: "large egg", many: "large eggs" }
+  expect eggs.note == "beaten, then strained"
+  expect parsed("1 cup of 2% milk").name.one == "2% milk"
+  expect parsed(`2 cans of tomatoes, {=14 oz} each`).note == "14 oz each"
+  expect parsed("1/2 lemon").name.many == "lemons"
+  expect parsed("salt, to taste").amount is none
+}
+
+test "refuses a line that would be wrong in another size" {
+  text = each(
+    "1 cup butter (2 sticks)",
+    "2-3 cups flour",
+    "2 to 3 eggs",
+    "juice of 2 lemons",
+    "1,5 l milk",
+    "2 cups flour, or 250 g",
+    "1/2 egg",
+    "0 g salt",
+    "2 cups",
+    `1 cup milk, {pan}`,
+  )
+  expect parsed(text) fails Problem { .. }
+}
+
+test "a name finds an ingredient exactly, or else by its ending" {
+  index = Index([
+    parsed("1 cup sugar"),
+    parsed("1 cup brown sugar"),
+    parsed("1 cup rye flour"),
+    parsed("1 cup oat flour"),
+    parsed("2 large eggs"),
+  ])
+  expect index.find("Sugar") == [0]
+  expect index.find("flour") == [2, 3]
+  expect index.find("egg") == [4]
+  expect index.find("our").is_empty()
+}
+
+expect Index([parsed("1 egg"), parsed("2 eggs")]) fails Mistake { .. }
+
+// Shares out a cup of sugar, and returns the milliliters or the problem.
+fn shared_out(step: Str, grams_per_cup: Ratio? = none) -> Text {
+  sugar = parsed("1 cup sugar", grams_per_cup)
+  uses = marks.parse(step).filter_map(mark => if mark is :ingredient(_, use) { use } else { none })
+  portions = sugar.portions(sugar.amount else panic("it has an amount"), uses) catch e {
+    return e.message
+  }
+
+  portions.map(portion => portion.written()).join(" ")
+}
+
+test shared_out {
+  `{sugar}`                                  => "240"
+  `{rest of sugar} {2 tbsp sugar} {1/3 of sugar}` => "130 30 80"
+  `{50 g sugar} {3/4 cup sugar}`, Ratio(200) => "60 180"
+  ""                                         => "no step uses the sugar"
+  `{1/4 cup sugar} {half of sugar}`          => "the steps use only ¾ of the sugar"
+  `{sugar} {1/2 cup sugar}`                  => "the steps use 1½ times the sugar that's listed"
+  `{sugar} {rest of sugar}`                  => `none of the sugar is left for "the rest"`
+  `{rest of sugar} {rest of sugar}`          => "more than one step uses the rest of the sugar"
+  `{2 sugar}`                                => "the list gives the sugar by volume, but a step gives it by count"
+}
+
+expect shared_out(`{200 g sugar}`).ends_with(`Add a setting such as "cup of sugar: 125 g"`)

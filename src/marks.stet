@@ -1,0 +1,47 @@
+// Reads the marks in braces that the cook puts in her sentences.
+import ./mistakes { Problem }
+import ./quantity { Quantity }
+import ./ratio { Ratio }
+
+// How much of an ingredient a step uses. `rest` is whatever no other mark uses.
+pub type Use = all | rest | share(Ratio) | quantity(Quantity)
+
+pub type Mark =
+  | words(Text)  // outside any braces
+  | fixed(Text)  // {=2 tbsp}, which is the same in every size
+  | pan
+  | servings
+  | ingredient(name: Text, use: Use)
+
+pub fn parse(text: Str) -> List<Mark> {
+  var marks = List<Mark>(), rest = text
+  loop {
+    (words, after_open) = rest.cut('{')
+    if words.has('}') { fail Problem { message: "a } has no \{ before it" } }
+    if not words.is_empty() { marks.push(:words(words)) }
+
+    (inside, some(after)) = (after_open else return marks).cut('}')
+      else fail Problem { message: "a \{ has no } after it" }
+    marks.push(parse_mark(inside.trim()))
+    rest = after
+  }
+}
+
+fn parse_mark(text: Str) -> Mark {
+  if text.strip_prefix("=") is some(fixed) { return :fixed(fixed.trim()) }
+  if text == "pan" or text == "pans" { return :pan }
+  if text == "servings" { return :servings }
+  if text.strip_prefix("rest of ") is some(name) { return :ingredient(bare(name), :rest) }
+  if text.strip_prefix("half of ") is some(name) {
+    return :ingredient(bare(name), :share(Ratio(1, 2)))
+  }
+
+  (amount, name) = quantity.parse_start(text) else return :ingredient(bare(text), :all)
+  if amount.amount.is_zero() { fail Problem { message: "\{{text}} uses nothing" } }
+
+  // {1/3 of the eggs} is a share of them, but {2 of the eggs} counts them.
+  is_share = amount.kind == :count and name.starts_with("of ") and amount.amount.is_below(Ratio(1))
+  :ingredient(bare(name), if is_share { :share(amount.amount) } else { :quantity(amount) })
+}
+
+fn bare(name: Str) -> Str { name.trim_prefix("of ").trim_prefix("the ").trim() }

@@ -61,7 +61,11 @@ fn plain_text(text: Str) -> Text {
 }
 
 // Finds ingredients by their names, or by the last words of them: "flour" for "bread flour".
-pub type Index { exact: Map<Text, Int>, endings: Map<Text, List<Int>> }
+pub type Index {
+  exact: Map<Text, Int>,
+  endings: Map<Text, List<Int>>,
+  pub readonly most_words: Int = 0,
+}
 
 pub fn Index.new(ingredients: [Ingredient]) -> Index {
   var index = Index { exact: Map(), endings: Map() }
@@ -75,6 +79,7 @@ pub fn Index.new(ingredients: [Ingredient]) -> Index {
         }
       }
 
+      index.most_words = max(index.most_words, key.words().count())
       var rest = key[..]
       while rest.cut(' ') is (_, some(ending)) {
         index.endings.get_or_insert(ending, []).push_unique(at)

@@ -1,0 +1,230 @@
+// Reads a .recipe file: its settings, then "ingredients:", then "steps:".
+import unicode
+import ./ingredients { Index, Ingredient }
+import ./marks { Mark, Use }
+import ./mistakes { Line, Mistake, Problem }
+import ./quantity
+import ./ratio { Ratio }
+import ./rounding { Percent }
+import ./settings { Settings, System }
+import ./sizes { BatchSize, Pan }
+
+// A piece of a step. A portion is the `nth` use of the ingredient at that position in the list.
+pub type Piece = words(Text) | pan | servings | portion(ingredient: Int, nth: Int)
+
+pub data Recipe {
+  title: Text,
+  serves: Ratio?,
+  pan: Pan?,
+  sizes: List<BatchSize>,  // The first is the one that it's written for.
+  tolerance: Percent,
+  nudge: Percent,
+  systems: List<System>,
+  ingredients: List<Ingredient>,
+  portions: List<List<Ratio>>,  // For each ingredient, how much each use takes.
+  steps: List<List<Piece>>,
+}
+
+data Header {
+  title: Text = "",
+  serves: Ratio? = none,
+  pan: Pan? = none,
+  sizes: List<BatchSize> = [],
+  settings: Settings = Settings {},
+}
+
+pub fn parse(text: Str, kitchen: Settings) -> Recipe {
+  lines = mistakes.lines(text)
+  list_at = find_heading(lines, "ingredients:")
+  steps_at = list_at + find_heading(lines[list_at..], "steps:")
+  header = parse_header(lines[..list_at])
+  own = header.settings
+  tolerance = own.tolerance
+    else kitchen.tolerance
+    else fail mistake(
+      `say how far amounts may be rounded, as in "tolerance: 5%", here or in kitchen.txt`
+    )
+
+  list = lines[list_at + 1..steps_at].map(line => mistakes.on_line(line.number, () => {
+    ingredients.parse(
+      line.number,
+      line.text,
+      name => settings.handling(name, own, kitchen, tolerance),
+    )
+  }))
+
+  if list.is_empty() { fail mistake("it has no ingredients") }
+
+  listed = Set.of(list.flat_map(ingredient => ingredient.name.keys()))
+  if own.mentioned().first_where(key => not listed.has(key)) is some(key) {
+    fail mistake("a setting names \"{key}\", which isn't an ingredient's whole name")
+  }
+
+  (steps, uses) = parse_steps(lines[steps_at + 1..], header, list)
+  if steps.is_empty() { fail mistake("it has no steps") }
+
+  var portions = List<List<Ratio>>()
+  for at, ingredient in list {
+    portions.push(match ingredient.amount {
+      some(amount) => mistakes.on_line(ingredient.line, () => ingredient.portions(amount, uses[at]))
+      none => []
+    })
+  }
+
+  Recipe {
+    title: header.title,
+    serves: header.serves,
+    pan: header.pan,
+    sizes: all_sizes(header),
+    tolerance,
+    nudge: own.nudge else kitchen.nudge else settings.default_nudge,
+    systems: own.systems else kitchen.systems else [:cups, :metric, :ounces],
+    ingredients: list,
+    portions,
+    steps,
+  }
+}
+
+fn mistake(message: Str) -> Mistake { Mistake { line: none, message } }
+
+fn find_heading(lines: [Line], heading: Str) -> Int {
+  lines.find_where(line => line.text.equals_no_case_ascii(heading))
+    else fail mistake(`it needs a line "ingredients:", and then a line "steps:"`)
+}
+
+const pan_examples = `"9 in round", "20 cm square", "9 x 13 in" or "2 x 9 in round"`
+
+fn parse_header(lines: [Line]) -> Header {
+  var header = Header {}, seen = Set<Text>()
+  for line in lines {
+    mistakes.on_line(line.number, () => {
+      (key, value) = settings.split_line(line.text, edit seen)
+      match key {
+        "title" => header.title = value
+        "serves" => header.serves = sizes.parse_servings(value)
+          else fail Problem { message: "expected a whole number of servings" }
+        "pan" => header.pan = sizes.parse_pan(value)
+          else fail Problem { message: "expected a pan, such as {pan_examples}" }
+        "sizes" => for size in value.split(',') {
+          header.sizes.push(sizes.parse(size.trim()) else fail Problem {
+            message: "\"{size.trim()}\" isn't a size, such as \"6 servings\", {pan_examples}",
+          })
+        }
+        else => header.settings.set(key, value)
+      }
+    })
+  }
+
+  if header.title.is_empty() { fail mistake("it has no title") }
+  if header.serves is none and header.sizes.any(size => size is :servings(_)) {
+    fail mistake(`to scale by servings, say how many it makes, as in "serves: 12"`)
+  }
+
+  if header.pan is none and header.sizes.any(size => size is :pan(_)) {
+    fail mistake(`to scale by pan, say which pan it's for, as in "pan: 9 in round"`)
+  }
+
+  header
+}
+
+fn all_sizes(header: Header) -> List<BatchSize> {
+  var all = List<BatchSize>()
+  if header.pan is some(pan) {
+    all.push(:pan(pan))
+  } else if header.serves is some(count) {
+    all.push(:servings(count))
+  }
+
+  for size in header.sizes { all.push_unique(size) }
+  all
+}
+
+// Returns the steps, and for each ingredient, the uses that they make of it.
+fn parse_steps(
+  lines: [Line],
+  header: Header,
+  list: [Ingredient],
+) -> (List<List<Piece>>, List<List<Use>>) {
+  index = Index(list)
+  var uses = List.filled(list.size, List<Use>())
+  steps = lines.map(line => mistakes.on_line(line.number, () => {
+    marks.parse(line.text).map(mark => to_piece(mark, header, list, index, edit uses))
+  }))
+
+  (steps, uses)
+}
+
+fn to_piece(
+  mark: Mark,
+  header: Header,
+  list: [Ingredient],
+  index: Index,
+  edit uses: List<List<Use>>,
+) -> Piece {
+  match mark {
+    :words(words) => {
+      refuse_unmarked_amount(words, list, index)
+      :words(words)
+    }
+    :fixed(words) => :words(words)
+    :pan => {
+      if header.pan is none { fail Problem { message: `{pan} needs the setting "pan"` } }
+      :pan
+    }
+    :servings => {
+      if header.serves is none {
+        fail Problem { message: `{servings} needs the setting "serves"` }
+      }
+
+      :servings
+    }
+    :ingredient(name, use) => {
+      at = find_ingredient(name, list, index)
+      uses[at].push(use)
+      :portion(at, uses[at].size - 1)
+    }
+  }
+}
+
+fn find_ingredient(name: Str, list: [Ingredient], index: Index) -> Int {
+  match index.find(name) {
+    [at] => at
+    [first, second, ..] => fail Problem {
+      message: "\"{name}\" could be {list[first].name.many} or {list[second].name.many}",
+    }
+    else => fail Problem {
+      message: "\"{name}\" isn't listed with an amount. Whatever isn't scaled needs no braces",
+    }
+  }
+}
+
+// An amount outside braces, such as "2 tbsp" or "2 eggs", would be wrong in every other size.
+fn refuse_unmarked_amount(words: Str, list: [Ingredient], index: Index) {
+  found = quantity.find(
+    words,
+    (kind, rest) => kind != :count or starts_with_counted(rest, list, index),
+  ) else return
+  fail Problem {
+    message: "\"{found}\" wouldn't be scaled. Put it in braces with its ingredient, or write \{={found}} if it's the same in every size",
+  }
+}
+
+fn starts_with_counted(text: Str, list: [Ingredient], index: Index) -> Bool {
+  var rest = text.trim_prefix("of the ")
+  start = rest
+  for _ in 0..index.most_words {
+    rest = unicode.split_prefix_where(rest.trim_start(), c => unicode.is_letter(c) or c == '-').1
+    found = index.find(start[..start.size - rest.size])
+    if found.any(at => list[at].amount is some(amount) and amount.kind == :count) { return true }
+  }
+
+  false
+}
+
+// How many batches of the recipe as it's written fill a size, which is one of its own.
+pub fn Recipe.batches_for(self, size: BatchSize) -> Ratio {
+  match size {
+    :servings(count) => count.over(@serves else panic("a size in servings needs `serves`"))
+    :pan(pan) => pan.area().over((@pan else panic("a size by pan needs `pan`")).area())
+  }
+}

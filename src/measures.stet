@@ -3,14 +3,14 @@ import ./ratio { Ratio }
 
 // A way to measure. An amount is a whole number of its ticks, which are the least that it can show.
 // `grains` are the multiples of a tick that are worth trying as round numbers.
-pub table Scale | tick: Str          | grains: [Int] {
-  cups          | "⅛ tsp"            | [96, 128, 24, 8, 4, 2, 1]
-  ounces        | "⅛ oz"             | [8, 4, 2, 1]
-  grams         | "1 g"              | [10, 5, 1]
-  milliliters   | "5 ml"             | [5, 2, 1]
-  spoons        | "⅛ tsp"            | [24, 8, 4, 2, 1]
-  wholes        | "a whole one"      | [1]
-  quarters      | "a quarter of one" | [4, 2, 1]
+pub table Scale | grains: [Int] {
+  cups          | [96, 128, 24, 8, 4, 2, 1]  // A tick is ⅛ tsp.
+  ounces        | [8, 4, 2, 1]               // ⅛ oz
+  grams         | [10, 5, 1]                 // 1 g
+  milliliters   | [5, 2, 1]                  // 5 ml
+  spoons        | [24, 8, 4, 2, 1]           // ⅛ tsp, for a kitchen with no cups
+  wholes        | [1]                        // one egg
+  quarters      | [4, 2, 1]                  // ¼ of a lemon
 }
 
 pub data Measure { scale: Scale, ticks: Size }

@@ -105,9 +105,29 @@ fn highest(exact: Ratio, tolerance: Percent) -> Ticks {
 
 fn as_ticks(number: Nat) -> Ticks? { Ticks.of(try number.to_u64()) }
 
-// Rounds the portions of one ingredient, which share a scale, so that both they and their total are
-// easy to measure. With `keep_total`, the total is the exact one if that's possible.
+// Rounds the portions of one ingredient, so that both they and their total on each scale are easy
+// to measure. With `keep_total`, a total is the exact one if that's possible.
 pub fn round(targets: [Target], keep_total: Bool) -> List<Portion> {
+  // Each portion is rounded from its own exact amount, with its own tolerance.
+  claim result.size == targets.size
+  claim every i in 0..targets.size { result[i].target == targets[i] }
+
+  var portions = targets.map(target => Portion { target, ticks: target.low })
+  for scale in Scale.all {
+    var positions = List<Int>()
+    for at, target in targets {
+      if target.scale == scale { positions.push(at) }
+    }
+
+    if positions.is_empty() { continue }
+    rounded = round_on_one_scale(positions.map(at => targets[at]), keep_total)
+    for nth, at in positions { portions[at] = rounded[nth] }
+  }
+
+  portions
+}
+
+fn round_on_one_scale(targets: [Target], keep_total: Bool) -> List<Portion> {
   require targets.size > 0
   claim result.size == targets.size
   claim every i in 0..targets.size { result[i].target == targets[i] }

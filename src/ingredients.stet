@@ -136,6 +136,6 @@ pub fn Ingredient.portions(self, listed: Quantity, uses: [Use]) -> List<Ratio> {
 
 fn kind_problem(name: Str, listed: Quantity, used: Quantity) -> Text {
   kinds = "the list gives the {name} by {listed.kind.name}, but a step gives it by {used.kind.name}"
-  if listed.kind == :count or used.kind == :count { return kinds }
+  if (listed.kind, used.kind) is not (:volume, :weight) | (:weight, :volume) { return kinds }
   "{kinds}. Add a setting such as \"cup of {name}: 125 g\""
 }

@@ -2,8 +2,8 @@
 import unicode
 import ./ratio { Ratio }
 
-// Volumes are kept in milliliters, and weights in grams.
-pub type Kind = volume | weight | count
+// Volumes are kept in milliliters, and weights in grams. A smaller recipe is used by the batch.
+pub type Kind = volume | weight | count | batch
 
 pub data Quantity { kind: Kind, amount: Ratio }
 
@@ -20,6 +20,7 @@ pub table Unit | kind: Kind | top: Int   | bottom: Int | spellings: Str {
   kilogram     | :weight    | 1000       | 1           | "kg kilogram kilograms"
   ounce        | :weight    | 45_359_237 | 1_600_000   | "oz ounce ounces"
   pound        | :weight    | 45_359_237 | 100_000     | "lb lbs pound pounds"
+  batch        | :batch     | 1          | 1           | "batch batches"
 }
 
 pub fn Unit.size(self) -> Ratio { Ratio(@top, @bottom) }

@@ -200,10 +200,12 @@ fn find_ingredient(name: Str, list: [Ingredient], index: Index) -> Int {
 
 // An amount outside braces, such as "2 tbsp" or "2 eggs", would be wrong in every other size.
 fn refuse_unmarked_amount(words: Str, list: [Ingredient], index: Index) {
-  found = quantity.find(
-    words,
-    (kind, rest) => kind != :count or starts_with_counted(rest, list, index),
-  ) else return
+  found = quantity.find(words, (kind, rest) => match kind {
+    :volume | :weight => true
+    :count => starts_with_counted(rest, list, index)
+    :batch => false  // "Fry in 2 batches" isn't an amount.
+  }) else return
+
   fail Problem {
     message: "\"{found}\" wouldn't be scaled. Put it in braces with its ingredient, or write \{={found}} if it's the same in every size",
   }

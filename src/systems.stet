@@ -40,6 +40,7 @@ fn scales_for(total: Quantity, handling: Handling, system: System) -> List<Scale
   is_spooned = total.amount.is_below(Unit.tablespoon.size().times(Ratio(3)))
   large: Scale = if handling.grams_per_cup is none { :milliliters } else { :grams }
   match (total.kind, system) {
+    (:batch, _) => panic("a smaller recipe is shared out, and never measured")
     (:count, _) => if handling.can_be_cut { [:quarters] } else { [:wholes] }
     (:volume, :cups) => [:cups]
     (:volume, :metric) => if is_spooned { [:spoons, large] } else { [large, :spoons] }

@@ -1,0 +1,33 @@
+import ./samples { recipe }
+
+test "a smaller recipe that's needed twice is made once, before both" {
+  dish = samples.dish([
+    ("cake.recipe", recipe("serves: 8", "2 batches Dark Frosting; 1/2 batch ganache")),
+    ("dark-frosting.recipe", recipe("", "1/2 batch ganache; 100 g butter")),
+    ("ganache.recipe", recipe("", "100 g chocolate")),
+  ])
+  expect dish.parts.map(part => "{part.batches.written()} {part.file}")
+    == ["1½ ganache.recipe", "2 dark-frosting.recipe", "1 cake.recipe"]
+  expect dish.share(dish.main(), "ganache.recipe", Ratio(1, 2)) == Ratio(1, 3)
+  expect dish.share(dish.parts[1], "ganache.recipe", Ratio(1, 2)) == Ratio(2, 3)
+}
+
+fn mistakes_in(first: Str, second: Str, kitchen: Str = "tolerance: 5%") -> List<Text> {
+  _ = read(kitchen, [("a.recipe", first), ("b.recipe", second)]) catch e { return e.lines }
+  []
+}
+
+test "refuses a recipe that's missing, circular or never shown" {
+  plain = recipe("", "1 egg")
+  expect mistakes_in(recipe("serves: 1", "1 batch b"), plain).is_empty()
+  expect mistakes_in(recipe("serves: 1", "1 batch c"), plain) == ["a.recipe:4: there's no c.recipe"]
+  expect mistakes_in(recipe("serves: 1", "1 batch b"), recipe("", "1 batch a"))
+    == ["b.recipe:4: a.recipe would be part of itself"]
+  expect mistakes_in(recipe("serves: 1", "1 egg"), plain)[0]
+    .starts_with(`b.recipe: it needs "serves"`)
+}
+
+test "reports a mistake in each file" {
+  expect mistakes_in("", "").map(line => line.cut(':').0) == ["a.recipe", "b.recipe"]
+  expect mistakes_in("", "", "oven: hot") == [`kitchen.txt:1: there's no setting named "oven"`]
+}

@@ -9,6 +9,8 @@ import ./settings { Handling }
 // One with no amount, such as "salt, to taste", is the same in every size.
 pub data Ingredient { line: Int, name: Name, note: Text, amount: Quantity?, handling: Handling }
 
+pub fn Ingredient.is_counted(self) -> Bool { @amount is some(amount) and amount.kind == :count }
+
 // Reads a line such as "3 eggs, beaten".
 pub fn parse(line: Int, text: Str, handling_for: fn(Name) -> Handling) -> Ingredient {
   var amount: Quantity? = none, rest = text

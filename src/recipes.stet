@@ -217,7 +217,7 @@ fn starts_with_counted(text: Str, list: [Ingredient], index: Index) -> Bool {
   for _ in 0..index.most_words {
     rest = unicode.split_prefix_where(rest.trim_start(), c => unicode.is_letter(c) or c == '-').1
     found = index.find(start[..start.size - rest.size])
-    if found.any(at => list[at].amount is some(amount) and amount.kind == :count) { return true }
+    if found.any(at => list[at].is_counted()) { return true }
   }
 
   false

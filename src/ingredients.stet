@@ -11,6 +11,8 @@ pub data Ingredient { line: Int, name: Name, note: Text, amount: Quantity?, hand
 
 pub fn Ingredient.is_counted(self) -> Bool { @amount is some(amount) and amount.kind == :count }
 
+pub fn Ingredient.stays_whole(self) -> Bool { @is_counted() and not @handling.can_be_cut }
+
 // Reads a line such as "3 eggs, beaten".
 pub fn parse(line: Int, text: Str, handling_for: fn(Name) -> Handling) -> Ingredient {
   var amount: Quantity? = none, rest = text

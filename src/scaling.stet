@@ -55,7 +55,7 @@ fn whole_counts(dish: Dish) -> List<Count> {
   var counts = List<Count>()
   for part in dish.parts {
     for at, ingredient in part.recipe.ingredients {
-      if not ingredient.is_counted() or ingredient.handling.can_be_cut { continue }
+      if not ingredient.stays_whole() { continue }
       for portion in part.recipe.portions[at] {
         counts.push_unique(Count {
           per_batch: portion.times(part.batches),

@@ -1,0 +1,150 @@
+// Puts a scaled dish into words: its ingredient lists, its steps and its shopping list.
+import ./cookbook { Dish, Part }
+import ./measures { Measure }
+import ./names { Name }
+import ./ratio { Ratio }
+import ./recipes { Piece }
+import ./scaling { Scaled, Version }
+import ./settings
+import ./shopping
+import ./sizes { Pan }
+
+// A stretch of a sentence. A page makes an amount stand out, along with what it's an amount of.
+pub type Span = plain(Text) | amount(number: Text, of: Text)
+
+// One size of a dish, in one system.
+pub data Sheet { dish: read Dish, scaled: read Scaled, version: read Version }
+
+pub fn Sheet.ingredient_list(self, part_at: Int) -> List<List<Span>> {
+  part = @dish.parts[part_at]
+  var lines = List<List<Span>>()
+  for at, ingredient in part.recipe.ingredients {
+    first = if cookbook.smaller_recipe(ingredient) is some((file, count)) {
+      share_span(@dish.share(part, file, count), ingredient.name)
+    } else {
+      amount_span(@version.parts[part_at][at].total(), ingredient.name)
+    }
+
+    lines.push(with_note(first, ingredient.note))
+  }
+
+  lines
+}
+
+pub fn Sheet.shopping_list(self) -> List<List<Span>> {
+  shopping.list(@dish, @version).map(item => {
+    note = if item.has_extra and not item.amount.is_empty() { "plus extra" } else { "" }
+    with_note(amount_span(item.amount, item.name), note)
+  })
+}
+
+fn with_note(take first: Span, note: Str) -> List<Span> {
+  if note.is_empty() { [first] } else { [first, :plain(", {note}")] }
+}
+
+pub fn Sheet.steps(self, part_at: Int) -> List<List<Span>> {
+  @dish.parts[part_at].recipe.steps.map(step => step.map(piece => @fill(part_at, piece)))
+}
+
+fn Sheet.fill(self, part_at: Int, piece: Piece) -> Span {
+  // **Times and temperatures never scale.** Her own words are the same in every size.
+  claim if piece is :words(words) { result == :plain(words) }
+
+  part = @dish.parts[part_at]
+  match piece {
+    :words(words) => :plain(words)
+    :pan => :plain((@pan(part) else panic("a step's pan is set")).written(@version.system.length))
+    :servings => :plain((@servings(part) else panic("a step's servings are set")).written())
+    :portion(at, nth) => {
+      ingredient = part.recipe.ingredients[at]
+      if cookbook.smaller_recipe(ingredient) is some((file, _)) {
+        share_span(@dish.share(part, file, part.recipe.portions[at][nth]), ingredient.name)
+      } else {
+        amount_span([@version.parts[part_at][at].portions[nth].measure()], ingredient.name)
+      }
+    }
+  }
+}
+
+fn amount_span(amount: [Measure], name: Name) -> Span {
+  if amount.is_empty() { return :plain(name.one) }
+
+  is_one = amount is [only] and only.ticks <= if only.scale == :quarters { 4 } else { 1 }
+  :amount(measures.written(amount), if is_one { name.one } else { name.many })
+}
+
+fn share_span(share: Ratio, name: Name) -> Span {
+  :amount(if share == Ratio(1) { "all" } else { share.written() }, "of the {name.one}")
+}
+
+// The pans for this size, if the recipe has any. A crust that shares the dish's pan keeps to it.
+pub fn Sheet.pan(self, part: Part) -> Pan? {
+  own = try part.recipe.pan
+  if @scaled.size is :pan(pan) and part.batches == Ratio(1) and @dish.main().recipe.pan == own {
+    return pan
+  }
+
+  own.scaled(@scaled.asked.times(part.batches))
+}
+
+// How many servings the nudged batch makes, if the recipe says.
+pub fn Sheet.servings(self, part: Part) -> Ratio? {
+  count = (try part.recipe.serves).times(part.batches).times(@scaled.batch).rounded()
+  if count.is_zero() { Ratio(1) } else { count }
+}
+
+// What the reader should know about this size, a sentence at a time.
+pub fn Sheet.remarks(self) -> List<Text> {
+  recipe = @dish.main().recipe
+  var remarks = List<Text>()
+  if @scaled.batch != @scaled.asked {
+    change = @scaled.batch.distance(@scaled.asked).over(@scaled.asked).to_float() * 100.0
+    percent = if change < 0.5 { "less than 1" } else { change.to_fixed(0) }
+    direction = if @scaled.batch.is_below(@scaled.asked) { "smaller" } else { "larger" }
+    remarks.push(
+      "The batch is {percent}% {direction} than this size calls for, to suit whole {@whole_things()}."
+    )
+  }
+
+  if @scaled.size != recipe.sizes[0] {
+    original = recipe.sizes[0].written(@version.system.length)
+    remarks.push(
+      "Times and temperatures are those of the original recipe, for {original}. Start checking early, and go by how it looks."
+    )
+  }
+
+  remarks
+}
+
+// Names what would have been cut without the nudge.
+fn Sheet.whole_things(self) -> Text {
+  var things = List<Text>()
+  for part in @dish.parts {
+    factor = part.batches.times(@scaled.asked)
+    for at, ingredient in part.recipe.ingredients {
+      is_cut = part.recipe.portions[at].any(portion => not portion.times(factor).is_whole())
+      if ingredient.stays_whole() and is_cut { things.push_unique(ingredient.name.many) }
+    }
+  }
+
+  things.join(" and ")
+}
+
+// Says how far the amounts may be from the exact ones.
+pub fn Sheet.rounding_note(self) -> Text {
+  usual = @dish.main().recipe.tolerance
+  var looser = List<Text>()
+  for part in @dish.parts {
+    for ingredient in part.recipe.ingredients {
+      tolerance = ingredient.handling.tolerance
+      if tolerance > usual
+          and ingredient.amount is not none
+          and cookbook.smaller_recipe(ingredient) is none {
+        looser.push_unique("{ingredient.name.many} {settings.percent_text(tolerance)}")
+      }
+    }
+  }
+
+  exceptions = if looser.is_empty() { "" } else { " ({looser.join(", ")})" }
+  "Amounts are rounded by at most {settings.percent_text(usual)}{exceptions}. A cup is 240 ml, a tablespoon 15 ml and a teaspoon 5 ml."
+}

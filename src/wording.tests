@@ -1,0 +1,76 @@
+import ./samples
+
+const cake = """
+  title: Cake
+  serves: 12
+  pan: 2 x 9 in round
+  sizes: 24 servings, 9 x 10 in, 4 servings
+  cup of sugar: 200 g
+  tolerance for sugar: 8%
+  ingredients:
+  1 1/2 cups sugar
+  3 eggs, beaten
+  1 batch frosting
+  sugar, for dusting
+  steps:
+  Beat \{eggs} with \{rest of sugar}. Pour into \{pan}, and top with \{1/4 cup sugar}.
+  Bake at 350°F for 30 minutes. Spread \{1/3 of frosting}, then \{rest of frosting}. Cut in \{servings}.
+  """
+
+fn plain(lines: [List<Span>]) -> List<Text> {
+  lines.map(
+    spans => spans
+      .map(span => match span {
+        :plain(text) => text
+        :amount(number, of) => "[{number} {of}]"
+      })
+      .join("")
+  )
+}
+
+fn with_sheet(size: Int, system: Int, look: fn(Sheet)) {
+  frosting = samples.recipe("", "150 g sugar").replace("Sample", "Frosting\ncup of sugar: 200 g")
+  dish = samples.dish([("cake.recipe", cake), ("frosting.recipe", frosting)])
+  scaled = scaling.scale(dish, dish.main().recipe.sizes[size]) catch _ {
+    panic("it isn't withheld")
+  }
+
+  look(Sheet { dish, scaled, version: scaled.versions[system] })
+}
+
+test "her own size reads as she wrote it" {
+  with_sheet(0, 0, sheet => {
+    expect plain(sheet.ingredient_list(1))
+      == ["[1½ cups sugar]", "[3 eggs], beaten", "[all of the frosting]", "sugar, for dusting"]
+    expect plain(sheet.steps(1)) == [
+      "Beat [3 eggs] with [1¼ cups sugar]. Pour into two 9-inch round pans, and top with [¼ cup sugar].",
+      "Bake at 350°F for 30 minutes. Spread [⅓ of the frosting], then [⅔ of the frosting]. Cut in 12.",
+    ]
+    expect plain(sheet.shopping_list()) == ["[2¼ cups sugar], plus extra", "[3 eggs]"]
+    expect sheet.remarks().is_empty()
+    expect sheet.rounding_note().starts_with("Amounts are rounded by at most 5% (sugar 8%).")
+  })
+}
+
+test "a double batch doubles the amounts and the pans, but not the heat or the time" {
+  with_sheet(1, 1, sheet => {
+    expect plain(sheet.steps(1)) == [
+      "Beat [6 eggs] with [500 g sugar]. Pour into four 23 cm round pans, and top with [100 g sugar].",
+      "Bake at 350°F for 30 minutes. Spread [⅓ of the frosting], then [⅔ of the frosting]. Cut in 24.",
+    ]
+  })
+}
+
+test "a nudge is explained" {
+  with_sheet(2, 1, sheet => {
+    expect sheet.remarks()[0]
+      == "The batch is 6% smaller than this size calls for, to suit whole eggs."
+  })
+}
+
+test "one egg is singular, and a third of a batch gets smaller pans" {
+  with_sheet(3, 0, sheet => {
+    expect plain(sheet.steps(1))[0].starts_with("Beat [1 egg] with")
+    expect plain(sheet.steps(1))[0].contains("two 5-inch round pans")
+  })
+}

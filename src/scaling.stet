@@ -25,8 +25,10 @@ pub data Version { system: System, parts: List<List<Measured>> }
 // `asked` is the batch that would fill the size exactly, and `batch` is that after the nudge.
 pub data Scaled { size: BatchSize, asked: Ratio, batch: Ratio, versions: List<Version> }
 
-// Each reason names an ingredient.
-pub data Withheld { size: BatchSize, reasons: List<Text> }
+pub data Withheld { size: BatchSize, reasons: List<Reason> }
+
+// An ingredient that can't be measured, and the whole story for the cook.
+pub data Reason { ingredient: Text, text: Text }
 
 pub fn scale(dish: Dish, size: BatchSize) -> Scaled {
   claim if succeeds {
@@ -35,9 +37,9 @@ pub fn scale(dish: Dish, size: BatchSize) -> Scaled {
 
   recipe = dish.main().recipe
   asked = recipe.batches_for(size)
-  var best_reasons = List<Text>()
+  var best_reasons = List<Reason>()
   for batch in nudging.batches(asked, recipe.nudge, whole_counts(dish)) {
-    var reasons = Map<Text, Text>()
+    var reasons = Map<Text, Reason>()
     versions = recipe.systems.map(system => Version {
       system,
       parts: dish.parts.map(part => measure_part(part, batch, system, edit reasons)),
@@ -73,7 +75,7 @@ fn measure_part(
   part: Part,
   batch: Ratio,
   system: System,
-  edit reasons: Map<Text, Text>,
+  edit reasons: Map<Text, Reason>,
 ) -> List<Measured> {
   factor = batch.times(part.batches)
   var list = List<Measured>()
@@ -104,8 +106,9 @@ fn reason(
   place: Str,
   failure: systems.Unmeasurable,
   system: System,
-) -> Text {
+) -> Reason {
   tolerance = settings.percent_text(ingredient.handling.tolerance)
   nearest = if failure.scale == :wholes { "no whole number" } else { "no measure in {system.name}" }
-  "{ingredient.name.many} ({place}): a step needs {failure.need()}, and {nearest} is within {tolerance} of that"
+  text = "{ingredient.name.many} ({place}): a step needs {failure.need()}, and {nearest} is within {tolerance} of that"
+  Reason { ingredient: ingredient.name.many, text }
 }

@@ -7,7 +7,10 @@ fn outcome(settings: Str, ingredients: Str, frosting: Str = "1 g salt") -> Text 
     ("frosting.recipe", recipe("serves: 1", frosting)),
   ])
   sizes = dish.main().recipe.sizes
-  scaled = scale(dish, sizes[sizes.size - 1]) catch e { return e.reasons.join("\n") }
+  scaled = scale(dish, sizes[sizes.size - 1]) catch e {
+    return e.reasons.map(reason => reason.text).join("\n")
+  }
+
   lists = scaled.versions[0].parts.map(
     list => list.map(each => measures.written(each.total())).join(", ")
   )

@@ -99,6 +99,11 @@ pub fn Pan.scaled(self, factor: Ratio) -> Pan {
   Pan { ..self, sides: @sides.map(side => shop_size(side.times(stretch), @unit)) }
 }
 
+// The unit that the cook wrote it in. Any will do for servings.
+pub fn BatchSize.own_unit(self) -> Length {
+  if self is :pan(pan) { pan.unit } else { :inches }
+}
+
 pub fn BatchSize.written(self, unit: Length) -> Text {
   match self {
     :servings(count) => "{count.written()} {if count == Ratio(1) { "serving" } else { "servings" }}"

@@ -1,0 +1,79 @@
+// These tests run the real main on a simulated machine.
+import server/scenarios { CommandResult, check_concurrent, read_file, run_command, write_file }
+import ./samples { recipe }
+
+const cake = recipe("serves: 4; sizes: 2 servings, 8 servings", "2 eggs; 1 cup milk")
+
+fn with_tool(scene: fn()) {
+  scenarios.run(
+    main,
+    autostart: false,
+    files: [("in/kitchen.txt", "tolerance: 5%\nsystems: cups, metric"), ("in/cake.recipe", cake)],
+    scene,
+  )
+}
+
+fn has_text(path: Str, text: Str) -> Bool {
+  read_file(path) is some(found) and found.contains(text)
+}
+
+test "writes a page for each size and system" with scenarios {
+  with_tool(() => {
+    expect run_command("in site") == CommandResult { stdout: "Wrote 7 pages for 1 recipe.\n" }
+    expect has_text("site/cake.serves-2.cups.html", "<b>½ cup</b> milk")
+    expect has_text("site/cake.serves-8.metric.html", "<b>480 ml</b> milk")
+    expect has_text("site/index.html", "cake.serves-8.cups.html")
+  })
+}
+
+test "a size that's now withheld loses its old pages, and the others are updated" with scenarios {
+  with_tool(() => {
+    _ = run_command("in site")
+    write_file("in/cake.recipe", cake.replace("2 eggs", "3 eggs"))
+    result = run_command("in site")
+    expect result.exit_code == 1 and result.stdout == "Wrote 5 pages for 1 recipe.\n"
+    expect result.stderr.starts_with("recipe-pages: cake.recipe: withheld 2 servings: eggs ")
+    expect read_file("site/cake.serves-2.cups.html") is none
+    expect has_text("site/cake.serves-8.cups.html", "<b>6</b> eggs")
+  })
+}
+
+test "a mistake changes nothing" with scenarios {
+  with_tool(() => {
+    _ = run_command("in site")
+    before = read_file("site/index.html")
+    write_file("in/pie.recipe", recipe("serves: 1", "2 eggs").replace(`{2 eggs}`, `{1 egg}`))
+    stderr = "recipe-pages: pie.recipe:4: the steps use only ½ of the eggs\n"
+    expect run_command("in site") == CommandResult { exit_code: 2, stderr }
+    expect run_command("site site").exit_code == 2
+    expect run_command("missing site").exit_code == 2
+    expect read_file("site/index.html") == before
+  })
+}
+
+test "her own files are kept, even a copy of a page" with scenarios {
+  with_tool(() => {
+    _ = run_command("in site")
+    page = read_file("site/index.html") else panic("it was written")
+    write_file("site/copy.html", page)
+    write_file("site/about.html", "Hello")
+    expect run_command("in site").exit_code == 0
+    expect read_file("site/copy.html") == page and read_file("site/about.html") == "Hello"
+  })
+}
+
+test "her own index stops the run before anything is written" with scenarios {
+  with_tool(() => {
+    write_file("site/index.html", "My blog")
+    expect run_command("in site").exit_code == 3
+    expect read_file("site/index.html") == "My blog"
+    expect read_file("site/cake.serves-4.cups.html") is none
+  })
+}
+
+test "two runs at once act as if one ran after the other" with scenarios {
+  with_tool(() => {
+    write_file("other/pie.recipe", recipe("serves: 1; tolerance: 5%; systems: cups", "1 egg"))
+    check_concurrent("in site", "other site")
+  })
+}

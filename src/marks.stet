@@ -2,6 +2,7 @@
 import ./mistakes { Problem }
 import ./quantity { Quantity }
 import ./ratio { Ratio }
+import ./temperatures { Temperature }
 
 // How much of an ingredient a step uses. `rest` is whatever no other mark uses.
 pub type Use = all | rest | share(Ratio) | quantity(Quantity)
@@ -9,6 +10,7 @@ pub type Use = all | rest | share(Ratio) | quantity(Quantity)
 pub type Mark =
   | words(Text)  // outside any braces
   | fixed(Text)  // {=2 tbsp}, which is the same in every size
+  | temperature(Temperature)
   | pan
   | servings
   | ingredient(name: Text, use: Use)
@@ -29,6 +31,7 @@ pub fn parse(text: Str) -> List<Mark> {
 
 fn parse_mark(text: Str) -> Mark {
   if text.strip_prefix("=") is some(fixed) { return :fixed(fixed.trim()) }
+  if temperatures.parse(text) is some(heat) { return :temperature(heat) }
   if text == "pan" or text == "pans" { return :pan }
   if text == "servings" { return :servings }
   if text.strip_prefix("rest of ") is some(name) { return :ingredient(bare(name), :rest) }

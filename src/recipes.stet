@@ -8,9 +8,15 @@ import ./ratio { Ratio }
 import ./rounding { Percent }
 import ./settings { Settings, System }
 import ./sizes { BatchSize, Pan }
+import ./temperatures { Temperature }
 
 // A piece of a step. A portion is the `nth` use of the ingredient at that position in the list.
-pub type Piece = words(Text) | pan | servings | portion(ingredient: Int, nth: Int)
+pub type Piece =
+  | words(Text)
+  | temperature(Temperature)
+  | pan
+  | servings
+  | portion(ingredient: Int, nth: Int)
 
 pub data Recipe {
   title: Text,
@@ -167,6 +173,7 @@ fn to_piece(
       :words(words)
     }
     :fixed(words) => :words(words)
+    :temperature(heat) => :temperature(heat)
     :pan => {
       if header.pan is none { fail Problem { message: `{pan} needs the setting "pan"` } }
       :pan

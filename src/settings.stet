@@ -5,11 +5,12 @@ import ./quantity
 import ./ratio { Ratio }
 import ./rounding { Percent }
 import ./sizes { Length }
+import ./temperatures { Degrees }
 
-pub table System | label: Str | length: Length {
-  cups           | "US cups"  | :inches
-  metric         | "Metric"   | :centimeters
-  ounces         | "Ounces"   | :inches
+pub table System | label: Str | length: Length | degrees: Degrees {
+  cups           | "US cups"  | :inches        | :fahrenheit
+  metric         | "Metric"   | :centimeters   | :celsius
+  ounces         | "Ounces"   | :inches        | :fahrenheit
 }
 
 pub const default_nudge: Percent = 1000

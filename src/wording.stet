@@ -49,10 +49,12 @@ pub fn Sheet.steps(self, part_at: Int) -> List<List<Span>> {
 fn Sheet.fill(self, part_at: Int, piece: Piece) -> Span {
   // **Times and temperatures never scale.** Her own words are the same in every size.
   claim if piece is :words(words) { result == :plain(words) }
+  claim if piece is :temperature(heat) { result == :plain(heat.written(@version.system.degrees)) }
 
   part = @dish.parts[part_at]
   match piece {
     :words(words) => :plain(words)
+    :temperature(heat) => :plain(heat.written(@version.system.degrees))
     :pan => :plain((@pan(part) else panic("a step's pan is set")).written(@version.system.length))
     :servings => :plain((@servings(part) else panic("a step's servings are set")).written())
     :portion(at, nth) => {

@@ -14,7 +14,7 @@ const cake = """
   sugar, for dusting
   steps:
   Beat \{eggs} with \{rest of sugar}. Pour into \{pan}, and top with \{1/4 cup sugar}.
-  Bake at 350°F for 30 minutes. Spread \{1/3 of frosting}, then \{rest of frosting}. Cut in \{servings}.
+  Bake at \{350°F} for 30 minutes. Spread \{1/3 of frosting}, then \{rest of frosting}. Cut in \{servings}.
   """
 
 fn plain(lines: [List<Span>]) -> List<Text> {
@@ -56,7 +56,7 @@ test "a double batch doubles the amounts and the pans, but not the heat or the t
   with_sheet(1, 1, sheet => {
     expect plain(sheet.steps(1)) == [
       "Beat [6 eggs] with [500 g sugar]. Pour into four 23 cm round pans, and top with [100 g sugar].",
-      "Bake at 350°F for 30 minutes. Spread [⅓ of the frosting], then [⅔ of the frosting]. Cut in 24.",
+      "Bake at 175°C (350°F) for 30 minutes. Spread [⅓ of the frosting], then [⅔ of the frosting]. Cut in 24.",
     ]
   })
 }

@@ -53,8 +53,7 @@ fn main() -> u8 {
   site = pages.build(dishes)
   publishing.publish(options.site.path(), site.pages) catch e {
     match e {
-      InTheWay(file) =>
-        report(["the site already has a {file.name}, which this command didn't write"])
+      InTheWay(file) => report(["{file.name} is in the way, since this command didn't write it"])
       io.Error(error) => report(["the site is incomplete: {error}"])
     }
 

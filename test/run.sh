@@ -21,3 +21,21 @@ expect_text() {
 expect_exit 0 "$PROGRAM" --help
 expect_text out usage
 expect_exit 2 "$PROGRAM"
+
+# The example in README.md.
+expect_exit 1 "$PROGRAM" "$(dirname "$0")/../example" site
+expect_text out 'Wrote 19 pages for 1 recipe.'
+expect_text err 'withheld one 10-inch round pan: large eggs'
+expect_text site/chocolate-cake.8in-square.metric.html '<b>125 g</b> flour'
+expect_text site/chocolate-cake.serves-24.metric.html 'Heat the oven to 175°C (350°F).'
+
+# Every link leads to a page.
+for name in $(cat site/*.html | sed -n 's|.*href="\./\([^"]*\)".*|\1|p' | sort -u); do
+  [ -f "site/$name" ] || { echo "a link to $name is broken"; exit 1; }
+done
+
+# A symbolic link in a page's place isn't followed.
+mv site/index.html mine.html
+ln -s ../mine.html site/index.html
+expect_exit 3 "$PROGRAM" "$(dirname "$0")/../example" site
+expect_text err 'index.html is in the way'

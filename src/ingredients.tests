@@ -12,6 +12,7 @@ test "reads a name, a note and an amount" {
   expect eggs.note == "beaten, then strained"
   expect parsed("1 cup of 2% milk").name.one == "2% milk"
   expect parsed(`2 cans of tomatoes, {=14 oz} each`).note == "14 oz each"
+  expect parsed("1 cup V8 juice").name.one == "V8 juice"
   expect parsed("1/2 lemon").name.many == "lemons"
   expect parsed("salt, to taste").amount is none
 }

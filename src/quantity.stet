@@ -77,12 +77,16 @@ pub fn Quantity.as_kind(self, kind: Kind, grams_per_cup: Ratio?) -> Ratio? {
 // Returns the first quantity anywhere in a text that `accepts` picks, as it's written there.
 // `accepts` is given its kind and the text after it.
 pub fn find(text: Str, accepts: fn(Kind, Str) -> Bool) -> Str? {
-  var is_in_number = false
+  var is_in_number = false, is_after_letter = false
   for (at, c) in unicode.char_indices(text) {
     if not is_in_number and parse_start(text[at..]) is some((quantity, rest)) {
-      if accepts(quantity.kind, rest) { return text[at..text.size - rest.size].trim() }
+      is_in_name = is_after_letter and quantity.kind == :count  // As in "V8 juice".
+      if not is_in_name and accepts(quantity.kind, rest) {
+        return text[at..text.size - rest.size].trim()
+      }
     }
 
+    is_after_letter = unicode.is_letter(c)
     is_in_number = c.is_digit() or (is_in_number and c is '.' | '/')
   }
 

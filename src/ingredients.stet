@@ -18,6 +18,10 @@ pub fn parse(line: Int, text: Str, handling_for: fn(Name) -> Handling) -> Ingred
   var amount: Quantity? = none, rest = text
   if quantity.parse_start(text) is some((found, after)) {
     if found.amount.is_zero() { fail Problem { message: "an amount can't be 0" } }
+    if found.kind == :count and after.cut(' ').0.trim_suffix(".") is "c" | "C" | "t" | "T" {
+      fail Problem { message: "write the unit as cup, tbsp or tsp" }
+    }
+
     amount = found
     rest = after.trim_prefix("of ")
   }

@@ -33,6 +33,12 @@ test "refuses a line that would be wrong in another size" {
   expect parsed(text) fails Problem { .. }
 }
 
+test "a unit of one letter isn't taken for something that's counted" {
+  expect parsed(each("2 c flour", "1 T. sugar", "1 t salt")) fails Problem { .. }
+  expect parsed("2 T-bone steaks").is_counted()
+  expect not parsed("2 dl milk").is_counted()
+}
+
 test "a name finds an ingredient exactly, or else by its ending" {
   index = Index([
     parsed("1 cup sugar"),

@@ -14,6 +14,9 @@ pub table Unit | kind: Kind | top: Int   | bottom: Int | spellings: Str {
   cup          | :volume    | 240        | 1           | "cup cups"
   pint         | :volume    | 480        | 1           | "pint pints"
   quart        | :volume    | 960        | 1           | "quart quarts"
+  gallon       | :volume    | 3840       | 1           | "gal gallon gallons"
+  centiliter   | :volume    | 10         | 1           | "cl"
+  deciliter    | :volume    | 100        | 1           | "dl"
   milliliter   | :volume    | 1          | 1           | "ml milliliter milliliters millilitre millilitres"
   liter        | :volume    | 1000       | 1           | "l liter liters litre litres"
   gram         | :weight    | 1          | 1           | "g gram grams"

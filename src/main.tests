@@ -1,5 +1,7 @@
 // These tests run the real main on a simulated machine.
-import server/scenarios { CommandResult, check_concurrent, read_file, run_command, write_file }
+import server/scenarios {
+  CommandResult, check_concurrent, read_file, run_command, set_disk_fault, write_file,
+}
 import ./samples { recipe }
 
 const cake = recipe("serves: 4; sizes: 2 servings, 8 servings", "2 eggs; 1 cup milk")
@@ -68,6 +70,16 @@ test "her own index stops the run before anything is written" with scenarios {
     expect run_command("in site").exit_code == 3
     expect read_file("site/index.html") == "My blog"
     expect read_file("site/cake.serves-4.cups.html") is none
+  })
+}
+
+test "a full disk is reported, and the next run finishes the site" with scenarios {
+  with_tool(() => {
+    set_disk_fault(:full)
+    result = run_command("in site")
+    expect result.exit_code == 3 and result.stderr.contains("the site is incomplete")
+    set_disk_fault(:ok)
+    expect run_command("in site") == CommandResult { stdout: "Wrote 7 pages for 1 recipe.\n" }
   })
 }
 

@@ -1,0 +1,38 @@
+#!/usr/bin/env python3
+"""Runs $PROGRAM on recipes that are far larger, deeper and odder than a blog's."""
+import os
+import subprocess
+import time
+from pathlib import Path
+
+
+def recipe(header, ingredients, steps=None):
+    steps = steps or [f"Add {{{line}}}." for line in ingredients]
+    return "\n".join(["title: Big", "tolerance: 5%", *header, "ingredients:", *ingredients, "steps:", *steps])
+
+
+def run(case, files, exit_code, expected):
+    os.mkdir(case)
+    for name, text in files.items():
+        Path(case, f"{name}.recipe").write_text(text)
+    start = time.monotonic()
+    result = subprocess.run([os.environ["PROGRAM"], case, f"{case}-site"], capture_output=True, encoding="utf-8")
+    print(f"{case}: {time.monotonic() - start:.1f} s")
+    output = result.stdout + result.stderr
+    assert result.returncode == exit_code and expected in output, output[:1000]
+
+
+SIZES = ["serves: 12", "sizes: 7 servings, 30 servings"]
+run("wide", {"a": recipe(SIZES, [f"{100 + n} g spice{n}" for n in range(5000)])}, 0, "10 pages")
+run("split", {"a": recipe(SIZES, ["5000 cups flour"], ["Add {1 cup flour}."] * 5000)}, 0, "10 pages")
+run("counts", {"a": recipe(SIZES, [f"{20 + n} nut{n}" for n in range(200)])}, 0, "10 pages")
+
+# Each layer uses the next two, so there are far too many paths to follow one at a time.
+layers = {f"r{n}": recipe([], [f"1/2 batch r{n + 1}", f"1/2 batch r{n + 2}", "300 g sugar"]) for n in range(500)}
+ends = {name: recipe([], ["300 g sugar"]) for name in ["r500", "r501"]}
+run("deep", {"a": recipe(SIZES, ["1 batch r0"]), **layers, **ends}, 0, "10 pages")
+
+huge = "9" * 4000
+run("huge", {"a": recipe(SIZES, [f"{huge} eggs"])}, 1, "more than any kitchen can measure")
+run("tiny", {"a": recipe(SIZES, [f"1/{huge} tsp salt"])}, 1, "salt")
+run("wordy", {"a": recipe(SIZES, ["12 eggs"], ["Beat {eggs}" + " for 2 minutes" * 50_000])}, 0, "10 pages")

@@ -8,8 +8,8 @@ SPEC.md is a short brief. These are the readings that the program takes.
   since that's what keeps the ingredients in proportion. `nudge: 0%` turns nudging off.
 - **If a size fails in just one measuring system, is all of it withheld?** Yes, since the brief says
   "that size". She can list fewer `systems`.
-- **How large is a cup?** 240 ml, with a 15 ml tablespoon and a 5 ml teaspoon, in every system. Pints
-  and quarts are the US ones: 2 and 4 cups.
+- **How large is a cup?** 240 ml, with a 15 ml tablespoon and a 5 ml teaspoon, in every system. Pints,
+  quarts and gallons are the US ones: 2, 4 and 16 cups.
 
 ## Rules that must always hold
 1. The portions in the steps add up exactly to the ingredient list, and the ingredient lists add up
@@ -20,3 +20,26 @@ SPEC.md is a short brief. These are the readings that the program takes.
 4. Nobody is asked for part of an egg, or for a measure that kitchens don't own.
 5. A batch is never nudged further than I allow, and it's the same batch in every system.
 6. A file that the command didn't write is never replaced or removed.
+
+## Other rules
+- The tolerance applies to each step's portion, so each step gets whole eggs too. A list's amount is
+  the sum of its portions, which may mix measures, as in "32 g + 1 tbsp".
+- The smallest measures are ⅛ tsp, 1 g, 5 ml and ⅛ oz. A portion of over a billion of them is withheld.
+- Within the tolerance, an easy measure is preferred to an awkward one that's a little closer.
+- A batch of exactly one keeps every amount that the system can measure exactly.
+- A volume under 3 tbsp is spooned where that's close enough, and one that weighs under 5 g is never
+  weighed. A weight that cups or ounces can't show falls back to grams.
+- The nudge goes to the batch whose counted things are nearest to whole. It's never used when they're
+  whole already, or for things that can be cut.
+- A recipe's settings come before kitchen.txt's, but a tolerance that names an ingredient comes before
+  any that doesn't. Settings need an ingredient's whole name, so almond flour never gets flour's weight.
+- A smaller recipe keeps its own tolerances and cup weights, and takes the nudge and the systems of
+  the recipe that uses it. If it's needed twice it's made once, and steps use shares of it, such as ⅓.
+- Pans are compared by area alone, so the batter keeps its depth. A size in servings gets more or
+  fewer of the recipe's pans if that comes out even, and otherwise wider or narrower ones.
+- The number of servings on a page is that of the nudged batch, to the nearest one.
+- A converted temperature is shown beside hers. An oven's setting goes to the nearest 5 degrees, and any
+  other to the nearest one.
+- The index names each withheld size and its ingredients. A withheld size has no pages.
+- The command knows its own page by the last line, which has the page's name. If another file has a name
+  that it needs, it changes nothing and exits with 3.

@@ -1,3 +1,86 @@
 # recipe-pages
 
-Writes each recipe as a web page in several batch sizes and measuring systems.
+Writes each recipe as a web page in every batch size and measuring system that you ask for. It scales
+by servings or by pan area, nudges the batch to suit whole eggs, rounds to measures that kitchens own,
+fills the amounts into your steps, and adds a shopping list that takes in the frosting too.
+
+    stet build
+    tmp/main example tmp/site    # the folder of recipes, then the folder for the pages
+
+Then open tmp/site/index.html. The example withholds two of its sizes on purpose, with lines such as:
+
+    recipe-pages: chocolate-cake.recipe: withheld one 10-inch round pan: large eggs (chocolate-cake.recipe:13): a step needs about 2.47, and no whole number is within 5% of that
+
+It exits with 0 if it wrote every size, 1 if it withheld some and wrote the rest, 2 if it couldn't read
+the recipes or they have a mistake (it then writes nothing), and 3 if it couldn't write the site. Each run
+removes its own pages that are out of date, so give each folder of recipes its own site folder.
+
+## Writing a recipe
+Save it as NAME.recipe, with one ingredient or step on each line. A line that starts with # is a comment.
+
+    title: Scones
+    serves: 8
+    pan: 8 in square
+    sizes: 16 servings, 9 x 13 in
+    tolerance: 5%
+    cup of flour: 125 g
+
+    ingredients:
+    2 cups + 2 tbsp flour
+    2 eggs, beaten
+    1/2 cup cream
+    salt, to taste
+
+    steps:
+    Heat the oven to {400°F}, and dust {pan} with {2 tbsp flour}.
+    Mix {rest of the flour}, {eggs}, {cream} and salt.
+    Cut into {servings} pieces, and bake for 15 minutes.
+
+| In a step | Stands for |
+|-|-|
+| `{flour}` | all of it. The last words of a name will do, if only one ingredient ends that way |
+| `{2 tbsp flour}`, `{1 egg}`, `{1/3 of the flour}`, `{half of the flour}` | a portion |
+| `{rest of the flour}` | whatever the other steps leave |
+| `{pan}`, `{servings}` | this size's pans or servings |
+| `{350°F}`, `{180°C}` | a temperature, which is converted to the reader's degrees |
+| `{=2 tbsp}` | an amount that's the same in every size, such as the dough for one cookie |
+
+The steps have to use each ingredient exactly. An amount such as "2 tbsp" outside braces is refused,
+since it wouldn't be scaled. All else, including times and numbers in words, is copied as you wrote it.
+
+- **Units** are tsp, tbsp, fl oz, cup, pint, quart, gallon, ml, cl, dl, l, g, kg, oz and lb. A number with
+  no unit counts things. If a plural comes out wrong, give both forms: `2 goose | geese`.
+- **Pans** look like `9 in round`, `20 cm square`, `9 x 13 in` and, for two layers, `2 x 9 in round`.
+- **A smaller recipe** has its own file. The ingredient `1 batch fudge frosting` uses
+  fudge-frosting.recipe, which is scaled with the cake and shown on its pages. It has pages of its own
+  only if it gives `serves` or `pan`.
+
+These settings go at the top of a recipe, or in the folder's kitchen.txt for all of them:
+
+| Setting | Meaning |
+|-|-|
+| `tolerance: 5%` | how far an amount may be rounded. It has no default |
+| `tolerance for salt: 25%` | the same for one ingredient. The smallest spoon is ⅛ tsp, so small amounts often need this |
+| `nudge: 10%` | how far the whole batch may move to suit whole eggs. This is the default |
+| `systems: cups, metric, ounces` | which pages to write. This is the default |
+| `cup of flour: 125 g` | your cup weight. Without one, a volume stays a volume and a weight stays a weight |
+| `can be cut: lemon, onion` | things that may be used in quarters |
+
+## What's proved, and what's tested
+Proved:
+- Every portion is within its ingredient's tolerance of the exact amount that was worked out for it,
+  and is never rounded away to nothing.
+- Adding portions up for a list loses and adds nothing, and nor does breaking an amount into cups and
+  spoons, or pounds and ounces.
+- A batch is never nudged past your limit.
+- Filling in a step leaves your own words as they are, times included, and writes a temperature the
+  same way whatever the batch. A converted temperature is within 2½ degrees of yours.
+- A file in the site is removed or saved over only after it's been recognized as the command's own page.
+
+Only tested:
+- Reading recipes, working out the exact amounts, picking the portions that go into each list, choosing
+  the nudge and the easiest measures, writing the HTML, and recognizing the command's own pages.
+- The whole path: test/read_back.py writes 400 random cakes, reads their pages back, and checks the sums,
+  the tolerances, the measures, the times and the temperatures with its own arithmetic.
+
+Checked on every run: that your steps use exactly what your ingredient list gives.

@@ -72,17 +72,10 @@ fn lowest(exact: Ratio, tolerance: Percent) -> Ticks? {
   prove every ticks in 0..=max_ticks {
     (number.value() <= ticks * divisor.value())
       == (found.quotient.value() + min(found.remainder.value(), 1) <= ticks)
-  } by {
-    at_least_quotient(ticks, number.value(), divisor.value())
   }
 
   below = try as_ticks(found.quotient)
   if found.remainder.is_zero() { below } else { Ticks.of(below + 1) }
-}
-
-proof fn at_least_quotient(q: Int, n: Int, divisor: Int) {
-  require 0 <= n, 0 < divisor
-  claim (n <= q * divisor) == (n / divisor + min(n % divisor, 1) <= q)
 }
 
 // Returns the most ticks that aren't too many.
@@ -96,8 +89,6 @@ fn highest(exact: Ratio, tolerance: Percent) -> Ticks {
   found = number.div_rem(divisor) else panic("a fraction's bottom isn't 0")
   prove every ticks in 0..=max_ticks {
     (ticks * divisor.value() <= number.value()) == (ticks <= found.quotient.value())
-  } by {
-    big.at_most_quotient(ticks, number.value(), divisor.value())
   }
 
   as_ticks(found.quotient) else max_ticks

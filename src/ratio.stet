@@ -87,6 +87,10 @@ const glyphs: List<(Text, Int, Int)> = [
   ("⅔", 2, 3),
   ("¼", 1, 4),
   ("¾", 3, 4),
+  ("⅕", 1, 5),
+  ("⅖", 2, 5),
+  ("⅗", 3, 5),
+  ("⅘", 4, 5),
   ("⅙", 1, 6),
   ("⅚", 5, 6),
   ("⅛", 1, 8),

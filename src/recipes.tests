@@ -26,6 +26,11 @@ test "reads a recipe" {
   expect recipe.nudge == 1000 and recipe.systems.size == 3
 }
 
+test "amounts that were pasted from a web page are still amounts" {
+  pasted = each("300\u{a0}g", "600\u{2044}2 g", "299⅕\u{202f}g + ⅘ g")
+  expect parse(scones.replace("300 g", pasted), Settings {}).portions[0] == [Ratio(280), Ratio(20)]
+}
+
 test "the kitchen fills in what the recipe doesn't say" {
   kitchen = settings.parse("tolerance: 1%\nnudge: 2%\nsystems: metric")
   recipe = parse(scones, kitchen)

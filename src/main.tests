@@ -89,3 +89,44 @@ test "two runs at once act as if one ran after the other" with scenarios {
     check_concurrent("in site", "other site")
   })
 }
+
+// Cookies for 12, with flour on line 6 and more ingredients from line 7.
+fn cookies(ingredients: Str, steps: Str) -> Text {
+  "title: Cookies\nserves: 12\nsizes: 6 servings, 24 servings\ntolerance: 5%\ningredients:\n2 cups flour\n{ingredients}steps:\n{steps}\n"
+}
+
+test "a heaping spoon is refused in her own words, and nothing is written" with scenarios {
+  (text, line, words) = each(
+    (cookies("1 heaping tbsp cocoa\n", `Mix {flour} and {cocoa}.`), 7, "1 heaping tbsp"),
+    (
+      cookies("1 Firmly Packed cup brown sugar\n", `Mix {flour} and {brown sugar}.`),
+      7,
+      "1 Firmly Packed cup",
+    ),
+    (cookies("", `Mix {flour} with 2 scant teaspoons water.`), 8, "2 scant teaspoons"),
+  )
+  scenarios.run(main, autostart: false, files: [("in/a.recipe", text)], () => {
+    result = run_command("in site")
+    expect result.exit_code == 2 and result.stdout == ""
+    expect result.stderr.starts_with("recipe-pages: a.recipe:{line}: \"{words}\" ")
+    expect result.stderr.contains("1 tbsp cocoa, heaping")
+    expect read_file("site/index.html") is none
+  })
+}
+
+test "those words may follow the unit, or be marked as the same in every size" with scenarios {
+  text = cookies(
+    "1 cup packed brown sugar\n2 tbsp cocoa, heaping\n12 peanut butter cups\n",
+    `Mix {flour}, {brown sugar} and {cocoa}.`
+      + "\n"
+      + `Wrap {=1 heaping tbsp} of dough around each of {peanut butter cups}.`,
+  )
+  scenarios.run(main, autostart: false, files: [("in/a.recipe", text)], () => {
+    expect run_command("in site") == CommandResult { stdout: "Wrote 10 pages for 1 recipe.\n" }
+    page = "site/a.serves-24.cups.html"
+    expect has_text(page, "<b>2 cups</b> packed brown sugar")
+    expect has_text(page, "<b>¼ cup</b> cocoa</span>, heaping")
+    expect has_text(page, "<b>24</b> peanut butter cups")
+    expect has_text(page, "Wrap 1 heaping tbsp of dough")
+  })
+}

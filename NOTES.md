@@ -10,6 +10,10 @@ SPEC.md is a short brief. These are the readings that the program takes.
   "that size". She can list fewer `systems`.
 - **How large is a cup?** 240 ml, with a 15 ml tablespoon and a 5 ml teaspoon, in every system. Pints,
   quarts and gallons are the US ones: 2, 4 and 16 cups.
+- **Is "1 slightly rounded tsp" refused?** No. Only her listed words may stand between the number and
+  the unit, or "12 rounded paper cups" would be refused too. So it's still counted, like "1 big tsp".
+- **Is "{servings} heaping tbsp" refused?** Yes. It's a number on the page, and it isn't marked as the
+  same in every size. A title isn't checked, since it's never scaled and can't have marks.
 
 ## Rules that must always hold
 1. The portions in the steps add up exactly to the ingredient list, and the ingredient lists add up
@@ -20,12 +24,17 @@ SPEC.md is a short brief. These are the readings that the program takes.
 4. Nobody is asked for part of an egg, or for a measure that kitchens don't own.
 5. A batch is never nudged further than I allow, and it's the same batch in every system.
 6. A file that the command didn't write is never replaced or removed.
+7. An amount with "heaping", or another of README.md's words, between its number and its unit is never
+   published, unless I've marked it as the same in every size.
 
 ## Other rules
 - The tolerance applies to each step's portion, so each step gets whole eggs too. A list's amount is
   the sum of its portions, which may mix measures, as in "32 g + 1 tbsp".
 - The smallest measures are ⅛ tsp, 1 g, 5 ml and ⅛ oz. A portion of over a billion of them is withheld.
 - Within the tolerance, an easy measure is preferred to an awkward one that's a little closer.
+- A heaped amount is also refused with several of the words, with hyphens or parentheses around them, or
+  with c, t or T as its unit. It's only marked if its number is inside `{=...}`. "1 generous batch" is
+  refused as an ingredient, but a step may say "fry in 2 generous batches".
 - A batch of exactly one keeps every amount that the system can measure exactly.
 - A volume under 3 tbsp is spooned where that's close enough, and one that weighs under 5 g is never
   weighed. A weight that cups or ounces can't show falls back to grams.

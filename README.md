@@ -50,6 +50,11 @@ since it wouldn't be scaled. All else, including times and numbers in words, is 
 
 - **Units** are tsp, tbsp, fl oz, cup, pint, quart, gallon, ml, cl, dl, l, g, kg, oz and lb. A number with
   no unit counts things. If a plural comes out wrong, give both forms: `2 goose | geese`.
+- **A heaping spoon** can't be scaled, since nobody can say how much a heap is. These words are refused
+  between a number and a unit, in an ingredient's line or in a step: heaping, heaped, scant, level,
+  rounded, generous and packed, in any case, alone or after firmly, lightly, loosely or tightly. No others
+  are recognized, so `1 big tbsp cocoa` counts things. Write `1 tbsp cocoa, heaping` or
+  `1 cup packed brown sugar`, or `{=1 heaping tbsp}` if it's the same in every size.
 - **Pans** look like `9 in round`, `20 cm square`, `9 x 13 in` and, for two layers, `2 x 9 in round`.
 - **A smaller recipe** has its own file. The ingredient `1 batch fudge frosting` uses
   fudge-frosting.recipe, which is scaled with the cake and shown on its pages. It has pages of its own
@@ -78,8 +83,9 @@ Proved:
 - A file in the site is removed or saved over only after it's been recognized as the command's own page.
 
 Only tested:
-- Reading recipes, working out the exact amounts, picking the portions that go into each list, choosing
-  the nudge and the easiest measures, writing the HTML, and recognizing the command's own pages.
+- Reading recipes, refusing heaping spoons, working out the exact amounts, picking the portions that go
+  into each list, choosing the nudge and the easiest measures, writing the HTML, and recognizing the
+  command's own pages.
 - The whole path: test/read_back.py writes 400 random cakes, reads their pages back, and checks the sums,
   the tolerances, the measures, the times and the temperatures with its own arithmetic.
 

@@ -1,4 +1,5 @@
 // A recipe's ingredient list, and how its steps share each ingredient out.
+import ./heaps
 import ./marks { Use }
 import ./mistakes { Mistake, Problem }
 import ./names { Name }
@@ -15,10 +16,12 @@ pub fn Ingredient.stays_whole(self) -> Bool { @is_counted() and not @handling.ca
 
 // Reads a line such as "3 eggs, beaten".
 pub fn parse(line: Int, text: Str, handling_for: fn(Name) -> Handling) -> Ingredient {
+  heaps.refuse(text, _ => true)
+
   var amount: Quantity? = none, rest = text
   if quantity.parse_start(text) is some((found, after)) {
     if found.amount.is_zero() { fail Problem { message: "an amount can't be 0" } }
-    if found.kind == :count and after.cut(' ').0.trim_suffix(".") is "c" | "C" | "t" | "T" {
+    if found.kind == :count and quantity.is_one_letter_unit(after.cut(' ').0.trim_suffix(".")) {
       fail Problem { message: "write the unit as cup, tbsp or tsp" }
     }
 

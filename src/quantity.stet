@@ -39,6 +39,9 @@ pub fn parse_unit(text: Str) -> (Unit, Str)? {
   (try Unit.all.first_where(unit => unit.spellings.words().has(word)), rest)
 }
 
+// These aren't read as units, since t and T differ only in case, and C may be Celsius.
+pub fn is_one_letter_unit(word: Str) -> Bool { word is "c" | "C" | "t" | "T" }
+
 fn first_word(text: Str) -> (Text, Str) {
   (word, rest) = unicode.split_prefix_where(text, c => unicode.is_letter(c))
   (word.lower_ascii(), rest.trim_prefix(".").trim_start())

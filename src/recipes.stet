@@ -1,5 +1,6 @@
 // Reads a .recipe file: its settings, then "ingredients:", then "steps:".
 import unicode
+import ./heaps
 import ./ingredients { Index, Ingredient }
 import ./marks { Mark, Use }
 import ./mistakes { Line, Mistake, Problem }
@@ -154,6 +155,7 @@ fn parse_steps(
   index = Index(list)
   var uses = List.filled(list.size, List<Use>())
   steps = lines.map(line => mistakes.on_line(line.number, () => {
+    heaps.refuse(line.text, kind => kind != :batch)  // "In 2 generous batches" isn't an amount.
     marks.parse(line.text).map(mark => to_piece(mark, header, list, index, edit uses))
   }))
 

@@ -105,7 +105,8 @@ fn Heaped.written(self) -> Text {
 
 test "a heaped amount is refused wherever it stands, unless it's marked" (heaped: Heaped) {
   amount = heaped.written()
-  fits_name = not amount.has(',')  // A name ends at its line's first comma, even in braces.
+  quoted = amount.trim_suffix(".")  // The dot may be the end of her sentence.
+  fits_name = not amount.has(',')   // A name ends at its line's first comma, even in braces.
   for (line, before, after, can_be_marked) in [
     (10, "salt, to taste", "@ salt", fits_name),
     (10, "salt, to taste", "salt (@)", fits_name),
@@ -119,7 +120,7 @@ test "a heaped amount is refused wherever it stands, unless it's marked" (heaped
     (14, "20 g flour", "@ flour", false),
   ] {
     text = scones.replace(before, after)
-    expect first_mistake(text.replace("@", amount)).starts_with("{line}: \"{amount}\" ")
+    expect first_mistake(text.replace("@", amount)).starts_with("{line}: \"{quoted}\" ")
     if can_be_marked {
       expect first_mistake(text.replace("@", "\{={amount}}")) == "none"
     }

@@ -35,4 +35,5 @@ run("deep", {"a": recipe(SIZES, ["1 batch r0"]), **layers, **ends}, 0, "10 pages
 huge = "9" * 4000
 run("huge", {"a": recipe(SIZES, [f"{huge} eggs"])}, 1, "more than any kitchen can measure")
 run("tiny", {"a": recipe(SIZES, [f"1/{huge} tsp salt"])}, 1, "salt")
+run("heaped", {"a": recipe(SIZES, ["12 eggs"], ["Beat {eggs}" + " 2 level" * 50_000 + " scant" * 50_000 + " cups"])}, 2, '"2 level scant')
 run("wordy", {"a": recipe(SIZES, ["12 eggs"], ["Beat {eggs}" + " for 2 minutes" * 50_000])}, 0, "10 pages")

@@ -130,3 +130,62 @@ test "those words may follow the unit, or be marked as the same in every size" w
     expect has_text(page, "Wrap 1 heaping tbsp of dough")
   })
 }
+
+// Runs the command on a cake and its buttercream, which both have salt.
+fn with_salted_cake(size: Str, flavors: Str, marks: Str, look: fn(CommandResult)) {
+  salted = """
+    title: Cake
+    serves: 12
+    sizes: {size}
+    tolerance: 5%
+    ingredients:
+    3 cups flour
+    1/2 tsp salt
+    3 eggs
+    1 batch buttercream
+    steps:
+    Mix \{flour}, \{salt} and \{eggs}.
+    Bake at \{350°F} for 30 minutes, and spread with \{buttercream}.
+    """
+  buttercream = """
+    title: Buttercream
+    tolerance: 5%
+    ingredients:
+    3 cups powdered sugar
+    {flavors}
+    steps:
+    Beat \{powdered sugar}{marks}.
+    """
+  scenarios.run(
+    main,
+    autostart: false,
+    files: [("in/cake.recipe", salted), ("in/buttercream.recipe", buttercream)],
+    () => look(run_command("in site")),
+  )
+}
+
+test "the index names salt once, and the terminal gives both of its lines" with scenarios {
+  with_salted_cake("4 servings", "1/4 tsp salt", ` and {salt}`, result => {
+    expect result.exit_code == 1 and result.stdout == "Wrote 4 pages for 1 recipe.\n"
+    expect result.stderr.contains("salt (buttercream.recipe:5)")
+    expect result.stderr.contains("salt (cake.recipe:7)")
+    expect index_has("Not for 4 servings: the salt can't be measured closely enough.")
+  })
+}
+
+test "the index lists three names with a comma" with scenarios {
+  with_salted_cake(
+    "2 servings",
+    "1 tsp vanilla\n3/8 tsp salt",
+    `, {vanilla} and {salt}`,
+    result => {
+      expect result.exit_code == 1 and result.stdout == "Wrote 4 pages for 1 recipe.\n"
+      expect result.stderr.lines().size == 4 and result.stderr.contains("salt (cake.recipe:7)")
+      expect index_has(
+        "Not for 2 servings: the vanilla, salt and eggs can't be measured closely enough."
+      )
+    },
+  )
+}
+
+fn index_has(sentence: Str) -> Bool { has_text("site/index.html", ">{sentence}<") }

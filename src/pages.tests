@@ -25,3 +25,73 @@ test "her words and file names can't become markup" {
   expect html.contains("<b>1 cup</b> &lt;i&gt;M&amp;Ms")
   expect html.contains(`href="./a%20%22b%23.serves-1.metric.html"`)
 }
+
+// A cake for 10 that's made of smaller recipes, each of which has one of these ingredients.
+fn site_of_parts(settings: Str, ingredients: [Str]) -> Site {
+  var files = List<(Text, Text)>(), lines: List<Text> = ["10 cups flour"]
+  for at, ingredient in ingredients {
+    text = recipe("", ingredient).replace(" | geese}", "}")  // A mark takes one form of a name.
+    files.push(("part{at}.recipe", text))
+    lines.push("1 batch part{at}")
+  }
+
+  files.push(("cake.recipe", recipe("serves: 10; {settings}", lines.join("; "))))
+  build(cookbook.read("tolerance: 5%\ntolerance for salt: 25%\ntolerance for egg: 6%", files))
+}
+
+fn text_between(html: Str, before: Str, after: Str) -> Text {
+  (html.cut_text(before).1 else "").cut_text(after).0
+}
+
+// Lines with the same `item` are one item on the shopping list.
+table Listed | line: Str           | shown: Str  | item: Int {
+  salt       | "1/8 tsp salt"      | "salt"      | 0
+  loud_salt  | "1/8 tsp SALT"      | "SALT"      | 0
+  sea_salt   | "1/8 tsp sea salt"  | "sea salt"  | 1
+  wide_salt  | "1/8 tsp Sea  salt" | "Sea  salt" | 1
+  egg        | "1 egg"             | "eggs"      | 2
+  eggs       | "3 Eggs"            | "Eggs"      | 2
+  egg_grams  | "1 g egg"           | "egg"       | 3
+  eggs_grams | "1 g eggs"          | "eggs"      | 4
+  geese      | "1 goose | geese"   | "geese"     | 5
+  gooses     | "1 goose"           | "gooses"    | 5
+  milk       | "2 cups milk"       | "milk"      | 6
+}
+
+type Listing = List<Listed> where it.size <= 8
+
+test "the index names all that's to blame, once each, in the terminal's order" (list: Listing) {
+  site = site_of_parts("sizes: 5 servings; nudge: 0%", list.map(listed => listed.line))
+  blamed = list.filter(listed => listed != :milk)  // Only the milk can be halved.
+  expect site.withheld.map(line => text_between(line, "servings: ", " ("))
+    == blamed.map(listed => Text(listed.shown))
+
+  var expected = List<Text>()
+  for at, listed in blamed {
+    is_new = not blamed[..at].any(earlier => earlier.item == listed.item)
+    reads_the_same = expected.any(name => name.equals_no_case_ascii(listed.shown))
+    if is_new and not reads_the_same { expected.push(listed.shown) }
+  }
+
+  named = text_between(site.pages[site.pages.size - 1].html, "servings: the ", " can")
+  expect named.replace(" and ", ", ") == expected.join(", ")
+  expect named.count(" and ") == Int(expected.size > 1)
+  if named.cut_text(" and ").1 is some(last) { expect expected.last() == last }
+}
+
+fn nudged_for(ingredients: Str) -> Text {
+  site = site_of_parts("sizes: 7 servings; systems: cups", ingredients.split_text("; "))
+  text_between(site.pages[1].html, "to suit whole ", ".")
+}
+
+test nudged_for {
+  "3 eggs; 3 Eggs"                                    => "eggs"
+  "3 eggs; 30 almonds; 3 lemons"                      => "eggs and lemons"
+  "3 Lemons; 3 eggs; 6 lemons; 3 bay leaves; 3 limes" => "Lemons, eggs, bay leaves and limes"
+  "3 goose | geese; 3 gooses"                         => "geese"
+}
+
+test "the note on rounding doesn't name an ingredient twice either" {
+  site = site_of_parts("systems: cups", ["1 tsp Salt", "2 eggs", "1 tsp salt", "1 Egg"])
+  expect text_between(site.pages[0].html, "at most 5% (", ")") == "Salt 25%, eggs 6%"
+}

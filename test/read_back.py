@@ -128,6 +128,17 @@ def write_cake(rng, name):
     return [(icing, batches), (cake, 1)], tolerances, limits
 
 
+def check_index(html, reasons):
+    """Each withheld size has a sentence that names what the terminal blamed for it, once each."""
+    blamed = {}
+    for cake, size, ingredient in reasons:
+        blamed.setdefault((cake, size), []).append(ingredient)
+    sentences = re.findall(r"Not for .*?: the (.*?) can", html)
+    for ingredients, sentence in zip(blamed.values(), sentences, strict=True):
+        *others, last = dict.fromkeys(ingredients)
+        assert sentence == (f"{', '.join(others)} and {last}" if others else last), sentence
+
+
 def main():
     rng = random.Random(2027)
     os.mkdir("in")
@@ -138,6 +149,7 @@ def main():
     assert run.returncode == 1, run.stderr
     reasons = re.findall(r"(cake\d+)\.recipe: withheld (.*?): (\w+) \(", run.stderr)
     assert all(ingredient in AMOUNTS for _, _, ingredient in reasons)
+    check_index(Path("site/index.html").read_text(encoding="utf-8"), reasons)
     reported = Counter(name for name, _ in {(name, size) for name, size, _ in reasons})
 
     made = 0

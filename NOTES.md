@@ -14,6 +14,8 @@ SPEC.md is a short brief. These are the readings that the program takes.
   the unit, or "12 rounded paper cups" would be refused too. So it's still counted, like "1 big tsp".
 - **Is "{servings} heaping tbsp" refused?** Yes. It's a number on the page, and it isn't marked as the
   same in every size. A title isn't checked, since it's never scaled and can't have marks.
+- **If "3 eggs" and "100 g eggs" are both to blame, are they named twice?** No. The shopping list keeps
+  them apart, but the index never repeats a name that reads the same. With "100 g egg" it names both.
 
 ## Rules that must always hold
 1. The portions in the steps add up exactly to the ingredient list, and the ingredient lists add up
@@ -26,6 +28,7 @@ SPEC.md is a short brief. These are the readings that the program takes.
 6. A file that the command didn't write is never replaced or removed.
 7. An amount with "heaping", or another of README.md's words, between its number and its unit is never
    published, unless I've marked it as the same in every size.
+8. For a withheld size, the index names every ingredient that's to blame, and each only once.
 
 ## Other rules
 - The tolerance applies to each step's portion, so each step gets whole eggs too. A list's amount is
@@ -49,6 +52,9 @@ SPEC.md is a short brief. These are the readings that the program takes.
 - The number of servings on a page is that of the nudged batch, to the nearest one.
 - A converted temperature is shown beside hers. An oven's setting goes to the nearest 5 degrees, and any
   other to the nearest one.
-- The index names each withheld size and its ingredients. A withheld size has no pages.
+- A withheld size has no pages. The terminal has a line for each recipe's ingredient that's to blame, and
+  the index names each where it first comes there, as in "salt and eggs" or "vanilla, salt and eggs".
+  Names are the same if the shopping list takes them as one item. The nudge's remark joins names that way too.
+- The note on rounding names an ingredient once for each looser tolerance that it has.
 - The command knows its own page by the last line, which has the page's name. If another file has a name
   that it needs, it changes nothing and exits with 3.

@@ -86,6 +86,7 @@ Only tested:
 - Reading recipes, refusing heaping spoons, working out the exact amounts, picking the portions that go
   into each list, choosing the nudge and the easiest measures, writing the HTML, and recognizing the
   command's own pages.
+- That the index names every ingredient that's to blame for a withheld size, and each only once.
 - The whole path: test/read_back.py writes 400 random cakes, reads their pages back, and checks the sums,
   the tolerances, the measures, the times and the temperatures with its own arithmetic.
 

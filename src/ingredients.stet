@@ -14,6 +14,10 @@ pub fn Ingredient.is_counted(self) -> Bool { @amount is some(amount) and amount.
 
 pub fn Ingredient.stays_whole(self) -> Bool { @is_counted() and not @handling.can_be_cut }
 
+// Ingredients with the same key are one item on the shopping list. Things that are counted stay
+// apart from the same thing by weight.
+pub fn Ingredient.key(self) -> (Text, Bool) { (names.key(@name.one), @is_counted()) }
+
 // Reads a line such as "3 eggs, beaten".
 pub fn parse(line: Int, text: Str, handling_for: fn(Name) -> Handling) -> Ingredient {
   heaps.refuse(text, _ => true)

@@ -78,7 +78,7 @@ fn index_entry(dish: Dish, shown: [BatchSize], withheld: [Withheld]) -> Html {
   links = shown.map(size => link(page_name(dish, size, system), size.written(system.length)))
   var notes = List<Html>()
   for failure in withheld {
-    names = failure.reasons.map(reason => reason.ingredient).join(" and ")
+    names = wording.name_each_once(failure.reasons.map(reason => reason.ingredient))
     size = failure.size.written(system.length)
     notes.push(
       "<p class=\"withheld\">Not for {size}: the {names} can't be measured closely enough.</p>\n"

@@ -28,7 +28,7 @@ pub data Scaled { size: BatchSize, asked: Ratio, batch: Ratio, versions: List<Ve
 pub data Withheld { size: BatchSize, reasons: List<Reason> }
 
 // An ingredient that can't be measured, and the whole story for the cook.
-pub data Reason { ingredient: Text, text: Text }
+pub data Reason { ingredient: Ingredient, text: Text }
 
 pub fn scale(dish: Dish, size: BatchSize) -> Scaled {
   claim if succeeds {
@@ -110,5 +110,5 @@ fn reason(
   tolerance = settings.percent_text(ingredient.handling.tolerance)
   nearest = if failure.scale == :wholes { "no whole number" } else { "no measure in {system.name}" }
   text = "{ingredient.name.many} ({place}): a step needs {failure.need()}, and {nearest} is within {tolerance} of that"
-  Reason { ingredient: ingredient.name.many, text }
+  Reason { ingredient, text }
 }

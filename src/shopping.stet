@@ -9,14 +9,12 @@ pub data Item { name: Name, amount: List<Measure> = [], has_extra: Bool = false 
 
 // The amounts are sums of the very portions that the steps show.
 pub fn list(dish: Dish, version: Version) -> List<Item> {
-  // Things that are counted stay apart from the same thing by weight.
   var items = Map<(Text, Bool), Item>()
   for part_at, part in dish.parts {
     for at, ingredient in part.recipe.ingredients {
       if cookbook.smaller_recipe(ingredient) is not none { continue }
 
-      key = (names.key(ingredient.name.one), ingredient.is_counted())
-      edit item = items.get_or_insert(key, Item { name: ingredient.name })
+      edit item = items.get_or_insert(ingredient.key(), Item { name: ingredient.name })
       item.amount = measures.add_up(item.amount + version.parts[part_at][at].total())
       if ingredient.amount is none { item.has_extra = true }
     }

@@ -1,5 +1,6 @@
 // Puts a scaled dish into words: its ingredient lists, its steps and its shopping list.
 import ./cookbook { Dish, Part }
+import ./ingredients { Ingredient }
 import ./measures { Measure }
 import ./names { Name }
 import ./ratio { Ratio }
@@ -120,29 +121,43 @@ pub fn Sheet.remarks(self) -> List<Text> {
 
 // Names what would have been cut without the nudge.
 fn Sheet.whole_things(self) -> Text {
-  var things = List<Text>()
+  var things = List<Ingredient>()
   for part in @dish.parts {
     factor = part.batches.times(@scaled.asked)
     for at, ingredient in part.recipe.ingredients {
       is_cut = part.recipe.portions[at].any(portion => not portion.times(factor).is_whole())
-      if ingredient.stays_whole() and is_cut { things.push_unique(ingredient.name.many) }
+      if ingredient.stays_whole() and is_cut { things.push(ingredient) }
     }
   }
 
-  things.join(" and ")
+  name_each_once(things)
+}
+
+// Names each ingredient where it first comes, as in "vanilla, salt and eggs".
+pub fn name_each_once(list: [Ingredient]) -> Text {
+  var items = Set<(Text, Bool)>(), spellings = Set<Text>(), named = List<Text>()
+  for ingredient in list {
+    // Eggs by count and by weight are two items, but "eggs and eggs" would tell a reader nothing.
+    name = ingredient.name.many
+    if items.add(ingredient.key()) and spellings.add(names.key(name)) { named.push(name) }
+  }
+
+  last = named.pop() else return ""
+  if named.is_empty() { last } else { "{named.join(", ")} and {last}" }
 }
 
 // Says how far the amounts may be from the exact ones.
 pub fn Sheet.rounding_note(self) -> Text {
   usual = @dish.main().recipe.tolerance
-  var looser = List<Text>()
+  var looser = List<Text>(), seen = Set<(Text, Int)>()
   for part in @dish.parts {
     for ingredient in part.recipe.ingredients {
       tolerance = ingredient.handling.tolerance
       if tolerance > usual
           and ingredient.amount is not none
-          and cookbook.smaller_recipe(ingredient) is none {
-        looser.push_unique("{ingredient.name.many} {settings.percent_text(tolerance)}")
+          and cookbook.smaller_recipe(ingredient) is none
+          and seen.add((names.key(ingredient.name.many), tolerance)) {
+        looser.push("{ingredient.name.many} {settings.percent_text(tolerance)}")
       }
     }
   }

@@ -25,6 +25,7 @@ def run(case, files, exit_code, expected):
 SIZES = ["serves: 12", "sizes: 7 servings, 30 servings"]
 run("wide", {"a": recipe(SIZES, [f"{100 + n} g spice{n}" for n in range(5000)])}, 0, "10 pages")
 run("split", {"a": recipe(SIZES, ["5000 cups flour"], ["Add {1 cup flour}."] * 5000)}, 0, "10 pages")
+run("blamed", {"a": recipe(SIZES, [f"1/8 tsp spice{n}" for n in range(5000)])}, 1, "spice4999")
 run("counts", {"a": recipe(SIZES, [f"{20 + n} nut{n}" for n in range(200)])}, 0, "10 pages")
 
 # Each layer uses the next two, so there are far too many paths to follow one at a time.

@@ -9,68 +9,174 @@ import random
 import re
 import subprocess
 from collections import Counter
+from dataclasses import dataclass, field
 from fractions import Fraction as F
 from pathlib import Path
 
-CAKES = 400
+CAKES = 600
 SYSTEMS = ["cups", "metric", "ounces"]
 OUNCE = F("28.349523125")
 UNITS = {
     "cup": ("ml", 240), "cups": ("ml", 240), "tbsp": ("ml", 15), "tsp": ("ml", 5), "ml": ("ml", 1),
     "g": ("g", 1), "oz": ("g", OUNCE), "lb": ("g", 16 * OUNCE), "": ("", 1),
 }
-GLYPHS = dict(zip("½⅓⅔¼¾⅛⅜⅝⅞", map(F, "1/2 1/3 2/3 1/4 3/4 1/8 3/8 5/8 7/8".split())))
+GLYPHS = dict(zip("½⅓⅔¼¾⅕⅖⅗⅘⅙⅚⅛⅜⅝⅞", map(F, "1/2 1/3 2/3 1/4 3/4 1/5 2/5 3/5 4/5 1/6 5/6 1/8 3/8 5/8 7/8".split())))
 OWNED = {"cup": "¼⅓½⅔¾", "cups": "¼⅓½⅔¾", "tsp": "⅛¼½¾", "oz": "⅛¼⅜½⅝¾⅞"}
 CUP_GRAMS = {"flour": 125, "sugar": 200, "butter": 227, "salt": 288}
-AMOUNTS = {
+MEASURED = {
     "flour": ["2 cups", "7/3 cups", "350 g", "1 lb"], "sugar": ["3/4 cup", "180 g", "6 tbsp"],
     "butter": ["1 cup", "4 oz", "113 g"], "salt": ["1 tsp", "3/2 tsp", "9 g"],
-    "milk": ["250 ml", "2/3 cup"], "chocolate": ["200 g", "6 oz"], "eggs": ["2", "4", "6"],
+    "milk": ["250 ml", "2/3 cup"], "chocolate": ["200 g", "6 oz"],
 }
+# The kitchen lets lemons be cut, and only some recipes let apples be.
+COUNTED = {"eggs": ["2", "4", "6"], "lemons": ["2", "3/2", "5"], "apples": ["4", "6", "14"]}
+AMOUNTS = MEASURED | COUNTED
 SPLITS = [[F(1)], [F(1)], [F(1, 2)] * 2, [F(1, 3), F(2, 3)], [F(1, 8), F(3, 8), F(1, 2)]]
+PI = F(355, 113)
+assert abs(PI - math.pi) < 1e-6
 PANS = {  # Each pan's name in a recipe and in a page's name, and its area in square inches.
-    ("9 in round", "9in-round"): math.pi * 4.5**2,
-    ("2 x 8 in round", "2x8in-round"): 2 * math.pi * 4**2,
-    ("9 x 13 in", "9x13in"): 117,
-    ("20 cm square", "20cm-square"): (20 / 2.54) ** 2,
+    ("9 in round", "9in-round"): PI * F(9, 2) ** 2,
+    ("2 x 8 in round", "2x8in-round"): 2 * PI * 4**2,
+    ("9 x 13 in", "9x13in"): F(117),
+    ("20 cm square", "20cm-square"): (20 / F("2.54")) ** 2,
 }
 BAKE = "Bake at {350°F} for 25 to 30 minutes, then 1 hour at 120 C."
 
+seen = Counter()  # How often each kind of case was checked, so that none can drop out unnoticed.
 
-def write_recipe(rng, file, header, extra_line="", extra_step=""):
-    """Returns each portion in step order, as (name, base unit, exact amount)."""
+
+@dataclass
+class Ingredient:
+    name: str
+    base: str  # "ml", "g", or "" if it's counted
+    tolerance: F
+    cup_grams: int | None
+    can_be_cut: bool
+
+
+@dataclass
+class Recipe:
+    name: str
+    smaller: dict  # The batches that it lists of each smaller recipe, by name.
+    portions: list = field(default_factory=list)  # (Ingredient, amount), in step order
+    shares: list = field(default_factory=list)  # (smaller recipe's name, batches), in step order
+    batches: F = F(0)  # How many of it go into one cake.
+
+
+@dataclass
+class Cake:
+    recipes: dict
+    nudge: F
+    asked: dict  # The batch that fills each size, by the size's name in a page's name.
+
+
+def write_recipe(rng, name, header, smaller, most_ingredients):
+    recipe, tolerance = Recipe(name, smaller), rng.choice([2, 5, 10])
+    header = [f"title: {name}", f"tolerance: {tolerance}%"] + header
     lines, uses = [], []
-    for name in rng.sample(sorted(AMOUNTS), rng.randint(1, 5)):
-        amount = rng.choice(AMOUNTS[name])
+    for food in rng.sample(sorted(AMOUNTS), rng.randint(1, most_ingredients)):
+        amount = rng.choice(AMOUNTS[food])
         number, _, unit = amount.partition(" ")
         base, size = UNITS[unit]
-        lines.append(f"{amount} {name}")
-        for nth, share in enumerate(rng.choice(SPLITS[:3] if name == "eggs" else SPLITS)):
-            mark = f"rest of the {name}" if nth == 0 else f"{share} of the {name}"
-            uses.append((f"Add {{{mark}}}.", (name, base, F(number) * size * share)))
+        percent = 20 if food == "salt" else tolerance
+        ingredient = Ingredient(food, base, F(percent, 100), CUP_GRAMS.get(food), food == "lemons")
+        if food == "flour" and rng.random() < 0.3:
+            ingredient.cup_grams = 150
+            header.append("cup of flour: 150 g")
+        if food == "apples" and rng.random() < 0.5:
+            ingredient.can_be_cut = True
+            header.append("can be cut: apple")
+        lines.append(f"{amount} {food}")
+        for nth, share in enumerate(rng.choice(SPLITS[:3] if food in COUNTED else SPLITS)):
+            portion = F(number) * size * share
+            mark = f"rest of the {food}" if nth == 0 else mark_for(rng, ingredient, share, portion)
+            uses.append((mark, recipe.portions, (ingredient, portion)))
+    for other, batches in smaller.items():
+        lines.append(f"{batches} batch {other}")
+        for nth, share in enumerate(rng.choice(SPLITS)):
+            mark = rng.choice([f"{share} of the {other}", f"{share * batches} batch {other}"])
+            uses.append((f"rest of the {other}" if nth == 0 else mark, recipe.shares, (other, share * batches)))
     rng.shuffle(uses)
-    steps = [step for step, _ in uses] + [extra_step, BAKE]
-    text = header + ["ingredients:"] + lines + [extra_line, "steps:"] + steps
-    Path("in", file).write_text("\n".join(text), encoding="utf-8")
-    return [portion for _, portion in uses]
+    for _, kept_in, use in uses:
+        kept_in.append(use)
+    steps = [f"Add {{{mark}}}." for mark, _, _ in uses] + [BAKE]
+    text = "\n".join(header + ["ingredients:"] + lines + ["steps:"] + steps)
+    Path("in", f"{name}.recipe").write_text(text, encoding="utf-8")
+    return recipe
 
 
-def read_amounts(html):
+def mark_for(rng, ingredient, share, portion):
+    """A step gives a portion as a share, or as an amount, by volume or by weight."""
+    marks = [f"{share} of the", f"{portion} {ingredient.base}"]
+    if ingredient.cup_grams:
+        other = "g" if ingredient.base == "ml" else "ml"
+        marks.append(f"{convert(ingredient, portion, other)} {other}")
+    return f"{rng.choice(marks)} {ingredient.name}"
+
+
+def convert(ingredient, amount, base):
+    if base == ingredient.base:
+        return amount
+    assert {base, ingredient.base} == {"g", "ml"}
+    return amount * F(ingredient.cup_grams, 240) ** (1 if base == "g" else -1)
+
+
+def write_cake(rng, name):
+    nudge, serves, pan = rng.choice([0, 10, 25]), rng.randint(4, 16), rng.choice(sorted(PANS))
+    servings = rng.sample(range(1, 60), 3)
+    sizes = [f"{n} servings" for n in servings] + [text for text, _ in PANS]
+    header = [f"nudge: {nudge}%", f"serves: {serves}", f"pan: {pan[0]}", f"sizes: {', '.join(sizes)}"]
+
+    # Each smaller recipe is used by one or more of those that come before it.
+    names = [name] + [f"{name}-{part}" for part in ["icing", "filling", "syrup"][: rng.choice([1, 1, 2, 3])]]
+    smaller = {each: {} for each in names}
+    for at in range(1, len(names)):
+        for user in rng.sample(names[:at], rng.randint(1, at)):
+            smaller[user][names[at]] = rng.choice([F(1, 2), F(1), F(2)])
+    most = 5 if len(names) == 2 else 3  # With more, few sizes of a large cake would be published.
+    recipes = {each: write_recipe(rng, each, header if each == name else [], smaller[each], most) for each in names}
+
+    def make(each, batches):
+        recipes[each].batches += batches
+        for other, count in smaller[each].items():
+            make(other, batches * count)
+
+    make(name, F(1))
+    asked = {f"serves-{n}": F(n, serves) for n in servings}
+    asked |= {slug: area / PANS[pan] for (_, slug), area in PANS.items()}
+    return Cake(recipes, F(nudge, 100), asked)
+
+
+def spans(html):
+    return re.findall(r'<span class="amount"><b>(.*?)</b> (.*?)</span>', html)
+
+
+def read_amounts(html, cut):
     """Returns each amount as (name, {base unit: amount}), and checks that a kitchen can measure it."""
     found = []
-    for text, name in re.findall(r'<span class="amount"><b>(.*?)</b> (.*?)</span>', html):
-        if name.startswith("of the "):
+    for text, shown in spans(html):
+        if shown.startswith("of the "):
             continue
-        amount = Counter()
+        name, amount = f"{shown}s" if f"{shown}s" in COUNTED else shown, Counter()
         for term in text.split(" + "):
             digits, glyph, unit = re.fullmatch(r"(\d*)([^\d ]?) ?([a-z]*)", term).groups()
-            assert glyph in OWNED.get(unit, ""), f"nobody can measure {text} {name}"
+            assert glyph in ("¼½¾" if name in cut else OWNED.get(unit, "")), f"nobody can measure {text} {name}"
             base, size = UNITS[unit]
             amount[base] += (int(digits or 0) + GLYPHS.get(glyph, 0)) * size
-        if name.startswith("egg"):
-            assert (name == "egg") == (text == "1"), f"{text} {name}"
-        found.append(("eggs" if name == "egg" else name, amount))
+            seen["a cut fruit"] += name in cut and glyph != ""
+        if name in COUNTED:
+            assert (shown != name) == (amount[""] <= 1), f"{text} {shown}"
+        found.append((name, amount))
     return found
+
+
+def read_shares(html):
+    """Returns each share of a smaller recipe as (its name, the share)."""
+    return [
+        (name.removeprefix("of the "), F(1) if text == "all" else GLYPHS.get(text) or F(text))
+        for text, name in spans(html)
+        if name.startswith("of the ")
+    ]
 
 
 def totals(amounts):
@@ -85,47 +191,53 @@ def blocks(html, kind):
     return re.findall(rf'class="{kind}">(.*?)</[uo]l>', html, re.S)
 
 
-def check_page(html, system, parts, tolerances):
+def check_page(html, system, cake):
     """Checks the sums. Returns, for each portion, the range of batches that it's close enough to."""
-    ranges, listed = [], []
+    ranges, listed, all_cut = [], [], set()
     oven = "175°C (350°F)" if system == "metric" else "350°F"
-    sections = zip(parts, blocks(html, "ingredients"), blocks(html, "steps"), strict=True)
-    for (portions, batches), ingredients, steps in sections:
+    titles = re.findall("<h2>(.*?)</h2>", html)[:-1]
+    assert sorted(titles) == sorted(cake.recipes), "each recipe is made once"
+    for title, ingredients, steps in zip(titles, blocks(html, "ingredients"), blocks(html, "steps"), strict=True):
+        recipe = cake.recipes[title]
+        cut = {ingredient.name for ingredient, _ in recipe.portions if ingredient.can_be_cut}
+        all_cut |= cut
+        used, in_list = read_amounts(steps, cut), read_amounts(ingredients, cut)
         assert BAKE.replace("{350°F}", oven) in steps
-        assert totals(read_amounts(steps)) == totals(read_amounts(ingredients))
-        listed += read_amounts(ingredients)
-        for (name, base, exact), (shown, amount) in zip(portions, read_amounts(steps), strict=True):
-            assert shown == name
-            [(shown_base, value)] = amount.items()
-            if shown_base != base:
-                value *= F(CUP_GRAMS[name], 240) ** (1 if base == "g" else -1)
-            batch = value / exact / batches
-            ranges.append((batch / (1 + tolerances[name]), batch / (1 - tolerances[name])))
-    assert totals(listed) == totals(read_amounts(blocks(html, "shopping")[0]))
+        assert totals(used) == totals(in_list)
+        listed += in_list
+        for (ingredient, exact), (shown, amount) in zip(recipe.portions, used, strict=True):
+            assert shown == ingredient.name
+            [(base, value)] = amount.items()
+            batch = value / convert(ingredient, exact * recipe.batches, base)
+            ranges.append((batch / (1 + ingredient.tolerance), batch / (1 - ingredient.tolerance)))
+    assert totals(listed) == totals(read_amounts(blocks(html, "shopping")[0], all_cut))
+    check_shares(html, titles, cake)
     return ranges
 
 
-def write_cake(rng, name):
-    tolerance, nudge, serves = rng.choice([2, 5, 10]), rng.choice([0, 10, 25]), rng.randint(4, 16)
-    batches, pan = rng.choice([F(1, 2), F(1), F(2)]), rng.choice(sorted(PANS))
-    servings = rng.sample(range(1, 60), 3)
-    sizes = [f"{n} servings" for n in servings] + [text for text, _ in PANS]
-    common = ["title: Cake", f"tolerance: {tolerance}%"]
-    header = common + [f"nudge: {nudge}%", f"serves: {serves}", f"pan: {pan[0]}", f"sizes: {', '.join(sizes)}"]
-    icing = write_recipe(rng, f"{name}-icing.recipe", common)
-    cake = write_recipe(rng, f"{name}.recipe", header, f"{batches} batch {name} icing", "Spread {icing}.")
+def check_shares(html, titles, cake):
+    """A smaller recipe is made before it's needed, and the steps use all of it in the right shares."""
+    used, users = Counter(), Counter()
+    for title, ingredients, steps in zip(titles, blocks(html, "ingredients"), blocks(html, "steps")):
+        recipe = cake.recipes[title]
+        for text, uses in [(ingredients, recipe.smaller.items()), (steps, recipe.shares)]:
+            expected = [(name, count * recipe.batches / cake.recipes[name].batches) for name, count in uses]
+            assert read_shares(text) == expected
+        for name, share in read_shares(steps):
+            assert titles.index(name) < titles.index(title)
+            used[name] += share
+        users.update(recipe.smaller.keys())
+        seen["a nested recipe"] += title != titles[-1] and bool(recipe.smaller)
+    assert used == {title: 1 for title in titles[:-1]}
+    seen["a recipe that's used twice"] += max(users.values()) > 1
 
-    asked = {f"serves-{n}": F(n, serves) for n in servings}
-    # The program's pi is good to seven digits, so a pan's batch is only known that closely.
-    slack = {slug: 0 for slug in asked}
-    for (_, slug), area in PANS.items():
-        asked[slug], slack[slug] = F(area / PANS[pan]), F(1, 10**6)
-    limits = {
-        slug: (batch * (1 - F(nudge, 100) - slack[slug]), batch * (1 + F(nudge, 100) + slack[slug]))
-        for slug, batch in asked.items()
-    }
-    tolerances = {name: F(20 if name == "salt" else tolerance, 100) for name in AMOUNTS}
-    return [(icing, batches), (cake, 1)], tolerances, limits
+
+def check_published(cake, asked, pages):
+    """One batch, inside the nudge, has to explain every portion in every system."""
+    ranges = [(asked * (1 - cake.nudge), asked * (1 + cake.nudge))]
+    for system, html in pages.items():
+        ranges += check_page(html, system, cake)
+    assert max(low for low, _ in ranges) <= min(high for _, high in ranges)
 
 
 def check_index(html, reasons):
@@ -140,9 +252,9 @@ def check_index(html, reasons):
 
 
 def main():
-    rng = random.Random(2027)
+    rng = random.Random(int(os.environ.get("SEED", 2027)))
     os.mkdir("in")
-    kitchen = ["tolerance for salt: 20%"] + [f"cup of {n}: {g} g" for n, g in CUP_GRAMS.items()]
+    kitchen = ["tolerance for salt: 20%", "can be cut: lemon"] + [f"cup of {n}: {g} g" for n, g in CUP_GRAMS.items()]
     Path("in/kitchen.txt").write_text("\n".join(kitchen))
     cakes = {f"cake{n}": write_cake(rng, f"cake{n}") for n in range(CAKES)}
     run = subprocess.run([os.environ["PROGRAM"], "in", "site"], capture_output=True, encoding="utf-8")
@@ -153,23 +265,24 @@ def main():
     reported = Counter(name for name, _ in {(name, size) for name, size, _ in reasons})
 
     made = 0
-    for name, (parts, tolerances, limits) in cakes.items():
+    for name, cake in cakes.items():
         withheld = 0
-        for slug, limit in limits.items():
+        for slug, asked in cake.asked.items():
             paths = {system: Path(f"site/{name}.{slug}.{system}.html") for system in SYSTEMS}
             if not any(path.exists() for path in paths.values()):
                 withheld += 1
                 continue
-            # One batch, inside the nudge, has to explain every portion in every system.
-            ranges = [limit]
-            for system, path in paths.items():
-                ranges += check_page(path.read_text(encoding="utf-8"), system, parts, tolerances)
-            assert max(low for low, _ in ranges) <= min(high for _, high in ranges), f"{name} {slug}"
+            try:
+                check_published(cake, asked, {system: path.read_text("utf-8") for system, path in paths.items()})
+            except AssertionError as error:
+                raise AssertionError(f"{name} is wrong for {slug}") from error
             made += 1
         assert withheld == reported[name], f"{name} has sizes that vanished without a reason"
 
-    print(f"{made} sizes were read back, and {reported.total()} were withheld")
+    print(f"{made} sizes were read back, and {reported.total()} were withheld: {dict(seen)}")
     assert made > reported.total(), "most sizes should be possible"
+    for case in ["a cut fruit", "a nested recipe", "a recipe that's used twice"]:
+        assert seen[case] >= 50, f"too few cases had {case}"
 
 
 main()

@@ -34,15 +34,20 @@ AMOUNTS = MEASURED | COUNTED
 SPLITS = [[F(1)], [F(1)], [F(1, 2)] * 2, [F(1, 3), F(2, 3)], [F(1, 8), F(3, 8), F(1, 2)]]
 PI = F(355, 113)
 assert abs(PI - math.pi) < 1e-6
-PANS = {  # Each pan's name in a recipe and in a page's name, and its area in square inches.
-    ("9 in round", "9in-round"): PI * F(9, 2) ** 2,
-    ("2 x 8 in round", "2x8in-round"): 2 * PI * 4**2,
-    ("9 x 13 in", "9x13in"): F(117),
-    ("20 cm square", "20cm-square"): (20 / F("2.54")) ** 2,
+PANS = {  # Each pan's name in a recipe, in a page's name and in words, and its area in square inches.
+    ("9 in round", "9in-round", "one 9-inch round pan"): PI * F(9, 2) ** 2,
+    ("2 x 8 in round", "2x8in-round", "two 8-inch round pans"): 2 * PI * 4**2,
+    ("9 x 13 in", "9x13in", "one 9 × 13-inch pan"): F(117),
+    ("20 cm square", "20cm-square", "one 20 cm square pan"): (20 / F("2.54")) ** 2,
 }
 BAKE = "Bake at {350°F} for 25 to 30 minutes, then 1 hour at 120 C."
 
-seen = Counter()  # How often each kind of case was checked, so that none can drop out unnoticed.
+# Each of these kinds of case is counted, so that none can drop out unnoticed.
+CASES = [
+    "a cut fruit", "a nested recipe", "a recipe that's used twice",
+    "eggs that no nudge helps", "too little to measure", "too little to measure after a nudge",
+]
+seen = Counter()
 
 
 @dataclass
@@ -124,7 +129,7 @@ def convert(ingredient, amount, base):
 def write_cake(rng, name):
     nudge, serves, pan = rng.choice([0, 10, 25]), rng.randint(4, 16), rng.choice(sorted(PANS))
     servings = rng.sample(range(1, 60), 3)
-    sizes = [f"{n} servings" for n in servings] + [text for text, _ in PANS]
+    sizes = [f"{n} servings" for n in servings] + [text for text, _, _ in PANS]
     header = [f"nudge: {nudge}%", f"serves: {serves}", f"pan: {pan[0]}", f"sizes: {', '.join(sizes)}"]
 
     # Each smaller recipe is used by one or more of those that come before it.
@@ -143,7 +148,7 @@ def write_cake(rng, name):
 
     make(name, F(1))
     asked = {f"serves-{n}": F(n, serves) for n in servings}
-    asked |= {slug: area / PANS[pan] for (_, slug), area in PANS.items()}
+    asked |= {slug: area / PANS[pan] for (_, slug, _), area in PANS.items()}
     return Cake(recipes, F(nudge, 100), asked)
 
 
@@ -232,23 +237,105 @@ def check_shares(html, titles, cake):
     seen["a recipe that's used twice"] += max(users.values()) > 1
 
 
+def smallest_measures(ingredient, portion, total, system):
+    """The least that a system can show of an ingredient, in each way that it has for this portion."""
+    if ingredient.base == "":
+        return [("", F(1, 4) if ingredient.can_be_cut else 1)]
+    spoon, gram, ounce = ("ml", F(5, 8)), ("g", 1), ("g", OUNCE / 8)
+    if ingredient.base == "g":
+        return [gram] + [ounce] * (system != "metric") + [spoon] * bool(ingredient.cup_grams)
+    can_weigh = bool(ingredient.cup_grams) and convert(ingredient, portion, "g") >= 5
+    return [spoon] + [gram] * (can_weigh and system == "metric") + [ounce] * (can_weigh and system == "ounces" and total >= 45)
+
+
+def has_whole_near(exact, tolerance):
+    return math.ceil(exact * (1 - tolerance)) <= exact * (1 + tolerance)
+
+
+def unmeasurable(cake, batch):
+    """The (recipe, ingredient) pairs with a portion that some system can't show closely enough."""
+    found = set()
+    for recipe in cake.recipes.values():
+        factor = batch * recipe.batches
+        for ingredient, portion in recipe.portions:
+            total = sum(amount for other, amount in recipe.portions if other is ingredient) * factor
+            for system in SYSTEMS:
+                ways = smallest_measures(ingredient, portion * factor, total, system)
+                exacts = (convert(ingredient, portion * factor, base) / least for base, least in ways)
+                if not any(has_whole_near(exact, ingredient.tolerance) for exact in exacts):
+                    found.add((recipe.name, ingredient.name))
+    return found
+
+
+def whole_things(cake):
+    """Each portion of something that can't be cut, as (how many go in one cake, its tolerance)."""
+    return {
+        (portion * recipe.batches, ingredient.tolerance)
+        for recipe in cake.recipes.values()
+        for ingredient, portion in recipe.portions
+        if ingredient.base == "" and not ingredient.can_be_cut
+    }
+
+
+def nudge_range(cake, asked):
+    """There's no nudge if the things that can't be cut are whole already."""
+    nudge = cake.nudge * any((count * asked).denominator > 1 for count, _ in whole_things(cake))
+    return asked * (1 - nudge), asked * (1 + nudge)
+
+
 def check_published(cake, asked, pages):
     """One batch, inside the nudge, has to explain every portion in every system."""
-    ranges = [(asked * (1 - cake.nudge), asked * (1 + cake.nudge))]
+    ranges = [nudge_range(cake, asked)]
     for system, html in pages.items():
         ranges += check_page(html, system, cake)
     assert max(low for low, _ in ranges) <= min(high for _, high in ranges)
 
 
+def check_withheld(cake, asked, blamed):
+    """The size had to be withheld, and just the ingredients that were in the way are blamed."""
+    things, (low, high) = whole_things(cake), nudge_range(cake, asked)
+
+    def suits_eggs(batch):
+        return low <= batch <= high and all(has_whole_near(count * batch, tolerance) for count, tolerance in things)
+
+    # Each stretch of batches that suits the eggs ends at a limit of the nudge, or of a tolerance.
+    edges = {asked, low, high} | {
+        whole / count / (1 + sign * tolerance)
+        for count, tolerance in things
+        for whole in range(math.floor(count * low), math.ceil(count * high) + 1)
+        for sign in [-1, 0, 1]
+    }
+    suitable = sorted(filter(suits_eggs, edges), key=lambda batch: abs(batch - asked))
+    if not suitable:
+        assert blamed == unmeasurable(cake, asked), blamed
+        seen["eggs that no nudge helps"] += 1
+        return
+
+    assert any(blamed == unmeasurable(cake, batch) for batch in suitable), f"{blamed}, but {suitable[0]} suits the eggs"
+    # Nor would it have helped to round any egg up or down, or to leave the batch alone.
+    rounded = {way(count * asked) / count for count, _ in things for way in [math.floor, math.ceil]}
+    assert all(unmeasurable(cake, batch) for batch in filter(suits_eggs, rounded | {asked}))
+    seen["too little to measure" if low == high else "too little to measure after a nudge"] += 1
+
+
 def check_index(html, reasons):
     """Each withheld size has a sentence that names what the terminal blamed for it, once each."""
-    blamed = {}
-    for cake, size, ingredient in reasons:
-        blamed.setdefault((cake, size), []).append(ingredient)
     sentences = re.findall(r"Not for .*?: the (.*?) can", html)
-    for ingredients, sentence in zip(blamed.values(), sentences, strict=True):
-        *others, last = dict.fromkeys(ingredients)
+    for blamed, sentence in zip(reasons.values(), sentences, strict=True):
+        *others, last = dict.fromkeys(ingredient for _, ingredient in blamed)
         assert sentence == (f"{', '.join(others)} and {last}" if others else last), sentence
+
+
+def read_reasons(stderr):
+    """Returns the (recipe, ingredient) pairs that are blamed for each (cake, size)."""
+    reasons, pans = {}, {words: slug for _, slug, words in PANS}
+    for line in stderr.splitlines():
+        pattern = r"recipe-pages: (\w+)\.recipe: withheld (.*?): (\w+) \((.*)\.recipe:(\d+)\): a step needs .*"
+        cake, size, ingredient, recipe, number = re.fullmatch(pattern, line).groups()
+        assert Path("in", f"{recipe}.recipe").read_text("utf-8").splitlines()[int(number) - 1].endswith(ingredient)
+        slug = pans.get(size) or f"serves-{size.split()[0]}"
+        reasons.setdefault((cake, slug), []).append((recipe, ingredient))
+    return reasons
 
 
 def main():
@@ -259,30 +346,28 @@ def main():
     cakes = {f"cake{n}": write_cake(rng, f"cake{n}") for n in range(CAKES)}
     run = subprocess.run([os.environ["PROGRAM"], "in", "site"], capture_output=True, encoding="utf-8")
     assert run.returncode == 1, run.stderr
-    reasons = re.findall(r"(cake\d+)\.recipe: withheld (.*?): (\w+) \(", run.stderr)
-    assert all(ingredient in AMOUNTS for _, _, ingredient in reasons)
-    check_index(Path("site/index.html").read_text(encoding="utf-8"), reasons)
-    reported = Counter(name for name, _ in {(name, size) for name, size, _ in reasons})
+    reasons = read_reasons(run.stderr)
+    check_index(Path("site/index.html").read_text("utf-8"), reasons)
 
     made = 0
     for name, cake in cakes.items():
-        withheld = 0
         for slug, asked in cake.asked.items():
             paths = {system: Path(f"site/{name}.{slug}.{system}.html") for system in SYSTEMS}
-            if not any(path.exists() for path in paths.values()):
-                withheld += 1
-                continue
             try:
-                check_published(cake, asked, {system: path.read_text("utf-8") for system, path in paths.items()})
+                if (name, slug) in reasons:
+                    assert not any(path.exists() for path in paths.values())
+                    check_withheld(cake, asked, set(reasons[name, slug]))
+                else:
+                    check_published(cake, asked, {system: path.read_text("utf-8") for system, path in paths.items()})
+                    made += 1
             except AssertionError as error:
                 raise AssertionError(f"{name} is wrong for {slug}") from error
-            made += 1
-        assert withheld == reported[name], f"{name} has sizes that vanished without a reason"
 
-    print(f"{made} sizes were read back, and {reported.total()} were withheld: {dict(seen)}")
-    assert made > reported.total(), "most sizes should be possible"
-    for case in ["a cut fruit", "a nested recipe", "a recipe that's used twice"]:
-        assert seen[case] >= 50, f"too few cases had {case}"
+    print(f"{made} sizes were read back, and {len(reasons)} were withheld: {dict(seen)}")
+    assert made + len(reasons) == sum(len(cake.asked) for cake in cakes.values())
+    assert made > len(reasons), "most sizes should be possible"
+    for case in CASES:
+        assert seen[case] >= 20, f"too few cases had {case}"
 
 
 main()

@@ -6,6 +6,9 @@ SPEC.md is a short brief. These are the readings that the program takes.
 - **Is the nudge part of the rounding?** No. The batch may be nudged by up to her `nudge` (10% unless
   she says), and the page says when it was. Her `tolerance` is then measured from the nudged batch,
   since that's what keeps the ingredients in proportion. `nudge: 0%` turns nudging off.
+- **Should the nudge also help the salt?** No, it's only for whole things. It tries the batches that round
+  an egg up or down, or are at the edge of its tolerance. So a size is now and then withheld for its salt,
+  though some batch in between would have suited both.
 - **If a size fails in just one measuring system, is all of it withheld?** Yes, since the brief says
   "that size". She can list fewer `systems`.
 - **How large is a cup?** 240 ml, with a 15 ml tablespoon and a 5 ml teaspoon, in every system. Pints,
@@ -39,10 +42,12 @@ SPEC.md is a short brief. These are the readings that the program takes.
   with c, t or T as its unit. It's only marked if its number is inside `{=...}`. "1 generous batch" is
   refused as an ingredient, but a step may say "fry in 2 generous batches".
 - A batch of exactly one keeps every amount that the system can measure exactly.
-- A volume under 3 tbsp is spooned where that's close enough, and one that weighs under 5 g is never
-  weighed. A weight that cups or ounces can't show falls back to grams.
-- The nudge goes to the batch whose counted things are nearest to whole. It's never used when they're
-  whole already, or for things that can be cut.
+- An ingredient of under 3 tbsp is spooned where that's close enough, and is never weighed in ounces. No
+  volume is weighed on a page in cups, or if it weighs under 5 g. A weight that cups or ounces can't show
+  falls back to grams.
+- The nudge goes to the batch whose counted things are nearest to whole, of those that round one of them
+  up or down. If none of those suits them all, it goes as far as it has to, within her limit. It's never
+  used when they're whole already, or for things that can be cut.
 - A recipe's settings come before kitchen.txt's, but a tolerance that names an ingredient comes before
   any that doesn't. Settings need an ingredient's whole name, so almond flour never gets flour's weight.
 - A smaller recipe keeps its own tolerances and cup weights, and takes the nudge and the systems of

@@ -21,9 +21,12 @@ pub fn batches(asked: Ratio, nudge: Percent, counts: [Count]) -> List<Ratio> {
 
   if counts.all(count => count.per_batch.times(asked).is_whole()) { return [asked] }
 
-  var found = proposals(asked, nudge, counts).filter(batch => {
-    is_allowed(batch, asked, nudge) and counts.all(count => fits(count, batch))
-  })
+  var found = suitable(proposals(asked, nudge, counts), asked, nudge, counts)
+  if found.is_empty() {
+    // Two counts may only agree further off than the next whole number of either.
+    nearest = Direction.all.filter_map(direction => nearest_fit(asked, nudge, counts, direction))
+    found = suitable(nearest.flat_map(batch => proposals(batch, 0, counts)), asked, nudge, counts)
+  }
 
   if found.is_empty() { return [asked] }
 
@@ -31,9 +34,21 @@ pub fn batches(asked: Ratio, nudge: Percent, counts: [Count]) -> List<Ratio> {
   found
 }
 
+fn suitable(proposed: [Ratio], asked: Ratio, nudge: Percent, counts: [Count]) -> List<Ratio> {
+  claim every batch in result { is_within(batch, asked, nudge) }
+
+  proposed.filter(batch => {
+    is_allowed(batch, asked, nudge) and counts.all(count => fits(count, batch))
+  })
+}
+
 // The batches at which a count is whole, or just within its tolerance, and the limits of the nudge.
 fn proposals(asked: Ratio, nudge: Percent, counts: [Count]) -> List<Ratio> {
-  var found: List<Ratio> = [asked, asked.times(less(nudge)), asked.times(more(nudge))]
+  var found: List<Ratio> = [asked]
+  if nudge > 0 {
+    found.append([asked.times(less(nudge)), asked.times(more(nudge))])
+  }
+
   for count in counts {
     below = count.per_batch.times(asked).floor()
     for whole in [below, below.plus(Ratio(1))] {
@@ -45,6 +60,37 @@ fn proposals(asked: Ratio, nudge: Percent, counts: [Count]) -> List<Ratio> {
   }
 
   found
+}
+
+type Direction = down | up
+
+// Moves away from `asked` until every count fits, by skipping each stretch where one doesn't.
+fn nearest_fit(asked: Ratio, nudge: Percent, counts: [Count], direction: Direction) -> Ratio? {
+  merged = merge_exact(counts)
+  var batch = asked
+  while is_allowed(batch, asked, nudge) {
+    count = merged.first_where(count => not fits(count, batch)) else return batch
+    below = count.per_batch.times(batch).floor()
+    if not below.is_below(Ratio(rounding.max_ticks)) { return none }
+    batch = match direction {
+      :down => below.over(count.per_batch).over(less(count.tolerance))
+      :up => below.plus(Ratio(1)).over(count.per_batch).over(more(count.tolerance))
+    }
+  }
+
+  none
+}
+
+// Counts with no tolerance are all whole just when their greatest common divisor is. Taking them as
+// one saves a step for each of their whole numbers, of which there could be millions.
+fn merge_exact(counts: [Count]) -> List<Count> {
+  var merged = counts.filter(count => count.tolerance > 0), divisor = Ratio(0)
+  for count in counts {
+    if count.tolerance == 0 { divisor = divisor.gcd(count.per_batch) }
+  }
+
+  if not divisor.is_zero() { merged.insert(0, Count { per_batch: divisor, tolerance: 0 }) }
+  merged
 }
 
 fn less(percent: Percent) -> Ratio { Ratio(10_000 - percent, 10_000) }

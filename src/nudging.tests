@@ -39,3 +39,36 @@ test "if any batch within the nudge suits the eggs, one is found" (
   found = batches(Ratio(asked, 100), nudge * 100, [count])
   if is_possible { expect found.all(batch => fits(count, batch)) }
 }
+
+test "two counts may agree only past the next whole number of each" {
+  counts = [4, 5].map(n => Count { per_batch: Ratio(n), tolerance: 0 })
+  expect batches(Ratio(26, 8), 1000, counts) == [Ratio(3)]
+  expect batches(Ratio(22, 8), 1000, counts) == [Ratio(3)]
+  expect batches(Ratio(20, 8), 1000, counts) == [Ratio(20, 8)]
+
+  // Of all the batches that suit both, it's still the one that's nearest to whole.
+  loose = [4, 5].map(n => Count { per_batch: Ratio(n), tolerance: 200 })
+  expect batches(Ratio(10, 8), 2500, loose)[0] == Ratio(1)
+}
+
+type Strictness = Int where 0 <= it <= 3
+
+test "if any batch within the nudge suits several counts, one is found" (
+  asked: Hundredths,
+  eggs: [(Eggs, Strictness); 3],
+  nudge: Allowance,
+) {
+  // Try every batch in 600ths, which has halves, thirds, quarters, fifths and sixths.
+  is_possible = any batch in 1..=3200 {
+    (batch * 100 - asked * 600).abs() * 100 <= nudge * asked * 600
+      and eggs.all(((n, tolerance)) => {
+        min(n * batch % 600, 600 - n * batch % 600) * 100 <= tolerance * n * batch
+      })
+  }
+
+  counts = eggs.map(((n, tolerance)) => Count { per_batch: Ratio(n), tolerance: tolerance * 100 })
+  found = batches(Ratio(asked, 100), nudge * 100, counts)
+  if is_possible {
+    expect found.all(batch => counts.all(count => fits(count, batch)))
+  }
+}

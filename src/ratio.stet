@@ -52,6 +52,11 @@ pub fn Ratio.over(self, other: Ratio) -> Ratio {
   reduced(@top.mul(other.bottom), @bottom.mul(other.top))
 }
 
+// Returns the largest fraction that goes into both a whole number of times.
+pub fn Ratio.gcd(self, other: Ratio) -> Ratio {
+  reduced(@top.mul(other.bottom).gcd(other.top.mul(@bottom)), @bottom.mul(other.bottom))
+}
+
 pub fn Ratio.floor(self) -> Ratio { reduced(quotient(@top, @bottom), Nat.from_u64(1)) }
 
 // Returns the nearest whole number. A half rounds up.

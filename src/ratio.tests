@@ -9,6 +9,7 @@ test "arithmetic agrees with the school rules" (a: Top, b: Bottom, c: Top, d: Bo
   expect left.distance(right) == Ratio((a * d - c * b).abs(), b * d)
   expect left.is_below(right) == (a * d < c * b)
   expect (left.minus(right) is none) == (a * d < c * b)
+  expect left.gcd(right) == Ratio((a * d).gcd(c * b), b * d)
   expect left.floor() == Ratio(a / b)
   if c > 0 { expect left.over(right) == Ratio(a * d, b * c) }
 }

@@ -28,6 +28,12 @@ run("split", {"a": recipe(SIZES, ["5000 cups flour"], ["Add {1 cup flour}."] * 5
 run("blamed", {"a": recipe(SIZES, [f"1/8 tsp spice{n}" for n in range(5000)])}, 1, "spice4999")
 run("counts", {"a": recipe(SIZES, [f"{20 + n} nut{n}" for n in range(200)])}, 0, "10 pages")
 
+# Hardly any batch suits all of these, so the search for one has a long way to go.
+FUSSY = SIZES + ["nudge: 99%", "tolerance for nut: 0%", "tolerance for seed: 0%"]
+fussy = FUSSY + [f"tolerance for pip{n}: 0.01%" for n in range(200)]
+run("exact", {"a": recipe(FUSSY, ["99999989 nut", "99999971 seed"])}, 0, "10 pages")
+run("fussy", {"a": recipe(fussy, ["6000 nut", "9000 seed"] + [f"{2001 + 7 * n} pip{n}" for n in range(200)])}, 0, "10 pages")
+
 # Each layer uses the next two, so there are far too many paths to follow one at a time.
 layers = {f"r{n}": recipe([], [f"1/2 batch r{n + 1}", f"1/2 batch r{n + 2}", "300 g sugar"]) for n in range(500)}
 ends = {name: recipe([], ["300 g sugar"]) for name in ["r500", "r501"]}

@@ -29,7 +29,7 @@ MEASURED = {
     "milk": ["250 ml", "2/3 cup"], "chocolate": ["200 g", "6 oz"],
 }
 # The kitchen lets lemons be cut, and only some recipes let apples be.
-COUNTED = {"eggs": ["2", "4", "6"], "lemons": ["2", "3/2", "5"], "apples": ["4", "6", "14"]}
+COUNTED = {"eggs": ["2", "4", "6"], "yolks": ["6", "10"], "lemons": ["2", "3/2", "5"], "apples": ["4", "6", "14"]}
 AMOUNTS = MEASURED | COUNTED
 SPLITS = [[F(1)], [F(1)], [F(1, 2)] * 2, [F(1, 3), F(2, 3)], [F(1, 8), F(3, 8), F(1, 2)]]
 PI = F(355, 113)
@@ -91,6 +91,9 @@ def write_recipe(rng, name, header, smaller, most_ingredients):
         if food == "apples" and rng.random() < 0.5:
             ingredient.can_be_cut = True
             header.append("can be cut: apple")
+        if food in COUNTED and rng.random() < 0.4:
+            ingredient.tolerance = 0
+            header.append(f"tolerance for {food}: 0%")
         lines.append(f"{amount} {food}")
         for nth, share in enumerate(rng.choice(SPLITS[:3] if food in COUNTED else SPLITS)):
             portion = F(number) * size * share

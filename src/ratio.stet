@@ -1,40 +1,74 @@
 // Exact fractions of any size. An ounce in grams, times one pan's area over another's, times a
 // third of the flour, soon outgrows an Int.
 import big { Nat }
+import ./exact { Fraction, fraction }
 
 // A fraction that's 0 or more. It's kept in lowest terms, so `==` compares values.
 pub type Ratio { pub readonly top: Nat, pub readonly bottom: Nat } where not bottom.is_zero()
 
+pub spec fn Ratio.value(self) -> Fraction { fraction(@top.value(), @bottom.value()) }
+
+pub spec fn values(ratios: [Ratio]) -> [Fraction] { ratios.map(each => each.value()) }
+
 pub fn Ratio.new(top: Int, bottom: Int = 1) -> Ratio {
   require top >= 0, bottom > 0
+  claim result.value() == fraction(top, bottom)
 
   reduced(Nat.from_u64(u64(top)), Nat.from_u64(u64(bottom)))
 }
 
 fn reduced(top: Nat, bottom: Nat) -> Ratio {
+  claim result.value() == fraction(top.value(), bottom.value())
+
   divisor = top.gcd(bottom)
-  Ratio { top: quotient(top, divisor), bottom: quotient(bottom, divisor) }
+  lowest = Ratio { top: divided(top, divisor), bottom: divided(bottom, divisor) }
+  proof exact.cancels(lowest.top.value(), lowest.bottom.value(), divisor.value())
+  lowest
+}
+
+// The library's `gcd` is only tested, so this checks that it gave a divisor.
+fn divided(number: Nat, divisor: Nat) -> Nat {
+  claim divisor.value() > 0 and divisor.value() * result.value() == number.value()
+
+  found = number.div_rem(divisor) else panic("a fraction's bottom isn't 0")
+  if not found.remainder.is_zero() { panic("a common divisor divides both numbers") }
+  take found.quotient
 }
 
 fn quotient(number: Nat, divisor: Nat) -> Nat {
   (number.div_rem(divisor) else panic("a fraction's bottom isn't 0")).quotient
 }
 
-pub fn Ratio.is_zero(self) -> Bool { @top.is_zero() }
+pub fn Ratio.is_zero(self) -> Bool {
+  claim result == (@value().top == 0)
+
+  @top.is_zero()
+}
 
 pub fn Ratio.is_whole(self) -> Bool { @bottom == Nat.from_u64(1) }
 
 pub fn Ratio.is_below(self, other: Ratio) -> Bool {
+  claim result == @value().is_below(other.value())
+
+  proof in_any_terms(self, other)
   @top.mul(other.bottom).compare(other.top.mul(@bottom)) < 0
 }
 
 pub fn Ratio.plus(self, other: Ratio) -> Ratio {
+  claim result.value() == @value().plus(other.value())
+
+  proof in_any_terms(self, other)
   reduced(@top.mul(other.bottom).add(other.top.mul(@bottom)), @bottom.mul(other.bottom))
 }
 
 // Returns the difference, or none if `other` is the larger.
 pub fn Ratio.minus(self, other: Ratio) -> Ratio? {
+  claim (result is none) == @value().is_below(other.value())
+  claim if result is some(left) { other.value().plus(left.value()) == @value() }
+
+  proof in_any_terms(self, other)
   top = try @top.mul(other.bottom).checked_sub(other.top.mul(@bottom))
+  proof exact.adds_back(@top.value(), @bottom.value(), other.top.value(), other.bottom.value())
   reduced(top, @bottom.mul(other.bottom))
 }
 
@@ -43,13 +77,31 @@ pub fn Ratio.distance(self, other: Ratio) -> Ratio {
 }
 
 pub fn Ratio.times(self, other: Ratio) -> Ratio {
+  claim result.value() == @value().times(other.value())
+
+  proof in_any_terms(self, other)
   reduced(@top.mul(other.top), @bottom.mul(other.bottom))
 }
 
 pub fn Ratio.over(self, other: Ratio) -> Ratio {
   require not other.is_zero()
+  claim result.value() == @value().over(other.value())
 
+  proof in_any_terms(self, other)
   reduced(@top.mul(other.bottom), @bottom.mul(other.top))
+}
+
+proof fn in_any_terms(left: Ratio, right: Ratio) {
+  (a, b, c, d) = (left.top.value(), left.bottom.value(), right.top.value(), right.bottom.value())
+  claim left.value().plus(right.value()) == fraction(a * d + c * b, b * d)
+  claim left.value().times(right.value()) == fraction(a * c, b * d)
+  claim if c > 0 { left.value().over(right.value()) == fraction(a * d, b * c) }
+  claim left.value().is_below(right.value()) == (a * d < c * b)
+
+  exact.plus_in_any_terms(a, b, c, d)
+  exact.times_in_any_terms(a, b, c, d)
+  if c > 0 { exact.over_in_any_terms(a, b, c, d) }
+  exact.order_in_any_terms(a, b, c, d)
 }
 
 // Returns the largest fraction that goes into both a whole number of times.
@@ -81,6 +133,8 @@ pub fn Ratio.square_root(self) -> Ratio {
 }
 
 pub fn total(ratios: [Ratio]) -> Ratio {
+  claim result.value() == exact.sum(values(ratios))
+
   var sum = Ratio(0)
   for ratio in ratios { sum = sum.plus(ratio) }
   sum

@@ -1,0 +1,98 @@
+// Why arithmetic on fractions doesn't depend on the terms that they're written in.
+part of exact
+
+proof fn gcd_divides(a: Int, b: Int) {
+  require a >= 0, b >= 0, a + b > 0
+  claim gcd(a, b) > 0
+  claim a == a / gcd(a, b) * gcd(a, b) and b == b / gcd(a, b) * gcd(a, b)
+  decreases b
+
+  if b > 0 {
+    gcd_divides(b, a % b)
+    g = gcd(a, b)
+    prove a == (a / b * (b / g) + a % b / g) * g
+    big.division_is_unique(a, g, a / b * (b / g) + a % b / g, 0)
+  }
+}
+
+proof fn gcd_scales(a: Int, b: Int, factor: Int) {
+  require a >= 0, b >= 0, factor > 0
+  claim gcd(factor * a, factor * b) == factor * gcd(a, b)
+  decreases b
+
+  if b > 0 {
+    big.division_is_unique(factor * a, factor * b, a / b, factor * (a % b))
+    gcd_scales(b, a % b, factor)
+  }
+}
+
+pub proof fn cancels(top: Int, bottom: Int, factor: Int) {
+  require top >= 0, bottom > 0, factor > 0
+  claim fraction(factor * top, factor * bottom) == fraction(top, bottom)
+
+  gcd_scales(top, bottom, factor)
+  gcd_divides(top, bottom)
+  g = gcd(top, bottom)
+  big.division_is_unique(factor * top, factor * g, top / g, 0)
+  big.division_is_unique(factor * bottom, factor * g, bottom / g, 0)
+}
+
+pub proof fn same_value(a: Int, b: Int, c: Int, d: Int) {
+  require a >= 0, b > 0, c >= 0, d > 0
+  claim (fraction(a, b) == fraction(c, d)) == (a * d == c * b)
+
+  cancels(a, b, d)
+  cancels(c, d, b)
+  if fraction(a, b) == fraction(c, d) {
+    prove fraction(a, b).bottom * (a * d) == fraction(a, b).bottom * (c * b)
+  }
+}
+
+pub proof fn plus_in_any_terms(a: Int, b: Int, c: Int, d: Int) {
+  require a >= 0, b > 0, c >= 0, d > 0
+  claim fraction(a, b).plus(fraction(c, d)) == fraction(a * d + c * b, b * d)
+
+  (x, y) = (fraction(a, b), fraction(c, d))
+  big.multiply_both_sides(y.bottom * d, x.top * b, a * x.bottom)
+  big.multiply_both_sides(x.bottom * b, y.top * d, c * y.bottom)
+  same_value(x.top * y.bottom + y.top * x.bottom, x.bottom * y.bottom, a * d + c * b, b * d)
+}
+
+pub proof fn times_in_any_terms(a: Int, b: Int, c: Int, d: Int) {
+  require a >= 0, b > 0, c >= 0, d > 0
+  claim fraction(a, b).times(fraction(c, d)) == fraction(a * c, b * d)
+
+  (x, y) = (fraction(a, b), fraction(c, d))
+  big.multiply_both_sides(y.top * d, x.top * b, a * x.bottom)
+  big.multiply_both_sides(a * x.bottom, y.top * d, c * y.bottom)
+  same_value(x.top * y.top, x.bottom * y.bottom, a * c, b * d)
+}
+
+pub proof fn over_in_any_terms(a: Int, b: Int, c: Int, d: Int) {
+  require a >= 0, b > 0, c > 0, d > 0
+  claim fraction(a, b).over(fraction(c, d)) == fraction(a * d, b * c)
+
+  (x, y) = (fraction(a, b), fraction(c, d))
+  big.multiply_both_sides(y.bottom * c, x.top * b, a * x.bottom)
+  big.multiply_both_sides(a * x.bottom, y.top * d, c * y.bottom)
+  same_value(x.top * y.bottom, x.bottom * y.top, a * d, b * c)
+}
+
+pub proof fn order_in_any_terms(a: Int, b: Int, c: Int, d: Int) {
+  require a >= 0, b > 0, c >= 0, d > 0
+  claim fraction(a, b).is_below(fraction(c, d)) == (a * d < c * b)
+
+  (x, y) = (fraction(a, b), fraction(c, d))
+  big.multiply_both_sides(y.bottom * d, x.top * b, a * x.bottom)
+  big.multiply_both_sides(x.bottom * b, y.top * d, c * y.bottom)
+  scaling_keeps_order(x.top * y.bottom, y.top * x.bottom, b * d)
+  scaling_keeps_order(a * d, c * b, x.bottom * y.bottom)
+}
+
+pub proof fn adds_back(a: Int, b: Int, c: Int, d: Int) {
+  require a >= 0, b > 0, c >= 0, d > 0, a * d >= c * b
+  claim fraction(c, d).plus(fraction(a * d - c * b, b * d)) == fraction(a, b)
+
+  plus_in_any_terms(c, d, a * d - c * b, b * d)
+  cancels(a, b, d * d)
+}

@@ -1,4 +1,5 @@
 // A recipe's ingredient list, and how its steps share each ingredient out.
+import ./exact
 import ./heaps
 import ./marks { Use }
 import ./mistakes { Mistake, Problem }
@@ -112,8 +113,24 @@ pub fn Index.find(self, name: Str) -> List<Int> {
   if @exact.get(key) is some(at) { [at] } else { @endings.get(key) else [] }
 }
 
-// Returns how much each use takes, in the same kind as the list. They add up to the listed amount.
+// Whether a portion is what a step's mark asks for. "The rest" is whatever makes up the sum.
+spec fn Ingredient.is_as_marked(self, portion: Ratio, listed: Quantity, use: Use) -> Bool {
+  match use {
+    :all => portion.value() == listed.amount.value()
+    :rest => true
+    :share(share) => portion.value() == listed.amount.value().times(share.value())
+    :quantity(used) => portion.value()
+      == quantity.converted(used.amount.value(), used.kind, listed.kind, @handling.grams_per_cup)
+  }
+}
+
+// Returns how much each use takes, in the same kind as the list.
 pub fn Ingredient.portions(self, listed: Quantity, uses: [Use]) -> List<Ratio> {
+  claim if succeeds { exact.sum(ratio.values(result)) == listed.amount.value() }
+  claim if succeeds {
+    result.size == uses.size and every nth, use in uses { @is_as_marked(result[nth], listed, use) }
+  }
+
   name = @name.many
   if uses.is_empty() { fail Problem { message: "no step uses the {name}" } }
   if uses.count(use => use is :rest) > 1 {
@@ -121,7 +138,13 @@ pub fn Ingredient.portions(self, listed: Quantity, uses: [Use]) -> List<Ratio> {
   }
 
   var portions = List<Ratio>()
-  for use in uses {
+  for nth, use in uses {
+    invariant portions.size == nth
+    invariant every i in 0..nth { @is_as_marked(portions[i], listed, uses[i]) }
+    invariant every i in 0..nth {
+      if uses[i] is :rest { portions[i].value() == exact.fraction(0, 1) }
+    }
+
     portions.push(match use {
       :all => listed.amount
       :rest => Ratio(0)  // This is filled in below.
@@ -136,12 +159,16 @@ pub fn Ingredient.portions(self, listed: Quantity, uses: [Use]) -> List<Ratio> {
   left = listed.amount.minus(used)
     else fail Problem { message: "the steps use {share} times the {name} that's listed" }
 
+  proof exact.plus_nothing(used.top.value(), used.bottom.value(), left.value())
   if uses.find_where(use => use is :rest) is some(at) {
     if left.is_zero() {
       fail Problem { message: "none of the {name} is left for \"the rest\"" }
     }
 
+    proof exact.sum_with_gap_filled(ratio.values(portions), at, left.value())
+    spec filled = ratio.values(portions).with_item_at(at, left.value())
     portions[at] = left
+    prove ratio.values(portions) == filled
   } else if not left.is_zero() {
     fail Problem { message: "the steps use only {share} of the {name}" }
   }

@@ -1,5 +1,6 @@
 // Amounts as the cook writes them, such as "1 cup + 2 tbsp" or "250g".
 import unicode
+import ./exact { Fraction, fraction }
 import ./ratio { Ratio }
 
 // Volumes are kept in milliliters, and weights in grams. A smaller recipe is used by the batch.
@@ -68,8 +69,20 @@ pub fn parse_start(text: Str) -> (Quantity, Str)? {
   (Quantity { kind: unit.kind, amount }, rest)
 }
 
+// An amount of one kind as another, where 240 ml weigh `grams_per_cup`.
+pub spec fn converted(amount: Fraction, from: Kind, to: Kind, grams_per_cup: Ratio?) -> Fraction? {
+  if from == to { return amount }
+
+  grams_per_ml = (try grams_per_cup).value().over(fraction(240, 1))
+  if from == :volume and to == :weight { return amount.times(grams_per_ml) }
+  if from == :weight and to == :volume { return amount.over(grams_per_ml) }
+  none
+}
+
 // Returns the same quantity as another kind. Only a cup's weight links a volume to a weight.
 pub fn Quantity.as_kind(self, kind: Kind, grams_per_cup: Ratio?) -> Ratio? {
+  claim result?.value() == converted(@amount.value(), @kind, kind, grams_per_cup)
+
   if kind == @kind { return @amount }
 
   density = (try grams_per_cup).over(Unit.cup.size())

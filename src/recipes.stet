@@ -1,5 +1,6 @@
 // Reads a .recipe file: its settings, then "ingredients:", then "steps:".
 import unicode
+import ./exact
 import ./heaps
 import ./ingredients { Index, Ingredient }
 import ./marks { Mark, Use }
@@ -19,17 +20,41 @@ pub type Piece =
   | servings
   | portion(ingredient: Int, nth: Int)
 
-pub data Recipe {
-  title: Text,
-  serves: Ratio?,
-  pan: Pan?,
-  sizes: List<BatchSize>,  // The first is the one that it's written for.
-  tolerance: Percent,
-  nudge: Percent,
-  systems: List<System>,
-  ingredients: List<Ingredient>,
-  portions: List<List<Ratio>>,  // For each ingredient, how much each use takes.
-  steps: List<List<Piece>>,
+pub type Recipe {
+  pub readonly title: Text,
+  pub readonly serves: Ratio?,
+  pub readonly pan: Pan?,
+  pub readonly sizes: List<BatchSize>,  // The first is the one that it's written for.
+  pub readonly tolerance: Percent,
+  pub readonly nudge: Percent,
+  pub readonly systems: List<System>,
+  pub readonly ingredients: List<Ingredient>,
+  pub readonly portions: List<List<Ratio>>,  // For each ingredient, how much each use takes.
+  pub readonly steps: List<List<Piece>>,
+}
+  claim @portions.size == @ingredients.size
+  // **An ingredient's portions add up** to the amount that she listed.
+  claim every at, ingredient in @ingredients { make_up(@portions[at], ingredient) }
+  // The steps use each portion once, and nothing else.
+  claim every at: Int, nth: Int {
+    times_used(at, nth, @steps) == Int(has_item(@portions, at, nth))
+  }
+
+spec fn make_up(portions: [Ratio], ingredient: Ingredient) -> Bool {
+  listed = ingredient.amount else return portions.is_empty()
+  exact.sum(ratio.values(portions)) == listed.amount.value()
+}
+
+pub spec fn times_used(at: Int, nth: Int, steps: [List<Piece>]) -> Int {
+  steps.sum(step => times_in(at, nth, step))
+}
+
+pub spec fn times_in(at: Int, nth: Int, step: [Piece]) -> Int {
+  step.count(piece => piece is :portion(i, n) and i == at and n == nth)
+}
+
+pub spec fn has_item<T: Exact>(lists: [List<T>], at: Int, nth: Int) -> Bool {
+  0 <= at < lists.size and 0 <= nth < lists[at].size
 }
 
 data Header {
@@ -72,9 +97,18 @@ pub fn parse(text: Str, kitchen: Settings) -> Recipe {
 
   var portions = List<List<Ratio>>()
   for at, ingredient in list {
+    invariant portions.size == at
+    invariant every i in 0..at {
+      make_up(portions[i], list[i]) and portions[i].size == uses[i].size
+    }
+
     portions.push(match ingredient.amount {
       some(amount) => mistakes.on_line(ingredient.line, () => ingredient.portions(amount, uses[at]))
-      none => []
+      none => if uses[at].is_empty() {
+        []
+      } else {
+        panic("the index only finds what has an amount")
+      }
     })
   }
 
@@ -152,14 +186,53 @@ fn parse_steps(
   header: Header,
   list: [Ingredient],
 ) -> (List<List<Piece>>, List<List<Use>>) {
+  claim if succeeds { result.1.size == list.size }
+  claim if succeeds {
+    every at: Int, nth: Int {
+      times_used(at, nth, result.0) == Int(has_item(result.1, at, nth))
+    }
+  }
+
   index = Index(list)
-  var uses = List.filled(list.size, List<Use>())
-  steps = lines.map(line => mistakes.on_line(line.number, () => {
-    heaps.refuse(line.text, kind => kind != :batch)  // "In 2 generous batches" isn't an amount.
-    marks.parse(line.text).map(mark => to_piece(mark, header, list, index, edit uses))
-  }))
+  var steps = List<List<Piece>>(), uses = List.filled(list.size, List<Use>())
+  for line in lines {
+    invariant uses.size == list.size
+    invariant every at: Int, nth: Int { times_used(at, nth, steps) == Int(has_item(uses, at, nth)) }
+
+    steps.push(
+      mistakes.on_line(line.number, () => parse_step(line.text, header, list, index, edit uses))
+    )
+  }
 
   (steps, uses)
+}
+
+fn parse_step(
+  text: Str,
+  header: Header,
+  list: [Ingredient],
+  index: Index,
+  edit uses: List<List<Use>>,
+) -> List<Piece> {
+  claim uses.size == old uses.size
+  claim if succeeds {
+    every at: Int, nth: Int {
+      Int(has_item(old uses, at, nth)) + times_in(at, nth, result) == Int(has_item(uses, at, nth))
+    }
+  }
+
+  heaps.refuse(text, kind => kind != :batch)  // "In 2 generous batches" isn't an amount.
+  var pieces = List<Piece>()
+  for mark in marks.parse(text) {
+    invariant uses.size == old uses.size
+    invariant every at: Int, nth: Int {
+      Int(has_item(old uses, at, nth)) + times_in(at, nth, pieces) == Int(has_item(uses, at, nth))
+    }
+
+    pieces.push(to_piece(mark, header, list, index, edit uses))
+  }
+
+  pieces
 }
 
 fn to_piece(
@@ -169,6 +242,10 @@ fn to_piece(
   index: Index,
   edit uses: List<List<Use>>,
 ) -> Piece {
+  // Her own words, times included, are kept as they are, and so is a temperature.
+  claim if succeeds and mark is :words(words) | :fixed(words) { result == :words(words) }
+  claim if succeeds and mark is :temperature(heat) { result == :temperature(heat) }
+
   match mark {
     :words(words) => {
       refuse_unmarked_amount(words, list, index)

@@ -96,3 +96,54 @@ pub proof fn adds_back(a: Int, b: Int, c: Int, d: Int) {
   plus_in_any_terms(c, d, a * d - c * b, b * d)
   cancels(a, b, d * d)
 }
+
+pub proof fn plus_nothing(top: Int, bottom: Int, nothing: Fraction) {
+  require top >= 0, bottom > 0
+  claim if nothing.top == 0 { fraction(top, bottom).plus(nothing) == fraction(top, bottom) }
+
+  x = fraction(top, bottom)
+  same_value(x.top * nothing.bottom, x.bottom * nothing.bottom, top, bottom)
+}
+
+proof fn plus_in_any_order(x: Fraction, y: Fraction, z: Fraction) {
+  claim x.plus(y).plus(z) == x.plus(z).plus(y)
+
+  three_added(x, y, z)
+  three_added(x, z, y)
+}
+
+proof fn three_added(x: Fraction, y: Fraction, z: Fraction) {
+  (top, bottom) = (x.top * y.bottom + y.top * x.bottom, x.bottom * y.bottom)
+  claim x.plus(y).plus(z) == fraction(top * z.bottom + z.top * bottom, bottom * z.bottom)
+
+  both = fraction(top, bottom)
+  big.multiply_both_sides(z.bottom * z.bottom, both.top * bottom, top * both.bottom)
+  same_value(
+    both.top * z.bottom + z.top * both.bottom,
+    both.bottom * z.bottom,
+    top * z.bottom + z.top * bottom,
+    bottom * z.bottom,
+  )
+}
+
+// Putting an amount in place of a 0 adds it to the sum.
+pub proof fn sum_with_gap_filled(fractions: [Fraction], at: Int, amount: Fraction) {
+  require 0 <= at < fractions.size and fractions[at].top == 0
+  claim sum(fractions.with_item_at(at, amount)) == sum(fractions).plus(amount)
+
+  last = fractions.size - 1
+  earlier = fractions[..last]
+  plus_in_any_order(sum(earlier), amount, fractions[last])
+  if at < last {
+    prove fractions.with_item_at(at, amount)[..last] == earlier.with_item_at(at, amount)
+    sum_with_gap_filled(earlier, at, amount)
+  } else {
+    prove fractions.with_item_at(at, amount)[..last] == earlier
+    x = sum(earlier)
+    plus_nothing(
+      x.top * amount.bottom + amount.top * x.bottom,
+      x.bottom * amount.bottom,
+      fractions[last],
+    )
+  }
+}

@@ -36,7 +36,7 @@ SPEC.md is a short brief. These are the readings that the program takes.
 ## Other rules
 - The tolerance applies to each step's portion, so each step gets whole eggs too. A list's amount is
   the sum of its portions, which may mix measures, as in "32 g + 1 tbsp".
-- The smallest measures are ⅛ tsp, 1 g, 5 ml and ⅛ oz. A portion of over a billion of them is withheld.
+- The smallest measures are ⅛ tsp, 1 g, 5 ml and ⅛ oz. A portion that needs over a billion is withheld.
 - Within the tolerance, an easy measure is preferred to an awkward one that's a little closer.
 - A heaped amount is also refused with several of the words, with hyphens or parentheses around them, or
   with c, t or T as its unit. It's only marked if its number is inside `{=...}`. "1 generous batch" is

@@ -1,5 +1,6 @@
 // Rounds exact amounts to ones that are easy to measure, without leaving the cook's tolerance.
 import big { Nat }
+import ./exact as fractions { Fraction }
 import ./measures { Measure, Scale }
 import ./ratio { Ratio }
 
@@ -22,6 +23,25 @@ spec fn is_enough(ticks: Int, exact: Ratio, tolerance: Int) -> Bool {
 
 spec fn is_not_too_much(ticks: Int, exact: Ratio, tolerance: Int) -> Bool {
   ticks * (exact.bottom.value() * 10_000) <= exact.top.value() * (10_000 + tolerance)
+}
+
+// The same, for an amount that a claim has worked out.
+pub spec fn is_near(ticks: Int, wanted: Fraction, tolerance: Int) -> Bool {
+  opaque
+  scaled = ticks * wanted.bottom * 10_000
+  wanted.top * (10_000 - tolerance) <= scaled <= wanted.top * (10_000 + tolerance)
+}
+
+pub proof fn near_is_within(ticks: Int, amount: Ratio, tolerance: Int) {
+  claim is_near(ticks, amount.value(), tolerance) == is_within(ticks, amount, tolerance)
+
+  (top, bottom, lowest) = (amount.top.value(), amount.bottom.value(), amount.value())
+  big.multiply_both_sides(10_000 - tolerance, lowest.top * bottom, top * lowest.bottom)
+  big.multiply_both_sides(10_000 + tolerance, lowest.top * bottom, top * lowest.bottom)
+  scaling_keeps_order(lowest.top * (10_000 - tolerance), ticks * lowest.bottom * 10_000, bottom)
+  scaling_keeps_order(lowest.top * (10_000 + tolerance), ticks * lowest.bottom * 10_000, bottom)
+  scaling_keeps_order(top * (10_000 - tolerance), ticks * bottom * 10_000, lowest.bottom)
+  scaling_keeps_order(top * (10_000 + tolerance), ticks * bottom * 10_000, lowest.bottom)
 }
 
 // An exact amount, in ticks of a scale, and the range that it may be rounded to.

@@ -1,5 +1,7 @@
 // Chooses how each measuring system shows an ingredient.
+import ./exact as fractions { Fraction }
 import ./measures { Scale }
+import ./needs { Need }
 import ./quantity { Kind, Quantity, Unit }
 import ./ratio { Ratio }
 import ./rounding { Portion, Target }
@@ -22,21 +24,80 @@ pub fn measure(
     every portion in result { portion.target.tolerance <= handling.tolerance }
   }
 
+  spec wanted = needs.of_portions(kind, portions, handling, batch.value(), system)
+
+  // **Each is close to what she wrote,** times the batch, and by her cup weight if it's converted.
+  claim if succeeds { are_met(wanted, result) }
+
+  // It only fails if no measure would do.
+  claim fails == any need in wanted { not need.can_be_met() }
+
+  // Nobody is asked for part of an egg.
+  claim if succeeds and kind == :count and not handling.can_be_cut {
+    every portion in result { portion.target.scale == :wholes }
+  }
+
   is_as_written = batch == Ratio(1)
   scales =
     scales_for(Quantity { kind, amount: ratio.total(portions).times(batch) }, handling, system)
   var targets = List<Target>()
-  for portion in portions {
-    targets.push(
-      first_target(Quantity { kind, amount: portion.times(batch) }, scales, handling, is_as_written)
-    )
+  for nth, portion in portions {
+    invariant targets.size == nth
+    invariant every i in 0..nth { aims_at(targets[i], wanted[i]) }
+
+    prove every scale: Scale { scales.has(scale) == wanted[nth].may_use(scale) }
+    scaled = Quantity { kind, amount: portion.times(batch) }
+    prove if every scale in scales {
+      is_out_of_reach(ticks_for(scaled, scale, handling), handling.tolerance)
+    } {
+      not wanted[nth].can_be_met()
+    }
+
+    targets.push(first_target(scaled, scales, handling, is_as_written))
   }
 
-  rounding.round(targets, keep_total: is_as_written)
+  rounded = rounding.round(targets, keep_total: is_as_written)
+  prove every nth, portion in rounded {
+    wanted[nth].is_met_by(portion.target.scale, portion.ticks)
+  } by {
+    meets_need(rounded[nth], wanted[nth])
+  }
+
+  rounded
+}
+
+pub spec fn are_met(wanted: [Need], portions: [Portion]) -> Bool {
+  portions.size == wanted.size and every nth, portion in portions {
+    wanted[nth].is_met_by(portion.target.scale, portion.ticks)
+  }
+}
+
+spec fn aims_at(target: Target, need: Need) -> Bool {
+  need.may_use(target.scale)
+    and target.tolerance <= need.handling.tolerance
+    and target.exact.value()
+      == needs.in_ticks(need.amount, need.kind, target.scale, need.handling.grams_per_cup)
+}
+
+proof fn meets_need(portion: Portion, need: Need) {
+  require aims_at(portion.target, need)
+  claim need.is_met_by(portion.target.scale, portion.ticks)
+
+  rounding.near_is_within(portion.ticks, portion.target.exact, need.handling.tolerance)
 }
 
 // The scales to try for each portion of an ingredient, best first.
 fn scales_for(total: Quantity, handling: Handling, system: System) -> List<Scale> {
+  claim every need: Need {
+    if need.kind == total.kind
+        and need.total == total.amount.value()
+        and need.handling == handling
+        and need.system == system {
+      every scale: Scale { result.has(scale) == need.may_use(scale) }
+    }
+  }
+
+  proof fractions.times_in_any_terms(15, 1, 3, 1)
   is_spooned = total.amount.is_below(Unit.tablespoon.size().times(Ratio(3)))
   large: Scale = if handling.grams_per_cup is none { :milliliters } else { :grams }
   match (total.kind, system) {
@@ -57,23 +118,62 @@ fn first_target(
   handling: Handling,
   is_as_written: Bool,
 ) -> Target {
-  claim if succeeds { result.tolerance <= handling.tolerance }
+  claim if succeeds {
+    result.tolerance <= handling.tolerance and scales.has(result.scale)
+  }
+
+  claim if succeeds {
+    result.exact.value() == ticks_for(portion, result.scale, handling)
+  }
+
+  claim if fails {
+    every scale in scales {
+      is_out_of_reach(ticks_for(portion, scale, handling), handling.tolerance)
+    }
+  }
 
   var first_failure: Unmeasurable? = none
-  for scale in scales {
+  for at, scale in scales {
+    invariant every tried in scales[..at] {
+      is_out_of_reach(ticks_for(portion, tried, handling), handling.tolerance)
+    }
+
     exact = in_ticks(portion, scale, handling.grams_per_cup) else continue
 
     // In her own size, whatever can be measured exactly is left alone.
-    tolerance = if is_as_written and exact.is_whole() { 0 } else { handling.tolerance }
-    if rounding.target(scale, exact, tolerance) is some(target) { return target }
+    if is_as_written and exact.is_whole() and rounding.target(scale, exact, 0) is some(target) {
+      return target
+    }
+
+    if rounding.target(scale, exact, handling.tolerance) is some(target) { return target }
+    prove every ticks in 0..=rounding.max_ticks {
+      not rounding.is_near(ticks, exact.value(), handling.tolerance)
+    } by {
+      rounding.near_is_within(ticks, exact, handling.tolerance)
+    }
+
     if first_failure is none { first_failure = Unmeasurable { scale, exact } }
   }
 
   fail first_failure else panic("every list of scales has one of the ingredient's own kind")
 }
 
+spec fn ticks_for(portion: Quantity, scale: Scale, handling: Handling) -> Fraction? {
+  needs.in_ticks(portion.amount.value(), portion.kind, scale, handling.grams_per_cup)
+}
+
+spec fn is_out_of_reach(wanted: Fraction?, tolerance: Int) -> Bool {
+  amount = wanted else return true
+  every ticks in 0..=rounding.max_ticks { not rounding.is_near(ticks, amount, tolerance) }
+}
+
 // Returns none if the scale doesn't suit the quantity.
 fn in_ticks(portion: Quantity, scale: Scale, grams_per_cup: Ratio?) -> Ratio? {
+  claim result?.value()
+    == needs.in_ticks(portion.amount.value(), portion.kind, scale, grams_per_cup)
+
+  proof fractions.over_in_any_terms(5, 1, 8, 1)
+  proof fractions.over_in_any_terms(45_359_237, 1_600_000, 8, 1)
   (kind, tick): (Kind, Ratio) = match scale {
     :cups | :spoons => (:volume, Unit.teaspoon.size().over(Ratio(8)))
     :milliliters => (:volume, Ratio(5))

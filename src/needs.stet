@@ -1,0 +1,90 @@
+// What makes a measure on a page right. It's only for claims, and has its own copy of each unit.
+import ./exact { Fraction, fraction }
+import ./measures { Scale }
+import ./quantity { Kind }
+import ./ratio { Ratio }
+import ./rounding
+import ./settings { Handling, System }
+
+// One step's exact `amount` of an ingredient, of which its recipe has `total`.
+pub spec data Need {
+  kind: Kind,
+  amount: Fraction,
+  total: Fraction,
+  handling: Handling,
+  system: System,
+}
+
+// **The exact amount is the written one times the batch.**
+pub spec fn of_portions(
+  kind: Kind,
+  written: [Ratio],
+  handling: Handling,
+  batch: Fraction,
+  system: System,
+) -> [Need] {
+  total = exact.sum(ratio.values(written)).times(batch)
+  written.map(portion => Need {
+    kind,
+    amount: portion.value().times(batch),
+    total,
+    handling,
+    system,
+  })
+}
+
+// Whether this many ticks of a scale are a measure that the system has, and are within tolerance.
+pub spec fn Need.is_met_by(self, scale: Scale, ticks: Int) -> Bool {
+  @may_use(scale)
+    and in_ticks(@amount, @kind, scale, @handling.grams_per_cup) is some(wanted)
+    and rounding.is_near(ticks, wanted, @handling.tolerance)
+}
+
+pub spec fn Need.can_be_met(self) -> Bool {
+  any scale: Scale {
+    any ticks in 0..=rounding.max_ticks { @is_met_by(scale, ticks) }
+  }
+}
+
+// The amount in a scale's ticks, by her cup weight if need be.
+pub spec fn in_ticks(
+  amount: Fraction,
+  kind: Kind,
+  scale: Scale,
+  grams_per_cup: Ratio?,
+) -> Fraction? {
+  (tick_kind, tick) = one_tick(scale)
+  converted = try quantity.converted(amount, kind, tick_kind, grams_per_cup)
+
+  // A volume that weighs under 5 g is never weighed.
+  if kind == :volume and tick_kind == :weight and converted.is_below(fraction(5, 1)) { return none }
+  converted.over(tick)
+}
+
+// In milliliters, grams or things.
+pub spec fn one_tick(scale: Scale) -> (Kind, Fraction) {
+  match scale {
+    :cups | :spoons => (:volume, fraction(5, 8))
+    :milliliters => (:volume, fraction(5, 1))
+    :ounces => (:weight, fraction(45_359_237, 12_800_000))
+    :grams => (:weight, fraction(1, 1))
+    :wholes => (:count, fraction(1, 1))
+    :quarters => (:count, fraction(1, 4))
+  }
+}
+
+pub spec fn Need.may_use(self, scale: Scale) -> Bool {
+  is_counted = @kind == :count
+  is_small_volume = @kind == :volume and @total.is_below(fraction(45, 1))
+  match scale {
+    :wholes => is_counted and not @handling.can_be_cut
+    :quarters => is_counted and @handling.can_be_cut
+    :cups => not is_counted and @system != :metric
+    :spoons => not is_counted and @system == :metric
+    :milliliters => @kind == :volume and @system == :metric and @handling.grams_per_cup is none
+    :grams => @kind == :weight
+      or (@kind == :volume and @system == :metric and @handling.grams_per_cup is not none)
+    :ounces => (@kind == :weight and @system != :metric)
+      or (@kind == :volume and @system == :ounces and not is_small_volume)
+  }
+}

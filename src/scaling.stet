@@ -2,6 +2,7 @@
 import ./cookbook { Dish, Part }
 import ./ingredients { Ingredient }
 import ./measures { Measure }
+import ./needs { Need }
 import ./nudging { Count }
 import ./ratio { Ratio }
 import ./rounding { Portion }
@@ -28,28 +29,113 @@ pub data Scaled { size: BatchSize, asked: Ratio, batch: Ratio, versions: List<Ve
 pub data Withheld { size: BatchSize, reasons: List<Reason> }
 
 // An ingredient that can't be measured, and the whole story for the cook.
-pub data Reason { ingredient: Ingredient, text: Text }
+pub data Reason { place: Place, ingredient: Ingredient, text: Text }
+
+// An ingredient's position in one of the dish's parts.
+pub data Place { part_at: Int, at: Int }
+
+// What each step needs of the ingredient at a position in a part, for a batch of the dish.
+pub spec fn needs_of(part: Part, at: Int, batch: Ratio, system: System) -> [Need] {
+  ingredient = part.recipe.ingredients.get(at) else return []
+  listed = ingredient.amount else return []
+  if listed.kind == :batch { return [] }
+
+  factor = batch.value().times(part.batches.value())
+  needs.of_portions(listed.kind, part.recipe.portions[at], ingredient.handling, factor, system)
+}
+
+// Whether it has a portion for each step's need, and each is within tolerance of that.
+pub spec fn Version.is_right_for(self, dish: Dish, batch: Ratio) -> Bool {
+  @parts.size == dish.parts.size and every part_at, part in dish.parts {
+    is_right_for_part(@parts[part_at], part, batch, @system)
+  }
+}
+
+pub spec fn is_right_for_part(list: [Measured], part: Part, batch: Ratio, system: System) -> Bool {
+  list.size == part.recipe.ingredients.size and every at, measured in list {
+    systems.are_met(needs_of(part, at, batch, system), measured.portions)
+  }
+}
+
+// Whether some step needs an amount of the ingredient that the system has no measure for.
+spec fn is_unmeasurable(dish: Dish, place: Place, batch: Ratio, system: System) -> Bool {
+  part = dish.parts.get(place.part_at) else return false
+  any need in needs_of(part, place.at, batch, system) { not need.can_be_met() }
+}
+
+spec fn is_to_blame(dish: Dish, place: Place, batch: Ratio) -> Bool {
+  any system in dish.main().recipe.systems { is_unmeasurable(dish, place, batch, system) }
+}
+
+spec fn is_at(ingredient: Ingredient, dish: Dish, place: Place) -> Bool {
+  dish.parts.get(place.part_at) is some(part)
+    and part.recipe.ingredients.get(place.at) == ingredient
+}
 
 pub fn scale(dish: Dish, size: BatchSize) -> Scaled {
   claim if succeeds {
     nudging.is_within(result.batch, result.asked, dish.main().recipe.nudge)
   }
 
-  recipe = dish.main().recipe
-  asked = recipe.batches_for(size)
-  var best_reasons = List<Reason>()
-  for batch in nudging.batches(asked, recipe.nudge, whole_counts(dish)) {
-    var reasons = Map<Text, Reason>()
-    versions = recipe.systems.map(system => Version {
-      system,
-      parts: dish.parts.map(part => measure_part(part, batch, system, edit reasons)),
-    })
+  claim if succeeds {
+    result.size == size and result.asked == dish.main().recipe.batches_for(size)
+  }
 
+  // **Within tolerance.** One batch accounts for every portion, in every one of her systems.
+  claim if succeeds {
+    result.versions.map(version => version.system) == dish.main().recipe.systems
+      and every version in result.versions { version.is_right_for(dish, result.batch) }
+  }
+
+  // **A size is only withheld if it has to be:** something is in the way of each batch that's
+  // tried.
+  claim if fails {
+    every batch in batches_to_try(dish, size) {
+      any place: Place { is_to_blame(dish, place, batch) }
+    }
+  }
+
+  // **A withheld size has its reasons,** which are all that's in the way of the best batch, and no
+  // more.
+  claim if fails withheld { withheld.size == size and withheld.reasons.size > 0 }
+  claim if fails withheld {
+    blame_is_right(withheld.reasons, dish, batches_to_try(dish, size)[0])
+  }
+
+  asked = dish.main().recipe.batches_for(size)
+  batches = batches_to_try(dish, size)
+  var best_reasons = List<Reason>()
+  for nth, batch in batches {
+    invariant best_reasons.is_empty() == (nth == 0)
+    invariant nth == 0 or blame_is_right(best_reasons, dish, batches[0])
+    invariant every tried in batches[..nth] {
+      any place: Place { is_to_blame(dish, place, tried) }
+    }
+
+    (versions, reasons) = measure_batch(dish, batch)
     if reasons.is_empty() { return Scaled { size, asked, batch, versions } }
-    if best_reasons.is_empty() { best_reasons = reasons.values() }
+    prove is_to_blame(dish, reasons[0].place, batch)
+    if best_reasons.is_empty() { best_reasons = reasons }
   }
 
   fail Withheld { size, reasons: best_reasons }
+}
+
+spec fn blame_is_right(reasons: [Reason], dish: Dish, batch: Ratio) -> Bool {
+  (every reason in reasons {
+    is_at(reason.ingredient, dish, reason.place) and is_to_blame(dish, reason.place, batch)
+  })
+    and every place: Place {
+      if is_to_blame(dish, place, batch) {
+        any reason in reasons { reason.place == place }
+      }
+    }
+}
+
+// Returns the batch that fills a size, or else those that the nudge offers, best first.
+fn batches_to_try(dish: Dish, size: BatchSize) -> List<Ratio> {
+  recipe = dish.main().recipe
+  nudging.batches(recipe.batches_for(size), recipe.nudge, whole_counts(dish))
 }
 
 // Each step has to get whole eggs, and not just the list.
@@ -70,16 +156,110 @@ fn whole_counts(dish: Dish) -> List<Count> {
   counts
 }
 
-// Adds one reason for each ingredient that can't be measured. The result is then of no use.
-fn measure_part(
-  part: Part,
+// Returns a version for each system, and one reason for each ingredient that can't be measured. If
+// there are any, the versions are of no use.
+fn measure_batch(dish: Dish, batch: Ratio) -> (List<Version>, List<Reason>) {
+  claim result.0.map(version => version.system) == dish.main().recipe.systems
+  claim if result.1.is_empty() {
+    every version in result.0 { version.is_right_for(dish, batch) }
+  }
+
+  claim blame_is_right(result.1, dish, batch)
+
+  var versions = List<Version>(), reasons = Map<Place, Reason>()
+  all = dish.main().recipe.systems
+  for nth, system in all {
+    invariant versions.map(version => version.system) == all[..nth]
+    invariant if reasons.is_empty() {
+      every version in versions { version.is_right_for(dish, batch) }
+    }
+
+    invariant are_filed(reasons, dish)
+    invariant every place: Place {
+      reasons.has(place) == any done in all[..nth] { is_unmeasurable(dish, place, batch, done) }
+    }
+
+    versions.push(measure_version(dish, batch, system, edit reasons))
+  }
+
+  (versions, reasons.values())
+}
+
+spec fn are_filed(reasons: Map<Place, Reason>, dish: Dish) -> Bool {
+  every place, reason in reasons {
+    reason.place == place and is_at(reason.ingredient, dish, place)
+  }
+}
+
+fn measure_version(
+  dish: Dish,
   batch: Ratio,
   system: System,
-  edit reasons: Map<Text, Reason>,
+  edit reasons: Map<Place, Reason>,
+) -> Version {
+  proved require are_filed(reasons, dish)
+  claim are_filed(reasons, dish) and reasons.size >= old reasons.size
+  claim every place: Place {
+    reasons.has(place) == ((old reasons).has(place) or is_unmeasurable(dish, place, batch, system))
+  }
+
+  claim result.system == system and (reasons.size > 0 or result.is_right_for(dish, batch))
+
+  var parts = List<List<Measured>>()
+  for part_at in 0..dish.parts.size {
+    invariant parts.size == part_at
+      and are_filed(reasons, dish)
+      and reasons.size >= old reasons.size
+    invariant every place: Place {
+      reasons.has(place)
+        == ((old reasons).has(place)
+          or (place.part_at < part_at and is_unmeasurable(dish, place, batch, system)))
+    }
+
+    invariant reasons.size > 0
+      or every i in 0..part_at { is_right_for_part(parts[i], dish.parts[i], batch, system) }
+
+    parts.push(measure_part(dish, part_at, batch, system, edit reasons))
+  }
+
+  Version { system, parts }
+}
+
+fn measure_part(
+  dish: Dish,
+  part_at: Int,
+  batch: Ratio,
+  system: System,
+  edit reasons: Map<Place, Reason>,
 ) -> List<Measured> {
+  require 0 <= part_at < dish.parts.size
+  proved require are_filed(reasons, dish)
+  claim are_filed(reasons, dish) and reasons.size >= old reasons.size
+  claim every place: Place {
+    reasons.has(place)
+      == ((old reasons).has(place)
+        or (place.part_at == part_at and is_unmeasurable(dish, place, batch, system)))
+  }
+
+  claim reasons.size > 0 or is_right_for_part(result, dish.parts[part_at], batch, system)
+
+  part = dish.parts[part_at]
   factor = batch.times(part.batches)
   var list = List<Measured>()
   for at, ingredient in part.recipe.ingredients {
+    invariant list.size == at and are_filed(reasons, dish) and reasons.size >= old reasons.size
+    invariant every place: Place {
+      reasons.has(place)
+        == ((old reasons).has(place)
+          or (place.part_at == part_at
+            and place.at < at
+            and is_unmeasurable(dish, place, batch, system)))
+    }
+
+    invariant reasons.size > 0 or every i in 0..at {
+      systems.are_met(needs_of(part, i, batch, system), list[i].portions)
+    }
+
     var portions = List<Portion>()
     if ingredient.amount is some(amount) and amount.kind != :batch {
       portions = systems.measure(
@@ -89,8 +269,15 @@ fn measure_part(
         factor,
         system,
       ) catch e {
-        place = "{part.file}:{ingredient.line}"
-        if not reasons.has(place) { reasons[place] = reason(ingredient, place, e, system) }
+        place = Place { part_at, at }
+        if not reasons.has(place) {
+          reasons[place] = Reason {
+            place,
+            ingredient,
+            text: story(ingredient, part.file, e, system),
+          }
+        }
+
         []
       }
     }
@@ -101,14 +288,8 @@ fn measure_part(
   list
 }
 
-fn reason(
-  ingredient: Ingredient,
-  place: Str,
-  failure: systems.Unmeasurable,
-  system: System,
-) -> Reason {
+fn story(ingredient: Ingredient, file: Str, failure: systems.Unmeasurable, system: System) -> Text {
   tolerance = settings.percent_text(ingredient.handling.tolerance)
   nearest = if failure.scale == :wholes { "no whole number" } else { "no measure in {system.name}" }
-  text = "{ingredient.name.many} ({place}): a step needs {failure.need()}, and {nearest} is within {tolerance} of that"
-  Reason { ingredient, text }
+  "{ingredient.name.many} ({file}:{ingredient.line}): a step needs {failure.need()}, and {nearest} is within {tolerance} of that"
 }

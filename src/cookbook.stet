@@ -62,6 +62,8 @@ fn mistake_in(file: Str, line: Int?, message: Str) -> Mistakes {
 
 // For "1 batch chocolate frosting", returns chocolate-frosting.recipe and the number of batches.
 pub fn smaller_recipe(ingredient: Ingredient) -> (Text, Ratio)? {
+  claim (result is not none) == (ingredient.amount?.kind == :batch)
+
   amount = try ingredient.amount
   if amount.kind != :batch { return none }
   (unicode.lower(ingredient.name.one).words().list().join("-") + extension, amount.amount)

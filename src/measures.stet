@@ -107,7 +107,7 @@ pub fn Measure.fuss(self) -> F64 {
   }
 }
 
-spec fn ticks_on(scale: Scale, measures: [Measure]) -> Int {
+pub spec fn ticks_on(scale: Scale, measures: [Measure]) -> Int {
   measures.sum(measure => if measure.scale == scale { measure.ticks } else { 0 })
 }
 

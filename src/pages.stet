@@ -18,6 +18,10 @@ pub fn build(dishes: [Dish]) -> Site {
   for dish in dishes {
     var made = List<Scaled>(), withheld = List<Withheld>()
     for size in dish.main().recipe.sizes {
+      invariant every scaled in made {
+        every version in scaled.versions { version.is_right_for(dish, scaled.batch) }
+      }
+
       made.push(scaling.scale(dish, size) catch failure {
         withheld.push(failure)
         continue
@@ -27,7 +31,7 @@ pub fn build(dishes: [Dish]) -> Site {
     shown = made.map(scaled => scaled.size)
     for scaled in made {
       for version in scaled.versions {
-        site.pages.push(recipe_page(Sheet { dish, scaled, version }, shown))
+        site.pages.push(recipe_page(Sheet(dish, scaled, version), shown))
       }
     }
 
@@ -152,8 +156,8 @@ fn items(lines: [List<Span>]) -> List<Html> { lines.map(item) }
 fn item(spans: List<Span>) -> Html { "<li>{spans.map(span_html)}</li>\n" }
 
 fn span_html(span: Span) -> Html {
-  match span {
-    :plain(text) => "{text}"
-    :amount(number, of) => "<span class=\"amount\"><b>{number}</b> {of}</span>"
+  match span.written() {
+    (none, text) => "{text}"
+    (some(number), of) => "<span class=\"amount\"><b>{number}</b> {of}</span>"
   }
 }

@@ -1,7 +1,8 @@
 // Scales a dish to one of its sizes, or withholds that size.
 import ./cookbook { Dish, Part }
 import ./ingredients { Ingredient }
-import ./measures { Measure }
+import ./measures { Measure, Scale }
+import ./names
 import ./needs { Need }
 import ./nudging { Count }
 import ./ratio { Ratio }
@@ -17,11 +18,43 @@ pub data Measured { portions: List<Portion> }
 // The amount for the ingredient list. It's never rounded by itself, so it can't differ from the
 // steps.
 pub fn Measured.total(self) -> List<Measure> {
+  claim every scale: Scale { measures.ticks_on(scale, result) == @ticks_on(scale) }
+
   measures.add_up(@portions.map(portion => portion.measure()))
+}
+
+pub spec fn Measured.ticks_on(self, scale: Scale) -> Int {
+  @portions.sum(portion => if portion.target.scale == scale { portion.ticks } else { 0 })
 }
 
 // A size in one system. `parts` has each ingredient of each of the dish's parts.
 pub data Version { system: System, parts: List<List<Measured>> }
+
+// The sum of a part's portions on one scale, for the ingredients whose name has this key.
+pub spec fn Version.ticks_in_part(self, dish: Dish, part_at: Int, key: Text, scale: Scale) -> Int {
+  list = @parts.get(part_at) else return 0
+  range_list(0, list.size).sum(at => @ticks_at(dish, part_at, at, key, scale))
+}
+
+pub spec fn Version.ticks_at(
+  self,
+  dish: Dish,
+  part_at: Int,
+  at: Int,
+  key: Text,
+  scale: Scale,
+) -> Int {
+  opaque
+  part = dish.parts.get(part_at) else return 0
+  ingredient = part.recipe.ingredients.get(at) else return 0
+  list = @parts.get(part_at) else return 0
+  measured = list.get(at) else return 0
+  if names.key(ingredient.name.one) == key { measured.ticks_on(scale) } else { 0 }
+}
+
+pub spec fn Version.ticks_in_dish(self, dish: Dish, key: Text, scale: Scale) -> Int {
+  range_list(0, dish.parts.size).sum(part_at => @ticks_in_part(dish, part_at, key, scale))
+}
 
 // `asked` is the batch that would fill the size exactly, and `batch` is that after the nudge.
 pub data Scaled { size: BatchSize, asked: Ratio, batch: Ratio, versions: List<Version> }
@@ -42,6 +75,18 @@ pub spec fn needs_of(part: Part, at: Int, batch: Ratio, system: System) -> [Need
 
   factor = batch.value().times(part.batches.value())
   needs.of_portions(listed.kind, part.recipe.portions[at], ingredient.handling, factor, system)
+}
+
+// Whether it has a portion for each use of an ingredient that's measured, and no others.
+pub spec fn Version.has_shape_of(self, dish: Dish) -> Bool {
+  @parts.size == dish.parts.size and every part_at, part in dish.parts {
+    @parts[part_at].size == part.recipe.ingredients.size
+      and every at, ingredient in part.recipe.ingredients {
+        is_measured = ingredient.amount is some(listed) and listed.kind != :batch
+        @parts[part_at][at].portions.size
+          == if is_measured { part.recipe.portions[at].size } else { 0 }
+      }
+  }
 }
 
 // Whether it has a portion for each step's need, and each is within tolerance of that.

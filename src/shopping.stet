@@ -1,17 +1,39 @@
 // Combines the ingredient lists of a dish and its smaller recipes.
 import ./cookbook { Dish }
-import ./measures { Measure }
+import ./measures { Measure, Scale }
 import ./names { Name }
 import ./scaling { Version }
 
 // `has_extra` is true if some recipe also lists it with no amount, as in "butter, for the pan".
 pub data Item { name: Name, amount: List<Measure> = [], has_extra: Bool = false }
 
+pub spec fn Item.ticks(self, key: Text, scale: Scale) -> Int {
+  if names.key(@name.one) == key { measures.ticks_on(scale, @amount) } else { 0 }
+}
+
 // The amounts are sums of the very portions that the steps show.
 pub fn list(dish: Dish, version: Version) -> List<Item> {
+  proved require version.has_shape_of(dish)
+  claim every key: Text, scale: Scale {
+    result.sum(item => item.ticks(key, scale)) == version.ticks_in_dish(dish, key, scale)
+  }
+
   var items = Map<(Text, Bool), Item>()
   for part_at, part in dish.parts {
+    invariant every key, item in items { names.key(item.name.one) == key.0 }
+    invariant every key: Text, scale: Scale {
+      items.values().sum(item => item.ticks(key, scale))
+        == range_list(0, part_at).sum(i => version.ticks_in_part(dish, i, key, scale))
+    }
+
     for at, ingredient in part.recipe.ingredients {
+      invariant every key, item in items { names.key(item.name.one) == key.0 }
+      invariant every key: Text, scale: Scale {
+        items.values().sum(item => item.ticks(key, scale))
+          == range_list(0, part_at).sum(i => version.ticks_in_part(dish, i, key, scale))
+            + range_list(0, at).sum(i => version.ticks_at(dish, part_at, i, key, scale))
+      }
+
       if cookbook.smaller_recipe(ingredient) is not none { continue }
 
       edit item = items.get_or_insert(ingredient.key(), Item { name: ingredient.name })

@@ -1,7 +1,7 @@
 // Puts a scaled dish into words: its ingredient lists, its steps and its shopping list.
 import ./cookbook { Dish, Part }
 import ./ingredients { Ingredient }
-import ./measures { Measure }
+import ./measures { Measure, Scale }
 import ./names { Name }
 import ./ratio { Ratio }
 import ./recipes { Piece }
@@ -11,35 +11,100 @@ import ./shopping
 import ./sizes { Pan }
 
 // A stretch of a sentence. A page makes an amount stand out, along with what it's an amount of.
-pub type Span = plain(Text) | amount(number: Text, of: Text)
+// A share is of all that the dish makes of a smaller recipe.
+pub type Span = plain(Text) | amount(List<Measure>, of: Name) | share(Ratio, of: Name)
+
+// Returns its number, if it has one, and its other words.
+pub fn Span.written(self) -> (Text?, Text) {
+  match self {
+    :plain(text) => (none, text)
+    :amount([], name) => (none, name.one)
+    :amount(amount, name) => {
+      is_one = amount is [only] and only.ticks <= if only.scale == :quarters { 4 } else { 1 }
+      (measures.written(amount), if is_one { name.one } else { name.many })
+    }
+    :share(share, name) =>
+      (if share == Ratio(1) { "all" } else { share.written() }, "of the {name.one}")
+  }
+}
+
+// How much some lines show on one scale, of whatever has a name with this key.
+pub spec fn ticks_shown(lines: [List<Span>], key: Text, scale: Scale) -> Int {
+  lines.sum(line => line.sum(span => span.ticks(key, scale)))
+}
+
+pub spec fn Span.ticks(self, key: Text, scale: Scale) -> Int {
+  opaque
+  :amount(amount, name) = self else return 0
+  if names.key(name.one) == key { measures.ticks_on(scale, amount) } else { 0 }
+}
 
 // One size of a dish, in one system.
-pub data Sheet { dish: read Dish, scaled: read Scaled, version: read Version }
+pub type Sheet {
+  pub readonly dish: read Dish,
+  pub readonly scaled: read Scaled,
+  pub readonly version: read Version,
+}
+  // No page is made from portions that aren't right for its dish and its batch.
+  claim @version.is_right_for(@dish, @scaled.batch)
+
+pub fn Sheet.new(dish: Dish, scaled: Scaled, version: Version) -> Sheet {
+  proved require version.is_right_for(dish, scaled.batch)
+
+  Sheet { dish, scaled, version }
+}
 
 pub fn Sheet.ingredient_list(self, part_at: Int) -> List<List<Span>> {
-  part = @dish.parts[part_at]
+  claim every key: Text, scale: Scale {
+    ticks_shown(result, key, scale) == @version.ticks_in_part(@dish, part_at, key, scale)
+  }
+
   var lines = List<List<Span>>()
-  for at, ingredient in part.recipe.ingredients {
-    first = if cookbook.smaller_recipe(ingredient) is some((file, count)) {
-      share_span(@dish.share(part, file, count), ingredient.name)
-    } else {
-      amount_span(@version.parts[part_at][at].total(), ingredient.name)
+  for at in 0..@dish.parts[part_at].recipe.ingredients.size {
+    invariant every key: Text, scale: Scale {
+      ticks_shown(lines, key, scale)
+        == range_list(0, at).sum(i => @version.ticks_at(@dish, part_at, i, key, scale))
     }
 
-    lines.push(with_note(first, ingredient.note))
+    lines.push(@ingredient_line(part_at, at))
   }
 
   lines
 }
 
+fn Sheet.ingredient_line(self, part_at: Int, at: Int) -> List<Span> {
+  claim every key: Text, scale: Scale {
+    result.sum(span => span.ticks(key, scale)) == @version.ticks_at(@dish, part_at, at, key, scale)
+  }
+
+  part = @dish.parts[part_at]
+  ingredient = part.recipe.ingredients[at]
+  first: Span = if cookbook.smaller_recipe(ingredient) is some((file, count)) {
+    prove @version.parts[part_at][at].portions.is_empty()
+    :share(@dish.share(part, file, count), ingredient.name)
+  } else {
+    :amount(@version.parts[part_at][at].total(), ingredient.name)
+  }
+
+  with_note(first, ingredient.note)
+}
+
 pub fn Sheet.shopping_list(self) -> List<List<Span>> {
+  claim every key: Text, scale: Scale {
+    ticks_shown(result, key, scale) == @version.ticks_in_dish(@dish, key, scale)
+  }
+
   shopping.list(@dish, @version).map(item => {
     note = if item.has_extra and not item.amount.is_empty() { "plus extra" } else { "" }
-    with_note(amount_span(item.amount, item.name), note)
+    with_note(:amount(item.amount, item.name), note)
   })
 }
 
 fn with_note(take first: Span, note: Str) -> List<Span> {
+  claim every key: Text, scale: Scale {
+    result.sum(span => span.ticks(key, scale)) == (old first).ticks(key, scale)
+  }
+
   if note.is_empty() { [first] } else { [first, :plain(", {note}")] }
 }
 
@@ -61,23 +126,12 @@ fn Sheet.fill(self, part_at: Int, piece: Piece) -> Span {
     :portion(at, nth) => {
       ingredient = part.recipe.ingredients[at]
       if cookbook.smaller_recipe(ingredient) is some((file, _)) {
-        share_span(@dish.share(part, file, part.recipe.portions[at][nth]), ingredient.name)
+        :share(@dish.share(part, file, part.recipe.portions[at][nth]), ingredient.name)
       } else {
-        amount_span([@version.parts[part_at][at].portions[nth].measure()], ingredient.name)
+        :amount([@version.parts[part_at][at].portions[nth].measure()], ingredient.name)
       }
     }
   }
-}
-
-fn amount_span(amount: [Measure], name: Name) -> Span {
-  if amount.is_empty() { return :plain(name.one) }
-
-  is_one = amount is [only] and only.ticks <= if only.scale == :quarters { 4 } else { 1 }
-  :amount(measures.written(amount), if is_one { name.one } else { name.many })
-}
-
-fn share_span(share: Ratio, name: Name) -> Span {
-  :amount(if share == Ratio(1) { "all" } else { share.written() }, "of the {name.one}")
 }
 
 // The pans for this size, if the recipe has any. A crust that shares the dish's pan keeps to it.

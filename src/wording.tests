@@ -20,9 +20,9 @@ const cake = """
 fn plain(lines: [List<Span>]) -> List<Text> {
   lines.map(
     spans => spans
-      .map(span => match span {
-        :plain(text) => text
-        :amount(number, of) => "[{number} {of}]"
+      .map(span => match span.written() {
+        (none, text) => text
+        (some(number), of) => "[{number} {of}]"
       })
       .join("")
   )
@@ -35,7 +35,7 @@ fn with_sheet(size: Int, system: Int, look: fn(Sheet)) {
     panic("it isn't withheld")
   }
 
-  look(Sheet { dish, scaled, version: scaled.versions[system] })
+  look(Sheet(dish, scaled, scaled.versions[system]))
 }
 
 test "her own size reads as she wrote it" {

@@ -1,4 +1,6 @@
 // Reads a .recipe file: its settings, then "ingredients:", then "steps:".
+part proofs/recipes
+
 import unicode
 import ./exact
 import ./heaps

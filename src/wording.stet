@@ -1,4 +1,6 @@
 // Puts a scaled dish into words: its ingredient lists, its steps and its shopping list.
+part proofs/wording
+
 import ./cookbook { Dish, Part }
 import ./ingredients { Ingredient }
 import ./measures { Measure, Scale }
@@ -109,13 +111,59 @@ fn with_note(take first: Span, note: Str) -> List<Span> {
 }
 
 pub fn Sheet.steps(self, part_at: Int) -> List<List<Span>> {
-  @dish.parts[part_at].recipe.steps.map(step => step.map(piece => @fill(part_at, piece)))
+  spec written = @dish.parts[part_at].recipe.steps
+  claim result.size == written.size
+  claim every i, step in written {
+    result[i].size == step.size
+      and every j, piece in step { @is_filled_in(part_at, piece, result[i][j]) }
+  }
+
+  // **The steps add up** to just what `ingredient_list` shows.
+  claim every key: Text, scale: Scale {
+    ticks_shown(result, key, scale) == @version.ticks_in_part(@dish, part_at, key, scale)
+  }
+
+  recipe = @dish.parts[part_at].recipe
+  lines = recipe.steps.map(step => step.map(piece => @fill(part_at, piece)))
+  prove every key: Text, scale: Scale {
+    ticks_shown(lines, key, scale) == @version.ticks_in_part(@dish, part_at, key, scale)
+  } by {
+    steps_add_up(self, part_at, lines, key, scale)
+  }
+
+  lines
+}
+
+// Whether a span is what a page should have in place of a piece of her step.
+pub spec fn Sheet.is_filled_in(self, part_at: Int, piece: Piece, span: Span) -> Bool {
+  part = @dish.parts.get(part_at) else return false
+  match piece {
+    // **Times and temperatures never scale.** Her own words are the same in every size.
+    :words(words) => span == :plain(words)
+    :temperature(heat) => span is :plain(text) and text == heat.written(@version.system.degrees)
+    :pan | :servings => span is :plain(_)
+    // **Within tolerance.** It's close to what she wrote for that step, times the batch.
+    :portion(at, nth) => match scaling.needs_of(part, at, @scaled.batch, @version.system).get(nth) {
+      some(need) => span is :amount([measure], name)
+        and name == part.recipe.ingredients[at].name
+        and need.is_met_by(measure.scale, measure.ticks)
+      none => span is :share(_, _)
+    }
+  }
 }
 
 fn Sheet.fill(self, part_at: Int, piece: Piece) -> Span {
-  // **Times and temperatures never scale.** Her own words are the same in every size.
   claim if piece is :words(words) { result == :plain(words) }
   claim if piece is :temperature(heat) { result == :plain(heat.written(@version.system.degrees)) }
+  claim @is_filled_in(part_at, piece, result)
+  claim every key: Text, scale: Scale {
+    result.ticks(key, scale)
+      == if piece is :portion(at, nth) {
+        portion_ticks(self, part_at, at, nth, key, scale)
+      } else {
+        0
+      }
+  }
 
   part = @dish.parts[part_at]
   match piece {

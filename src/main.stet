@@ -5,6 +5,9 @@ import ./cookbook { Dish, Mistakes }
 import ./pages
 import ./publishing { InTheWay }
 
+// Nothing else writes or removes a file, so the claims on `publish` cover the whole command.
+claim never uses files except [files.read, publishing.publish]
+
 // Writes each recipe as a web page in every size and measuring system.
 data Options {
   recipes: cli.File,  // a folder of .recipe files, which may also have a kitchen.txt

@@ -21,6 +21,14 @@ pub fn publish(path: Path, pages: [Page]) {
   // **Her own files are safe.**
   claim before io.Folder.remove(_, removed, _) { is_ours(name: removed) returned true }
   claim before io.Folder.save(_, saved, _, _, _) { is_ours(name: saved) returned true }
+  claim never uses files except [
+    files.read,
+    io.Folder.open_or_create,
+    io.Folder.lock,
+    io.Folder.save_new,
+    io.Folder.save,
+    io.Folder.remove,
+  ]
 
   folder = io.Folder.open_or_create(path)
   _lock = folder.lock()

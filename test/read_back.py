@@ -44,7 +44,7 @@ BAKE = "Bake at {350°F} for 25 to 30 minutes, then 1 hour at 120 C."
 
 # Each of these kinds of case is counted, so that none can drop out unnoticed.
 CASES = [
-    "a cut fruit", "a nested recipe", "a recipe that's used twice",
+    "a cut fruit", "a nested recipe", "a recipe that's used twice", "a nudge",
     "eggs that no nudge helps", "too little to measure", "too little to measure after a nudge",
 ]
 seen = Counter()
@@ -286,11 +286,32 @@ def nudge_range(cake, asked):
     return asked * (1 - nudge), asked * (1 + nudge)
 
 
+def announced_range(html, asked):
+    """The batches that fit what a page says about its nudge. If it says nothing, there was none."""
+    remark = re.search(r"The batch is (less than 1|\d+)% (smaller|larger)", html)
+    if not remark:
+        return asked, asked
+    seen["a nudge"] += 1
+    percent = 0 if remark[1] == "less than 1" else int(remark[1])
+    changes = [F(max(2 * percent - 1, 0), 200), F(2 * percent + 1, 200)]
+    return tuple(sorted(asked * (1 + change if remark[2] == "larger" else 1 - change) for change in changes))
+
+
+def check_footer(html, cake):
+    """The note on rounding owns up to every tolerance that's looser than the one that it gives."""
+    usual, exceptions = re.search(r"rounded by at most (\d+)%(.*?)\. A cup", html).groups()
+    for recipe in cake.recipes.values():
+        for ingredient, _ in recipe.portions:
+            percent = ingredient.tolerance * 100
+            assert percent <= int(usual) or f"{ingredient.name} {percent}%" in exceptions
+
+
 def check_published(cake, asked, pages):
     """One batch, inside the nudge, has to explain every portion in every system."""
     ranges = [nudge_range(cake, asked)]
     for system, html in pages.items():
-        ranges += check_page(html, system, cake)
+        ranges += check_page(html, system, cake) + [announced_range(html, asked)]
+        check_footer(html, cake)
     assert max(low for low, _ in ranges) <= min(high for _, high in ranges)
 
 

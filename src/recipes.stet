@@ -198,9 +198,6 @@ fn parse_steps(
   index = Index(list)
   var steps = List<List<Piece>>(), uses = List.filled(list.size, List<Use>())
   for line in lines {
-    invariant uses.size == list.size
-    invariant every at: Int, nth: Int { times_used(at, nth, steps) == Int(has_item(uses, at, nth)) }
-
     steps.push(
       mistakes.on_line(line.number, () => parse_step(line.text, header, list, index, edit uses))
     )
@@ -225,14 +222,7 @@ fn parse_step(
 
   heaps.refuse(text, kind => kind != :batch)  // "In 2 generous batches" isn't an amount.
   var pieces = List<Piece>()
-  for mark in marks.parse(text) {
-    invariant uses.size == old uses.size
-    invariant every at: Int, nth: Int {
-      Int(has_item(old uses, at, nth)) + times_in(at, nth, pieces) == Int(has_item(uses, at, nth))
-    }
-
-    pieces.push(to_piece(mark, header, list, index, edit uses))
-  }
+  for mark in marks.parse(text) { pieces.push(to_piece(mark, header, list, index, edit uses)) }
 
   pieces
 }

@@ -37,11 +37,6 @@ pub proof fn near_is_within(ticks: Int, amount: Ratio, tolerance: Int) {
 
   (top, bottom, lowest) = (amount.top.value(), amount.bottom.value(), amount.value())
   big.multiply_both_sides(10_000 - tolerance, lowest.top * bottom, top * lowest.bottom)
-  big.multiply_both_sides(10_000 + tolerance, lowest.top * bottom, top * lowest.bottom)
-  scaling_keeps_order(lowest.top * (10_000 - tolerance), ticks * lowest.bottom * 10_000, bottom)
-  scaling_keeps_order(lowest.top * (10_000 + tolerance), ticks * lowest.bottom * 10_000, bottom)
-  scaling_keeps_order(top * (10_000 - tolerance), ticks * bottom * 10_000, lowest.bottom)
-  scaling_keeps_order(top * (10_000 + tolerance), ticks * bottom * 10_000, lowest.bottom)
 }
 
 // An exact amount, in ticks of a scale, and the range that it may be rounded to.

@@ -215,11 +215,7 @@ fn measure_batch(dish: Dish, batch: Ratio) -> (List<Version>, List<Reason>) {
   all = dish.main().recipe.systems
   for nth, system in all {
     invariant versions.map(version => version.system) == all[..nth]
-    invariant if reasons.is_empty() {
-      every version in versions { version.is_right_for(dish, batch) }
-    }
 
-    invariant are_filed(reasons, dish)
     invariant every place: Place {
       reasons.has(place) == any done in all[..nth] { is_unmeasurable(dish, place, batch, done) }
     }
@@ -252,18 +248,6 @@ fn measure_version(
 
   var parts = List<List<Measured>>()
   for part_at in 0..dish.parts.size {
-    invariant parts.size == part_at
-      and are_filed(reasons, dish)
-      and reasons.size >= old reasons.size
-    invariant every place: Place {
-      reasons.has(place)
-        == ((old reasons).has(place)
-          or (place.part_at < part_at and is_unmeasurable(dish, place, batch, system)))
-    }
-
-    invariant reasons.size > 0
-      or every i in 0..part_at { is_right_for_part(parts[i], dish.parts[i], batch, system) }
-
     parts.push(measure_part(dish, part_at, batch, system, edit reasons))
   }
 

@@ -97,7 +97,6 @@ fn scales_for(total: Quantity, handling: Handling, system: System) -> List<Scale
     }
   }
 
-  proof fractions.times_in_any_terms(15, 1, 3, 1)
   is_spooned = total.amount.is_below(Unit.tablespoon.size().times(Ratio(3)))
   large: Scale = if handling.grams_per_cup is none { :milliliters } else { :grams }
   match (total.kind, system) {
@@ -149,7 +148,7 @@ fn first_target(
     prove every ticks in 0..=rounding.max_ticks {
       not rounding.is_near(ticks, exact.value(), handling.tolerance)
     } by {
-      rounding.near_is_within(ticks, exact, handling.tolerance)
+      rounding.near_is_within(ticks, exact, handling.tolerance)  // `target` speaks of `is_within`.
     }
 
     if first_failure is none { first_failure = Unmeasurable { scale, exact } }

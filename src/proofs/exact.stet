@@ -11,7 +11,6 @@ proof fn gcd_divides(a: Int, b: Int) {
     gcd_divides(b, a % b)
     g = gcd(a, b)
     prove a == (a / b * (b / g) + a % b / g) * g
-    big.division_is_unique(a, g, a / b * (b / g) + a % b / g, 0)
   }
 }
 
@@ -20,10 +19,7 @@ proof fn gcd_scales(a: Int, b: Int, factor: Int) {
   claim gcd(factor * a, factor * b) == factor * gcd(a, b)
   decreases b
 
-  if b > 0 {
-    big.division_is_unique(factor * a, factor * b, a / b, factor * (a % b))
-    gcd_scales(b, a % b, factor)
-  }
+  if b > 0 { gcd_scales(b, a % b, factor) }
 }
 
 pub proof fn cancels(top: Int, bottom: Int, factor: Int) {
@@ -43,9 +39,6 @@ pub proof fn same_value(a: Int, b: Int, c: Int, d: Int) {
 
   cancels(a, b, d)
   cancels(c, d, b)
-  if fraction(a, b) == fraction(c, d) {
-    prove fraction(a, b).bottom * (a * d) == fraction(a, b).bottom * (c * b)
-  }
 }
 
 pub proof fn plus_in_any_terms(a: Int, b: Int, c: Int, d: Int) {
@@ -54,7 +47,7 @@ pub proof fn plus_in_any_terms(a: Int, b: Int, c: Int, d: Int) {
 
   (x, y) = (fraction(a, b), fraction(c, d))
   big.multiply_both_sides(y.bottom * d, x.top * b, a * x.bottom)
-  big.multiply_both_sides(x.bottom * b, y.top * d, c * y.bottom)
+  big.multiply_both_sides(x.bottom * b, y.top * d, c * y.bottom)  // The same for y.
   same_value(x.top * y.bottom + y.top * x.bottom, x.bottom * y.bottom, a * d + c * b, b * d)
 }
 
@@ -64,7 +57,7 @@ pub proof fn times_in_any_terms(a: Int, b: Int, c: Int, d: Int) {
 
   (x, y) = (fraction(a, b), fraction(c, d))
   big.multiply_both_sides(y.top * d, x.top * b, a * x.bottom)
-  big.multiply_both_sides(a * x.bottom, y.top * d, c * y.bottom)
+  big.multiply_both_sides(a * x.bottom, y.top * d, c * y.bottom)  // The same for y.
   same_value(x.top * y.top, x.bottom * y.bottom, a * c, b * d)
 }
 
@@ -84,7 +77,7 @@ pub proof fn order_in_any_terms(a: Int, b: Int, c: Int, d: Int) {
 
   (x, y) = (fraction(a, b), fraction(c, d))
   big.multiply_both_sides(y.bottom * d, x.top * b, a * x.bottom)
-  big.multiply_both_sides(x.bottom * b, y.top * d, c * y.bottom)
+  big.multiply_both_sides(x.bottom * b, y.top * d, c * y.bottom)  // The same for y.
   scaling_keeps_order(x.top * y.bottom, y.top * x.bottom, b * d)
   scaling_keeps_order(a * d, c * b, x.bottom * y.bottom)
 }
@@ -109,7 +102,7 @@ proof fn plus_in_any_order(x: Fraction, y: Fraction, z: Fraction) {
   claim x.plus(y).plus(z) == x.plus(z).plus(y)
 
   three_added(x, y, z)
-  three_added(x, z, y)
+  three_added(x, z, y)  // Both sides are then the same fraction.
 }
 
 proof fn three_added(x: Fraction, y: Fraction, z: Fraction) {
@@ -135,10 +128,8 @@ pub proof fn sum_with_gap_filled(fractions: [Fraction], at: Int, amount: Fractio
   earlier = fractions[..last]
   plus_in_any_order(sum(earlier), amount, fractions[last])
   if at < last {
-    prove fractions.with_item_at(at, amount)[..last] == earlier.with_item_at(at, amount)
     sum_with_gap_filled(earlier, at, amount)
   } else {
-    prove fractions.with_item_at(at, amount)[..last] == earlier
     x = sum(earlier)
     plus_nothing(
       x.top * amount.bottom + amount.top * x.bottom,

@@ -32,6 +32,7 @@ SPEC.md is a short brief. These are the readings that the program takes.
 7. An amount with "heaping", or another of README.md's words, between its number and its unit is never
    published, unless I've marked it as the same in every size.
 8. For a withheld size, the index names every ingredient that's to blame, and each only once.
+9. A size is never withheld for its eggs if a batch within my nudge suits them all.
 
 ## Other rules
 - The tolerance applies to each step's portion, so each step gets whole eggs too. A list's amount is

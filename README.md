@@ -72,22 +72,40 @@ These settings go at the top of a recipe, or in the folder's kitchen.txt for all
 | `can be cut: lemon, onion` | things that may be used in quarters |
 
 ## What's proved, and what's tested
+The proofs begin once your words have been read as amounts, marks and settings. They end at a page's
+lines, just before their numbers are written out and laid out as HTML.
+
 Proved:
-- Every portion is within its ingredient's tolerance of the exact amount that was worked out for it,
-  and is never rounded away to nothing.
-- Adding portions up for a list loses and adds nothing, and nor does breaking an amount into cups and
-  spoons, or pounds and ounces.
-- A batch is never nudged past your limit.
-- Filling in a step leaves your own words as they are, times included, and writes a temperature the
+- An ingredient's portions add up exactly to the amount that you listed, and the steps use each of them
+  once. Given an ingredient's marks, each portion is what its mark asks for.
+- Each amount in a step is within its ingredient's tolerance of your portion times the batch, by your cup
+  weight if it's converted. It's never rounded away to nothing, and it's in a unit that its system has.
+  Whatever can't be cut is whole. src/needs.stet says this exactly.
+- A recipe's steps add up exactly to its ingredient list, and the lists add up exactly to the shopping
+  list, for each name and each way of measuring. This leaves out shares of a smaller recipe. Breaking an
+  amount into cups and spoons, or pounds and ounces, doesn't change it.
+- A size has the same batch in every system, and that's never nudged past your limit.
+- A size is only withheld if, at each batch that was tried, some step needs an amount that no measure is
+  close enough to. It then has at least one reason. Its reasons are all the ingredients that were in the
+  way of the first batch that was tried, and no others.
+- Filling in the steps leaves your own words as they are, times included, and writes a temperature the
   same way whatever the batch. A converted temperature is within 2½ degrees of yours.
-- A file in the site is removed or saved over only after it's been recognized as the command's own page.
+- A file in the site is removed or saved over only after it's been recognized as the command's own page,
+  and the command has no other way to change one.
 
 Only tested:
-- Reading recipes, refusing heaping spoons, working out the exact amounts, picking the portions that go
-  into each list, choosing the nudge and the easiest measures, writing the HTML, and recognizing the
-  command's own pages.
-- That the index names every ingredient that's to blame for a withheld size, and each only once.
-- The whole path: test/read_back.py writes 400 random cakes, reads their pages back, and checks the sums,
-  the tolerances, the measures, the times and the temperatures with its own arithmetic.
+- Reading recipes and settings, refusing heaping spoons, and matching each mark to its ingredient
+  and its portion.
+- Working out the batch that fills a size, how many batches of a smaller recipe go into a cake, and the
+  shares of it that a page shows. The proofs take these as given.
+- Choosing the batches to try, and that if any batch within the nudge suits all the eggs, one such is tried.
+- Choosing the easiest measures, writing the numbers and the HTML, and recognizing the command's own pages.
+- That a withheld size has no pages, that its reasons reach the terminal, and that the index names each
+  ingredient that's to blame only once.
+- The whole path. test/read_back.py writes 600 random cakes, with fruit that can be cut and smaller recipes
+  that are nested or used twice. It reads their pages back, and checks the sums, the shares, the tolerances,
+  the measures, the nudge, the times and the temperatures with its own arithmetic. For a withheld size, it
+  checks that the right ingredients are blamed, and that rounding an egg the other way wouldn't have helped.
 
-Checked on every run: that your steps use exactly what your ingredient list gives.
+Checked on every run: that a fraction is only reduced by a number that divides its top and its bottom. The
+library that finds that number is only tested, so the command would stop sooner than go on with a wrong one.

@@ -36,6 +36,7 @@ pub spec fn Version.ticks_in_part(self, dish: Dish, part_at: Int, key: Text, sca
   range_list(0, list.size).sum(at => @ticks_at(dish, part_at, at, key, scale))
 }
 
+// The same for one ingredient. It's 0 if its name has another key.
 pub spec fn Version.ticks_at(
   self,
   dish: Dish,
@@ -52,6 +53,7 @@ pub spec fn Version.ticks_at(
   if names.key(ingredient.name.one) == key { measured.ticks_on(scale) } else { 0 }
 }
 
+// The same for all of the parts.
 pub spec fn Version.ticks_in_dish(self, dish: Dish, key: Text, scale: Scale) -> Int {
   range_list(0, dish.parts.size).sum(part_at => @ticks_in_part(dish, part_at, key, scale))
 }
@@ -132,8 +134,8 @@ pub fn scale(dish: Dish, size: BatchSize) -> Scaled {
       and every version in result.versions { version.is_right_for(dish, result.batch) }
   }
 
-  // **A size is only withheld if it has to be:** something is in the way of each batch that's
-  // tried.
+  // **A size is only withheld if something is in the way** of each batch that's tried. Which
+  // batches those are is only tested.
   claim if fails {
     every batch in batches_to_try(dish, size) {
       any place: Place { is_to_blame(dish, place, batch) }
@@ -215,7 +217,6 @@ fn measure_batch(dish: Dish, batch: Ratio) -> (List<Version>, List<Reason>) {
   all = dish.main().recipe.systems
   for nth, system in all {
     invariant versions.map(version => version.system) == all[..nth]
-
     invariant every place: Place {
       reasons.has(place) == any done in all[..nth] { is_unmeasurable(dish, place, batch, done) }
     }

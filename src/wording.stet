@@ -57,6 +57,7 @@ pub fn Sheet.new(dish: Dish, scaled: Scaled, version: Version) -> Sheet {
 }
 
 pub fn Sheet.ingredient_list(self, part_at: Int) -> List<List<Span>> {
+  // **An ingredient list adds up** to just what `steps` shows.
   claim every key: Text, scale: Scale {
     ticks_shown(result, key, scale) == @version.ticks_in_part(@dish, part_at, key, scale)
   }
@@ -92,6 +93,7 @@ fn Sheet.ingredient_line(self, part_at: Int, at: Int) -> List<Span> {
 }
 
 pub fn Sheet.shopping_list(self) -> List<List<Span>> {
+  // **The shopping list adds up** to just what all the ingredient lists show.
   claim every key: Text, scale: Scale {
     ticks_shown(result, key, scale) == @version.ticks_in_dish(@dish, key, scale)
   }

@@ -43,3 +43,7 @@ test "a different batch gets pans that hold it" {
   expect pan("2 x 9 in round").scaled(Ratio(2)) == pan("4 x 9 in round")
   expect pan("9 x 13 in").scaled(Ratio(1, 2)) == pan("6.5 x 9 in")
 }
+
+test "a pan's second side, or its depth, isn't taken for a number of pans" {
+  expect parse(each("8 x 8 in square", "9 x 13 x 2 in")) is none
+}

@@ -47,3 +47,32 @@ test "a different batch gets pans that hold it" {
 test "a pan's second side, or its depth, isn't taken for a number of pans" {
   expect parse(each("8 x 8 in square", "9 x 13 x 2 in")) is none
 }
+
+type Side = Int where 5 <= it <= 40
+type Depth = Int where 1 <= it <= 4
+type PanCount = Int where 1 <= it <= 24
+
+// A round pan's "9 x 2 in round" is left out, since it's also how to write nine 2-inch tins.
+test "one pan, as a shop labels it, has its own area or is refused" (
+  width: Side,
+  length: Side,
+  depth: Depth,
+) {
+  for (label, sides) in [
+    ("{width} x {length} cm", width * length),
+    ("{width} x {length} x {depth} cm", width * length),
+    ("{width} x {width} cm square", width * width),
+    ("{width} x {depth} cm square", width * width),
+    ("{width} x {width} x {depth} cm square", width * width),
+  ] {
+    if parse_pan(label) is some(found) { expect found.area() == Ratio(sides) }
+  }
+}
+
+test "any number of any pan can be written" (count: PanCount, a: Side, b: Side) {
+  expect pan("{count} x {min(a, b)} x {max(a, b)} cm").area() == Ratio(count * a * b)
+  expect pan("{count} x {a} cm round").count == Ratio(count)
+  if count < a {
+    expect pan("{count} x {a} cm square").area() == Ratio(count * a * a)
+  }
+}

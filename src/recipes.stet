@@ -135,7 +135,7 @@ fn find_heading(lines: [Line], heading: Str) -> Int {
     else fail mistake(`it needs a line "ingredients:", and then a line "steps:"`)
 }
 
-const pan_examples = `"9 in round", "20 cm square", "9 x 13 in" or "2 x 9 in round"`
+const pan_examples = `"9 in round", "20 cm square", "9 x 13 in" or "2 x 9 in round". Leave out a pan's depth, and give a square's side once. Write several small pans as "6 x 4 x 4 in" or "6 x 3 x 5 in", with the shorter side first`
 
 fn parse_header(lines: [Line]) -> Header {
   var header = Header {}, seen = Set<Text>()

@@ -29,3 +29,8 @@ test "a cup's weight converts both ways, and nothing converts without it" {
 
 expect parse_start("70% chocolate") is none
 expect find("Bake 12.5 minutes, add 1½ cups milk", (kind, _) => kind != :count) == "1½ cups"
+
+test "an amount that's given again in another unit isn't added to itself" {
+  expect described("225g 8oz butter") == "weight 225: 8oz butter"
+  expect described("1/2 cup 8 tbsp butter") == "volume 120: 8 tbsp butter"
+}

@@ -34,3 +34,37 @@ test "an amount that's given again in another unit isn't added to itself" {
   expect described("225g 8oz butter") == "weight 225: 8oz butter"
   expect described("1/2 cup 8 tbsp butter") == "volume 120: 8 tbsp butter"
 }
+
+type Twelfths = Int where 1 <= it <= 60
+
+fn amount_in(number: Ratio, unit: Unit) -> Text { "{number.written()} {unit.spellings.cut(' ').0}" }
+
+const metric: List<Unit> = [:milliliter, :centiliter, :deciliter, :liter, :gram, :kilogram]
+
+// A cook rounds the second figure, unless it's a whole number of pounds in ounces, or the like.
+test "no amount is added to itself, in any two units, unless she says so" (twelfths: Twelfths) {
+  number = Ratio(twelfths, 12)
+  for unit in Unit.all {
+    for other in Unit.all.filter(other => other.kind == unit.kind) {
+      own = number.times(unit.size())
+      is_rounded = not number.is_whole() or metric.has(unit) != metric.has(other)
+      for percent in [90, 100, 110].filter(percent => is_rounded or percent == 100) {
+        again = own.over(other.size()).times(Ratio(percent, 100))
+        (first, second) = (amount_in(number, unit), amount_in(again, other))
+        expect parse_start("{first} {second}")?.0.amount == own
+        expect parse_start("{first} + {second}")?.0.amount == own.plus(again.times(other.size()))
+      }
+    }
+  }
+}
+
+test "what's left over in a smaller unit needs no plus" {
+  (first, second) = each(
+    ("1 lb", "15 oz"),
+    ("1 kg", "250 g"),
+    ("1 1/2 cups", "2 tbsp"),
+    ("1/4 cup", "2 tbsp"),
+    ("1 cup 2 tbsp", "1 tsp"),
+  )
+  expect parse_start("{first} {second}") == parse_start("{first} + {second}")
+}

@@ -42,6 +42,8 @@ SPEC.md is a short brief. These are the readings that the program takes.
 - A heaped amount is also refused with several of the words, with hyphens or parentheses around them, or
   with c, t or T as its unit. It's only marked if its number is inside `{=...}`. "1 generous batch" is
   refused as an ingredient, but a step may say "fry in 2 generous batches".
+- Two amounts with no "+" between them are only added if the second is at most half of the first, or is what's
+  left over from whole units, as in "1 lb 12 oz". "225 g 8 oz" is refused.
 - A batch of exactly one keeps every amount that the system can measure exactly.
 - An ingredient of under 3 tbsp is spooned where that's close enough, and is never weighed in ounces. No
   volume is weighed on a page in cups, or if it weighs under 5 g. A weight that cups or ounces can't show

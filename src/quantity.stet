@@ -29,6 +29,10 @@ pub table Unit | kind: Kind | top: Int   | bottom: Int | spellings: Str {
 
 pub fn Unit.size(self) -> Ratio { Ratio(@top, @bottom) }
 
+fn Unit.is_metric(self) -> Bool {
+  self is :milliliter | :centiliter | :deciliter | :liter | :gram | :kilogram
+}
+
 // Reads the unit that starts a text. Returns it and what follows.
 pub fn parse_unit(text: Str) -> (Unit, Str)? {
   (word, rest) = first_word(text)
@@ -62,11 +66,22 @@ pub fn parse_start(text: Str) -> (Quantity, Str)? {
     (extra, after_extra) = ratio.parse_start(more) else break
     (extra_unit, after) = parse_unit(after_extra) else break
     if extra_unit.kind != unit.kind { break }
-    amount = amount.plus(extra.times(extra_unit.size()))
+    added = extra.times(extra_unit.size())
+    has_plus = more.size < rest.size
+    if not has_plus and not is_left_over(amount, unit, added, extra_unit) { break }
+    amount = amount.plus(added)
     rest = after
   }
 
   (Quantity { kind: unit.kind, amount }, rest)
+}
+
+// Whether `extra` is the rest of an amount, as in "1 lb 12 oz", and can't be the same amount again,
+// as in "225 g 8 oz".
+fn is_left_over(amount: Ratio, unit: Unit, extra: Ratio, extra_unit: Unit) -> Bool {
+  is_small = not amount.is_below(extra.times(Ratio(2)))
+  is_part_of_unit = unit.is_metric() == extra_unit.is_metric() and extra.is_below(unit.size())
+  is_small or (is_part_of_unit and amount.over(unit.size()).is_whole())
 }
 
 // An amount of one kind as another, where 240 ml weigh `grams_per_cup`.

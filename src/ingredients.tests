@@ -79,3 +79,7 @@ test shared_out {
 }
 
 expect shared_out(`{200 g sugar}`).ends_with(`Add a setting such as "cup of sugar: 125 g"`)
+
+test "a size or a temperature isn't scaled as if it were an amount" {
+  expect parsed(each("9-inch pie crust", "110°F water")) fails Problem { .. }
+}

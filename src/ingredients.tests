@@ -83,3 +83,47 @@ expect shared_out(`{200 g sugar}`).ends_with(`Add a setting such as "cup of suga
 test "a size or a temperature isn't scaled as if it were an amount" {
   expect parsed(each("9-inch pie crust", "110°F water")) fails Problem { .. }
 }
+
+type Figure = Int where 1 <= it <= 500
+
+test "a figure that describes an ingredient is refused, or can be marked" (figure: Figure) {
+  measures = "in inch Inch cm mm centimeter centimetres F degree degrees min minutes hr hour HOURS"
+  signs = [
+    `"`,
+    "”",
+    "\u{2033}",
+    "°F",
+    "° C",
+    "ºC",
+    "℃",
+    "-ounce",
+    "-lb",
+    "–quart",
+    " quart-size",
+    "-egg",
+  ]
+  var endings = signs.map(sign => Text(sign))
+  for measure in measures.words() {
+    for joint in ["", " ", "-"] { endings.push(joint + measure) }
+  }
+
+  for ending in endings {
+    expect parsed("{figure}{ending} crust") fails Problem { .. }
+
+    marked = parsed("2 \{={figure}{ending}} crusts")
+    expect marked.amount?.amount == Ratio(2) and marked.name.one == "{figure}{ending} crust"
+  }
+}
+
+test "a name that only starts like a measure is still scaled" {
+  text = each(
+    "2 in-shell walnuts",
+    "2 mint leaves",
+    "2 inches ginger",
+    `2 {=cm} ginger`,
+    `2 "Granny Smith" apples`,
+    "2 - eggs",
+    "2 cups minute rice",
+  )
+  expect parsed(text).amount is not none
+}

@@ -44,6 +44,8 @@ SPEC.md is a short brief. These are the readings that the program takes.
   refused as an ingredient, but a step may say "fry in 2 generous batches".
 - Two amounts with no "+" between them are only added if the second is at most half of the first, or is what's
   left over from whole units, as in "1 lb 12 oz". "225 g 8 oz" is refused.
+- An ingredient's line is refused if a hyphen joins its amount to a word, or if its number is in inches,
+  centimeters, degrees, minutes or hours. To scale a length, write "2 inches ginger" or "2 {=cm} ginger".
 - A batch of exactly one keeps every amount that the system can measure exactly.
 - An ingredient of under 3 tbsp is spooned where that's close enough, and is never weighed in ounces. No
   volume is weighed on a page in cups, or if it weighs under 5 g. A weight that cups or ounces can't show

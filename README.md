@@ -50,6 +50,7 @@ since it wouldn't be scaled. All else, including times and numbers in words, is 
 
 - **Units** are tsp, tbsp, fl oz, cup, pint, quart, gallon, ml, cl, dl, l, g, kg, oz and lb. A number with
   no unit counts things. If a plural comes out wrong, give both forms: `2 goose | geese`.
+  A line can't start with a size, a temperature or a time, so write `1 {=9-inch} pie crust`.
 - **A heaping spoon** can't be scaled, since nobody can say how much a heap is. These words are refused
   between a number and a unit, in an ingredient's line or in a step: heaping, heaped, scant, level,
   rounded, generous and packed, in any case, alone or after firmly, lightly, loosely or tightly. No others

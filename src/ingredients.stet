@@ -30,6 +30,12 @@ pub fn parse(line: Int, text: Str, handling_for: fn(Name) -> Handling) -> Ingred
       fail Problem { message: "write the unit as cup, tbsp or tsp" }
     }
 
+    if quantity.is_description(found, after) {
+      fail Problem {
+        message: `it starts with a size, a temperature or a time, which can't be scaled. Start with the amount, and mark the rest, as in "1 {=9-inch} pie crust" or "2 {=cm} ginger"`,
+      }
+    }
+
     amount = found
     rest = after.trim_prefix("of ")
   }

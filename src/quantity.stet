@@ -84,6 +84,30 @@ fn is_left_over(amount: Ratio, unit: Unit, extra: Ratio, extra_unit: Unit) -> Bo
   is_small or (is_part_of_unit and amount.over(unit.size()).is_whole())
 }
 
+// "Inches" isn't here, since "2 inches ginger" can only be an amount.
+const lengths = "in inch mm cm centimeter centimeters centimetre centimetres"
+const heats_and_times = "f degree degrees min mins minute minutes hr hrs hour hours"
+
+// Whether a quantity says what kind of thing follows, and not how much of it, as in "9 inch crust",
+// "8-ounce package" or "110°F water".
+pub fn is_description(found: Quantity, after: Str) -> Bool {
+  (signs, rest) = unicode.split_prefix_where(after, c => not (unicode.is_letter(c) or c.is_space()))
+  word = leading_word(rest).lower_ascii()
+  if signs is "-" | "–" | "\u{2010}" | "\u{2011}" { return not word.is_empty() }
+  if found.kind != :count { return false }
+
+  match signs {
+    "" => word.starts_with("º") or lengths.words().has(word) or heats_and_times.words().has(word)
+    "\"" | "”" | "\u{2033}" => word.is_empty()  // Before a word, it opens a quotation.
+    else => signs is "°" | "℃" | "℉"
+  }
+}
+
+// A hyphen is part of a word, so that "T-bone" and "in-shell" aren't measures.
+fn leading_word(text: Str) -> Str {
+  unicode.split_prefix_where(text, c => unicode.is_letter(c) or c == '-').0
+}
+
 // An amount of one kind as another, where 240 ml weigh `grams_per_cup`.
 pub spec fn converted(amount: Fraction, from: Kind, to: Kind, grams_per_cup: Ratio?) -> Fraction? {
   if from == to { return amount }

@@ -31,6 +31,12 @@ test "amounts that were pasted from a web page are still amounts" {
   expect parse(scones.replace("300 g", pasted), Settings {}).portions[0] == [Ratio(280), Ratio(20)]
 }
 
+test "a raised fraction or a hair space doesn't hide an amount" {
+  expect parse(scones.replace("300 g", "299¹\u{2044}₂ g + ½ g"), Settings {}).portions[0][0]
+    == Ratio(280)
+  expect mistake_after("and salt", "and 2\u{200a}tsp salt") == `13: "2 tsp" wouldn't be scaled`
+}
+
 test "the kitchen fills in what the recipe doesn't say" {
   kitchen = settings.parse("tolerance: 1%\nnudge: 2%\nsystems: metric")
   recipe = parse(scones, kitchen)

@@ -46,6 +46,8 @@ SPEC.md is a short brief. These are the readings that the program takes.
   left over from whole units, as in "1 lb 12 oz". "225 g 8 oz" is refused.
 - An ingredient's line is refused if a hyphen joins its amount to a word, or if its number is in inches,
   centimeters, degrees, minutes or hours. To scale a length, write "2 inches ginger" or "2 {=cm} ginger".
+- Special spaces, digits and fractions, as in a pasted "1¹⁄₂ cups", are read and shown as plain ones. Soft
+  hyphens and zero-width spaces are dropped.
 - A batch of exactly one keeps every amount that the system can measure exactly.
 - An ingredient of under 3 tbsp is spooned where that's close enough, and is never weighed in ounces. No
   volume is weighed on a page in cups, or if it weighs under 5 g. A weight that cups or ounces can't show

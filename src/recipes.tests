@@ -117,6 +117,11 @@ test mistake_after {
   "12 minutes", "12-15 minutes at 200 C, 2 inches apart" => "none"
 }
 
+test "a spoon of one letter, or a count just before a mark, isn't left unscaled" {
+  (before, after) = each(("and salt", "and 2 T salt"), (`{eggs}`, `1 of the {eggs}`))
+  expect mistake_after(before, after).ends_with("wouldn't be scaled")
+}
+
 type Heap = heaping | heaped | scant | level | rounded | generous | packed
 type Adverb = firmly | lightly | loosely | tightly
 type Letters = lower | upper | capital

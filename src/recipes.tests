@@ -122,6 +122,49 @@ test "a spoon of one letter, or a count just before a mark, isn't left unscaled"
   expect mistake_after(before, after).ends_with("wouldn't be scaled")
 }
 
+const step_numbers = "1|2|9|1/2|1 1/2|¾|2.5"
+
+test "no spelling of a unit is counted in the list, or left unscaled in a step" (nth: u8) {
+  units = quantity.Unit.all.filter(unit => unit != :batch).map(unit => unit.spellings).join(" ")
+  for unit in "{units} c C t T".words() {
+    for (joint, end) in [(" ", " "), ("", ". "), (" ", "."), ("\t", "\t"), (" ", ", ")] {
+      amount = pick(step_numbers, nth) + joint + unit + end
+      expect mistake_after("and salt", "and {amount}salt").ends_with("wouldn't be scaled")
+
+      listed = ingredients.parse(1, "{amount}salt", _ => settings.Handling {
+        tolerance: 0,
+        grams_per_cup: none,
+        can_be_cut: true,
+      }) catch _ {
+        continue
+      }
+
+      expect not listed.is_counted()
+    }
+  }
+}
+
+test "a count outside braces is refused, whether or not the name is in them" (nth: u8) {
+  for joint in [" ", " of ", " of the ", " Of The ", "  of  the  "] {
+    for name in [`{eggs}`, `{2 large eggs}`, `{rest of the eggs}`, `eggs, {eggs}`] {
+      count = pick(step_numbers, nth)
+      expect mistake_after(`{eggs}`, count + joint + name).ends_with("wouldn't be scaled")
+      expect mistake_after(`{eggs}`, "\{={count}}{joint}{name}") == "none"
+    }
+  }
+}
+
+test "a number that isn't an amount may stand in a step" {
+  (before, after) = each(
+    ("12 minutes", "12 minutes at 180c, or 10 C less, or 4°C"),
+    ("12 minutes", "12 minutes with 2 T-bones"),
+    (`{eggs}`, `on speed 2: {eggs}`),
+    (`{eggs}`, `on speed 2 the {eggs}`),
+    (`{rest of the flour}`, `1/2 of the {rest of the flour}`),
+  )
+  expect mistake_after(before, after) == "none"
+}
+
 type Heap = heaping | heaped | scant | level | rounded | generous | packed
 type Adverb = firmly | lightly | loosely | tightly
 type Letters = lower | upper | capital

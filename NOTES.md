@@ -48,6 +48,8 @@ SPEC.md is a short brief. These are the readings that the program takes.
   centimeters, degrees, minutes or hours. To scale a length, write "2 inches ginger" or "2 {=cm} ginger".
 - Special spaces, digits and fractions, as in a pasted "1¹⁄₂ cups", are read and shown as plain ones. Soft
   hyphens and zero-width spaces are dropped.
+- Outside braces in a step, "2 T", "2 t" and "2 c" are refused like other amounts. From 10 up, C is taken
+  for Celsius. A number just before a counted thing's mark, as in "2 of the {eggs}", is refused too.
 - A batch of exactly one keeps every amount that the system can measure exactly.
 - An ingredient of under 3 tbsp is spooned where that's close enough, and is never weighed in ounces. No
   volume is weighed on a page in cups, or if it weighs under 5 g. A weight that cups or ounces can't show

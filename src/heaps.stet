@@ -44,8 +44,7 @@ fn parse_heaped_unit(text: Str) -> (Kind, Str)? {
 
   rest = skip_gap(rest)
   if quantity.parse_unit(rest) is some((unit, after)) { return (unit.kind, after) }
-  (word, after) = unicode.split_prefix_where(rest, c => unicode.is_letter(c) or c == '-')
-  if quantity.is_one_letter_unit(word) { (:volume, after) } else { none }
+  (:volume, try quantity.after_one_letter_unit(rest))
 }
 
 fn after_heap_word(text: Str) -> Str? {

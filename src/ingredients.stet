@@ -26,7 +26,7 @@ pub fn parse(line: Int, text: Str, handling_for: fn(Name) -> Handling) -> Ingred
   var amount: Quantity? = none, rest = text
   if quantity.parse_start(text) is some((found, after)) {
     if found.amount.is_zero() { fail Problem { message: "an amount can't be 0" } }
-    if found.kind == :count and quantity.is_one_letter_unit(after.cut(' ').0.trim_suffix(".")) {
+    if found.kind == :count and quantity.after_one_letter_unit(after) is not none {
       fail Problem { message: "write the unit as cup, tbsp or tsp" }
     }
 

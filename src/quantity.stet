@@ -44,8 +44,12 @@ pub fn parse_unit(text: Str) -> (Unit, Str)? {
   (try Unit.all.first_where(unit => unit.spellings.words().has(word)), rest)
 }
 
-// These aren't read as units, since t and T differ only in case, and C may be Celsius.
-pub fn is_one_letter_unit(word: Str) -> Bool { word is "c" | "C" | "t" | "T" }
+// Returns what follows a c, t or T that starts a text. These aren't read as units, since t and T
+// differ only in case, and C may be Celsius.
+pub fn after_one_letter_unit(text: Str) -> Str? {
+  word = leading_word(text)
+  if word is "c" | "C" | "t" | "T" { text[word.size..] } else { none }
+}
 
 fn first_word(text: Str) -> (Text, Str) {
   (word, rest) = unicode.split_prefix_where(text, c => unicode.is_letter(c))
@@ -133,13 +137,13 @@ pub fn Quantity.as_kind(self, kind: Kind, grams_per_cup: Ratio?) -> Ratio? {
 }
 
 // Returns the first quantity anywhere in a text that `accepts` picks, as it's written there.
-// `accepts` is given its kind and the text after it.
-pub fn find(text: Str, accepts: fn(Kind, Str) -> Bool) -> Str? {
+// `accepts` is also given the text after it.
+pub fn find(text: Str, accepts: fn(Quantity, Str) -> Bool) -> Str? {
   var is_in_number = false, is_after_letter = false
   for (at, c) in unicode.char_indices(text) {
     if not is_in_number and parse_start(text[at..]) is some((quantity, rest)) {
       is_in_name = is_after_letter and quantity.kind == :count  // As in "V8 juice".
-      if not is_in_name and accepts(quantity.kind, rest) {
+      if not is_in_name and accepts(quantity, rest) {
         return text[at..text.size - rest.size].trim()
       }
     }

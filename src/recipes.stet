@@ -222,7 +222,14 @@ fn parse_step(
 
   heaps.refuse(text, kind => kind != :batch)  // "In 2 generous batches" isn't an amount.
   var pieces = List<Piece>()
-  for mark in marks.parse(text) { pieces.push(to_piece(mark, header, list, index, edit uses)) }
+  step = marks.parse(text)
+  for mark in step { pieces.push(to_piece(mark, header, list, index, edit uses)) }
+
+  for at, mark in step {
+    :words(words) = mark else continue
+    is_before_counted = pieces.get(at + 1) is some(:portion(next, _)) and list[next].is_counted()
+    refuse_unmarked_amount(words, is_before_counted, list, index)
+  }
 
   pieces
 }
@@ -239,11 +246,7 @@ fn to_piece(
   claim if succeeds and mark is :temperature(heat) { result == :temperature(heat) }
 
   match mark {
-    :words(words) => {
-      refuse_unmarked_amount(words, list, index)
-      :words(words)
-    }
-    :fixed(words) => :words(words)
+    :words(words) | :fixed(words) => :words(words)
     :temperature(heat) => :temperature(heat)
     :pan => {
       if header.pan is none { fail Problem { message: `{pan} needs the setting "pan"` } }
@@ -277,10 +280,15 @@ fn find_ingredient(name: Str, list: [Ingredient], index: Index) -> Int {
 }
 
 // An amount outside braces, such as "2 tbsp" or "2 eggs", would be wrong in every other size.
-fn refuse_unmarked_amount(words: Str, list: [Ingredient], index: Index) {
-  found = quantity.find(words, (kind, rest) => match kind {
+// `is_before_counted` says that a mark such as {eggs} comes next.
+fn refuse_unmarked_amount(words: Str, is_before_counted: Bool, list: [Ingredient], index: Index) {
+  found = quantity.find(words, (amount, rest) => match amount.kind {
     :volume | :weight => true
-    :count => starts_with_counted(rest, list, index)
+    :count => {
+      name = without_of_the(rest)
+      is_one_letter_volume(amount.amount, rest)
+        or if name.is_empty() { is_before_counted } else { starts_with_counted(name, list, index) }
+    }
     :batch => false  // "Fry in 2 batches" isn't an amount.
   }) else return
 
@@ -289,12 +297,27 @@ fn refuse_unmarked_amount(words: Str, list: [Ingredient], index: Index) {
   }
 }
 
+// "2 T" and "2 C" are volumes, but "180 C" is a temperature.
+fn is_one_letter_volume(number: Ratio, rest: Str) -> Bool {
+  is_celsius = rest.get(0) is some('c' | 'C') and not number.is_below(Ratio(10))
+  quantity.after_one_letter_unit(rest) is not none and not is_celsius
+}
+
+fn without_of_the(text: Str) -> Str {
+  after_of = after_word(text, "of") else return text
+  after_word(after_of, "the") else after_of
+}
+
+fn after_word(text: Str, word: Str) -> Str? {
+  (first, rest) = unicode.split_prefix_where(text, c => not c.is_space())
+  if first.equals_no_case_ascii(word) { rest.trim_start() } else { none }
+}
+
 fn starts_with_counted(text: Str, list: [Ingredient], index: Index) -> Bool {
-  var rest = text.trim_prefix("of the ")
-  start = rest
+  var rest = text
   for _ in 0..index.most_words {
     rest = unicode.split_prefix_where(rest.trim_start(), c => unicode.is_letter(c) or c == '-').1
-    found = index.find(start[..start.size - rest.size])
+    found = index.find(text[..text.size - rest.size])
     if found.any(at => list[at].is_counted()) { return true }
   }
 

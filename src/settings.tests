@@ -27,6 +27,12 @@ test "a recipe's own settings come first" {
     == Handling { tolerance: 100, grams_per_cup: Ratio(140), can_be_cut: false }
 }
 
+test "a setting finds an ingredient that's in capitals" {
+  kitchen = parse("tolerance for egg: 0%\ntolerance for tomato: 0%")
+  name = names.counted(each("EGGS", "Tomatoes"), is_plural: true)
+  expect handling(name, Settings {}, kitchen, 500).tolerance == 0
+}
+
 test "almond flour doesn't get flour's weight" {
   found = handling(names.unchanging("almond flour"), Settings {}, parse(kitchen_text), 250)
   expect found.grams_per_cup is none

@@ -22,9 +22,10 @@ const holders = "bunch can clove dash head jar packet pinch sheet slice sprig st
 
 // Finds the word that's counted: "cloves" in "cloves garlic", but "whites" in "egg whites".
 fn noun_position(words: [Str]) -> Int? {
-  end = words.find_where(word => word == "of" or word.starts_with("(")) else words.size
+  end = words.find_where(word => word.equals_no_case_ascii("of") or word.starts_with("("))
+    else words.size
   if end == 0 { return none }
-  words[..end].find_where(word => holders.words().has(singular(word))) else end - 1
+  words[..end].find_where(word => holders.words().has(singular(word).lower_ascii())) else end - 1
 }
 
 // The first ending that fits is used.
@@ -53,7 +54,7 @@ const endings: List<(Text, Text)> = [
 
 fn plural(word: Str) -> Text {
   for (one, many) in endings {
-    if word.strip_suffix(one) is some(stem) { return stem + many }
+    if with_ending(word, one, many) is some(changed) { return changed }
   }
 
   word
@@ -61,10 +62,23 @@ fn plural(word: Str) -> Text {
 
 fn singular(word: Str) -> Text {
   for (one, many) in endings {
-    if word.strip_suffix(many) is some(stem) { return stem + one }
+    if with_ending(word, many, one) is some(changed) { return changed }
   }
 
   word
+}
+
+// Swaps one ending for another, and keeps her capitals. Returns none if the word has another
+// ending.
+fn with_ending(word: Str, from: Str, to: Str) -> Text? {
+  if not word.lower_ascii().ends_with(from) { return none }
+
+  var same = 0
+  while same < min(from.size, to.size) and from[same] == to[same] { same += 1 }
+
+  is_in_capitals = word.chars.all(c => unicode.is_upper(c))
+  added = if is_in_capitals { to[same..].upper_ascii() } else { Text(to[same..]) }
+  word[..word.size - from.size + same] + added
 }
 
 // Names that differ only in case or spacing have the same key.

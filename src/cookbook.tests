@@ -31,3 +31,8 @@ test "reports a mistake in each file" {
   expect mistakes_in("", "").map(line => line.cut(':').0) == ["a.recipe", "b.recipe"]
   expect mistakes_in("", "", "oven: hot") == [`kitchen.txt:1: there's no setting named "oven"`]
 }
+
+test "a tolerance for a smaller recipe isn't taken and then ignored" {
+  cake = recipe("serves: 1; tolerance for b: 0%", "1 batch b")
+  expect mistakes_in(cake, recipe("", "200 g flour")).size == 1
+}

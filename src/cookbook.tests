@@ -1,3 +1,4 @@
+import ./quantity
 import ./samples { recipe }
 
 test "a smaller recipe that's needed twice is made once, before both" {
@@ -35,4 +36,20 @@ test "reports a mistake in each file" {
 test "a tolerance for a smaller recipe isn't taken and then ignored" {
   cake = recipe("serves: 1; tolerance for b: 0%", "1 batch b")
   expect mistakes_in(cake, recipe("", "200 g flour")).size == 1
+}
+
+test "a recipe's tolerance for an ingredient holds for all that it's made of, or is refused" {
+  for unit in quantity.Unit.all.map(unit => unit.spellings.cut(' ').0) + [""] {
+    dishes = read("tolerance: 5%", [
+      ("a.recipe", recipe("serves: 1; tolerance for jam: 1%", "1 {unit} jam")),
+      ("jam.recipe", recipe("serves: 1", "200 g plums")),
+    ]) catch e {
+      expect unit == "batch" and e.lines[0].starts_with("a.recipe:5: ")
+      continue
+    }
+
+    for part in dishes[0].parts {
+      expect part.recipe.ingredients.all(ingredient => ingredient.handling.tolerance == 100)
+    }
+  }
 }

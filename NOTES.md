@@ -61,6 +61,7 @@ SPEC.md is a short brief. These are the readings that the program takes.
   any that doesn't. Settings need an ingredient's whole name, so almond flour never gets flour's weight.
 - A smaller recipe keeps its own tolerances and cup weights, and takes the nudge and the systems of
   the recipe that uses it. If it's needed twice it's made once, and steps use shares of it, such as ⅓.
+  So a cake's "tolerance for frosting" is refused, and one in kitchen.txt doesn't reach a batch of it.
 - Pans are compared by area alone, so the batter keeps its depth. A size in servings gets more or
   fewer of the recipe's pans if that comes out even, and otherwise wider or narrower ones.
 - The number of servings on a page is that of the nudged batch, to the nearest one.

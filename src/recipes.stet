@@ -94,6 +94,16 @@ pub fn parse(text: Str, kitchen: Settings) -> Recipe {
     fail mistake("a setting names \"{key}\", which isn't an ingredient's whole name")
   }
 
+  for ingredient in list {
+    has_tolerance = ingredient.name.keys().any(key => own.tolerances.has(key))
+    if has_tolerance and ingredient.amount?.kind == :batch {
+      fail Mistake {
+        line: ingredient.line,
+        message: "the {ingredient.name.one} is rounded by its own recipe, so give its tolerance there",
+      }
+    }
+  }
+
   (steps, uses) = parse_steps(lines[steps_at + 1..], header, list)
   if steps.is_empty() { fail mistake("it has no steps") }
 

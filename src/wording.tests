@@ -74,3 +74,20 @@ test "one egg is singular, and a third of a batch gets smaller pans" {
     expect plain(sheet.steps(1))[0].contains("two 5-inch round pans")
   })
 }
+
+// The pans of a crust, and of the pie that it lines, in one of the pie's other sizes.
+fn crust_and_pie_pans(crust_pan: Str, batches: Str, pie_pan: Str, size: Str) -> List<Text> {
+  dish = samples.dish([
+    ("a.recipe", samples.recipe("serves: 16; pan: {pie_pan}; sizes: {size}", "{batches} batch b")),
+    ("b.recipe", samples.recipe("pan: {crust_pan}", "10 kg flour")),
+  ])
+  sizes = dish.main().recipe.sizes
+  scaled = scaling.scale(dish, sizes[sizes.size - 1]) catch _ { panic("it isn't withheld") }
+  sheet = Sheet(dish, scaled, scaled.versions[0])
+  dish.parts.filter_map(part => sheet.pan(part)).map(pan => pan.written(:inches))
+}
+
+test "two batches of crust for two pies go in the pies' pan" {
+  expect crust_and_pie_pans("9 in round", "2", "2 x 9 in round", "9 x 13 in")
+    == ["one 9 × 13-inch pan", "one 9 × 13-inch pan"]
+}

@@ -91,3 +91,23 @@ test "two batches of crust for two pies go in the pies' pan" {
   expect crust_and_pie_pans("9 in round", "2", "2 x 9 in round", "9 x 13 in")
     == ["one 9 × 13-inch pan", "one 9 × 13-inch pan"]
 }
+
+type Pans = Int where 1 <= it <= 4
+type Servings = Int where 1 <= it <= 60
+
+test "a crust that lines the pie's pans does so in every size" (
+  crusts: Pans,
+  pies: Pans,
+  servings: Servings,
+) {
+  for size in ["{servings} servings", "9 x 13 in", "3 x 20 cm square"] {
+    pans =
+      crust_and_pie_pans("{crusts} x 9 in round", "{pies}/{crusts}", "{pies} x 9 in round", size)
+    expect pans.size == 2 and pans[0] == pans[1]
+  }
+}
+
+test "a smaller recipe with another pan keeps to its own kind" {
+  expect crust_and_pie_pans("8 in square", "1", "9 in round", "2 x 9 in round")
+    == ["two 8-inch square pans", "two 9-inch round pans"]
+}

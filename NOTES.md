@@ -64,6 +64,7 @@ SPEC.md is a short brief. These are the readings that the program takes.
   So a cake's "tolerance for frosting" is refused, and one in kitchen.txt doesn't reach a batch of it.
 - Pans are compared by area alone, so the batter keeps its depth. A size in servings gets more or
   fewer of the recipe's pans if that comes out even, and otherwise wider or narrower ones.
+- A smaller recipe whose batches fill just the dish's pans, such as a crust, gets the dish's pans in every size.
 - The number of servings on a page is that of the nudged batch, to the nearest one.
 - A converted temperature is shown beside hers. An oven's setting goes to the nearest 5 degrees, and any
   other to the nearest one.

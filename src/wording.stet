@@ -187,8 +187,8 @@ fn Sheet.fill(self, part_at: Int, piece: Piece) -> Span {
 // The pans for this size, if the recipe has any. A crust that shares the dish's pan keeps to it.
 pub fn Sheet.pan(self, part: Part) -> Pan? {
   own = try part.recipe.pan
-  if @scaled.size is :pan(pan) and part.batches == Ratio(1) and @dish.main().recipe.pan == own {
-    return pan
+  if @dish.main().recipe.pan is some(shared) and own.scaled(part.batches) == shared {
+    return if @scaled.size is :pan(pan) { pan } else { shared.scaled(@scaled.asked) }
   }
 
   own.scaled(@scaled.asked.times(part.batches))

@@ -15,3 +15,19 @@ test "adds up what the cake and its frosting share, and leaves out the frosting 
       .map(item => "{item.name.one}: {measures.written(item.amount)}: {item.has_extra}")
     == ["egg: 4 oz: false", "butter: ¾ cup: true", "egg: 4: false", "salt: : true"]
 }
+
+// The shopping list of a cake and its glaze, with a + after each item that needs extra.
+fn items_for(cake: Str, glaze: Str) -> List<Text> {
+  dish = samples.dish([
+    ("cake.recipe", recipe("serves: 8", "1 batch glaze; {cake}")),
+    ("glaze.recipe", recipe("", glaze)),
+  ])
+  scaled = scaling.scale(dish, dish.main().recipe.sizes[0]) catch _ { panic("it isn't withheld") }
+  list(dish, scaled.versions[0]).map(item => {
+    "{measures.written(item.amount)} {item.name.many}{if item.has_extra { "+" } else { "" }}".trim()
+  })
+}
+
+test "an egg for brushing is extra to the other eggs" {
+  expect items_for("3 eggs", "egg, for brushing") == ["3 eggs+"]
+}

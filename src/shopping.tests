@@ -31,3 +31,36 @@ fn items_for(cake: Str, glaze: Str) -> List<Text> {
 test "an egg for brushing is extra to the other eggs" {
   expect items_for("3 eggs", "egg, for brushing") == ["3 eggs+"]
 }
+
+table Listed   | line: Str             | food: Str {
+  one_egg      | "1 Egg"               | "egg"
+  eggs         | "3 eggs"              | "egg"
+  egg_wash     | "egg, for brushing"   | "egg"
+  spare_eggs   | "EGGS, if it's dry"   | "egg"
+  cherries     | "2 cherries"          | "cherr"
+  cherry       | "cherry, to top"      | "cherr"
+  butter       | "1 cup butter"        | "butter"
+  butter_grams | "200 g Butter"        | "butter"
+  grease       | "butter, for the pan" | "butter"
+}
+
+type Listing = List<Listed> where 1 <= it.size <= 6
+
+test "each food is one item, which needs extra just if some line has no amount" (drawn: Listing) {
+  // Only a count links "egg" to "eggs", so the cake has some.
+  var files = List<(Text, Text)>(), cake: List<Text> = ["2 eggs"]
+  for at, listed in drawn {
+    files.push(("part{at}.recipe", recipe("", listed.line)))
+    cake.push("1 batch part{at}")
+  }
+
+  files.push(("cake.recipe", recipe("serves: 8", cake.join("; "))))
+  dish = samples.dish(files)
+  items = list(dish, scaling.scale(dish, dish.main().recipe.sizes[0]).versions[0])
+  for food in ["egg", "cherr", "butter"] {
+    lines = drawn.filter(listed => listed.food == food)
+    found = items.filter(item => item.name.one.lower_ascii().starts_with(food))
+    expect found.size == Int(food == "egg" or not lines.is_empty())
+    expect found.any(item => item.has_extra) == lines.any(listed => listed.line.has(','))
+  }
+}

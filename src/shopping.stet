@@ -18,6 +18,7 @@ pub fn list(dish: Dish, version: Version) -> List<Item> {
     result.sum(item => item.ticks(key, scale)) == version.ticks_in_dish(dish, key, scale)
   }
 
+  counted = counted_names(dish)
   var items = Map<(Text, Bool), Item>()
   for part_at, part in dish.parts {
     invariant every key, item in items { names.key(item.name.one) == key.0 }
@@ -36,6 +37,12 @@ pub fn list(dish: Dish, version: Version) -> List<Item> {
 
       if cookbook.smaller_recipe(ingredient) is not none { continue }
 
+      // "Eggs, for brushing" is extra to "1 egg".
+      if ingredient.amount is none and counted.get(names.key(ingredient.name.one)) is some(name) {
+        items.get_or_insert((names.key(name.one), true), Item { name }).has_extra = true
+        continue
+      }
+
       edit item = items.get_or_insert(ingredient.key(), Item { name: ingredient.name })
       item.amount = measures.add_up(item.amount + version.parts[part_at][at].total())
       if ingredient.amount is none { item.has_extra = true }
@@ -43,4 +50,19 @@ pub fn list(dish: Dish, version: Version) -> List<Item> {
   }
 
   items.values()
+}
+
+// The names of the things that are counted, by the key of either form.
+fn counted_names(dish: Dish) -> Map<Text, Name> {
+  var found = Map<Text, Name>()
+  for part in dish.parts {
+    for ingredient in part.recipe.ingredients {
+      if not ingredient.is_counted() { continue }
+      for key in ingredient.name.keys() {
+        if not found.has(key) { found[key] = ingredient.name }
+      }
+    }
+  }
+
+  found
 }

@@ -111,10 +111,15 @@ pub spec fn ticks_on(scale: Scale, measures: [Measure]) -> Int {
   measures.sum(measure => if measure.scale == scale { measure.ticks } else { 0 })
 }
 
+pub spec fn is_combined(measures: [Measure]) -> Bool {
+  every scale: Scale { measures.count(measure => measure.scale == scale) <= 1 }
+}
+
 // Adds up measures, giving one for each scale that they use.
 pub fn add_up(measures: [Measure]) -> List<Measure> {
   // **The portions add up.** Nothing is lost, added or rounded on the way to a list.
   claim every scale: Scale { ticks_on(scale, result) == ticks_on(scale, measures) }
+  claim is_combined(result)
 
   var totals = List<Measure>()
   for measure in measures {

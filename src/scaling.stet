@@ -19,6 +19,7 @@ pub data Measured { portions: List<Portion> }
 // steps.
 pub fn Measured.total(self) -> List<Measure> {
   claim every scale: Scale { measures.ticks_on(scale, result) == @ticks_on(scale) }
+  claim measures.is_combined(result)
 
   measures.add_up(@portions.map(portion => portion.measure()))
 }

@@ -18,10 +18,14 @@ pub fn list(dish: Dish, version: Version) -> List<Item> {
     result.sum(item => item.ticks(key, scale)) == version.ticks_in_dish(dish, key, scale)
   }
 
+  // She buys 1 cup of butter, and not ½ cup + ½ cup.
+  claim every item in result { measures.is_combined(item.amount) }
+
   counted = counted_names(dish)
   var items = Map<(Text, Bool), Item>()
   for part_at, part in dish.parts {
     invariant every key, item in items { names.key(item.name.one) == key.0 }
+    invariant every _, item in items { measures.is_combined(item.amount) }
     invariant every key: Text, scale: Scale {
       items.values().sum(item => item.ticks(key, scale))
         == range_list(0, part_at).sum(i => version.ticks_in_part(dish, i, key, scale))
@@ -29,6 +33,7 @@ pub fn list(dish: Dish, version: Version) -> List<Item> {
 
     for at, ingredient in part.recipe.ingredients {
       invariant every key, item in items { names.key(item.name.one) == key.0 }
+      invariant every _, item in items { measures.is_combined(item.amount) }
       invariant every key: Text, scale: Scale {
         items.values().sum(item => item.ticks(key, scale))
           == range_list(0, part_at).sum(i => version.ticks_in_part(dish, i, key, scale))

@@ -21,6 +21,14 @@ fn Temperature.converted(self) -> Int {
   claim if @degrees == :fahrenheit { (9 * result - 5 * (@value - 32)).abs() * 2 <= 9 * 5 }
   claim if @degrees == :celsius { (5 * (result - 32) - 9 * @value).abs() * 2 <= 5 * 5 }
 
+  // No dial has such a setting, so it's to the nearest degree.
+  claim if @value % 5 != 0 {
+    match @degrees {
+      :fahrenheit => (9 * result - 5 * (@value - 32)).abs() * 2 <= 9
+      :celsius => (5 * (result - 32) - 9 * @value).abs() * 2 <= 5
+    }
+  }
+
   value = Int(@value)
   match @degrees {
     :fahrenheit => nearest(5 * (value - 32), 9, is_dial: value >= 250 and value % 25 == 0)

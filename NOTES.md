@@ -3,18 +3,31 @@
 ## Open questions
 SPEC.md is a short brief. These are the readings that the program takes.
 
+- **Is "9 x 2 in round" one pan that's 2 inches deep?** No, it's nine 2-inch tins, as "12 x 2 in round" is
+  twelve. If she meant the depth, her other pans get four times too much batter. It could be refused, but
+  tins would then need another spelling.
 - **Is the nudge part of the rounding?** No. The batch may be nudged by up to her `nudge` (10% unless
   she says), and the page says when it was. Her `tolerance` is then measured from the nudged batch,
   since that's what keeps the ingredients in proportion. `nudge: 0%` turns nudging off.
 - **Should the nudge also help the salt?** No, it's only for whole things. It tries the batches that round
   an egg up or down, or are at the edge of its tolerance. So a size is now and then withheld for its salt,
-  though some batch in between would have suited both.
+  though some batch within the nudge would have suited both. With 3 eggs and ½ tsp of salt for 12, at 5%,
+  16 servings is withheld, though 2% less would do. Nudging for spoons too would publish it.
 - **If a size fails in just one measuring system, is all of it withheld?** Yes, since the brief says
   "that size". She can list fewer `systems`.
 - **How large is a cup?** 240 ml, with a 15 ml tablespoon and a 5 ml teaspoon, in every system. Pints,
   quarts and gallons are the US ones: 2, 4 and 16 cups.
 - **Is "1 slightly rounded tsp" refused?** No. Only her listed words may stand between the number and
   the unit, or "12 rounded paper cups" would be refused too. So it's still counted, like "1 big tsp".
+- **Are "2 more tbsp" and "2 beaten eggs" refused outside braces?** No, for the same reason. A number is only
+  seen as an amount if its unit or its name comes next, apart from "of the". So these stay the same in every
+  size, as do "2 cloves of garlic" and numbers in words. Refusing more would need a list of words from her.
+- **What about a unit that README.md doesn't list?** It's counted, so "1 qt milk" doubles to "2 qt milks", and
+  "1 and a half cups flour" to "2 and a half cups flours". More units, and such words, could be read or refused.
+- **Should more plurals be worked out?** Only the last word changes, unless one such as "can" or "clove" comes
+  first. So "1 dozen eggs" doubles to "2 dozen eggss" until she gives both forms.
+- **Does {butter} mean "butter, for the pan"?** No, a mark only finds what has an amount. That suits a list
+  with "1 cup unsalted butter", but with "1 cup peanut butter" it takes from that. It could be refused in both.
 - **Is "{servings} heaping tbsp" refused?** Yes. It's a number on the page, and it isn't marked as the
   same in every size. A title isn't checked, since it's never scaled and can't have marks.
 - **If "3 eggs" and "100 g eggs" are both to blame, are they named twice?** No. The shopping list keeps
@@ -37,6 +50,7 @@ SPEC.md is a short brief. These are the readings that the program takes.
 ## Other rules
 - The tolerance applies to each step's portion, so each step gets whole eggs too. A list's amount is
   the sum of its portions, which may mix measures, as in "32 g + 1 tbsp".
+- The shopping list says "plus extra" of an item that's also listed with no amount, as in "egg, for brushing".
 - The smallest measures are ⅛ tsp, 1 g, 5 ml and ⅛ oz. A portion that needs over a billion is withheld.
 - Within the tolerance, an easy measure is preferred to an awkward one that's a little closer.
 - A heaped amount is also refused with several of the words, with hyphens or parentheses around them, or
@@ -50,8 +64,8 @@ SPEC.md is a short brief. These are the readings that the program takes.
   hyphens and zero-width spaces are dropped.
 - Outside braces in a step, "2 T", "2 t" and "2 c" are refused like other amounts. From 10 up, C is taken
   for Celsius. A number just before a counted thing's mark, as in "2 of the {eggs}", is refused too.
-- A batch of exactly one keeps every amount that the system can measure exactly.
-- An ingredient of under 3 tbsp is spooned where that's close enough, and is never weighed in ounces. No
+- A batch of exactly one doesn't round an amount that comes out exactly in the measure chosen for it.
+- A volume of under 3 tbsp is spooned where that's close enough, and is never weighed in ounces. No
   volume is weighed on a page in cups, or if it weighs under 5 g. A weight that cups or ounces can't show
   falls back to grams.
 - The nudge goes to the batch whose counted things are nearest to whole, of those that round one of them

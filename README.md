@@ -38,7 +38,7 @@ Save it as NAME.recipe, with one ingredient or step on each line. A line that st
 
 | In a step | Stands for |
 |-|-|
-| `{flour}` | all of it. The last words of a name will do, if only one ingredient ends that way |
+| `{flour}` | all of it. The last words of a name will do, if only one ingredient with an amount ends that way |
 | `{2 tbsp flour}`, `{1 egg}`, `{1/3 of the flour}`, `{half of the flour}` | a portion |
 | `{rest of the flour}` | whatever the other steps leave |
 | `{pan}`, `{servings}` | this size's pans or servings |
@@ -82,25 +82,30 @@ Proved:
 - An ingredient's portions add up exactly to the amount that you listed, and the steps use each of them
   once. Given an ingredient's marks, each portion is what its mark asks for.
 - Each amount in a step is within its ingredient's tolerance of your portion times the batch, by your cup
-  weight if it's converted. It's never rounded away to nothing, and it's in a unit that its system has.
-  Whatever can't be cut is whole. src/needs.stet says this exactly.
+  weight if it's converted. It's never rounded away to nothing, and it's in a unit that its system has,
+  or in grams if you listed a weight. Whatever can't be cut is whole. src/needs.stet says this exactly.
 - A recipe's steps add up exactly to its ingredient list, and the lists add up exactly to the shopping
-  list, for each name and each way of measuring. This leaves out shares of a smaller recipe. Breaking an
-  amount into cups and spoons, or pounds and ounces, doesn't change it.
+  list, for each name and each way of measuring. This leaves out shares of a smaller recipe. An item on the
+  shopping list has one total for each way. Breaking an amount into cups and spoons, or pounds and ounces,
+  doesn't change it.
 - A size has the same batch in every system, and that's never nudged past your limit.
 - A size is only withheld if, at each batch that was tried, some step needs an amount that no measure is
   close enough to. It then has at least one reason. Its reasons are all the ingredients that were in the
   way of the first batch that was tried, and no others.
 - Filling in the steps leaves your own words as they are, times included, and writes a temperature the
-  same way whatever the batch. A converted temperature is within 2½ degrees of yours.
+  same way whatever the batch. A converted temperature is within 2½ degrees of yours, and within
+  half a degree if yours isn't a multiple of 5.
 - A file in the site is removed or saved over only after it's been recognized as the command's own page,
   and the command has no other way to change one.
 
 Only tested:
 - Reading recipes and settings, refusing heaping spoons, and matching each mark to its ingredient
   and its portion.
+- Telling which names are the same, and so which tolerance and cup weight an ingredient gets, and that the
+  shopping list has each food once.
 - Working out the batch that fills a size, how many batches of a smaller recipe go into a cake, and the
   shares of it that a page shows. The proofs take these as given.
+- The pans and the number of servings that a page shows.
 - Choosing the batches to try, and that if any batch within the nudge suits all the eggs, one such is tried.
 - Choosing the easiest measures, writing the numbers and the HTML, and recognizing the command's own pages.
 - That a withheld size has no pages, that its reasons reach the terminal, and that the index names each

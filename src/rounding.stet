@@ -34,9 +34,6 @@ pub spec fn is_near(ticks: Int, wanted: Fraction, tolerance: Int) -> Bool {
 
 pub proof fn near_is_within(ticks: Int, amount: Ratio, tolerance: Int) {
   claim is_near(ticks, amount.value(), tolerance) == is_within(ticks, amount, tolerance)
-
-  (top, bottom, lowest) = (amount.top.value(), amount.bottom.value(), amount.value())
-  big.multiply_both_sides(10_000 - tolerance, lowest.top * bottom, top * lowest.bottom)
 }
 
 // An exact amount, in ticks of a scale, and the range that it may be rounded to.

@@ -76,7 +76,7 @@ pub proof fn order_in_any_terms(a: Int, b: Int, c: Int, d: Int) {
   claim fraction(a, b).is_below(fraction(c, d)) == (a * d < c * b)
 
   (x, y) = (fraction(a, b), fraction(c, d))
-  big.multiply_both_sides(y.bottom * d, x.top * b, a * x.bottom)
+  big.multiply_both_sides(y.bottom * d, x.top * b, a * x.bottom)  // x equals a/b.
   big.multiply_both_sides(x.bottom * b, y.top * d, c * y.bottom)  // The same for y.
   scaling_keeps_order(x.top * y.bottom, y.top * x.bottom, b * d)
   scaling_keeps_order(a * d, c * b, x.bottom * y.bottom)

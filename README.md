@@ -57,8 +57,9 @@ since it wouldn't be scaled. All else, including times and numbers in words, is 
   are recognized, so `1 big tbsp cocoa` counts things. Write `1 tbsp cocoa, heaping` or
   `1 cup packed brown sugar`, or `{=1 heaping tbsp}` if it's the same in every size.
 - **Pans** look like `9 in round`, `20 cm square`, `9 x 13 in` and, for two layers, `2 x 9 in round`.
+  Several pans of any shape can be written as `12 pans of 2 in round` or `6 pans of 5 x 3 in`.
   Leave out the depth, since `9 x 2 in round` is nine small tins. `8 x 8 in square` and `9 x 13 x 2 in` are
-  refused, as they could be one pan or several. Write six small ones as `6 x 4 x 4 in` or `6 x 3 x 5 in`.
+  refused, as they could be one pan or several.
 - **A smaller recipe** has its own file. The ingredient `1 batch fudge frosting` uses
   fudge-frosting.recipe, which is scaled with the cake and shown on its pages. It has pages of its own
   only if it gives `serves` or `pan`.

@@ -189,3 +189,29 @@ test "the index lists three names with a comma" with scenarios {
 }
 
 fn index_has(sentence: Str) -> Bool { has_text("site/index.html", ">{sentence}<") }
+
+// Runs the command on a folder that has just a.recipe.
+fn with_recipe(text: Str, look: fn(CommandResult)) {
+  scenarios.run(
+    main,
+    autostart: false,
+    files: [("in/a.recipe", text)],
+    () => look(run_command("in site")),
+  )
+}
+
+// A crust, with its pan on line 2 and its sizes on line 3.
+fn crust(pan: Str, sizes: Str) -> Text {
+  "title: Crust\npan: {pan}\nsizes: {sizes}\ntolerance: 5%\ningredients:\n2 cups flour\nsteps:\nPress \{flour} into \{pan}.\n"
+}
+
+test "several pans have one page however they're written, under its usual name" with scenarios {
+  sizes = "24 pans of 2 in round, 3 pans of 4 in round, 3 x 4 in round, 6 pans of 4 in square"
+  with_recipe(crust("12 pans of 2 in round", sizes), result => {
+    expect result == CommandResult { stdout: "Wrote 13 pages for 1 recipe.\n" }
+    expect has_text("site/a.12x2in-round.cups.html", "<b>2 cups</b> flour")
+    expect has_text("site/a.24x2in-round.cups.html", "<b>4 cups</b> flour")
+    expect has_text("site/a.3x4in-round.cups.html", "<b>2 cups</b> flour")
+    expect has_text("site/a.6x4in-square.cups.html", "into six 4-inch square pans.")
+  })
+}

@@ -145,7 +145,7 @@ fn find_heading(lines: [Line], heading: Str) -> Int {
     else fail mistake(`it needs a line "ingredients:", and then a line "steps:"`)
 }
 
-const pan_examples = `"9 in round", "20 cm square", "9 x 13 in" or "2 x 9 in round". Leave out a pan's depth, and give a square's side once. Write several small pans as "6 x 4 x 4 in" or "6 x 3 x 5 in", with the shorter side first`
+const pan_examples = `"9 in round", "20 cm square", "9 x 13 in" or "2 x 9 in round". Leave out a pan's depth, and give a square's side once. Write several pans as "12 pans of 2 in round" or "6 pans of 5 x 3 in"`
 
 fn parse_header(lines: [Line]) -> Header {
   var header = Header {}, seen = Set<Text>()
@@ -154,7 +154,7 @@ fn parse_header(lines: [Line]) -> Header {
       (key, value) = settings.split_line(line.text, edit seen)
       match key {
         "title" => header.title = value
-        "serves" => header.serves = sizes.parse_servings(value)
+        "serves" => header.serves = sizes.parse_count(value)
           else fail Problem { message: "expected a whole number of servings" }
         "pan" => header.pan = sizes.parse_pan(value)
           else fail Problem { message: "expected a pan, such as {pan_examples}" }

@@ -258,3 +258,11 @@ test "a generous batch of a smaller recipe isn't counted either" {
   expect first_mistake(scones.replace("salt, to taste", "1 generous batch jam"))
     .starts_with(`10: "1 generous batch" `)
 }
+
+test "every refusal of a pan says how to write several" {
+  label = each("9 in oval", "8 x 8 in square", "9 x 13 x 2 in", "0 pans of 2 in round")
+  for (line, before) in [(3, "20 cm square"), (4, "20 x 30 cm")] {
+    mistake = first_mistake(scones.replace(before, label))
+    expect mistake.starts_with("{line}: ") and mistake.contains(`"12 pans of 2 in round"`)
+  }
+}

@@ -15,10 +15,20 @@ pub type Pan { count: Ratio, shape: Shape, sides: List<Ratio>, unit: Length }
 
 pub type BatchSize = servings(Ratio) | pan(Pan)
 
-// Reads "9 in round", "20 cm square" or "9 x 13 in". Two pans begin with "2 x".
+// Reads a pan's label, or several of one pan, as in "12 pans of 2 in round".
 pub fn parse_pan(text: Str) -> Pan? {
   lower = text.lower_ascii().replace("×", "x")
-  var numbers = List<Ratio>(), rest = lower[..]
+  words = lower.words().list()
+  [count, "pan" | "pans", "of", ..] = words else return parse_label(lower)
+
+  one = try parse_label(words[3..].join(" "))
+  if one.count != Ratio(1) { return none }
+  Pan { ..one, count: try parse_count(count) }
+}
+
+// Reads "9 in round", "20 cm square" or "9 x 13 in". Two pans may begin with "2 x".
+fn parse_label(text: Str) -> Pan? {
+  var numbers = List<Ratio>(), rest = text
   loop {
     (number, after) = try ratio.parse_start(rest)
     if number.is_zero() { return none }
@@ -39,7 +49,7 @@ pub fn parse_pan(text: Str) -> Pan? {
 }
 
 // Whether the first number may be a side and not a count, as in "8 x 8 in square" or, with a depth,
-// "9 x 13 x 2 in". Several such pans can be written as "6 x 4 x 4 in", with the shorter side first.
+// "9 x 13 x 2 in".
 fn could_be_one_pan(numbers: [Ratio], shape: Shape) -> Bool {
   match shape {
     :square => numbers is [first, last] and not first.is_below(last)
@@ -49,7 +59,7 @@ fn could_be_one_pan(numbers: [Ratio], shape: Shape) -> Bool {
   }
 }
 
-pub fn parse_servings(text: Str) -> Ratio? {
+pub fn parse_count(text: Str) -> Ratio? {
   number = try ratio.parse(text)
   if number.is_whole() and not number.is_zero() { number } else { none }
 }
@@ -57,7 +67,7 @@ pub fn parse_servings(text: Str) -> Ratio? {
 // Reads "6 servings", or a pan.
 pub fn parse(text: Str) -> BatchSize? {
   if text.words().list() is [number, "serving" | "servings"] {
-    return :servings(try parse_servings(number))
+    return :servings(try parse_count(number))
   }
 
   :pan(try parse_pan(text))

@@ -27,6 +27,17 @@ test "refuses a size that's empty, unclear or impossible" {
     "2 x 9 x 9 in round",
     "9 in oval",
     "9 x in",
+    "0 pans of 9 in round",
+    "1.5 pans of 9 in round",
+    "pans of 9 in round",
+    "2 pans of",
+    "2 pans 9 in round",
+    "2 pans of 6 servings",
+    "2 pans of 3 x 6 in round",
+    "2 pans of 3 pans of 6 in round",
+    "2 pans of 9 x 2 in round",
+    "2 pans of 8 x 8 in square",
+    "2 pans of 9 x 13 x 2 in",
   )
   expect parse(text) is none
 }
@@ -75,4 +86,21 @@ test "any number of any pan can be written" (count: PanCount, a: Side, b: Side) 
   if count < a {
     expect pan("{count} x {a} cm square").area() == Ratio(count * a * a)
   }
+}
+
+test "pans of any shape are counted by \"pans of\"" (count: PanCount, a: Side, b: Side) {
+  for (label, slug) in [
+    ("{a} in round", "{a}in-round"),
+    ("{a} cm square", "{a}cm-square"),
+    ("{a} x {b} in", "{a}x{b}in"),
+  ] {
+    several = pan("{count} pans of {label}")
+    expect several == Pan { ..pan(label), count: Ratio(count) }
+    expect BatchSize.pan(several).slug() == if count == 1 { slug } else { "{count}x{slug}" }
+  }
+}
+
+test "both ways to write several pans give one size" {
+  expect pan(each("3 pans of 4 in round", "3  Pans\tOF 4-inch round")) == pan("3 x 4 in round")
+  expect pan("1 pan of 8 1/2 × 4 in") == pan("8.5 x 4 in")
 }

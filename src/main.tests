@@ -215,3 +215,21 @@ test "several pans have one page however they're written, under its usual name" 
     expect has_text("site/a.6x4in-square.cups.html", "into six 4-inch square pans.")
   })
 }
+
+// The command names the line and says what to write in its place, and writes nothing.
+fn expect_refused(text: Str, line: Int, advice: Str) {
+  with_recipe(text, result => {
+    expect result.exit_code == 2 and result.stdout == ""
+    expect result.stderr.starts_with("recipe-pages: a.recipe:{line}: ")
+    expect result.stderr.contains(advice)
+    expect read_file("site/index.html") is none
+  })
+}
+
+test "a round pan's width isn't taken for a number of tins" with scenarios {
+  (text, line) = each(
+    (crust("9 x 2 in round", "9 x 13 in"), 2),
+    (crust("9 in round", "3 x 6 in round, 4 x 4 in round"), 3),
+  )
+  expect_refused(text, line, `Leave out a pan's depth`)
+}

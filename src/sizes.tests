@@ -63,7 +63,6 @@ type Side = Int where 5 <= it <= 40
 type Depth = Int where 1 <= it <= 4
 type PanCount = Int where 1 <= it <= 24
 
-// A round pan's "9 x 2 in round" is left out, since it's also how to write nine 2-inch tins.
 test "one pan, as a shop labels it, has its own area or is refused" (
   width: Side,
   length: Side,
@@ -77,6 +76,19 @@ test "one pan, as a shop labels it, has its own area or is refused" (
     ("{width} x {width} x {depth} cm square", width * width),
   ] {
     if parse_pan(label) is some(found) { expect found.area() == Ratio(sides) }
+  }
+}
+
+test "a width and a depth are never several pans, but a count and a greater width are" {
+  (shape, unit) = (each("round", "square"), each(" in", "-inch", `"`, "cm"))
+  for first in 1..=30 {
+    for halves in 1..=60 {
+      second = "{Ratio(halves, 2).written()}{unit} {shape}"
+      label = "{first} x {second}"
+      expected = if halves > 2 * first { Pan { ..pan(second), count: Ratio(first) } } else { none }
+      expect parse_pan(label) == expected
+      if expected is none { expect parse("2 pans of {label}") is none }
+    }
   }
 }
 

@@ -3,9 +3,6 @@
 ## Open questions
 SPEC.md is a short brief. These are the readings that the program takes.
 
-- **Is "9 x 2 in round" one pan that's 2 inches deep?** No, it's nine 2-inch tins, as "12 x 2 in round" is
-  twelve. If she meant the depth, her other pans get four times too much batter. It could be refused, but
-  tins would then need another spelling.
 - **Is the nudge part of the rounding?** No. The batch may be nudged by up to her `nudge` (10% unless
   she says), and the page says when it was. Her `tolerance` is then measured from the nudged batch,
   since that's what keeps the ingredients in proportion. `nudge: 0%` turns nudging off.
@@ -46,6 +43,7 @@ SPEC.md is a short brief. These are the readings that the program takes.
    published, unless I've marked it as the same in every size.
 8. For a withheld size, the index names every ingredient that's to blame, and each only once.
 9. A size is never withheld for its eggs if a batch within my nudge suits them all.
+10. A round or square pan that's labeled with its width and a smaller depth is never taken for several pans.
 
 ## Other rules
 - The tolerance applies to each step's portion, so each step gets whole eggs too. A list's amount is
@@ -76,6 +74,8 @@ SPEC.md is a short brief. These are the readings that the program takes.
 - A smaller recipe keeps its own tolerances and cup weights, and takes the nudge and the systems of
   the recipe that uses it. If it's needed twice it's made once, and steps use shares of it, such as ⅓.
   So a cake's "tolerance for frosting" is refused, and one in kitchen.txt doesn't reach a batch of it.
+- "3 pans of 4 in round" and "3 x 4 in round" are one size, whose pages are named 3x4in-round. "1 pan of" is
+  read too, but "2 pans of 3 x 6 in round" is refused. Every refusal of a pan suggests "pans of".
 - Pans are compared by area alone, so the batter keeps its depth. A size in servings gets more or
   fewer of the recipe's pans if that comes out even, and otherwise wider or narrower ones.
 - A smaller recipe whose batches fill just the dish's pans, such as a crust, gets the dish's pans in every size.

@@ -260,7 +260,8 @@ test "a generous batch of a smaller recipe isn't counted either" {
 }
 
 test "every refusal of a pan says how to write several" {
-  label = each("9 in oval", "8 x 8 in square", "9 x 13 x 2 in", "0 pans of 2 in round")
+  label =
+    each("9 in oval", "9 x 2 in round", "8 x 8 in square", "9 x 13 x 2 in", "0 pans of 2 in round")
   for (line, before) in [(3, "20 cm square"), (4, "20 x 30 cm")] {
     mistake = first_mistake(scones.replace(before, label))
     expect mistake.starts_with("{line}: ") and mistake.contains(`"12 pans of 2 in round"`)

@@ -49,13 +49,12 @@ fn parse_label(text: Str) -> Pan? {
 }
 
 // Whether the first number may be a side and not a count, as in "8 x 8 in square" or, with a depth,
-// "9 x 13 x 2 in".
+// "9 x 2 in round" or "9 x 13 x 2 in".
 fn could_be_one_pan(numbers: [Ratio], shape: Shape) -> Bool {
   match shape {
-    :square => numbers is [first, last] and not first.is_below(last)
+    :round | :square => numbers is [first, last] and not first.is_below(last)
     :rectangle =>
       numbers is [first, second, last] and last.is_below(first) and last.is_below(second)
-    :round => false
   }
 }
 

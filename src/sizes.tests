@@ -6,13 +6,13 @@ fn described(text: Str) -> Text {
 }
 
 test described {
-  "6 servings"      => "serves-6; 6 servings; 6 servings"
-  "1 serving"       => "serves-1; 1 serving; 1 serving"
-  "2 x 9 in round"  => "2x9in-round; two 9-inch round pans; two 23 cm round pans"
-  "9x13-inch"       => "9x13in; one 9 × 13-inch pan; one 23 × 33 cm pan"
-  "20cm Square"     => "20cm-square; one 8-inch square pan; one 20 cm square pan"
-  `8 1/2 × 4"`      => "8_1-2x4in; one 8½ × 4-inch pan; one 22 × 10 cm pan"
-  "12 x 2 in round" => "12x2in-round; 12 × 2-inch round pans; 12 × 5 cm round pans"
+  "6 servings"            => "serves-6; 6 servings; 6 servings"
+  "1 serving"             => "serves-1; 1 serving; 1 serving"
+  "2 x 9 in round"        => "2x9in-round; two 9-inch round pans; two 23 cm round pans"
+  "9x13-inch"             => "9x13in; one 9 × 13-inch pan; one 23 × 33 cm pan"
+  "20cm Square"           => "20cm-square; one 8-inch square pan; one 20 cm square pan"
+  `8 1/2 × 4"`            => "8_1-2x4in; one 8½ × 4-inch pan; one 22 × 10 cm pan"
+  "12 pans of 2 in round" => "12x2in-round; 12 × 2-inch round pans; 12 × 5 cm round pans"
 }
 
 test "refuses a size that's empty, unclear or impossible" {
@@ -94,8 +94,9 @@ test "a width and a depth are never several pans, but a count and a greater widt
 
 test "any number of any pan can be written" (count: PanCount, a: Side, b: Side) {
   expect pan("{count} x {min(a, b)} x {max(a, b)} cm").area() == Ratio(count * a * b)
-  expect pan("{count} x {a} cm round").count == Ratio(count)
+  expect pan("{count} pans of {a} cm round").count == Ratio(count)
   if count < a {
+    expect pan("{count} x {a} cm round").count == Ratio(count)
     expect pan("{count} x {a} cm square").area() == Ratio(count * a * a)
   }
 }

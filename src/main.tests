@@ -233,3 +233,18 @@ test "a round pan's width isn't taken for a number of tins" with scenarios {
   )
   expect_refused(text, line, `Leave out a pan's depth`)
 }
+
+test "a dozen tins don't read like one deep pan, on any page or in the terminal" with scenarios {
+  text = crust("12 pans of 2 in round", "12 pans of 5 x 3 in, 10 pans of 2 in round")
+  with_recipe(text.replace("2 cups flour", "2 eggs").replace(`{flour}`, `{eggs}`), result => {
+    expect result.stderr.contains("withheld 10 pans (2-inch round): eggs")
+    expect index_has("12 pans (2-inch round)") and index_has("12 pans (5 × 3-inch)")
+    expect has_text("site/index.html", "Not for 10 pans (2-inch round): ")
+
+    page = "site/a.12x5x3in.metric.html"
+    expect has_text(page, "<title>Crust: 12 pans (13 × 8 cm), Metric</title>")
+    expect has_text(page, "Fills 12 pans (13 × 8 cm)")
+    expect has_text(page, "into 12 pans (13 × 8 cm).")
+    expect has_text(page, "the original recipe, for 12 pans (5 cm round).")
+  })
+}

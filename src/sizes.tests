@@ -117,3 +117,22 @@ test "both ways to write several pans give one size" {
   expect pan(each("3 pans of 4 in round", "3  Pans\tOF 4-inch round")) == pan("3 x 4 in round")
   expect pan("1 pan of 8 1/2 × 4 in") == pan("8.5 x 4 in")
 }
+
+test "a reader can't take the number of pans for one of their sides" (a: Side, b: Side) {
+  words = "one two three four five six seven eight nine".words().list()
+  for (unit, after) in [(Length.inches, "-inch"), (:centimeters, " cm")] {
+    for (label, kind) in [
+      ("{a} {unit.word} round", "{a}{after} round"),
+      ("{a} {unit.word} square", "{a}{after} square"),
+      ("{a} x {b} {unit.word}", "{a} × {b}{after}"),
+    ] {
+      for count in 1..=24 {
+        expect pan(label).scaled(Ratio(count)).written(unit) == match count {
+          1 => "one {kind} pan"
+          2..=9 => "{words[count - 1]} {kind} pans"
+          else => "{count} pans ({kind})"
+        }
+      }
+    }
+  }
+}

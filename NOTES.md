@@ -76,6 +76,8 @@ SPEC.md is a short brief. These are the readings that the program takes.
   So a cake's "tolerance for frosting" is refused, and one in kitchen.txt doesn't reach a batch of it.
 - "3 pans of 4 in round" and "3 x 4 in round" are one size, whose pages are named 3x4in-round. "1 pan of" is
   read too, but "2 pans of 3 x 6 in round" is refused. Every refusal of a pan suggests "pans of".
+- Up to nine pans are written like "two 9-inch round pans", and more like "12 pans (2-inch round)" or
+  "12 pans (5 × 3-inch)", on pages and in the terminal.
 - Pans are compared by area alone, so the batter keeps its depth. A size in servings gets more or
   fewer of the recipe's pans if that comes out even, and otherwise wider or narrower ones.
 - A smaller recipe whose batches fill just the dish's pans, such as a crust, gets the dish's pans in every size.

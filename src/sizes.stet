@@ -95,14 +95,8 @@ pub fn Pan.written(self, unit: Length) -> Text {
   length = if unit == :inches { "{across}-inch" } else { "{across} cm" }
   kind = if @shape == :rectangle { length } else { "{length} {@shape.name}" }
   if @count == Ratio(1) { return "one {kind} pan" }
-
-  count = if @count.is_below(Ratio(10)) {
-    count_words[@count.rounded_int() - 2]
-  } else {
-    "{@count.written()} ×"
-  }
-
-  "{count} {kind} pans"
+  if @count.is_below(Ratio(10)) { return "{count_words[@count.rounded_int() - 2]} {kind} pans" }
+  "{@count.written()} pans ({kind})"  // "12 × 2-inch" would read as a width and a depth.
 }
 
 // Pans are sold by the half inch, or by the centimeter.

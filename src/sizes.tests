@@ -12,7 +12,7 @@ test described {
   "9x13-inch"             => "9x13in; one 9 × 13-inch pan; one 23 × 33 cm pan"
   "20cm Square"           => "20cm-square; one 8-inch square pan; one 20 cm square pan"
   `8 1/2 × 4"`            => "8_1-2x4in; one 8½ × 4-inch pan; one 22 × 10 cm pan"
-  "12 pans of 2 in round" => "12x2in-round; 12 × 2-inch round pans; 12 × 5 cm round pans"
+  "12 pans of 2 in round" => "12x2in-round; 12 pans (2-inch round); 12 pans (5 cm round)"
 }
 
 test "refuses a size that's empty, unclear or impossible" {

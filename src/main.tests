@@ -248,3 +248,13 @@ test "a dozen tins don't read like one deep pan, on any page or in the terminal"
     expect has_text(page, "the original recipe, for 12 pans (5 cm round).")
   })
 }
+
+test "a word or two after its number doesn't hide an amount in a step" with scenarios {
+  (listed, name, step, number) = each(
+    ("1/2 cup sugar", "sugar", "Sprinkle with 2 more tbsp sugar.", 2),
+    ("2 eggs", "eggs", "Brush with 1 large beaten egg.", 1),
+    ("4 cloves garlic", "garlic", "Rub with 2 cloves of garlic.", 2),
+  )
+  text = cookies("{listed}\n", "Mix \{flour} and \{{name}}.\n{step}")
+  expect_refused(text, 10, "write \{={number}}")
+}

@@ -16,9 +16,6 @@ SPEC.md is a short brief. These are the readings that the program takes.
   quarts and gallons are the US ones: 2, 4 and 16 cups.
 - **Is "1 slightly rounded tsp" refused?** No. Only her listed words may stand between the number and
   the unit, or "12 rounded paper cups" would be refused too. So it's still counted, like "1 big tsp".
-- **Are "2 more tbsp" and "2 beaten eggs" refused outside braces?** No, for the same reason. A number is only
-  seen as an amount if its unit or its name comes next, apart from "of the". So these stay the same in every
-  size, as do "2 cloves of garlic" and numbers in words. Refusing more would need a list of words from her.
 - **What about a unit that README.md doesn't list?** It's counted, so "1 qt milk" doubles to "2 qt milks", and
   "1 and a half cups flour" to "2 and a half cups flours". More units, and such words, could be read or refused.
 - **Should more plurals be worked out?** Only the last word changes, unless one such as "can" or "clove" comes
@@ -44,6 +41,8 @@ SPEC.md is a short brief. These are the readings that the program takes.
 8. For a withheld size, the index names every ingredient that's to blame, and each only once.
 9. A size is never withheld for its eggs if a batch within my nudge suits them all.
 10. A round or square pan that's labeled with its width and a smaller depth is never taken for several pans.
+11. Apart from README.md's exceptions, a step never publishes an unmarked number with two words or fewer
+    between it and a unit or counted ingredient.
 
 ## Other rules
 - The tolerance applies to each step's portion, so each step gets whole eggs too. A list's amount is
@@ -61,7 +60,9 @@ SPEC.md is a short brief. These are the readings that the program takes.
 - Special spaces, digits and fractions, as in a pasted "1¹⁄₂ cups", are read and shown as plain ones. Soft
   hyphens and zero-width spaces are dropped.
 - Outside braces in a step, "2 T", "2 t" and "2 c" are refused like other amounts. From 10 up, C is taken
-  for Celsius. A number just before a counted thing's mark, as in "2 of the {eggs}", is refused too.
+  for Celsius if it's the first word after the number.
+- The words after a number in a step are letters and hyphens, and "batches" is one like any other. Only marking
+  the number itself lets it through, so "2 {=more} eggs" is refused. So are "8-ounce package" and "12-cup tin".
 - A batch of exactly one doesn't round an amount that comes out exactly in the measure chosen for it.
 - A volume of under 3 tbsp is spooned where that's close enough, and is never weighed in ounces. No
   volume is weighed on a page in cups, or if it weighs under 5 g. A weight that cups or ounces can't show

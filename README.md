@@ -45,8 +45,12 @@ Save it as NAME.recipe, with one ingredient or step on each line. A line that st
 | `{350°F}`, `{180°C}` | a temperature, which is converted to the reader's degrees |
 | `{=2 tbsp}` | an amount that's the same in every size, such as the dough for one cookie |
 
-The steps have to use each ingredient exactly. An amount such as "2 tbsp" outside braces is refused,
-since it wouldn't be scaled. All else, including times and numbers in words, is copied as you wrote it.
+The steps have to use each ingredient exactly. A number outside braces is refused if a unit, a counted
+ingredient or its mark comes next, or after one or two words, since it wouldn't be scaled: "2 tbsp",
+"2 more tbsp", "1 large beaten egg". Punctuation ends the search, a batch isn't a unit here, and a time, a
+temperature or a length is left alone, as in "5 minutes until eggs are pale". Mark a harmless number, as in
+`{=12} muffin cups`. All else is copied as you wrote it. That includes numbers that are further away, as in
+"2 of the beaten eggs", and numbers in words, so those stay the same in every size.
 
 - **Units** are tsp, tbsp, fl oz, cup, pint, quart, gallon, ml, cl, dl, l, g, kg, oz and lb. A number with
   no unit counts things. If a plural comes out wrong, give both forms: `2 goose | geese`.
@@ -54,7 +58,7 @@ since it wouldn't be scaled. All else, including times and numbers in words, is 
 - **A heaping spoon** can't be scaled, since nobody can say how much a heap is. These words are refused
   between a number and a unit, in an ingredient's line or in a step: heaping, heaped, scant, level,
   rounded, generous and packed, in any case, alone or after firmly, lightly, loosely or tightly. No others
-  are recognized, so `1 big tbsp cocoa` counts things. Write `1 tbsp cocoa, heaping` or
+  are recognized, so in the list `1 big tbsp cocoa` counts things. Write `1 tbsp cocoa, heaping` or
   `1 cup packed brown sugar`, or `{=1 heaping tbsp}` if it's the same in every size.
 - **Pans** look like `9 in round`, `20 cm square`, `9 x 13 in` and, for two layers, `2 x 9 in round`.
   Several pans of any shape can be written as `12 pans of 2 in round` or `6 pans of 5 x 3 in`.

@@ -66,7 +66,7 @@ fn plain_text(text: Str) -> Text {
   for mark in marks.parse(text) {
     match mark {
       :words(words) => {
-        if quantity.find(words, (_, _) => true) is some(found) {
+        if quantity.find(words, _ => true) is some(found) {
           fail Problem {
             message: "\"{found}\" wouldn't be scaled. Leave it out, or write \{={found}} if it's the same in every size",
           }
@@ -83,11 +83,7 @@ fn plain_text(text: Str) -> Text {
 }
 
 // Finds ingredients by their names, or by the last words of them: "flour" for "bread flour".
-pub type Index {
-  exact: Map<Text, Int>,
-  endings: Map<Text, List<Int>>,
-  pub readonly most_words: Int = 0,
-}
+pub type Index { exact: Map<Text, Int>, endings: Map<Text, List<Int>>, most_pieces: Int = 0 }
 
 pub fn Index.new(ingredients: [Ingredient]) -> Index {
   var index = Index { exact: Map(), endings: Map() }
@@ -101,7 +97,7 @@ pub fn Index.new(ingredients: [Ingredient]) -> Index {
         }
       }
 
-      index.most_words = max(index.most_words, key.words().count())
+      index.most_pieces = max(index.most_pieces, names.piece_count(key))
       var rest = key[..]
       while rest.cut(' ') is (_, some(ending)) {
         index.endings.get_or_insert(ending, []).push_unique(at)
@@ -117,6 +113,17 @@ pub fn Index.new(ingredients: [Ingredient]) -> Index {
 pub fn Index.find(self, name: Str) -> List<Int> {
   key = names.key(name)
   if @exact.get(key) is some(at) { [at] } else { @endings.get(key) else [] }
+}
+
+// The same, for every name that a text starts with.
+pub fn Index.find_at_start(self, text: Str) -> List<Int> {
+  var found = List<Int>(), rest = text
+  for _ in 0..@most_pieces {
+    rest = names.after_piece(rest) else break
+    found.extend(@find(text[..text.size - rest.size]))
+  }
+
+  found
 }
 
 // Whether a portion is what a step's mark asks for. "The rest" is whatever makes up the sum.

@@ -137,15 +137,13 @@ pub fn Quantity.as_kind(self, kind: Kind, grams_per_cup: Ratio?) -> Ratio? {
 }
 
 // Returns the first quantity anywhere in a text that `accepts` picks, as it's written there.
-// `accepts` is also given the text after it.
-pub fn find(text: Str, accepts: fn(Quantity, Str) -> Bool) -> Str? {
+// `accepts` is given the position where it starts.
+pub fn find(text: Str, accepts: fn(Int) -> Bool) -> Str? {
   var is_in_number = false, is_after_letter = false
   for (at, c) in unicode.char_indices(text) {
     if not is_in_number and parse_start(text[at..]) is some((quantity, rest)) {
       is_in_name = is_after_letter and quantity.kind == :count  // As in "V8 juice".
-      if not is_in_name and accepts(quantity, rest) {
-        return text[at..text.size - rest.size].trim()
-      }
+      if not is_in_name and accepts(at) { return text[at..text.size - rest.size].trim() }
     }
 
     is_after_letter = unicode.is_letter(c)

@@ -28,7 +28,7 @@ test "a cup's weight converts both ways, and nothing converts without it" {
 }
 
 expect parse_start("70% chocolate") is none
-expect find("Bake 12.5 minutes, add 1½ cups milk", (found, _) => found.kind != :count) == "1½ cups"
+expect find("Bake 12.5 minutes, add 1½ cups milk", at => at != "Bake ".size) == "1½ cups"
 
 test "an amount that's given again in another unit isn't added to itself" {
   expect described("225g 8oz butter") == "weight 225: 8oz butter"

@@ -1,18 +1,17 @@
 // Reads a .recipe file: its settings, then "ingredients:", then "steps:".
 part proofs/recipes
 
-import unicode
 import ./exact
 import ./heaps
 import ./ingredients { Index, Ingredient }
 import ./marks { Mark, Use }
 import ./mistakes { Line, Mistake, Problem }
-import ./quantity
 import ./ratio { Ratio }
 import ./rounding { Percent }
 import ./settings { Settings, System }
 import ./sizes { BatchSize, Pan }
 import ./temperatures { Temperature }
+import ./unmarked
 
 // A piece of a step. A portion is the `nth` use of the ingredient at that position in the list.
 pub type Piece =
@@ -235,12 +234,7 @@ fn parse_step(
   step = marks.parse(text)
   for mark in step { pieces.push(to_piece(mark, header, list, index, edit uses)) }
 
-  for at, mark in step {
-    :words(words) = mark else continue
-    is_before_counted = pieces.get(at + 1) is some(:portion(next, _)) and list[next].is_counted()
-    refuse_unmarked_amount(words, is_before_counted, list, index)
-  }
-
+  unmarked.refuse(step, list, index)
   pieces
 }
 
@@ -287,51 +281,6 @@ fn find_ingredient(name: Str, list: [Ingredient], index: Index) -> Int {
       message: "\"{name}\" isn't listed with an amount. Whatever isn't scaled needs no braces",
     }
   }
-}
-
-// An amount outside braces, such as "2 tbsp" or "2 eggs", would be wrong in every other size.
-// `is_before_counted` says that a mark such as {eggs} comes next.
-fn refuse_unmarked_amount(words: Str, is_before_counted: Bool, list: [Ingredient], index: Index) {
-  found = quantity.find(words, (amount, rest) => match amount.kind {
-    :volume | :weight => true
-    :count => {
-      name = without_of_the(rest)
-      is_one_letter_volume(amount.amount, rest)
-        or if name.is_empty() { is_before_counted } else { starts_with_counted(name, list, index) }
-    }
-    :batch => false  // "Fry in 2 batches" isn't an amount.
-  }) else return
-
-  fail Problem {
-    message: "\"{found}\" wouldn't be scaled. Put it in braces with its ingredient, or write \{={found}} if it's the same in every size",
-  }
-}
-
-// "2 T" and "2 C" are volumes, but "180 C" is a temperature.
-fn is_one_letter_volume(number: Ratio, rest: Str) -> Bool {
-  is_celsius = rest.get(0) is some('c' | 'C') and not number.is_below(Ratio(10))
-  quantity.after_one_letter_unit(rest) is not none and not is_celsius
-}
-
-fn without_of_the(text: Str) -> Str {
-  after_of = after_word(text, "of") else return text
-  after_word(after_of, "the") else after_of
-}
-
-fn after_word(text: Str, word: Str) -> Str? {
-  (first, rest) = unicode.split_prefix_where(text, c => not c.is_space())
-  if first.equals_no_case_ascii(word) { rest.trim_start() } else { none }
-}
-
-fn starts_with_counted(text: Str, list: [Ingredient], index: Index) -> Bool {
-  var rest = text
-  for _ in 0..index.most_words {
-    rest = unicode.split_prefix_where(rest.trim_start(), c => unicode.is_letter(c) or c == '-').1
-    found = index.find(text[..text.size - rest.size])
-    if found.any(at => list[at].is_counted()) { return true }
-  }
-
-  false
 }
 
 // How many batches of the recipe as it's written fill a size, which is one of its own.

@@ -1,3 +1,6 @@
+import unicode
+import ./quantity
+
 const scones = """
   title: Scones
   serves: 8
@@ -159,7 +162,7 @@ test "a number that isn't an amount may stand in a step" {
     ("12 minutes", "12 minutes at 180c, or 10 C less, or 4°C"),
     ("12 minutes", "12 minutes with 2 T-bones"),
     (`{eggs}`, `on speed 2: {eggs}`),
-    (`{eggs}`, `on speed 2 the {eggs}`),
+    (`{eggs}`, `on speed {=2} the {eggs}`),
     (`{rest of the flour}`, `1/2 of the {rest of the flour}`),
   )
   expect mistake_after(before, after) == "none"
@@ -251,6 +254,7 @@ test "a time, a temperature or a length isn't an amount of what follows it" {
 test is_unscaled {
   "Add 2 of the eggs"                   => true
   "Add 2 of the beaten eggs"            => false
+  `Beat on speed 2 the {1 egg}`         => true
   "Add two more eggs"                   => false
   "Add 2 or 3 minutes until eggs set"   => false
   "Wait 5 minutes, and add 2 more eggs" => true
@@ -345,10 +349,16 @@ test "those words mean nothing unless they're between a number and a unit" {
     ("12 minutes", "12 minutes in 2 generous batches"),
     ("12 minutes", "12 minutes on shelf 2. Level cups help"),
     ("12 minutes", "12 minutes on shelf 2, level cups or not"),
-    ("12 minutes", "12 minutes in 8 levelled cups or 8 firmly cups"),
-    ("12 minutes", "12 minutes in 8 rounded paper cups or 2 level T-tins"),
+    ("12 minutes", "12 minutes in 2 level T-tins"),
   )
   expect first_mistake(scones.replace(before, after)) == "none"
+}
+
+test "other words before a unit are no heap, so they're counted in the list" {
+  cups = each("8 levelled cups", "8 firmly cups", "8 rounded paper cups")
+  listed = scones.replace("salt, to taste", cups)
+  expect first_mistake(listed.replace("and salt", `and {cups}`)) == "none"
+  expect mistake_after("12 minutes", "12 minutes in {cups}") == `14: "8" wouldn't be scaled`
 }
 
 test "a generous batch of a smaller recipe isn't counted either" {

@@ -43,4 +43,5 @@ huge = "9" * 4000
 run("huge", {"a": recipe(SIZES, [f"{huge} eggs"])}, 1, "more than any kitchen can measure")
 run("tiny", {"a": recipe(SIZES, [f"1/{huge} tsp salt"])}, 1, "salt")
 run("heaped", {"a": recipe(SIZES, ["12 eggs"], ["Beat {eggs}" + " 2 level" * 50_000 + " scant" * 50_000 + " cups"])}, 2, '"2 level scant')
+run("numbers", {"a": recipe(SIZES, ["12 large brown eggs"], ["Beat {eggs}" + " 2 big {=red} figs" * 50_000 + " 1,2" * 50_000 + " more eggs"])}, 2, '"2" wouldn')
 run("wordy", {"a": recipe(SIZES, ["12 eggs"], ["Beat {eggs}" + " for 2 minutes" * 50_000])}, 0, "10 pages")

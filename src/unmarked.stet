@@ -1,0 +1,85 @@
+// Refuses an amount outside a step's braces, such as "2 tbsp" or "2 beaten eggs", which would be
+// wrong in every other size.
+import unicode
+import ./ingredients { Index, Ingredient }
+import ./marks { Mark }
+import ./mistakes { Problem }
+import ./names
+import ./quantity
+import ./ratio { Ratio }
+
+const most_words_between = 2
+
+// These stand for the marks that a page fills in.
+const counted_mark = `{counted}`
+const other_mark = `{other}`
+
+pub fn refuse(step: [Mark], list: [Ingredient], index: Index) {
+  // A reader sees no braces, so the words after a number run on through any {=...}.
+  texts = step.map(mark => match mark {
+    :words(words) | :fixed(words) => words
+    :ingredient(name, _) if any_counted(index.find(name), list) => counted_mark
+    else => other_mark
+  })
+
+  line = texts.join("")
+  var start = 0
+  for nth, text in texts {
+    if step[nth] is :words(_)
+        and quantity.find(text, at => starts_with_amount(line[start + at..], list, index))
+          is some(found) {
+      fail Problem {
+        message: "\"{found}\" wouldn't be scaled. Put it in braces with its ingredient, or write \{={found}} if it's the same in every size",
+      }
+    }
+
+    start += text.size
+  }
+}
+
+fn any_counted(found: [Int], list: [Ingredient]) -> Bool { found.any(at => list[at].is_counted()) }
+
+// Whether a text starts with a number that's soon followed by a unit, or by something counted.
+fn starts_with_amount(text: Str, list: [Ingredient], index: Index) -> Bool {
+  (number, after_number) = ratio.parse_start(text) else return false
+  (hyphen, words) = unicode.split_prefix_where(after_number, names.is_hyphen)
+  var rest = words.trim_start()
+  for between in 0..=most_words_between {
+    if rest.starts_with(counted_mark) or any_counted(index.find_at_start(rest), list) {
+      return true
+    }
+
+    (word, after) = names.split_word(rest)
+    if word.is_empty() { return false }
+    if between == 0 {
+      // "1-inch-thick" is a length, but "2 in-shell" isn't.
+      unit = if hyphen.is_empty() {
+        word
+      } else {
+        unicode.split_prefix_where(word, unicode.is_letter).0
+      }
+
+      if is_time_heat_or_length(number, unit.lower_ascii()) { return false }
+    }
+
+    if starts_with_unit(rest) { return true }
+    rest = after.trim_start()
+  }
+
+  false
+}
+
+// "Fry in 2 batches" isn't an amount.
+fn starts_with_unit(text: Str) -> Bool {
+  if quantity.parse_unit(text) is some((unit, _)) { return unit != :batch }
+  quantity.after_one_letter_unit(text) is not none
+}
+
+const times = "s sec secs second seconds min mins minute minutes h hr hrs hour hours day days night nights week weeks month months year years"
+const heats = "f deg degs degree degrees fahrenheit celsius centigrade"
+const lengths = "in ins inch inches ft foot feet yard yards mm cm m millimeter millimeters millimetre millimetres centimeter centimeters centimetre centimetres meter meters metre metres"
+
+fn is_time_heat_or_length(number: Ratio, word: Str) -> Bool {
+  if word == "c" { return not number.is_below(Ratio(10)) }  // "2 C" is a volume.
+  word.starts_with("º") or [times, heats, lengths].any(units => units.words().has(word))
+}

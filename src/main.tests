@@ -258,3 +258,28 @@ test "a word or two after its number doesn't hide an amount in a step" with scen
   text = cookies("{listed}\n", "Mix \{flour} and \{{name}}.\n{step}")
   expect_refused(text, 10, "write \{={number}}")
 }
+
+test "a qt and a pt are scaled as volumes, and harmless numbers stay" with scenarios {
+  text = """
+    title: Custard
+    serves: 8
+    sizes: 4 servings, 16 servings
+    tolerance: 5%
+    ingredients:
+    1 qt milk
+    1 pt cream
+    4 eggs
+    8 peanut butter cups
+    steps:
+    Beat \{eggs} for 5 minutes until eggs are pale.
+    Whisk in \{milk} and \{cream}, in 2 generous batches.
+    Pour over \{peanut butter cups}, and bake in 2 tins, cups facing up.
+    If it splits, whisk in \{=1 more tbsp} of cold water.
+    """
+  with_recipe(text, result => {
+    expect result == CommandResult { stdout: "Wrote 10 pages for 1 recipe.\n" }
+    expect has_text("site/a.serves-4.cups.html", "<b>2 cups</b> milk<")
+    expect has_text("site/a.serves-16.cups.html", "<b>8 cups</b> milk<")
+    expect has_text("site/a.serves-16.metric.html", "<b>960 ml</b> cream<")
+  })
+}

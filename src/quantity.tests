@@ -68,3 +68,24 @@ test "what's left over in a smaller unit needs no plus" {
   )
   expect parse_start("{first} {second}") == parse_start("{first} + {second}")
 }
+
+// These spellings are listed apart from Unit's, so that one that it lacks is noticed.
+test "every US volume is read by its name and by its short form" (twelfths: Twelfths) {
+  number = Ratio(twelfths, 12)
+  for (teaspoons, spellings) in [
+    (1, "teaspoon|teaspoons|tsp|tsps"),
+    (3, "tablespoon|tablespoons|tbsp|tbsps"),
+    (6, "fluid ounce|fluid ounces|fl oz"),
+    (48, "cup|cups"),
+    (96, "pint|pints|pt|pts"),
+    (192, "quart|quarts|qt|qts"),
+    (768, "gallon|gallons|gal"),
+  ] {
+    expected = Quantity { kind: :volume, amount: number.times(Ratio(5 * teaspoons)) }
+    for unit in spellings.split('|') {
+      for written in [" {unit}", "{unit}.", " {unit.upper_ascii()}"] {
+        expect parse_start("{number.written()}{written} milk") == (expected, "milk")
+      }
+    }
+  }
+}

@@ -16,7 +16,7 @@ SPEC.md is a short brief. These are the readings that the program takes.
   quarts and gallons are the US ones: 2, 4 and 16 cups.
 - **Is "1 slightly rounded tsp" refused?** No. Only her listed words may stand between the number and
   the unit, or "12 rounded paper cups" would be refused too. So it's still counted, like "1 big tsp".
-- **What about a unit that README.md doesn't list?** It's counted, so "1 qt milk" doubles to "2 qt milks", and
+- **What about a unit that README.md doesn't list?** It's counted, so
   "1 and a half cups flour" to "2 and a half cups flours". More units, and such words, could be read or refused.
 - **Should more plurals be worked out?** Only the last word changes, unless one such as "can" or "clove" comes
   first. So "1 dozen eggs" doubles to "2 dozen eggss" until she gives both forms.

@@ -52,8 +52,8 @@ temperature or a length is left alone, as in "5 minutes until eggs are pale". Ma
 `{=12} muffin cups`. All else is copied as you wrote it. That includes numbers that are further away, as in
 "2 of the beaten eggs", and numbers in words, so those stay the same in every size.
 
-- **Units** are tsp, tbsp, fl oz, cup, pint, quart, gallon, ml, cl, dl, l, g, kg, oz and lb. A number with
-  no unit counts things. If a plural comes out wrong, give both forms: `2 goose | geese`.
+- **Units** are tsp, tbsp, fl oz, cup, pint or pt, quart or qt, gallon, ml, cl, dl, l, g, kg, oz and lb.
+  A number with no unit counts things. If a plural comes out wrong, give both forms: `2 goose | geese`.
   A line can't start with a size, a temperature or a time, so write `1 {=9-inch} pie crust`.
 - **A heaping spoon** can't be scaled, since nobody can say how much a heap is. These words are refused
   between a number and a unit, in an ingredient's line or in a step: heaping, heaped, scant, level,

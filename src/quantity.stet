@@ -13,8 +13,8 @@ pub table Unit | kind: Kind | top: Int   | bottom: Int | spellings: Str {
   tablespoon   | :volume    | 15         | 1           | "tbsp tbsps tbs tablespoon tablespoons"
   fluid_ounce  | :volume    | 30         | 1           | "floz"
   cup          | :volume    | 240        | 1           | "cup cups"
-  pint         | :volume    | 480        | 1           | "pint pints"
-  quart        | :volume    | 960        | 1           | "quart quarts"
+  pint         | :volume    | 480        | 1           | "pint pints pt pts"
+  quart        | :volume    | 960        | 1           | "quart quarts qt qts"
   gallon       | :volume    | 3840       | 1           | "gal gallon gallons"
   centiliter   | :volume    | 10         | 1           | "cl"
   deciliter    | :volume    | 100        | 1           | "dl"

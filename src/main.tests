@@ -283,3 +283,12 @@ test "a qt and a pt are scaled as volumes, and harmless numbers stay" with scena
     expect has_text("site/a.serves-16.metric.html", "<b>960 ml</b> cream<")
   })
 }
+
+test "a number that goes on in words is refused" with scenarios {
+  (line, name, advice) = each(
+    ("1 and a half cups sugar", "sugar", `"1 1/2 cups"`),
+    ("1 and 1/2 cups sugar", "sugar", `"1 1/2 cups"`),
+    ("1 dozen eggs", "eggs", `"12 eggs"`),
+  )
+  expect_refused(cookies("{line}\n", "Mix \{flour} and \{{name}}."), 7, advice)
+}

@@ -127,3 +127,34 @@ test "a name that only starts like a measure is still scaled" {
   )
   expect parsed(text).amount is not none
 }
+
+fn problem_with(text: Str) -> Text {
+  _ = parsed(text) catch e { return e.message }
+  "none"
+}
+
+test "an amount that goes on in words is refused, with how to write it" (figure: Figure) {
+  endings = "and a half cups flour|and 1/2 cups flour|and ½ cup milk|and-a-half lemons|dozen eggs|dozen, beaten|dozen"
+  for amount in ["{figure}", "{figure} 1/2", "½", "{figure} cups"] {
+    for lower in endings.split('|') {
+      for ending in [Text(lower), lower.upper_ascii(), lower[..1].upper_ascii() + lower[1..]] {
+        for joint in [" ", "\t ", "-"] {
+          problem = problem_with(amount + joint + ending)
+          expect problem.contains(`"1 1/2 cups"`) and problem.contains(`"12 eggs"`)
+        }
+      }
+    }
+  }
+}
+
+test "a name may have those words further on, or start with their letters" {
+  text = each(
+    "2 andouille sausages",
+    "12 Andes mints",
+    "1 cup half and half",
+    "2 salt and pepper crackers",
+    "12 eggs, a dozen in all",
+    "salt and pepper",
+  )
+  expect problem_with(text) == "none"
+}

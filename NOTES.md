@@ -16,10 +16,9 @@ SPEC.md is a short brief. These are the readings that the program takes.
   quarts and gallons are the US ones: 2, 4 and 16 cups.
 - **Is "1 slightly rounded tsp" refused?** No. Only her listed words may stand between the number and
   the unit, or "12 rounded paper cups" would be refused too. So it's still counted, like "1 big tsp".
-- **What about a unit that README.md doesn't list?** It's counted, so
-  "1 and a half cups flour" to "2 and a half cups flours". More units, and such words, could be read or refused.
+- **What about a unit that README.md doesn't list?** It's counted.
 - **Should more plurals be worked out?** Only the last word changes, unless one such as "can" or "clove" comes
-  first. So "1 dozen eggs" doubles to "2 dozen eggss" until she gives both forms.
+  first.
 - **Does {butter} mean "butter, for the pan"?** No, a mark only finds what has an amount. That suits a list
   with "1 cup unsalted butter", but with "1 cup peanut butter" it takes from that. It could be refused in both.
 - **Is "{servings} heaping tbsp" refused?** Yes. It's a number on the page, and it isn't marked as the
@@ -55,6 +54,7 @@ SPEC.md is a short brief. These are the readings that the program takes.
   refused as an ingredient, but a step may say "fry in 2 generous batches".
 - Two amounts with no "+" between them are only added if the second is at most half of the first, or is what's
   left over from whole units, as in "1 lb 12 oz". "225 g 8 oz" is refused.
+- "And" and "dozen" are refused in any case, and after a unit too, as in "1 cup and a half".
 - An ingredient's line is refused if a hyphen joins its amount to a word, or if its number is in inches,
   centimeters, degrees, minutes or hours. To scale a length, write "2 inches ginger" or "2 {=cm} ginger".
 - Special spaces, digits and fractions, as in a pasted "1¹⁄₂ cups", are read and shown as plain ones. Soft

@@ -54,7 +54,8 @@ temperature or a length is left alone, as in "5 minutes until eggs are pale". Ma
 
 - **Units** are tsp, tbsp, fl oz, cup, pint or pt, quart or qt, gallon, ml, cl, dl, l, g, kg, oz and lb.
   A number with no unit counts things. If a plural comes out wrong, give both forms: `2 goose | geese`.
-  A line can't start with a size, a temperature or a time, so write `1 {=9-inch} pie crust`.
+  A line can't start with a size, a temperature or a time, so write `1 {=9-inch} pie crust`. Nor can its
+  amount go on with "and" or "dozen", so write `1 1/2 cups` or `12 eggs`.
 - **A heaping spoon** can't be scaled, since nobody can say how much a heap is. These words are refused
   between a number and a unit, in an ingredient's line or in a step: heaping, heaped, scant, level,
   rounded, generous and packed, in any case, alone or after firmly, lightly, loosely or tightly. No others

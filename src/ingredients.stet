@@ -30,6 +30,12 @@ pub fn parse(line: Int, text: Str, handling_for: fn(Name) -> Handling) -> Ingred
       fail Problem { message: "write the unit as cup, tbsp or tsp" }
     }
 
+    if quantity.goes_on_in_words(after) {
+      fail Problem {
+        message: `its amount goes on in words, which wouldn't be scaled. Write it all in figures, as in "1 1/2 cups" or "12 eggs"`,
+      }
+    }
+
     if quantity.is_description(found, after) {
       fail Problem {
         message: `it starts with a size, a temperature or a time, which can't be scaled. Start with the amount, and mark the rest, as in "1 {=9-inch} pie crust" or "2 {=cm} ginger"`,

@@ -88,6 +88,11 @@ fn is_left_over(amount: Ratio, unit: Unit, extra: Ratio, extra_unit: Unit) -> Bo
   is_small or (is_part_of_unit and amount.over(unit.size()).is_whole())
 }
 
+// Whether what follows a quantity is the rest of it, as in "1 and a half cups" or "1 dozen eggs".
+pub fn goes_on_in_words(after: Str) -> Bool {
+  first_word(after.trim_prefix("-")).0 is "and" | "dozen"
+}
+
 // "Inches" isn't here, since "2 inches ginger" can only be an amount.
 const lengths = "in inch mm cm centimeter centimeters centimetre centimetres"
 const heats_and_times = "f degree degrees min mins minute minutes hr hrs hour hours"

@@ -292,3 +292,44 @@ test "a number that goes on in words is refused" with scenarios {
   )
   expect_refused(cookies("{line}\n", "Mix \{flour} and \{{name}}."), 7, advice)
 }
+
+test "a smaller recipe's steps have its own pans and servings" with scenarios {
+  iced = """
+    title: Cake
+    pan: 9 in round
+    serves: 12
+    sizes: 24 servings
+    tolerance: 5%
+    ingredients:
+    2 cups flour
+    1 batch truffles
+    steps:
+    Bake \{flour} in \{pan}, top with \{truffles}, and cut into \{servings} slices.
+    """
+  truffles = """
+    title: Truffles
+    serves: 8
+    pan: 8 in square
+    tolerance: 5%
+    ingredients:
+    1 cup ganache
+    steps:
+    Chill \{ganache} in \{pan}, and roll into \{servings} balls.
+    """
+  scenarios.run(
+    main,
+    autostart: false,
+    files: [("in/cake.recipe", iced), ("in/truffles.recipe", truffles)],
+    () => {
+      expect run_command("in site") == CommandResult { stdout: "Wrote 10 pages for 2 recipes.\n" }
+      page = "site/cake.serves-24.cups.html"
+      expect has_text(
+        page,
+        `<li>Chill <span class="amount"><b>2 cups</b> ganache</span> in two 8-inch square pans, and roll into 16 balls.</li>`,
+      )
+      expect has_text(page, "in two 9-inch round pans, top with")
+      expect has_text(page, "cut into 24 slices.")
+      expect has_text(page, "Serves 24 · Fills two 9-inch round pans")
+    },
+  )
+}

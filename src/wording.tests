@@ -107,6 +107,63 @@ test "a crust that lines the pie's pans does so in every size" (
   }
 }
 
+// A sample whose last step is just its pans and its servings.
+fn with_yield(settings: Str, ingredients: Str) -> Text {
+  samples.recipe(settings, ingredients) + "\n" + `{pan}; {servings}`
+}
+
+// That step of each part, in the dish's last size.
+fn yields(dish: Dish) -> List<Text> {
+  sizes = dish.main().recipe.sizes
+  scaled = scaling.scale(dish, sizes[sizes.size - 1]) catch _ { panic("it isn't withheld") }
+  sheet = Sheet(dish, scaled, scaled.versions[0])
+  List.filled_by(dish.parts.size, at => plain(sheet.steps(at))[1])
+}
+
+type Batches = Int where 1 <= it <= 5
+
+// The cake has truffles, and both have praline, which is made once for the two of them.
+test "each recipe's steps have the pans and servings for as much of it as is made" (
+  cakes: Batches,
+  truffles: Batches,
+  pralines: Batches,
+  serves: Servings,
+) {
+  size = each("{12 * cakes} servings", "{cakes} pans of 9 in round")
+  cake_settings = "serves: 12; pan: 9 in round; sizes: {size}"
+  dish = samples.dish([
+    ("a.recipe", with_yield(cake_settings, "{truffles} batch b; 1 batch c")),
+    ("b.recipe", with_yield("serves: {serves}; pan: 10 pans of 8 in square", "{pralines} batch c")),
+    ("c.recipe", with_yield("serves: 7; pan: 11 pans of 5 x 3 in", "1 kg sugar")),
+  ])
+
+  made = cakes * (1 + truffles * pralines)
+  rounds = ["one", "two", "three", "four", "five"][cakes - 1]
+  expect yields(dish) == [
+    "{11 * made} pans (5 × 3-inch); {7 * made}",
+    "{10 * cakes * truffles} pans (8-inch square); {serves * cakes * truffles}",
+    "{rounds} 9-inch round {if cakes == 1 { "pan" } else { "pans" }}; {12 * cakes}",
+  ]
+}
+
+// The pans and servings of a smaller recipe, and then of a pie for 10 that has 3 eggs.
+fn pie_yields(size: Str, batches: Str, pan: Str) -> Text {
+  settings = "serves: 10; pan: 9 in round; sizes: {size}"
+  dish = samples.dish([
+    ("a.recipe", with_yield(settings, "3 eggs; {batches} batch b")),
+    ("b.recipe", with_yield("serves: 60; pan: {pan}", "10 kg flour")),
+  ])
+  yields(dish).join(" | ")
+}
+
+test pie_yields {
+  // A quarter of a batch has half the width.
+  "10 servings", "1/4", "8 in square"       => "one 4-inch square pan; 15 | one 9-inch round pan; 10"
+  // A crust shares the pie's pans, but not its servings.
+  "2 x 9 in round", "1/2", "2 x 9 in round" => "two 9-inch round pans; 60 | two 9-inch round pans; 20"
+  "8 in square", "1", "9 in round"          => "one 8-inch square pan; 60 | one 8-inch square pan; 10"
+}
+
 test "a smaller recipe with another pan keeps to its own kind" {
   expect crust_and_pie_pans("8 in square", "1", "9 in round", "2 x 9 in round")
     == ["two 8-inch square pans", "two 9-inch round pans"]

@@ -158,10 +158,12 @@ fn pie_yields(size: Str, batches: Str, pan: Str) -> Text {
 
 test pie_yields {
   // A quarter of a batch has half the width.
-  "10 servings", "1/4", "8 in square"       => "one 4-inch square pan; 15 | one 9-inch round pan; 10"
+  "10 servings", "1/4", "8 in square"         => "one 4-inch square pan; 15 | one 9-inch round pan; 10"
   // A crust shares the pie's pans, but not its servings.
-  "2 x 9 in round", "1/2", "2 x 9 in round" => "two 9-inch round pans; 60 | two 9-inch round pans; 20"
-  "8 in square", "1", "9 in round"          => "one 8-inch square pan; 60 | one 8-inch square pan; 10"
+  "2 x 9 in round", "1/2", "2 x 9 in round"   => "two 9-inch round pans; 60 | two 9-inch round pans; 20"
+  "8 in square", "1", "9 in round"            => "one 8-inch square pan; 60 | one 8-inch square pan; 10"
+  // The eggs nudge 2.1 batches to 2.
+  "21 servings", "1", "10 pans of 2 in round" => "20 pans (2-inch round); 120 | one 13-inch round pan; 20"
 }
 
 test "a smaller recipe with another pan keeps to its own kind" {

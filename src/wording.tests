@@ -166,6 +166,20 @@ test pie_yields {
   "21 servings", "1", "10 pans of 2 in round" => "20 pans (2-inch round); 120 | one 13-inch round pan; 20"
 }
 
+test "there's a tin and a serving for each shell that's made, however it's nudged" (
+  more: Servings,
+) {
+  size = each("{20 + more} servings", "{20 + more} x 6 in")
+  dish = samples.dish([
+    ("a.recipe", with_yield("serves: 10; pan: 10 x 6 in; sizes: {size}", "3 eggs; 2 batches b")),
+    ("b.recipe", with_yield("serves: 30; pan: 30 pans of 2 in round", "30 shells")),
+  ])
+  scaled = scaling.scale(dish, dish.main().recipe.sizes[1]) catch _ { panic("it isn't withheld") }
+  steps = plain(Sheet(dish, scaled, scaled.versions[0]).steps(0))
+  shells = steps[0].trim_prefix("Mix [").trim_suffix(" shells].")
+  expect steps[1] == "{shells} pans (2-inch round); {shells}"
+}
+
 test "a smaller recipe with another pan keeps to its own kind" {
   expect crust_and_pie_pans("8 in square", "1", "9 in round", "2 x 9 in round")
     == ["two 8-inch square pans", "two 9-inch round pans"]

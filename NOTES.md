@@ -42,6 +42,7 @@ SPEC.md is a short brief. These are the readings that the program takes.
 10. A round or square pan that's labeled with its width and a smaller depth is never taken for several pans.
 11. Apart from README.md's exceptions, a step never publishes an unmarked number with two words or fewer
     between it and a unit or counted ingredient.
+12. A smaller recipe's pans and servings on a page are the ones for the amount of it that's made.
 
 ## Other rules
 - The tolerance applies to each step's portion, so each step gets whole eggs too. A list's amount is
@@ -82,6 +83,7 @@ SPEC.md is a short brief. These are the readings that the program takes.
 - Pans are compared by area alone, so the batter keeps its depth. A size in servings gets more or
   fewer of the recipe's pans if that comes out even, and otherwise wider or narrower ones.
 - A smaller recipe whose batches fill just the dish's pans, such as a crust, gets the dish's pans in every size.
+  Any other gets its own pans, scaled by the nudged batch. The dish's pans don't follow the nudge.
 - The number of servings on a page is that of the nudged batch, to the nearest one.
 - A converted temperature is shown beside hers. An oven's setting goes to the nearest 5 degrees, and any
   other to the nearest one.

@@ -184,14 +184,15 @@ fn Sheet.fill(self, part_at: Int, piece: Piece) -> Span {
   }
 }
 
-// The pans for this size, if the recipe has any. A crust that shares the dish's pan keeps to it.
+// The recipe's pans, if it has any. The dish's are those of the size, and a crust that shares them
+// keeps to them. Any others hold what the nudged batch makes.
 pub fn Sheet.pan(self, part: Part) -> Pan? {
   own = try part.recipe.pan
   if @dish.main().recipe.pan is some(shared) and own.scaled(part.batches) == shared {
     return if @scaled.size is :pan(pan) { pan } else { shared.scaled(@scaled.asked) }
   }
 
-  own.scaled(@scaled.asked.times(part.batches))
+  own.scaled(@scaled.batch.times(part.batches))
 }
 
 // How many servings the nudged batch makes, if the recipe says.

@@ -41,7 +41,7 @@ Save it as NAME.recipe, with one ingredient or step on each line. A line that st
 | `{flour}` | all of it. The last words of a name will do, if only one ingredient with an amount ends that way |
 | `{2 tbsp flour}`, `{1 egg}`, `{1/3 of the flour}`, `{half of the flour}` | a portion |
 | `{rest of the flour}` | whatever the other steps leave |
-| `{pan}`, `{servings}` | this size's pans or servings |
+| `{pan}`, `{servings}` | this size's pans or servings. A smaller recipe has its own, scaled, unless it shares the dish's pans |
 | `{350°F}`, `{180°C}` | a temperature, which is converted to the reader's degrees |
 | `{=2 tbsp}` | an amount that's the same in every size, such as the dough for one cookie |
 
@@ -101,17 +101,19 @@ Proved:
 - Filling in the steps leaves your own words as they are, times included, and writes a temperature the
   same way whatever the batch. A converted temperature is within 2½ degrees of yours, and within
   half a degree if yours isn't a multiple of 5.
+- A step's {pan} and {servings} are those that were worked out for its own recipe. Working them out is only
+  tested.
 - A file in the site is removed or saved over only after it's been recognized as the command's own page,
   and the command has no other way to change one.
 
 Only tested:
-- Reading recipes and settings, refusing heaping spoons, and matching each mark to its ingredient
-  and its portion.
+- Reading recipes and settings, and matching each mark to its ingredient and its portion. That includes
+  refusing heaping spoons, a pan's depth, amounts that go on in words, and numbers outside a step's braces.
 - Telling which names are the same, and so which tolerance and cup weight an ingredient gets, and that the
   shopping list has each food once.
 - Working out the batch that fills a size, how many batches of a smaller recipe go into a cake, and the
   shares of it that a page shows. The proofs take these as given.
-- The pans and the number of servings that a page shows.
+- Working out the pans and the number of servings, for a dish and for its smaller recipes.
 - Choosing the batches to try, and that if any batch within the nudge suits all the eggs, one such is tried.
 - Choosing the easiest measures, writing the numbers and the HTML, and recognizing the command's own pages.
 - That a withheld size has no pages, that its reasons reach the terminal, and that the index names each

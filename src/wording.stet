@@ -143,7 +143,9 @@ pub spec fn Sheet.is_filled_in(self, part_at: Int, piece: Piece, span: Span) -> 
     // **Times and temperatures never scale.** Her own words are the same in every size.
     :words(words) => span == :plain(words)
     :temperature(heat) => span is :plain(text) and text == heat.written(@version.system.degrees)
-    :pan | :servings => span is :plain(_)
+    // **A smaller recipe's pans and servings are its own,** and not those of another part.
+    :pan => @pan(part) is some(pan) and span == :plain(pan.written(@version.system.length))
+    :servings => @servings(part) is some(count) and span == :plain(count.written())
     // **Within tolerance.** It's close to what she wrote for that step, times the batch.
     :portion(at, nth) => match scaling.needs_of(part, at, @scaled.batch, @version.system).get(nth) {
       some(need) => span is :amount([measure], name)

@@ -1,30 +1,7 @@
 # Notes
 
 ## Open questions
-SPEC.md is a short brief. These are the readings that the program takes.
-
-- **Is the nudge part of the rounding?** No. The batch may be nudged by up to her `nudge` (10% unless
-  she says), and the page says when it was. Her `tolerance` is then measured from the nudged batch,
-  since that's what keeps the ingredients in proportion. `nudge: 0%` turns nudging off.
-- **Should the nudge also help the salt?** No, it's only for whole things. It tries the batches that round
-  an egg up or down, or are at the edge of its tolerance. So a size is now and then withheld for its salt,
-  though some batch within the nudge would have suited both. With 3 eggs and ½ tsp of salt for 12, at 5%,
-  16 servings is withheld, though 2% less would do. Nudging for spoons too would publish it.
-- **If a size fails in just one measuring system, is all of it withheld?** Yes, since the brief says
-  "that size". She can list fewer `systems`.
-- **How large is a cup?** 240 ml, with a 15 ml tablespoon and a 5 ml teaspoon, in every system. Pints,
-  quarts and gallons are the US ones: 2, 4 and 16 cups.
-- **Is "1 slightly rounded tsp" refused?** No. Only her listed words may stand between the number and
-  the unit, or "12 rounded paper cups" would be refused too. So it's still counted, like "1 big tsp".
-- **What about a unit that README.md doesn't list?** It's counted.
-- **Should more plurals be worked out?** Only the last word changes, unless one such as "can" or "clove" comes
-  first.
-- **Does {butter} mean "butter, for the pan"?** No, a mark only finds what has an amount. That suits a list
-  with "1 cup unsalted butter", but with "1 cup peanut butter" it takes from that. It could be refused in both.
-- **Is "{servings} heaping tbsp" refused?** Yes. It's a number on the page, and it isn't marked as the
-  same in every size. A title isn't checked, since it's never scaled and can't have marks.
-- **If "3 eggs" and "100 g eggs" are both to blame, are they named twice?** No. The shopping list keeps
-  them apart, but the index never repeats a name that reads the same. With "100 g egg" it names both.
+None.
 
 ## Rules that must always hold
 1. The portions in the steps add up exactly to the ingredient list, and the ingredient lists add up
@@ -45,6 +22,15 @@ SPEC.md is a short brief. These are the readings that the program takes.
 12. A smaller recipe's pans and servings on a page are the ones for the amount of it that's made.
 
 ## Other rules
+- The tolerance is measured from the nudged batch, and a page says when it was nudged. `nudge: 0%` turns that off.
+- The nudge is only for whole things. A size may be withheld for its salt, though a slightly different batch
+  would have suited it. She'd sooner loosen the salt's tolerance.
+- If a size fails in just one measuring system, all of it is withheld.
+- A cup is 240 ml, a tablespoon 15 ml and a teaspoon 5 ml, in every system. Pints, quarts and gallons are the
+  US ones: 2, 4 and 16 cups. In the list, a unit that README.md doesn't give is counted.
+- A plural only changes a name's last word, unless one such as "can" or "clove" comes first.
+- A mark only finds what has an amount. So {butter} never means "butter, for the pan", and may mean
+  "1 cup peanut butter".
 - The tolerance applies to each step's portion, so each step gets whole eggs too. A list's amount is
   the sum of its portions, which may mix measures, as in "32 g + 1 tbsp".
 - The shopping list says "plus extra" of an item that's also listed with no amount, as in "egg, for brushing".
@@ -52,7 +38,8 @@ SPEC.md is a short brief. These are the readings that the program takes.
 - Within the tolerance, an easy measure is preferred to an awkward one that's a little closer.
 - A heaped amount is also refused with several of the words, with hyphens or parentheses around them, or
   with c, t or T as its unit. It's only marked if its number is inside `{=...}`. "1 generous batch" is
-  refused as an ingredient, but a step may say "fry in 2 generous batches".
+  refused as an ingredient, but a step may say "fry in 2 generous batches". "{servings} heaping tbsp" is
+  refused, and a title isn't checked. In the list, "1 slightly rounded tsp" is counted, like "1 big tsp".
 - Two amounts with no "+" between them are only added if the second is at most half of the first, or is what's
   left over from whole units, as in "1 lb 12 oz". "225 g 8 oz" is refused.
 - "And" and "dozen" are refused in any case, and after a unit too, as in "1 cup and a half".
@@ -90,6 +77,7 @@ SPEC.md is a short brief. These are the readings that the program takes.
 - A withheld size has no pages. The terminal has a line for each recipe's ingredient that's to blame, and
   the index names each where it first comes there, as in "salt and eggs" or "vanilla, salt and eggs".
   Names are the same if the shopping list takes them as one item. The nudge's remark joins names that way too.
+  The index never repeats a name that reads the same, as "3 eggs" and "100 g eggs" do.
 - The note on rounding names an ingredient once for each looser tolerance that it has.
 - The command knows its own page by the last line, which has the page's name. If another file has a name
   that it needs, it changes nothing and exits with 3.

@@ -1,15 +1,17 @@
 # Notes
 
 ## Open questions
-None.
+- Whose reasons should a size have if a nudge suits its eggs but not its salt, and the second try then can't
+  measure the beaten egg? The ticket on beaten egg says the second try's, but those blame the eggs, against
+  rule 9. So in just that case it has the first try's, which blame the salt.
 
 ## Rules that must always hold
 1. The portions in the steps add up exactly to the ingredient list, and the ingredient lists add up
    exactly to the shopping list.
-2. No amount is further from the exact one than my tolerance. If that can't be done, the size isn't
-   published, and I'm told which ingredient is why.
+2. No amount, whole or beaten, is further from the exact one than my tolerance. If that can't be done, the
+   size isn't published, and I'm told which ingredient is why.
 3. Oven temperatures and baking times are never multiplied by the batch size.
-4. Nobody is asked for part of an egg, or for a measure that kitchens don't own.
+4. No page counts out part of an egg, or asks for a measure that kitchens don't own.
 5. A batch is never nudged further than I allow, and it's the same batch in every system.
 6. A file that the command didn't write is never replaced or removed.
 7. An amount with "heaping", or another of README.md's words, between its number and its unit is never
@@ -20,6 +22,8 @@ None.
 11. Apart from README.md's exceptions, a step never publishes an unmarked number with two words or fewer
     between it and a unit or counted ingredient.
 12. A smaller recipe's pans and servings on a page are the ones for the amount of it that's made.
+13. The eggs that a line says it takes are always enough for what it shows, and one fewer never is.
+14. Nobody measures beaten egg in a size that would be published with whole ones, or where I haven't allowed it.
 
 ## Other rules
 - The tolerance is measured from the nudged batch, and a page says when it was nudged. `nudge: 0%` turns that off.
@@ -31,8 +35,8 @@ None.
 - A plural only changes a name's last word, unless one such as "can" or "clove" comes first.
 - A mark only finds what has an amount. So {butter} never means "butter, for the pan", and may mean
   "1 cup peanut butter".
-- The tolerance applies to each step's portion, so each step gets whole eggs too. A list's amount is
-  the sum of its portions, which may mix measures, as in "32 g + 1 tbsp".
+- The tolerance applies to each step's portion, so each step gets whole eggs, or else beaten egg. A list's
+  amount is the sum of its portions, which may mix measures, as in "32 g + 1 tbsp".
 - The shopping list says "plus extra" of an item that's also listed with no amount, as in "egg, for brushing".
 - The smallest measures are ⅛ tsp, 1 g, 5 ml and ⅛ oz. A portion that needs over a billion is withheld.
 - Within the tolerance, an easy measure is preferred to an awkward one that's a little closer.
@@ -58,10 +62,17 @@ None.
 - The nudge goes to the batch whose counted things are nearest to whole, of those that round one of them
   up or down. If none of those suits them all, it goes as far as it has to, within her limit. It's never
   used when they're whole already, or for things that can be cut.
+- A size that whole eggs can't make gets a second try, which is nudged only for whole things that can't be
+  beaten. A portion is then beaten, all of it, just if no whole number is within its tolerance.
+- A "beaten" setting does nothing for an ingredient that isn't counted, and gives it no cup weight. Nor does
+  "cup of egg" change a beaten amount. Its "no" may be in any case. The list still can't have "1/2 egg".
+- What a line takes is worked out from its rounded amounts, so it may differ between systems. If one recipe
+  cuts what another beats, the shopping list adds the quarters in before it rounds up.
+- The remark on beaten amounts comes after the nudge's, and before the one on times.
 - A recipe's settings come before kitchen.txt's, but a tolerance that names an ingredient comes before
   any that doesn't. Settings need an ingredient's whole name, so almond flour never gets flour's weight.
-- A smaller recipe keeps its own tolerances and cup weights, and takes the nudge and the systems of
-  the recipe that uses it. If it's needed twice it's made once, and steps use shares of it, such as ⅓.
+- A smaller recipe keeps its own tolerances, cup weights and "beaten" settings, and takes the nudge and the
+  systems of the recipe that uses it. If it's needed twice it's made once, and steps use shares of it, such as ⅓.
   So a cake's "tolerance for frosting" is refused, and one in kitchen.txt doesn't reach a batch of it.
 - "3 pans of 4 in round" and "3 x 4 in round" are one size, whose pages are named 3x4in-round. "1 pan of" is
   read too, but "2 pans of 3 x 6 in round" is refused. Every refusal of a pan suggests "pans of".

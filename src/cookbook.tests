@@ -53,3 +53,18 @@ test "a recipe's tolerance for an ingredient holds for all that it's made of, or
     }
   }
 }
+
+// The first mistake in a recipe, in a kitchen that lets eggs be beaten.
+fn beaten_mistake(settings: Str, ingredients: Str) -> Text {
+  kitchen = "tolerance: 5%\nbeaten egg: 50 g, 3 tbsp"
+  lines =
+    mistakes_in(recipe("serves: 1; {settings}", ingredients), recipe("serves: 1", "1 fig"), kitchen)
+  (lines.first() else "").cut_text(". ").0
+}
+
+test beaten_mistake {
+  "can be cut: egg", "1 fig; 3 eggs"          => "a.recipe:6: the eggs can't be both beaten and cut"
+  "can be cut: egg; beaten egg: no", "3 eggs" => ""
+  "can be cut: egg", "100 g egg"              => ""
+  "beaten egg: no", "3 large eggs"            => `a.recipe: a setting names "egg", which isn't an ingredient's whole name`
+}

@@ -59,6 +59,12 @@ pub fn parse(line: Int, text: Str, handling_for: fn(Name) -> Handling) -> Ingred
   }
 
   handling = handling_for(name)
+  if count is not none and handling.can_be_cut and handling.beaten is not none {
+    fail Problem {
+      message: "the {name.many} can't be both beaten and cut. Take them out of \"can be cut\", or give this recipe the setting \"beaten {name.one}: no\"",
+    }
+  }
+
   if count is some(n) and not n.is_whole() and not handling.can_be_cut {
     fail Problem { message: "to use part of one, add the setting \"can be cut: {name.one}\"" }
   }

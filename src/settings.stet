@@ -1,7 +1,7 @@
 // The cook's choices. She makes them for every recipe in kitchen.txt, or for one at its top.
 import ./mistakes { Problem }
 import ./names { Name }
-import ./quantity
+import ./quantity { Kind }
 import ./ratio { Ratio }
 import ./rounding { Percent }
 import ./sizes { Length }
@@ -15,6 +15,12 @@ pub table System | label: Str | length: Length | degrees: Degrees {
 
 pub const default_nudge: Percent = 1000
 
+// The weight and the volume of one egg, or of anything else that may be beaten and measured out.
+pub data Beaten { grams: Ratio, milliliters: Ratio }
+
+// A recipe's `no` keeps its eggs whole, whatever the kitchen allows.
+pub type Beating = allowed(Beaten) | no
+
 // The Maps and the Set are keyed by `names.key`.
 pub data Settings {
   tolerance: Percent? = none,
@@ -23,6 +29,7 @@ pub data Settings {
   tolerances: Map<Text, Percent> = Map(),
   cup_weights: Map<Text, Ratio> = Map(),  // in grams
   can_be_cut: Set<Text> = Set(),
+  beaten: Map<Text, Beating> = Map(),
 }
 
 // Reads kitchen.txt.
@@ -53,6 +60,8 @@ pub fn Settings.set(edit self, key: Str, value: Str) {
     @tolerances[name] = parse_percent(value)
   } else if key.strip_prefix("cup of ") is some(name) {
     @cup_weights[name] = parse_weight(value)
+  } else if key.strip_prefix("beaten ") is some(name) {
+    @beaten[name] = parse_beaten(value)
   } else {
     match key {
       "tolerance" => @tolerance = parse_percent(value)
@@ -77,12 +86,31 @@ pub fn percent_text(percent: Percent) -> Text {
   "{"{percent / 100}.{(percent % 100).zero_pad(2)}".without_trailing_zeros()}%"
 }
 
+// Reads a text that's just an amount of this kind, and isn't 0.
+fn parse_amount(text: Str, kind: Kind) -> Ratio? {
+  (found, rest) = try quantity.parse_start(text.trim())
+  if rest.is_empty() and found.kind == kind and not found.amount.is_zero() {
+    found.amount
+  } else {
+    none
+  }
+}
+
 fn parse_weight(text: Str) -> Ratio {
-  if quantity.parse_start(text) is some((weight, "")) and weight.kind == :weight {
-    if not weight.amount.is_zero() { return weight.amount }
+  parse_amount(text, :weight) else fail Problem { message: "expected a weight, such as 125 g" }
+}
+
+fn parse_beaten(text: Str) -> Beating {
+  if text.equals_no_case_ascii("no") { return :no }
+  if text.cut(',') is (weight, some(volume))
+      and parse_amount(weight, :weight) is some(grams)
+      and parse_amount(volume, :volume) is some(milliliters) {
+    return :allowed(Beaten { grams, milliliters })
   }
 
-  fail Problem { message: "expected a weight, such as 125 g" }
+  fail Problem {
+    message: `expected the weight and then the volume of one, such as "50 g, 3 tbsp", or "no"`,
+  }
 }
 
 fn parse_systems(text: Str) -> List<System> {
@@ -97,15 +125,22 @@ fn parse_systems(text: Str) -> List<System> {
 }
 
 // What the settings say about one ingredient.
-pub data Handling { tolerance: Percent, grams_per_cup: Ratio?, can_be_cut: Bool }
+pub data Handling {
+  tolerance: Percent,
+  grams_per_cup: Ratio?,
+  can_be_cut: Bool,
+  beaten: Beaten? = none,
+}
 
 // The recipe's settings come before the kitchen's, but a tolerance that names the ingredient comes
 // before any that doesn't.
 pub fn handling(name: Name, own: Settings, kitchen: Settings, usual: Percent) -> Handling {
+  beating = look_up(own.beaten, name) else look_up(kitchen.beaten, name)
   Handling {
     tolerance: look_up(own.tolerances, name) else look_up(kitchen.tolerances, name) else usual,
     grams_per_cup: look_up(own.cup_weights, name) else look_up(kitchen.cup_weights, name),
     can_be_cut: name.keys().any(key => own.can_be_cut.has(key) or kitchen.can_be_cut.has(key)),
+    beaten: if beating is some(:allowed(one)) { one } else { none },
   }
 }
 
@@ -119,5 +154,5 @@ fn look_up<T: Copy>(map: Map<Text, T>, name: Name) -> T? {
 
 // The keys of the ingredients that the settings mention.
 pub fn Settings.mentioned(self) -> List<Text> {
-  @tolerances.keys() + @cup_weights.keys() + @can_be_cut.keys()
+  @tolerances.keys() + @cup_weights.keys() + @can_be_cut.keys() + @beaten.keys()
 }

@@ -38,6 +38,24 @@ test "almond flour doesn't get flour's weight" {
   expect found.grams_per_cup is none
 }
 
+// What one egg is when it's beaten, in a recipe with these settings.
+fn one_beaten(name: Str, own: Str) -> Text {
+  kitchen = parse("beaten egg: 50 g, 3 tbsp")
+  found = handling(names.counted(name, is_plural: true), parse(own), kitchen, 500)
+  one = found.beaten else return "whole"
+  "{one.grams.written()} g, {one.milliliters.written()} ml"
+}
+
+test one_beaten {
+  "Eggs", ""                                     => "50 g, 45 ml"
+  "eggs", "Beaten Eggs: 0.06 kg ,3 tbsp + 2 tsp" => "60 g, 55 ml"
+  "eggs", "beaten egg: no"                       => "whole"
+  "eggs", "beaten eggs: No"                      => "whole"
+  "large eggs", ""                               => "whole"
+  "egg yolks", ""                                => "whole"
+  "egg yolks", "beaten egg yolk: 18 g, 1 tbsp"   => "18 g, 15 ml"
+}
+
 test "refuses a bad setting, and gives its line" {
   line = each(
     "tolerance 5%",
@@ -51,6 +69,18 @@ test "refuses a bad setting, and gives its line" {
     "cup of flour: 0 g",
     "cup of flour: 125 ml",
     "cup of flour: 125 g or so",
+    "beaten: 50 g, 3 tbsp",
+    "beaten egg:",
+    "beaten egg: yes",
+    "beaten egg: 50 g",
+    "beaten egg: 50 g,",
+    "beaten egg: 50 g 3 tbsp",
+    "beaten egg: 3 tbsp, 50 g",
+    "beaten egg: 50, 3 tbsp",
+    "beaten egg: 50 g, 2 oz",
+    "beaten egg: 0 g, 3 tbsp",
+    "beaten egg: 50 g, 0 tbsp",
+    "beaten egg: 50 g, 3 tbsp, no",
   )
   expect parse("nudge: 5%\n\n{line}") fails Mistake { line: some(3), .. }
 }

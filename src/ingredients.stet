@@ -15,6 +15,8 @@ pub fn Ingredient.is_counted(self) -> Bool { @amount is some(amount) and amount.
 
 pub fn Ingredient.stays_whole(self) -> Bool { @is_counted() and not @handling.can_be_cut }
 
+pub fn Ingredient.can_be_beaten(self) -> Bool { @is_counted() and @handling.beaten is not none }
+
 // Ingredients with the same key are one item on the shopping list. Things that are counted stay
 // apart from the same thing by weight.
 pub fn Ingredient.key(self) -> (Text, Bool) { (names.key(@name.one), @is_counted()) }

@@ -13,6 +13,8 @@ pub table Scale | grains: [Int] {
   quarters      | [4, 2, 1]                  // ¼ of a lemon
 }
 
+pub fn Scale.is_counted(self) -> Bool { self is :wholes | :quarters }
+
 pub data Measure { scale: Scale, ticks: Size }
 
 // One use of a tool measures `ticks` on its scale, and is written as top/bottom of `unit`.

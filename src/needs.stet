@@ -4,7 +4,7 @@ import ./measures { Scale }
 import ./quantity { Kind }
 import ./ratio { Ratio }
 import ./rounding
-import ./settings { Handling, System }
+import ./settings { Beaten, Handling, System }
 
 // One step's exact `amount` of an ingredient, of which its recipe has `total`.
 pub spec data Need {
@@ -36,8 +36,21 @@ pub spec fn of_portions(
 // Whether this many ticks of a scale are a measure that the system has, and are within tolerance.
 pub spec fn Need.is_met_by(self, scale: Scale, ticks: Int) -> Bool {
   @may_use(scale)
-    and in_ticks(@amount, @kind, scale, @handling.grams_per_cup) is some(wanted)
+    and @puts_wholes_first(scale)
+    and in_ticks(@amount, @kind, scale, @handling) is some(wanted)
     and rounding.is_near(ticks, wanted, @handling.tolerance)
+}
+
+// **Whole eggs come first.** What's counted is only beaten if no whole number is close enough.
+pub spec fn Need.puts_wholes_first(self, scale: Scale) -> Bool {
+  @kind != :count
+    or scale is :wholes | :quarters
+    or is_out_of_reach(in_ticks(@amount, @kind, :wholes, @handling), @handling.tolerance)
+}
+
+pub spec fn is_out_of_reach(wanted: Fraction?, tolerance: Int) -> Bool {
+  amount = wanted else return true
+  every ticks in 0..=rounding.max_ticks { not rounding.is_near(ticks, amount, tolerance) }
 }
 
 pub spec fn Need.can_be_met(self) -> Bool {
@@ -46,19 +59,22 @@ pub spec fn Need.can_be_met(self) -> Bool {
   }
 }
 
-// The amount in a scale's ticks, by her cup weight if need be.
-pub spec fn in_ticks(
-  amount: Fraction,
-  kind: Kind,
-  scale: Scale,
-  grams_per_cup: Ratio?,
-) -> Fraction? {
+// The amount in a scale's ticks, by her cup weight or the size of one beaten egg if need be.
+pub spec fn in_ticks(amount: Fraction, kind: Kind, scale: Scale, handling: Handling) -> Fraction? {
   (tick_kind, tick) = one_tick(scale)
-  converted = try quantity.converted(amount, kind, tick_kind, grams_per_cup)
+  if kind == :count and tick_kind != :count {
+    return amount.times(size_of_one(try handling.beaten, tick_kind)).over(tick)
+  }
+
+  converted = try quantity.converted(amount, kind, tick_kind, handling.grams_per_cup)
 
   // A volume that weighs under 5 g is never weighed.
   if kind == :volume and tick_kind == :weight and converted.is_below(fraction(5, 1)) { return none }
   converted.over(tick)
+}
+
+spec fn size_of_one(one: Beaten, kind: Kind) -> Fraction {
+  if kind == :weight { one.grams.value() } else { one.milliliters.value() }
 }
 
 // In milliliters, grams or things.
@@ -75,16 +91,19 @@ pub spec fn one_tick(scale: Scale) -> (Kind, Fraction) {
 
 pub spec fn Need.may_use(self, scale: Scale) -> Bool {
   is_counted = @kind == :count
+  is_beatable = is_counted and @handling.beaten is not none and not @handling.can_be_cut
+  is_measured = not is_counted or is_beatable
+  is_weight = @kind == :weight or is_beatable  // Beaten egg is measured as a listed weight is.
   is_small_volume = @kind == :volume and @total.is_below(fraction(45, 1))
   match scale {
     :wholes => is_counted and not @handling.can_be_cut
     :quarters => is_counted and @handling.can_be_cut
-    :cups => not is_counted and @system != :metric
-    :spoons => not is_counted and @system == :metric
+    :cups => is_measured and @system != :metric
+    :spoons => is_measured and @system == :metric
     :milliliters => @kind == :volume and @system == :metric and @handling.grams_per_cup is none
-    :grams => @kind == :weight
-      or (@kind == :volume and @system == :metric and @handling.grams_per_cup is not none)
-    :ounces => (@kind == :weight and @system != :metric)
+    :grams =>
+      is_weight or (@kind == :volume and @system == :metric and @handling.grams_per_cup is not none)
+    :ounces => (is_weight and @system != :metric)
       or (@kind == :volume and @system == :ounces and not is_small_volume)
   }
 }

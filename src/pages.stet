@@ -19,7 +19,7 @@ pub fn build(dishes: [Dish]) -> Site {
     var made = List<Scaled>(), withheld = List<Withheld>()
     for size in dish.main().recipe.sizes {
       invariant every scaled in made {
-        every version in scaled.versions { version.is_right_for(dish, scaled.batch) }
+        every version in scaled.versions { version.is_right_for(dish, scaled.plan) }
       }
 
       made.push(scaling.scale(dish, size) catch failure {

@@ -7,7 +7,7 @@ import ./needs { Need }
 import ./nudging { Count }
 import ./ratio { Ratio }
 import ./rounding { Portion }
-import ./settings { System }
+import ./settings { Handling, System }
 import ./sizes { BatchSize }
 import ./systems
 
@@ -59,8 +59,11 @@ pub spec fn Version.ticks_in_dish(self, dish: Dish, key: Text, scale: Scale) -> 
   range_list(0, dish.parts.size).sum(part_at => @ticks_in_part(dish, part_at, key, scale))
 }
 
-// `asked` is the batch that would fill the size exactly, and `batch` is that after the nudge.
-pub data Scaled { size: BatchSize, asked: Ratio, batch: Ratio, versions: List<Version> }
+// One way to make a size. `batch` is after the nudge, and only a second try `may_beat` anything.
+pub data Plan { batch: Ratio, may_beat: Bool }
+
+// `asked` is the batch that would fill the size exactly.
+pub data Scaled { size: BatchSize, asked: Ratio, plan: Plan, versions: List<Version> }
 
 pub data Withheld { size: BatchSize, reasons: List<Reason> }
 
@@ -71,13 +74,19 @@ pub data Reason { place: Place, ingredient: Ingredient, text: Text }
 pub data Place { part_at: Int, at: Int }
 
 // What each step needs of the ingredient at a position in a part, for a batch of the dish.
-pub spec fn needs_of(part: Part, at: Int, batch: Ratio, system: System) -> [Need] {
+pub spec fn needs_of(part: Part, at: Int, plan: Plan, system: System) -> [Need] {
   ingredient = part.recipe.ingredients.get(at) else return []
   listed = ingredient.amount else return []
   if listed.kind == :batch { return [] }
 
-  factor = batch.value().times(part.batches.value())
-  needs.of_portions(listed.kind, part.recipe.portions[at], ingredient.handling, factor, system)
+  factor = plan.batch.value().times(part.batches.value())
+  handling = if plan.may_beat {
+    ingredient.handling
+  } else {
+    Handling { ..ingredient.handling, beaten: none }
+  }
+
+  needs.of_portions(listed.kind, part.recipe.portions[at], handling, factor, system)
 }
 
 // Whether it has a portion for each use of an ingredient that's measured, and no others.
@@ -93,26 +102,26 @@ pub spec fn Version.has_shape_of(self, dish: Dish) -> Bool {
 }
 
 // Whether it has a portion for each step's need, and each is within tolerance of that.
-pub spec fn Version.is_right_for(self, dish: Dish, batch: Ratio) -> Bool {
+pub spec fn Version.is_right_for(self, dish: Dish, plan: Plan) -> Bool {
   @parts.size == dish.parts.size and every part_at, part in dish.parts {
-    is_right_for_part(@parts[part_at], part, batch, @system)
+    is_right_for_part(@parts[part_at], part, plan, @system)
   }
 }
 
-pub spec fn is_right_for_part(list: [Measured], part: Part, batch: Ratio, system: System) -> Bool {
+pub spec fn is_right_for_part(list: [Measured], part: Part, plan: Plan, system: System) -> Bool {
   list.size == part.recipe.ingredients.size and every at, measured in list {
-    systems.are_met(needs_of(part, at, batch, system), measured.portions)
+    systems.are_met(needs_of(part, at, plan, system), measured.portions)
   }
 }
 
 // Whether some step needs an amount of the ingredient that the system has no measure for.
-spec fn is_unmeasurable(dish: Dish, place: Place, batch: Ratio, system: System) -> Bool {
+spec fn is_unmeasurable(dish: Dish, place: Place, plan: Plan, system: System) -> Bool {
   part = dish.parts.get(place.part_at) else return false
-  any need in needs_of(part, place.at, batch, system) { not need.can_be_met() }
+  any need in needs_of(part, place.at, plan, system) { not need.can_be_met() }
 }
 
-spec fn is_to_blame(dish: Dish, place: Place, batch: Ratio) -> Bool {
-  any system in dish.main().recipe.systems { is_unmeasurable(dish, place, batch, system) }
+spec fn is_to_blame(dish: Dish, place: Place, plan: Plan) -> Bool {
+  any system in dish.main().recipe.systems { is_unmeasurable(dish, place, plan, system) }
 }
 
 spec fn is_at(ingredient: Ingredient, dish: Dish, place: Place) -> Bool {
@@ -120,78 +129,112 @@ spec fn is_at(ingredient: Ingredient, dish: Dish, place: Place) -> Bool {
     and part.recipe.ingredients.get(place.at) == ingredient
 }
 
+// Whether something is in the way of each of a try's plans. Which those are is only tested.
+spec fn is_blocked(dish: Dish, plans: [Plan]) -> Bool {
+  every plan in plans {
+    any place: Place { is_to_blame(dish, place, plan) }
+  }
+}
+
+spec fn Scaled.is_right_for(self, dish: Dish, size: BatchSize) -> Bool {
+  @size == size
+    and nudging.is_within(@plan.batch, @asked, dish.main().recipe.nudge)
+    and @versions.map(version => version.system) == dish.main().recipe.systems
+    and every version in @versions { version.is_right_for(dish, @plan) }
+}
+
 pub fn scale(dish: Dish, size: BatchSize) -> Scaled {
-  claim if succeeds {
-    nudging.is_within(result.batch, result.asked, dish.main().recipe.nudge)
+  claim if succeeds { result.asked == dish.main().recipe.batches_for(size) }
+
+  // **Within tolerance.** One batch, within her nudge, accounts for every portion, in every one of
+  // her systems.
+  claim if succeeds { result.is_right_for(dish, size) }
+
+  // **Whole eggs come first.** Nothing is beaten in a size that could be made without that.
+  claim if succeeds and result.plan.may_beat {
+    is_blocked(dish, plans(dish, size, may_beat: false))
   }
 
-  claim if succeeds {
-    result.size == size and result.asked == dish.main().recipe.batches_for(size)
-  }
+  // **A size is only withheld if something is in the way** of each batch that's tried.
+  claim if fails { is_blocked(dish, plans(dish, size, may_beat: false)) }
+  claim if fails and can_beat(dish) { is_blocked(dish, plans(dish, size, may_beat: true)) }
 
-  // **Within tolerance.** One batch accounts for every portion, in every one of her systems.
-  claim if succeeds {
-    result.versions.map(version => version.system) == dish.main().recipe.systems
-      and every version in result.versions { version.is_right_for(dish, result.batch) }
-  }
-
-  // **A size is only withheld if something is in the way** of each batch that's tried. Which
-  // batches those are is only tested.
-  claim if fails {
-    every batch in batches_to_try(dish, size) {
-      any place: Place { is_to_blame(dish, place, batch) }
-    }
-  }
-
-  // **A withheld size has its reasons,** which are all that's in the way of the best batch, and no
-  // more.
+  // **A withheld size has its reasons,** which are all that's in the way of one try's best batch,
+  // and no more.
   claim if fails withheld { withheld.size == size and withheld.reasons.size > 0 }
   claim if fails withheld {
-    blame_is_right(withheld.reasons, dish, batches_to_try(dish, size)[0])
+    (can_beat(dish)
+        and blame_is_right(withheld.reasons, dish, plans(dish, size, may_beat: true)[0]))
+      or blame_is_right(withheld.reasons, dish, plans(dish, size, may_beat: false)[0])
+  }
+
+  try_size(dish, size, may_beat: false) catch first {
+    if not can_beat(dish) { fail first }
+    try_size(dish, size, may_beat: true)
+  }
+}
+
+fn can_beat(dish: Dish) -> Bool {
+  dish.parts.any(part => part.recipe.ingredients.any(ingredient => ingredient.can_be_beaten()))
+}
+
+fn try_size(dish: Dish, size: BatchSize, may_beat: Bool) -> Scaled {
+  claim if succeeds { result.asked == dish.main().recipe.batches_for(size) }
+  claim if succeeds {
+    result.is_right_for(dish, size) and result.plan.may_beat == may_beat
+  }
+
+  claim if fails { is_blocked(dish, plans(dish, size, may_beat)) }
+  claim if fails withheld { withheld.size == size and withheld.reasons.size > 0 }
+  claim if fails withheld {
+    blame_is_right(withheld.reasons, dish, plans(dish, size, may_beat)[0])
   }
 
   asked = dish.main().recipe.batches_for(size)
-  batches = batches_to_try(dish, size)
+  all = plans(dish, size, may_beat)
   var best_reasons = List<Reason>()
-  for nth, batch in batches {
+  for nth, plan in all {
     invariant best_reasons.is_empty() == (nth == 0)
-    invariant nth == 0 or blame_is_right(best_reasons, dish, batches[0])
-    invariant every tried in batches[..nth] {
-      any place: Place { is_to_blame(dish, place, tried) }
-    }
+    invariant nth == 0 or blame_is_right(best_reasons, dish, all[0])
+    invariant is_blocked(dish, all[..nth])
 
-    (versions, reasons) = measure_batch(dish, batch)
-    if reasons.is_empty() { return Scaled { size, asked, batch, versions } }
-    prove is_to_blame(dish, reasons[0].place, batch)
+    (versions, reasons) = measure_batch(dish, plan)
+    if reasons.is_empty() { return Scaled { size, asked, plan, versions } }
+    prove is_to_blame(dish, reasons[0].place, plan)
     if best_reasons.is_empty() { best_reasons = reasons }
   }
 
   fail Withheld { size, reasons: best_reasons }
 }
 
-spec fn blame_is_right(reasons: [Reason], dish: Dish, batch: Ratio) -> Bool {
+spec fn blame_is_right(reasons: [Reason], dish: Dish, plan: Plan) -> Bool {
   (every reason in reasons {
-    is_at(reason.ingredient, dish, reason.place) and is_to_blame(dish, reason.place, batch)
+    is_at(reason.ingredient, dish, reason.place) and is_to_blame(dish, reason.place, plan)
   })
     and every place: Place {
-      if is_to_blame(dish, place, batch) {
+      if is_to_blame(dish, place, plan) {
         any reason in reasons { reason.place == place }
       }
     }
 }
 
 // Returns the batch that fills a size, or else those that the nudge offers, best first.
-fn batches_to_try(dish: Dish, size: BatchSize) -> List<Ratio> {
+fn plans(dish: Dish, size: BatchSize, may_beat: Bool) -> List<Plan> {
   recipe = dish.main().recipe
-  nudging.batches(recipe.batches_for(size), recipe.nudge, whole_counts(dish))
+  nudging.batches(recipe.batches_for(size), recipe.nudge, whole_counts(dish, may_beat))
+    .map(batch => Plan { batch, may_beat })
+}
+
+pub fn is_nudged_for(ingredient: Ingredient, may_beat: Bool) -> Bool {
+  ingredient.stays_whole() and not (may_beat and ingredient.can_be_beaten())
 }
 
 // Each step has to get whole eggs, and not just the list.
-fn whole_counts(dish: Dish) -> List<Count> {
+fn whole_counts(dish: Dish, may_beat: Bool) -> List<Count> {
   var counts = List<Count>()
   for part in dish.parts {
     for at, ingredient in part.recipe.ingredients {
-      if not ingredient.stays_whole() { continue }
+      if not is_nudged_for(ingredient, may_beat) { continue }
       for portion in part.recipe.portions[at] {
         counts.push_unique(Count {
           per_batch: portion.times(part.batches),
@@ -206,23 +249,23 @@ fn whole_counts(dish: Dish) -> List<Count> {
 
 // Returns a version for each system, and one reason for each ingredient that can't be measured. If
 // there are any, the versions are of no use.
-fn measure_batch(dish: Dish, batch: Ratio) -> (List<Version>, List<Reason>) {
+fn measure_batch(dish: Dish, plan: Plan) -> (List<Version>, List<Reason>) {
   claim result.0.map(version => version.system) == dish.main().recipe.systems
   claim if result.1.is_empty() {
-    every version in result.0 { version.is_right_for(dish, batch) }
+    every version in result.0 { version.is_right_for(dish, plan) }
   }
 
-  claim blame_is_right(result.1, dish, batch)
+  claim blame_is_right(result.1, dish, plan)
 
   var versions = List<Version>(), reasons = Map<Place, Reason>()
   all = dish.main().recipe.systems
   for nth, system in all {
     invariant versions.map(version => version.system) == all[..nth]
     invariant every place: Place {
-      reasons.has(place) == any done in all[..nth] { is_unmeasurable(dish, place, batch, done) }
+      reasons.has(place) == any done in all[..nth] { is_unmeasurable(dish, place, plan, done) }
     }
 
-    versions.push(measure_version(dish, batch, system, edit reasons))
+    versions.push(measure_version(dish, plan, system, edit reasons))
   }
 
   (versions, reasons.values())
@@ -236,21 +279,21 @@ spec fn are_filed(reasons: Map<Place, Reason>, dish: Dish) -> Bool {
 
 fn measure_version(
   dish: Dish,
-  batch: Ratio,
+  plan: Plan,
   system: System,
   edit reasons: Map<Place, Reason>,
 ) -> Version {
   proved require are_filed(reasons, dish)
   claim are_filed(reasons, dish) and reasons.size >= old reasons.size
   claim every place: Place {
-    reasons.has(place) == ((old reasons).has(place) or is_unmeasurable(dish, place, batch, system))
+    reasons.has(place) == ((old reasons).has(place) or is_unmeasurable(dish, place, plan, system))
   }
 
-  claim result.system == system and (reasons.size > 0 or result.is_right_for(dish, batch))
+  claim result.system == system and (reasons.size > 0 or result.is_right_for(dish, plan))
 
   var parts = List<List<Measured>>()
   for part_at in 0..dish.parts.size {
-    parts.push(measure_part(dish, part_at, batch, system, edit reasons))
+    parts.push(measure_part(dish, part_at, plan, system, edit reasons))
   }
 
   Version { system, parts }
@@ -259,7 +302,7 @@ fn measure_version(
 fn measure_part(
   dish: Dish,
   part_at: Int,
-  batch: Ratio,
+  plan: Plan,
   system: System,
   edit reasons: Map<Place, Reason>,
 ) -> List<Measured> {
@@ -269,13 +312,13 @@ fn measure_part(
   claim every place: Place {
     reasons.has(place)
       == ((old reasons).has(place)
-        or (place.part_at == part_at and is_unmeasurable(dish, place, batch, system)))
+        or (place.part_at == part_at and is_unmeasurable(dish, place, plan, system)))
   }
 
-  claim reasons.size > 0 or is_right_for_part(result, dish.parts[part_at], batch, system)
+  claim reasons.size > 0 or is_right_for_part(result, dish.parts[part_at], plan, system)
 
   part = dish.parts[part_at]
-  factor = batch.times(part.batches)
+  factor = plan.batch.times(part.batches)
   var list = List<Measured>()
   for at, ingredient in part.recipe.ingredients {
     invariant list.size == at and are_filed(reasons, dish) and reasons.size >= old reasons.size
@@ -284,19 +327,21 @@ fn measure_part(
         == ((old reasons).has(place)
           or (place.part_at == part_at
             and place.at < at
-            and is_unmeasurable(dish, place, batch, system)))
+            and is_unmeasurable(dish, place, plan, system)))
     }
 
     invariant reasons.size > 0 or every i in 0..at {
-      systems.are_met(needs_of(part, i, batch, system), list[i].portions)
+      systems.are_met(needs_of(part, i, plan, system), list[i].portions)
     }
 
     var portions = List<Portion>()
     if ingredient.amount is some(amount) and amount.kind != :batch {
+      var handling = copy ingredient.handling
+      if not plan.may_beat { handling.beaten = none }
       portions = systems.measure(
         amount.kind,
         part.recipe.portions[at],
-        ingredient.handling,
+        handling,
         factor,
         system,
       ) catch e {

@@ -14,7 +14,7 @@ fn outcome(settings: Str, ingredients: Str, frosting: Str = "1 g salt") -> Text 
   lists = scaled.versions[0].parts.map(
     list => list.map(each => measures.written(each.total())).join(", ")
   )
-  "{scaled.batch.written()}: {lists.join("; ")}"
+  "{scaled.plan.batch.written()}: {lists.join("; ")}"
 }
 
 test "scales by servings, and by the area of a pan" {
@@ -53,4 +53,50 @@ test "an ingredient's own tolerance, or leave to cut it, lets the size through" 
 test "one system's failure withholds the size" {
   expect outcome("serves: 1; systems: cups", "1/4 tsp salt; 1/8 oz yeast") == "1: ¼ tsp, ⅛ oz"
   expect outcome("serves: 1", "1/4 tsp salt; 1/8 oz yeast").starts_with("yeast")
+}
+
+// The same for a dish for 12, whose eggs may be beaten.
+fn with_beating(servings: Int, settings: Str, ingredients: Str) -> Text {
+  outcome(
+    "serves: 12; sizes: {servings} servings; beaten egg: 50 g, 3 tbsp; {settings}",
+    ingredients,
+    "1 egg",
+  )
+}
+
+test with_beating {
+  // Whole eggs come first, even if that takes a nudge.
+  4, "systems: metric", "3 eggs"                                    => "⅓: 1"
+  15, "systems: metric", "3 eggs"                                   => "1⅓: 4"
+
+  // Beaten egg is measured as a weight is, by the cup weight that its setting implies.
+  6, "systems: metric", "3 eggs"                                    => "½: 75 g"
+  6, "systems: ounces", "3 eggs"                                    => "½: 2⅝ oz"
+  4, "systems: cups", "1 egg"                                       => "⅓: 1 tbsp"
+  4, "systems: cups; cup of egg: 100 g", "1 egg"                    => "⅓: 1 tbsp"
+
+  // It has a weight's fallbacks too.
+  4, "systems: metric; tolerance: 0%", "1 egg"                      => "⅓: 1 tbsp"
+  4, "systems: ounces", "1 egg"                                     => "⅓: 1 tbsp"
+
+  // The second try is only nudged for the bananas, and 2.08 eggs are still 2.
+  15, "systems: metric", "3 bananas; 1 egg"                         => "1⅓: 4, 67 g"
+  5, "systems: metric; beaten yolk: 24 g, 1 tbsp", "5 eggs; 1 yolk" => "5/12: 2, 10 g"
+}
+
+test "beaten egg falls back to grams on a page in cups" {
+  settings = "serves: 10; sizes: 1 serving; tolerance: 0%; beaten egg: 50 g, 3 tbsp"
+  expect outcome(settings, "1 egg") == "1/10: 5 g"
+}
+
+test "a size that fails both tries has the reasons of the second" {
+  expect with_beating(2, "systems: cups", "3 eggs; 1/4 tsp salt")
+    == "salt (cake.recipe:8): a step needs about 0.04 tsp, and no measure in cups is within 5% of that"
+  expect with_beating(1, "systems: metric; beaten yolk: 18 g, 10 ml", "1 yolk; 12 eggs")
+    == "yolks (cake.recipe:8): a step needs about 1.5 g, and no measure in metric is within 5% of that"
+}
+
+test "a cake's leave to beat its eggs doesn't reach its frosting" {
+  expect with_beating(6, "systems: cups", "3 eggs; 1 batch frosting")
+    == "eggs (frosting.recipe:4): a step needs about 0.5, and no whole number is within 5% of that"
 }

@@ -1,7 +1,7 @@
 // Chooses how each measuring system shows an ingredient.
 import ./exact as fractions { Fraction }
 import ./measures { Scale }
-import ./needs { Need }
+import ./needs { Need, is_out_of_reach }
 import ./quantity { Kind, Quantity, Unit }
 import ./ratio { Ratio }
 import ./rounding { Portion, Target }
@@ -10,7 +10,8 @@ import ./settings { Handling, System }
 // No scale can show a portion closely enough. `exact` is in ticks of the most suitable one.
 pub data Unmeasurable { scale: Scale, exact: Ratio }
 
-// Scales an ingredient's portions by `batch`, and rounds them to what the system can measure.
+// Scales an ingredient's portions by `batch`, and rounds them to what the system can measure. If
+// `handling` lets it be beaten, so is each portion that no whole number is close enough to.
 pub fn measure(
   kind: Kind,
   portions: [Ratio],
@@ -32,9 +33,12 @@ pub fn measure(
   // It only fails if no measure would do.
   claim fails == any need in wanted { not need.can_be_met() }
 
-  // Nobody is asked for part of an egg.
+  // Nobody counts out part of an egg, or beats one without her leave.
   claim if succeeds and kind == :count and not handling.can_be_cut {
-    every portion in result { portion.target.scale == :wholes }
+    every portion in result {
+      portion.target.scale == :wholes
+        or (handling.beaten is not none and not portion.target.scale.is_counted())
+    }
   }
 
   is_as_written = batch == Ratio(1)
@@ -74,9 +78,9 @@ pub spec fn are_met(wanted: [Need], portions: [Portion]) -> Bool {
 
 spec fn aims_at(target: Target, need: Need) -> Bool {
   need.may_use(target.scale)
+    and need.puts_wholes_first(target.scale)
     and target.tolerance <= need.handling.tolerance
-    and target.exact.value()
-      == needs.in_ticks(need.amount, need.kind, target.scale, need.handling.grams_per_cup)
+    and target.exact.value() == needs.in_ticks(need.amount, need.kind, target.scale, need.handling)
 }
 
 proof fn meets_need(portion: Portion, need: Need) {
@@ -101,13 +105,21 @@ fn scales_for(total: Quantity, handling: Handling, system: System) -> List<Scale
   large: Scale = if handling.grams_per_cup is none { :milliliters } else { :grams }
   match (total.kind, system) {
     (:batch, _) => panic("a smaller recipe is shared out, and never measured")
-    (:count, _) => if handling.can_be_cut { [:quarters] } else { [:wholes] }
+    (:count, _) if handling.can_be_cut => [:quarters]
+    (:count, _) if handling.beaten is none => [:wholes]
+    (:count, _) => [Scale.wholes] + scales_for_weight(system)
     (:volume, :cups) => [:cups]
     (:volume, :metric) => if is_spooned { [:spoons, large] } else { [large, :spoons] }
     (:volume, :ounces) => if is_spooned { [:cups] } else { [:ounces, :cups] }
-    (:weight, :cups) => [:cups, :ounces, :grams]
-    (:weight, :metric) => [:grams, :spoons]
-    (:weight, :ounces) => [:ounces, :cups, :grams]
+    (:weight, _) => scales_for_weight(system)
+  }
+}
+
+fn scales_for_weight(system: System) -> List<Scale> {
+  match system {
+    :cups => [:cups, :ounces, :grams]
+    :metric => [:grams, :spoons]
+    :ounces => [:ounces, :cups, :grams]
   }
 }
 
@@ -125,6 +137,10 @@ fn first_target(
     result.exact.value() == ticks_for(portion, result.scale, handling)
   }
 
+  claim if succeeds and result.scale != scales[0] {
+    is_out_of_reach(ticks_for(portion, scales[0], handling), handling.tolerance)
+  }
+
   claim if fails {
     every scale in scales {
       is_out_of_reach(ticks_for(portion, scale, handling), handling.tolerance)
@@ -137,7 +153,7 @@ fn first_target(
       is_out_of_reach(ticks_for(portion, tried, handling), handling.tolerance)
     }
 
-    exact = in_ticks(portion, scale, handling.grams_per_cup) else continue
+    exact = in_ticks(portion, scale, handling) else continue
 
     // In her own size, whatever can be measured exactly is left alone.
     if is_as_written and exact.is_whole() and rounding.target(scale, exact, 0) is some(target) {
@@ -151,25 +167,22 @@ fn first_target(
       rounding.near_is_within(ticks, exact, handling.tolerance)  // `target` speaks of `is_within`.
     }
 
-    if first_failure is none { first_failure = Unmeasurable { scale, exact } }
+    // If it can be beaten, what's missing is a measure, and not a whole number.
+    if first_failure is none or first_failure?.scale == :wholes {
+      first_failure = Unmeasurable { scale, exact }
+    }
   }
 
   fail first_failure else panic("every list of scales has one of the ingredient's own kind")
 }
 
 spec fn ticks_for(portion: Quantity, scale: Scale, handling: Handling) -> Fraction? {
-  needs.in_ticks(portion.amount.value(), portion.kind, scale, handling.grams_per_cup)
-}
-
-spec fn is_out_of_reach(wanted: Fraction?, tolerance: Int) -> Bool {
-  amount = wanted else return true
-  every ticks in 0..=rounding.max_ticks { not rounding.is_near(ticks, amount, tolerance) }
+  needs.in_ticks(portion.amount.value(), portion.kind, scale, handling)
 }
 
 // Returns none if the scale doesn't suit the quantity.
-fn in_ticks(portion: Quantity, scale: Scale, grams_per_cup: Ratio?) -> Ratio? {
-  claim result?.value()
-    == needs.in_ticks(portion.amount.value(), portion.kind, scale, grams_per_cup)
+fn in_ticks(portion: Quantity, scale: Scale, handling: Handling) -> Ratio? {
+  claim result?.value() == needs.in_ticks(portion.amount.value(), portion.kind, scale, handling)
 
   proof fractions.over_in_any_terms(5, 1, 8, 1)
   proof fractions.over_in_any_terms(45_359_237, 1_600_000, 8, 1)
@@ -182,7 +195,13 @@ fn in_ticks(portion: Quantity, scale: Scale, grams_per_cup: Ratio?) -> Ratio? {
     :quarters => (:count, Ratio(1, 4))
   }
 
-  amount = try portion.as_kind(kind, grams_per_cup)
+  if portion.kind == :count and kind != :count {
+    one = try handling.beaten
+    return portion.amount.times(if kind == :weight { one.grams } else { one.milliliters })
+      .over(tick)
+  }
+
+  amount = try portion.as_kind(kind, handling.grams_per_cup)
 
   // A kitchen scale is too coarse to stand in for a small spoon.
   if portion.kind == :volume and kind == :weight and amount.is_below(Ratio(5)) { return none }

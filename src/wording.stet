@@ -48,10 +48,10 @@ pub type Sheet {
   pub readonly version: read Version,
 }
   // No page is made from portions that aren't right for its dish and its batch.
-  claim @version.is_right_for(@dish, @scaled.batch)
+  claim @version.is_right_for(@dish, @scaled.plan)
 
 pub fn Sheet.new(dish: Dish, scaled: Scaled, version: Version) -> Sheet {
-  proved require version.is_right_for(dish, scaled.batch)
+  proved require version.is_right_for(dish, scaled.plan)
 
   Sheet { dish, scaled, version }
 }
@@ -147,7 +147,7 @@ pub spec fn Sheet.is_filled_in(self, part_at: Int, piece: Piece, span: Span) -> 
     :pan => @pan(part) is some(pan) and span == :plain(pan.written(@version.system.length))
     :servings => @servings(part) is some(count) and span == :plain(count.written())
     // **Within tolerance.** It's close to what she wrote for that step, times the batch.
-    :portion(at, nth) => match scaling.needs_of(part, at, @scaled.batch, @version.system).get(nth) {
+    :portion(at, nth) => match scaling.needs_of(part, at, @scaled.plan, @version.system).get(nth) {
       some(need) => span is :amount([measure], name)
         and name == part.recipe.ingredients[at].name
         and need.is_met_by(measure.scale, measure.ticks)
@@ -194,12 +194,12 @@ pub fn Sheet.pan(self, part: Part) -> Pan? {
     return if @scaled.size is :pan(pan) { pan } else { shared.scaled(@scaled.asked) }
   }
 
-  own.scaled(@scaled.batch.times(part.batches))
+  own.scaled(@scaled.plan.batch.times(part.batches))
 }
 
 // How many servings the nudged batch makes, if the recipe says.
 pub fn Sheet.servings(self, part: Part) -> Ratio? {
-  count = (try part.recipe.serves).times(part.batches).times(@scaled.batch).rounded()
+  count = (try part.recipe.serves).times(part.batches).times(@scaled.plan.batch).rounded()
   if count.is_zero() { Ratio(1) } else { count }
 }
 
@@ -207,10 +207,10 @@ pub fn Sheet.servings(self, part: Part) -> Ratio? {
 pub fn Sheet.remarks(self) -> List<Text> {
   recipe = @dish.main().recipe
   var remarks = List<Text>()
-  if @scaled.batch != @scaled.asked {
-    change = @scaled.batch.distance(@scaled.asked).over(@scaled.asked).to_float() * 100.0
+  if @scaled.plan.batch != @scaled.asked {
+    change = @scaled.plan.batch.distance(@scaled.asked).over(@scaled.asked).to_float() * 100.0
     percent = if change < 0.5 { "less than 1" } else { change.to_fixed(0) }
-    direction = if @scaled.batch.is_below(@scaled.asked) { "smaller" } else { "larger" }
+    direction = if @scaled.plan.batch.is_below(@scaled.asked) { "smaller" } else { "larger" }
     remarks.push(
       "The batch is {percent}% {direction} than this size calls for, to suit whole {@whole_things()}."
     )

@@ -136,6 +136,22 @@ spec fn is_blocked(dish: Dish, plans: [Plan]) -> Bool {
   }
 }
 
+// It's the second try's plan, unless that blames things that the first try had made whole.
+spec fn plan_to_blame(dish: Dish, first: Plan, second: Plan) -> Plan {
+  if blames_whole_things(dish, second) and not blames_whole_things(dish, first) {
+    first
+  } else {
+    second
+  }
+}
+
+spec fn blames_whole_things(dish: Dish, plan: Plan) -> Bool {
+  any place: Place {
+    is_to_blame(dish, place, plan)
+      and dish.parts[place.part_at].recipe.ingredients[place.at].stays_whole()
+  }
+}
+
 spec fn Scaled.is_right_for(self, dish: Dish, size: BatchSize) -> Bool {
   @size == size
     and nudging.is_within(@plan.batch, @asked, dish.main().recipe.nudge)
@@ -163,19 +179,32 @@ pub fn scale(dish: Dish, size: BatchSize) -> Scaled {
   // and no more.
   claim if fails withheld { withheld.size == size and withheld.reasons.size > 0 }
   claim if fails withheld {
-    (can_beat(dish)
-        and blame_is_right(withheld.reasons, dish, plans(dish, size, may_beat: true)[0]))
-      or blame_is_right(withheld.reasons, dish, plans(dish, size, may_beat: false)[0])
+    best = plans(dish, size, may_beat: false)[0]
+    blamed = if can_beat(dish) {
+      plan_to_blame(dish, best, plans(dish, size, may_beat: true)[0])
+    } else {
+      best
+    }
+
+    blame_is_right(withheld.reasons, dish, blamed)
   }
 
   try_size(dish, size, may_beat: false) catch first {
     if not can_beat(dish) { fail first }
-    try_size(dish, size, may_beat: true)
+    try_size(dish, size, may_beat: true) catch second {
+      // A size is never withheld for its eggs if a batch within her nudge suits them all.
+      if second.blames_whole_things() and not first.blames_whole_things() { fail first }
+      fail second
+    }
   }
 }
 
 fn can_beat(dish: Dish) -> Bool {
   dish.parts.any(part => part.recipe.ingredients.any(ingredient => ingredient.can_be_beaten()))
+}
+
+fn Withheld.blames_whole_things(self) -> Bool {
+  @reasons.any(reason => reason.ingredient.stays_whole())
 }
 
 fn try_size(dish: Dish, size: BatchSize, may_beat: Bool) -> Scaled {

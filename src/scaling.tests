@@ -100,3 +100,13 @@ test "a cake's leave to beat its eggs doesn't reach its frosting" {
   expect with_beating(6, "systems: cups", "3 eggs; 1 batch frosting")
     == "eggs (frosting.recipe:4): a step needs about 0.5, and no whole number is within 5% of that"
 }
+
+test "eggs that a nudge would suit aren't blamed, even if they can't be measured when beaten" {
+  // A nudge to one egg leaves ⅓ tsp of salt. Without it, the egg is 56¼ g.
+  settings =
+    "serves: 8; sizes: 3 servings; systems: ounces; tolerance for egg: 0%; beaten egg: 50 g, 47 ml"
+  expect outcome("nudge: 12%; {settings}", "3 eggs; 1 tsp salt")
+    == "salt (cake.recipe:10): a step needs about 0.33 tsp, and no measure in ounces is within 5% of that"
+  expect outcome("nudge: 10%; {settings}", "3 eggs; 1 tsp salt")
+    == "eggs (cake.recipe:9): a step needs about 1.98 oz, and no measure in ounces is within 0% of that"
+}

@@ -45,6 +45,12 @@ pub spec fn Fraction.is_below(self, other: Fraction) -> Bool {
   @top * other.bottom < other.top * @bottom
 }
 
+// Whether `whole` is enough, and one fewer isn't.
+pub spec fn Fraction.rounds_up_to(self, whole: Int) -> Bool {
+  opaque
+  (whole - 1) * @bottom < @top <= whole * @bottom
+}
+
 pub spec fn sum(fractions: [Fraction]) -> Fraction {
   last = fractions.last() else return fraction(0, 1)
   sum(fractions[..fractions.size - 1]).plus(last)

@@ -2,6 +2,7 @@
 import ./exact
 import ./heaps
 import ./marks { Use }
+import ./measures { Scale }
 import ./mistakes { Mistake, Problem }
 import ./names { Name }
 import ./quantity { Quantity }
@@ -16,6 +17,11 @@ pub fn Ingredient.is_counted(self) -> Bool { @amount is some(amount) and amount.
 pub fn Ingredient.stays_whole(self) -> Bool { @is_counted() and not @handling.can_be_cut }
 
 pub fn Ingredient.can_be_beaten(self) -> Bool { @is_counted() and @handling.beaten is not none }
+
+// Whether a portion of it on this scale is a beaten one.
+pub fn Ingredient.is_beaten_on(self, scale: Scale) -> Bool {
+  @is_counted() and not scale.is_counted()
+}
 
 // Ingredients with the same key are one item on the shopping list. Things that are counted stay
 // apart from the same thing by weight.

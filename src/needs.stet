@@ -73,6 +73,18 @@ pub spec fn in_ticks(amount: Fraction, kind: Kind, scale: Scale, handling: Handl
   converted.over(tick)
 }
 
+// How many of a counted thing a measure of it is.
+pub spec fn count_in(scale: Scale, ticks: Int, handling: Handling) -> Fraction {
+  opaque
+  (kind, tick) = one_tick(scale)
+  amount = fraction(ticks, 1).times(tick)
+  if kind != :count and handling.beaten is some(one) {
+    amount.over(size_of_one(one, kind))
+  } else {
+    amount
+  }
+}
+
 spec fn size_of_one(one: Beaten, kind: Kind) -> Fraction {
   if kind == :weight { one.grams.value() } else { one.milliliters.value() }
 }

@@ -111,6 +111,14 @@ pub fn Ratio.gcd(self, other: Ratio) -> Ratio {
 
 pub fn Ratio.floor(self) -> Ratio { reduced(quotient(@top, @bottom), Nat.from_u64(1)) }
 
+// Returns the least whole number that isn't below it.
+pub fn Ratio.ceiling(self) -> Nat {
+  claim @value().rounds_up_to(result.value())
+
+  found = @top.div_rem(@bottom) else panic("a fraction's bottom isn't 0")
+  if found.remainder.is_zero() { take found.quotient } else { found.quotient.add(Nat.from_u64(1)) }
+}
+
 // Returns the nearest whole number. A half rounds up.
 pub fn Ratio.rounded(self) -> Ratio { @plus(Ratio(1, 2)).floor() }
 

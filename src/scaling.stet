@@ -1,5 +1,6 @@
 // Scales a dish to one of its sizes, or withholds that size.
 import ./cookbook { Dish, Part }
+import ./exact { Fraction }
 import ./ingredients { Ingredient }
 import ./measures { Measure, Scale }
 import ./names
@@ -26,6 +27,18 @@ pub fn Measured.total(self) -> List<Measure> {
 
 pub spec fn Measured.ticks_on(self, scale: Scale) -> Int {
   @portions.sum(portion => if portion.target.scale == scale { portion.ticks } else { 0 })
+}
+
+// How many of a counted thing the portions use, whether they're whole, cut or beaten.
+pub fn Measured.count(self, handling: Handling) -> Ratio {
+  claim result.value() == @exact_count(handling)
+
+  ratio.total(@portions.map(portion => systems.count_in(portion, handling)))
+}
+
+pub spec fn Measured.exact_count(self, handling: Handling) -> Fraction {
+  opaque
+  exact.sum(@portions.map(portion => needs.count_in(portion.target.scale, portion.ticks, handling)))
 }
 
 // A size in one system. `parts` has each ingredient of each of the dish's parts.

@@ -5,7 +5,7 @@ import ./needs { Need, is_out_of_reach }
 import ./quantity { Kind, Quantity, Unit }
 import ./ratio { Ratio }
 import ./rounding { Portion, Target }
-import ./settings { Handling, System }
+import ./settings { Beaten, Handling, System }
 
 // No scale can show a portion closely enough. `exact` is in ticks of the most suitable one.
 pub data Unmeasurable { scale: Scale, exact: Ratio }
@@ -184,21 +184,9 @@ spec fn ticks_for(portion: Quantity, scale: Scale, handling: Handling) -> Fracti
 fn in_ticks(portion: Quantity, scale: Scale, handling: Handling) -> Ratio? {
   claim result?.value() == needs.in_ticks(portion.amount.value(), portion.kind, scale, handling)
 
-  proof fractions.over_in_any_terms(5, 1, 8, 1)
-  proof fractions.over_in_any_terms(45_359_237, 1_600_000, 8, 1)
-  (kind, tick): (Kind, Ratio) = match scale {
-    :cups | :spoons => (:volume, Unit.teaspoon.size().over(Ratio(8)))
-    :milliliters => (:volume, Ratio(5))
-    :ounces => (:weight, Unit.ounce.size().over(Ratio(8)))
-    :grams => (:weight, Ratio(1))
-    :wholes => (:count, Ratio(1))
-    :quarters => (:count, Ratio(1, 4))
-  }
-
+  (kind, tick) = one_tick(scale)
   if portion.kind == :count and kind != :count {
-    one = try handling.beaten
-    return portion.amount.times(if kind == :weight { one.grams } else { one.milliliters })
-      .over(tick)
+    return portion.amount.times(size_of_one(try handling.beaten, kind)).over(tick)
   }
 
   amount = try portion.as_kind(kind, handling.grams_per_cup)
@@ -206,6 +194,38 @@ fn in_ticks(portion: Quantity, scale: Scale, handling: Handling) -> Ratio? {
   // A kitchen scale is too coarse to stand in for a small spoon.
   if portion.kind == :volume and kind == :weight and amount.is_below(Ratio(5)) { return none }
   amount.over(tick)
+}
+
+// How many of a counted thing a portion is, after rounding. It's 1½ for 75 g of beaten egg.
+pub fn count_in(portion: Portion, handling: Handling) -> Ratio {
+  claim result.value() == needs.count_in(portion.target.scale, portion.ticks, handling)
+
+  (kind, tick) = one_tick(portion.target.scale)
+  amount = Ratio(portion.ticks).times(tick)
+  if kind == :count { return amount }
+  amount.over(
+    size_of_one(handling.beaten else panic("it's only measured if it can be beaten"), kind)
+  )
+}
+
+fn size_of_one(one: Beaten, kind: Kind) -> read Ratio {
+  if kind == :weight { one.grams } else { one.milliliters }
+}
+
+// In milliliters, grams or things.
+fn one_tick(scale: Scale) -> (Kind, Ratio) {
+  claim result.0 == needs.one_tick(scale).0 and result.1.value() == needs.one_tick(scale).1
+
+  proof fractions.over_in_any_terms(5, 1, 8, 1)
+  proof fractions.over_in_any_terms(45_359_237, 1_600_000, 8, 1)
+  match scale {
+    :cups | :spoons => (:volume, Unit.teaspoon.size().over(Ratio(8)))
+    :milliliters => (:volume, Ratio(5))
+    :ounces => (:weight, Unit.ounce.size().over(Ratio(8)))
+    :grams => (:weight, Ratio(1))
+    :wholes => (:count, Ratio(1))
+    :quarters => (:count, Ratio(1, 4))
+  }
 }
 
 // Says what was needed, as in "about 0.33 tsp".

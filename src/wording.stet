@@ -1,7 +1,9 @@
 // Puts a scaled dish into words: its ingredient lists, its steps and its shopping list.
 part proofs/wording
 
+import big { Nat }
 import ./cookbook { Dish, Part }
+import ./exact { Fraction }
 import ./ingredients { Ingredient }
 import ./measures { Measure, Scale }
 import ./names { Name }
@@ -13,8 +15,12 @@ import ./shopping
 import ./sizes { Pan }
 
 // A stretch of a sentence. A page makes an amount stand out, along with what it's an amount of.
-// A share is of all that the dish makes of a smaller recipe.
-pub type Span = plain(Text) | amount(List<Measure>, of: Name) | share(Ratio, of: Name)
+pub type Span =
+  | plain(Text)
+  | amount(List<Measure>, of: Name)
+  | beaten(List<Measure>, of: Name)
+  | takes(Nat, of: Name)    // how many to crack for all that its line shows
+  | share(Ratio, of: Name)  // of all that the dish makes of a smaller recipe
 
 // Returns its number, if it has one, and its other words.
 pub fn Span.written(self) -> (Text?, Text) {
@@ -25,6 +31,9 @@ pub fn Span.written(self) -> (Text?, Text) {
       is_one = amount is [only] and only.ticks <= if only.scale == :quarters { 4 } else { 1 }
       (measures.written(amount), if is_one { name.one } else { name.many })
     }
+    :beaten(amount, name) => (measures.written(amount), "beaten {name.one}")
+    :takes(count, name) =>
+      (none, " (takes {count} {if count == Nat.from_u64(1) { name.one } else { name.many }})")
     :share(share, name) =>
       (if share == Ratio(1) { "all" } else { share.written() }, "of the {name.one}")
   }
@@ -37,8 +46,21 @@ pub spec fn ticks_shown(lines: [List<Span>], key: Text, scale: Scale) -> Int {
 
 pub spec fn Span.ticks(self, key: Text, scale: Scale) -> Int {
   opaque
-  :amount(amount, name) = self else return 0
-  if names.key(name.one) == key { measures.ticks_on(scale, amount) } else { 0 }
+  match self {
+    :amount(amount, name) | :beaten(amount, name) if names.key(name.one) == key =>
+      measures.ticks_on(scale, amount)
+    else => 0
+  }
+}
+
+// Whether a line says what it takes just if it has a beaten amount, and that's the fewest that
+// supply `count`.
+pub spec fn takes_fewest(line: [Span], count: Fraction) -> Bool {
+  opaque
+  (any span in line { span is :beaten(_, _) }) == (any span in line { span is :takes(_, _) })
+    and every span in line {
+      if span is :takes(taken, _) { count.rounds_up_to(taken.value()) }
+    }
 }
 
 // One size of a dish, in one system.
@@ -62,6 +84,9 @@ pub fn Sheet.ingredient_list(self, part_at: Int) -> List<List<Span>> {
     ticks_shown(result, key, scale) == @version.ticks_in_part(@dish, part_at, key, scale)
   }
 
+  // **A line takes enough eggs** for its portions, and one fewer wouldn't do.
+  claim every at, line in result { takes_fewest(line, @count_at(part_at, at)) }
+
   var lines = List<List<Span>>()
   for at in 0..@dish.parts[part_at].recipe.ingredients.size {
     invariant every key: Text, scale: Scale {
@@ -75,21 +100,49 @@ pub fn Sheet.ingredient_list(self, part_at: Int) -> List<List<Span>> {
   lines
 }
 
+spec fn Sheet.count_at(self, part_at: Int, at: Int) -> Fraction {
+  @version.parts[part_at][at].exact_count(@dish.parts[part_at].recipe.ingredients[at].handling)
+}
+
 fn Sheet.ingredient_line(self, part_at: Int, at: Int) -> List<Span> {
   claim every key: Text, scale: Scale {
     result.sum(span => span.ticks(key, scale)) == @version.ticks_at(@dish, part_at, at, key, scale)
   }
 
+  claim takes_fewest(result, @count_at(part_at, at))
+
   part = @dish.parts[part_at]
   ingredient = part.recipe.ingredients[at]
-  first: Span = if cookbook.smaller_recipe(ingredient) is some((file, count)) {
-    prove @version.parts[part_at][at].portions.is_empty()
-    :share(@dish.share(part, file, count), ingredient.name)
+  measured = @version.parts[part_at][at]
+  spans: List<Span> = if cookbook.smaller_recipe(ingredient) is some((file, count)) {
+    prove measured.portions.is_empty()
+    [:share(@dish.share(part, file, count), ingredient.name)]
+  } else if ingredient.is_counted() {
+    counted(measured.total(), ingredient.name, measured.count(ingredient.handling))
   } else {
-    :amount(@version.parts[part_at][at].total(), ingredient.name)
+    [:amount(measured.total(), ingredient.name)]
   }
 
-  with_note(first, ingredient.note)
+  with_note(spans, ingredient.note)
+}
+
+// Writes "2 eggs" or "1 egg + 25 g beaten egg (takes 2 eggs)". `count` is how many that comes to.
+fn counted(amount: [Measure], name: Name, count: Ratio) -> List<Span> {
+  claim every key: Text, scale: Scale {
+    result.sum(span => span.ticks(key, scale))
+      == if names.key(name.one) == key { measures.ticks_on(scale, amount) } else { 0 }
+  }
+
+  claim takes_fewest(result, count.value())
+
+  whole = amount.filter(measure => measure.scale.is_counted())
+  beaten = amount.filter(measure => not measure.scale.is_counted())
+  if beaten.is_empty() { return [:amount(whole, name)] }
+  if whole.is_empty() {
+    return [:beaten(beaten, name), :takes(count.ceiling(), name)]
+  }
+
+  [:amount(whole, name), :plain(" + "), :beaten(beaten, name), :takes(count.ceiling(), name)]
 }
 
 pub fn Sheet.shopping_list(self) -> List<List<Span>> {
@@ -100,16 +153,21 @@ pub fn Sheet.shopping_list(self) -> List<List<Span>> {
 
   shopping.list(@dish, @version).map(item => {
     note = if item.has_extra and not item.amount.is_empty() { "plus extra" } else { "" }
-    with_note(:amount(item.amount, item.name), note)
+    with_note([:amount(item.amount, item.name)], note)
   })
 }
 
-fn with_note(take first: Span, note: Str) -> List<Span> {
+fn with_note(take spans: List<Span>, note: Str) -> List<Span> {
   claim every key: Text, scale: Scale {
-    result.sum(span => span.ticks(key, scale)) == (old first).ticks(key, scale)
+    result.sum(span => span.ticks(key, scale)) == (old spans).sum(span => span.ticks(key, scale))
   }
 
-  if note.is_empty() { [first] } else { [first, :plain(", {note}")] }
+  claim every count: Fraction {
+    takes_fewest(result, count) == takes_fewest(old spans, count)
+  }
+
+  if not note.is_empty() { spans.push(:plain(", {note}")) }
+  spans
 }
 
 pub fn Sheet.steps(self, part_at: Int) -> List<List<Span>> {
@@ -148,7 +206,9 @@ pub spec fn Sheet.is_filled_in(self, part_at: Int, piece: Piece, span: Span) -> 
     :servings => @servings(part) is some(count) and span == :plain(count.written())
     // **Within tolerance.** It's close to what she wrote for that step, times the batch.
     :portion(at, nth) => match scaling.needs_of(part, at, @scaled.plan, @version.system).get(nth) {
-      some(need) => span is :amount([measure], name)
+      some(need) => span is :amount([measure], name) | :beaten([measure], name)
+        and (span is :beaten(_, _))
+          == (need.kind == :count and measure.scale is not :wholes | :quarters)
         and name == part.recipe.ingredients[at].name
         and need.is_met_by(measure.scale, measure.ticks)
       none => span is :share(_, _)
@@ -180,7 +240,12 @@ fn Sheet.fill(self, part_at: Int, piece: Piece) -> Span {
       if cookbook.smaller_recipe(ingredient) is some((file, _)) {
         :share(@dish.share(part, file, part.recipe.portions[at][nth]), ingredient.name)
       } else {
-        :amount([@version.parts[part_at][at].portions[nth].measure()], ingredient.name)
+        measure = @version.parts[part_at][at].portions[nth].measure()
+        if ingredient.is_beaten_on(measure.scale) {
+          :beaten([measure], ingredient.name)
+        } else {
+          :amount([measure], ingredient.name)
+        }
       }
     }
   }

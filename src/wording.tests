@@ -184,3 +184,46 @@ test "a smaller recipe with another pan keeps to its own kind" {
   expect crust_and_pie_pans("8 in square", "1", "9 in round", "2 x 9 in round")
     == ["two 8-inch square pans", "two 9-inch round pans"]
 }
+
+// Half of a cake that has a batch of glaze, in a kitchen where an egg is 50 g.
+fn with_half_cake(system: Str, cake_text: Str, glaze: Str, look: fn(Sheet)) {
+  kitchen = "tolerance: 5%\nsystems: {system}\nbeaten egg: 50 g, 3 tbsp"
+  dishes = cookbook.read(kitchen, [("cake.recipe", cake_text), ("glaze.recipe", glaze)]) catch e {
+    panic("{e.lines[0]}")
+  }
+
+  dish = dishes[0]
+  scaled = scaling.scale(dish, :servings(Ratio(6))) catch _ { panic("it isn't withheld") }
+  look(Sheet(dish, scaled, scaled.versions[0]))
+}
+
+// The step and the list's line for half of a cake's eggs.
+fn half_of_eggs(system: Str, line: Str, step: Str) -> Text {
+  text = "title: Cake\nserves: 12\ningredients:\n{line}\n1 batch glaze\nsteps:\n{step}\n\{glaze}"
+  var found = ""
+  with_half_cake(system, text, samples.recipe("", "2 cups milk"), sheet => {
+    found = "{plain(sheet.steps(1))[0]} = {plain(sheet.ingredient_list(1))[0]}"
+  })
+
+  found
+}
+
+test "a beaten portion has the singular name, and its line says how many to crack" {
+  expect half_of_eggs("metric", "3 eggs", `{eggs}`)
+    == "[75 g beaten egg] = [75 g beaten egg] (takes 2 eggs)"
+  expect half_of_eggs("cups", "1 egg", `{egg}`)
+    == "[4½ tsp beaten egg] = [4½ tsp beaten egg] (takes 1 egg)"
+}
+
+test "a line has whole eggs, then the beaten amounts added up, then the note" {
+  expect half_of_eggs("metric", "4 eggs, cold", `{1 egg} {2 eggs} {1 egg}`)
+    == "[25 g beaten egg] [1 egg] [25 g beaten egg] = [1 egg] + [50 g beaten egg] (takes 2 eggs), cold"
+}
+
+test "a line takes enough for what it shows, even if that was rounded up" {
+  // 3 eggs are 5.29 oz, and 5 are 8.82 oz.
+  expect half_of_eggs("ounces", "6 eggs", `{5 eggs} {1 egg}`)
+    == "[4⅜ oz beaten egg] [⅞ oz beaten egg] = [5¼ oz beaten egg] (takes 3 eggs)"
+  expect half_of_eggs("ounces", "10 eggs", `{5 eggs} {5 eggs}`)
+    == "[4½ oz beaten egg] [4½ oz beaten egg] = [9 oz beaten egg] (takes 6 eggs)"
+}

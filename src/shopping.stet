@@ -1,11 +1,13 @@
 // Combines the ingredient lists of a dish and its smaller recipes.
 import ./cookbook { Dish }
+import ./exact { Fraction, fraction }
 import ./measures { Measure, Scale }
 import ./names { Name }
+import ./ratio { Ratio }
 import ./scaling { Version }
 
 // `has_extra` is true if some recipe also lists it with no amount, as in "butter, for the pan".
-pub data Item { name: Name, amount: List<Measure> = [], has_extra: Bool = false }
+pub data Item { name: Name, is_counted: Bool, amount: List<Measure> = [], has_extra: Bool = false }
 
 pub spec fn Item.ticks(self, key: Text, scale: Scale) -> Int {
   if names.key(@name.one) == key { measures.ticks_on(scale, @amount) } else { 0 }
@@ -44,17 +46,79 @@ pub fn list(dish: Dish, version: Version) -> List<Item> {
 
       // "Eggs, for brushing" is extra to "1 egg".
       if ingredient.amount is none and counted.get(names.key(ingredient.name.one)) is some(name) {
-        items.get_or_insert((names.key(name.one), true), Item { name }).has_extra = true
+        items.get_or_insert((names.key(name.one), true), Item {
+          name,
+          is_counted: true,
+        }).has_extra = true
+
         continue
       }
 
-      edit item = items.get_or_insert(ingredient.key(), Item { name: ingredient.name })
+      edit item = items.get_or_insert(ingredient.key(), Item {
+        name: ingredient.name,
+        is_counted: ingredient.is_counted(),
+      })
+
       item.amount = measures.add_up(item.amount + version.parts[part_at][at].total())
       if ingredient.amount is none { item.has_extra = true }
     }
   }
 
   items.values()
+}
+
+// How many of each counted thing the dish uses, by its name's key. Each recipe's beaten amounts go
+// by its own setting. Nothing is rounded yet, since the cake's leftover egg can go in the glaze.
+pub fn counts(dish: Dish, version: Version) -> Map<Text, Ratio> {
+  proved require version.has_shape_of(dish)
+  claim every key: Text {
+    count_of(result, key) == count_in_parts(dish, version, key, dish.parts.size)
+  }
+
+  var found = Map<Text, Ratio>()
+  for part_at, part in dish.parts {
+    invariant every key: Text {
+      count_of(found, key) == count_in_parts(dish, version, key, part_at)
+    }
+
+    for at, ingredient in part.recipe.ingredients {
+      invariant every key: Text {
+        count_of(found, key) == count_before(dish, version, key, part_at, at)
+      }
+
+      if not ingredient.is_counted() { continue }
+      key = names.key(ingredient.name.one)
+      count = version.parts[part_at][at].count(ingredient.handling)
+      found[key] = (found.get(key) else Ratio(0)).plus(count)
+    }
+  }
+
+  found
+}
+
+pub spec fn count_of(found: Map<Text, Ratio>, key: Text) -> Fraction {
+  found.get(key)?.value() else fraction(0, 1)
+}
+
+pub spec fn count_in_parts(dish: Dish, version: Version, key: Text, part_count: Int) -> Fraction {
+  count_before(dish, version, key, part_count, 0)
+}
+
+// How many are used by the counted ingredients with this key that come before a place in the dish.
+spec fn count_before(dish: Dish, version: Version, key: Text, part_at: Int, at: Int) -> Fraction {
+  decreases (part_at, at)
+
+  if at <= 0 {
+    earlier = dish.parts.get(part_at - 1) else return fraction(0, 1)
+    return count_before(dish, version, key, part_at - 1, earlier.recipe.ingredients.size)
+  }
+
+  part = dish.parts.get(part_at) else return fraction(0, 1)
+  before = count_before(dish, version, key, part_at, at - 1)
+  ingredient = part.recipe.ingredients.get(at - 1) else return before
+  measured = version.parts.get(part_at)?.get(at - 1) else return before
+  if not ingredient.is_counted() or names.key(ingredient.name.one) != key { return before }
+  before.plus(measured.exact_count(ingredient.handling))
 }
 
 // The names of the things that are counted, by the key of either form.

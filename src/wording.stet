@@ -151,10 +151,38 @@ pub fn Sheet.shopping_list(self) -> List<List<Span>> {
     ticks_shown(result, key, scale) == @version.ticks_in_dish(@dish, key, scale)
   }
 
-  shopping.list(@dish, @version).map(item => {
-    note = if item.has_extra and not item.amount.is_empty() { "plus extra" } else { "" }
-    with_note([:amount(item.amount, item.name)], note)
-  })
+  // **It takes enough eggs** for all of the recipes' portions, and one fewer wouldn't do.
+  claim every line in result { @takes_fewest_in_dish(line) }
+
+  counts = shopping.counts(@dish, @version)
+  shopping.list(@dish, @version).map(item => @shopping_line(item, counts))
+}
+
+spec fn Sheet.takes_fewest_in_dish(self, line: [Span]) -> Bool {
+  opaque
+  line.first() is some(:amount(_, name) | :beaten(_, name))
+    and takes_fewest(line, @count_in_dish(names.key(name.one)))
+}
+
+spec fn Sheet.count_in_dish(self, key: Text) -> Fraction {
+  shopping.count_in_parts(@dish, @version, key, @dish.parts.size)
+}
+
+fn Sheet.shopping_line(self, item: shopping.Item, counts: Map<Text, Ratio>) -> List<Span> {
+  proved require every key: Text { shopping.count_of(counts, key) == @count_in_dish(key) }
+  claim every key: Text, scale: Scale {
+    result.sum(span => span.ticks(key, scale)) == item.ticks(key, scale)
+  }
+
+  claim @takes_fewest_in_dish(result)
+
+  spans: List<Span> = if item.is_counted {
+    counted(item.amount, item.name, counts[names.key(item.name.one)])
+  } else {
+    [:amount(item.amount, item.name)]
+  }
+
+  with_note(spans, if item.has_extra and not item.amount.is_empty() { "plus extra" } else { "" })
 }
 
 fn with_note(take spans: List<Span>, note: Str) -> List<Span> {

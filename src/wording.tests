@@ -227,3 +227,33 @@ test "a line takes enough for what it shows, even if that was rounded up" {
   expect half_of_eggs("ounces", "10 eggs", `{5 eggs} {5 eggs}`)
     == "[4½ oz beaten egg] [4½ oz beaten egg] = [9 oz beaten egg] (takes 6 eggs)"
 }
+
+// The metric shopping list for half of a cake and its glaze.
+fn half_shopping(listed: Str, glaze_settings: Str, glaze: Str) -> Text {
+  cake_text = samples.recipe("serves: 12", "{listed}; 1 batch glaze")
+  var found = ""
+  with_half_cake("metric", cake_text, samples.recipe(glaze_settings, glaze), sheet => {
+    found = plain(sheet.shopping_list()).join("; ")
+  })
+
+  found
+}
+
+test half_shopping {
+  // The cake's leftover egg goes in the glaze.
+  "3 eggs", "", "1 egg"                            => "[100 g beaten egg] (takes 2 eggs)"
+
+  // Each recipe's amount goes by its own setting.
+  "1 egg", "beaten egg: 80 g, 5 tbsp", "1 egg"     => "[65 g beaten egg] (takes 1 egg)"
+  "1 egg", "beaten egg: 20 g, 4 tsp", "5 eggs"     => "[75 g beaten egg] (takes 3 eggs)"
+  "1 egg", "beaten egg: no", "4 eggs"              => "[2 eggs] + [25 g beaten egg] (takes 3 eggs)"
+
+  "1 egg", "", "100 g egg"                         => "[50 g egg]; [25 g beaten egg] (takes 1 egg)"
+  "1 egg", "", "egg, to brush"                     => "[25 g beaten egg] (takes 1 egg), plus extra"
+  "2 eggs", "beaten yolk: 18 g, 1 tbsp", "3 yolks" => "[27 g beaten yolk] (takes 2 yolks); [1 egg]"
+}
+
+test "the shopping list takes enough for an egg that another recipe cuts" {
+  expect half_shopping("3 eggs", "beaten egg: no; can be cut: egg", "3/2 eggs")
+    == "[¾ egg] + [75 g beaten egg] (takes 3 eggs)"
+}

@@ -65,5 +65,9 @@ fn main() -> u8 {
 
   report(site.withheld)
   Console.print("Wrote {site.pages.size.with_noun("page")} for {dishes.size.with_noun("recipe")}.")
+  if site.beaten_sizes > 0 {
+    Console.print("Beaten amounts are used in {site.beaten_sizes.with_noun("size")}.")
+  }
+
   if site.withheld.is_empty() { 0 } else { exit_withheld }
 }

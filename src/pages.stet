@@ -9,7 +9,8 @@ import ./wording { Sheet, Span }
 pub data Page { name: Text, html: Text }
 
 // The pages, and a line for the cook about each ingredient that kept a size back.
-pub data Site { pages: List<Page>, withheld: List<Text> }
+// `beaten_sizes` counts the published sizes that have a beaten portion.
+pub data Site { pages: List<Page>, withheld: List<Text>, beaten_sizes: Int = 0 }
 
 const style: Html = embed "style.html"
 
@@ -29,6 +30,9 @@ pub fn build(dishes: [Dish]) -> Site {
     }
 
     shown = made.map(scaled => scaled.size)
+    site.beaten_sizes += made.count(
+      scaled => scaled.versions.any(version => not version.beaten(dish).is_empty())
+    )
     for scaled in made {
       for version in scaled.versions {
         site.pages.push(recipe_page(Sheet(dish, scaled, version), shown))

@@ -95,3 +95,34 @@ test "the note on rounding doesn't name an ingredient twice either" {
   site = site_of_parts("systems: cups", ["1 tsp Salt", "2 eggs", "1 tsp salt", "1 Egg"])
   expect text_between(site.pages[0].html, "at most 5% (", ")") == "Salt 25%, eggs 6%"
 }
+
+fn site_with_beating(files: [(Text, Text)]) -> Site {
+  build(
+    cookbook.read(
+      "tolerance: 5%\nsystems: metric\nbeaten egg: 50 g, 3 tbsp\nbeaten yolk: 20 g, 1 tbsp\nbeaten white: 30 g, 2 tbsp",
+      files,
+    )
+  )
+}
+
+// What a size of a cake for 12 says that it was nudged for, and what it says is beaten.
+fn remarked(servings: Int, listed: Str, glaze_settings: Str, glaze: Str) -> (Text, Text) {
+  html = site_with_beating([
+    ("cake.recipe", recipe("serves: 12; sizes: {servings} servings", "{listed}; 1 batch glaze")),
+    ("glaze.recipe", recipe(glaze_settings, glaze)),
+  ]).pages[1].html
+  (text_between(html, "to suit whole ", "."), text_between(html, "come out in whole ", "."))
+}
+
+test remarked {
+  15, "3 eggs", "", "3 yolks"                    => ("yolks and eggs", "")
+  6, "3 eggs; 2 whites; 100 g yolk", "", "1 Egg" => ("", "Eggs")
+  6, "3 eggs; 1 white", "", "1 yolk"             => ("", "yolks, eggs and whites")
+  15, "3 bananas; 3 eggs", "", "1 yolk"          => ("bananas", "yolks")
+  15, "1 egg", "beaten egg: no", "3 eggs"        => ("eggs", "eggs")
+}
+
+test "the sizes with beaten portions are counted over all recipes" {
+  text = recipe("serves: 12; sizes: 2 servings, 4 servings, 6 servings", "3 eggs")
+  expect site_with_beating([("a.recipe", text), ("b.recipe", text)]).beaten_sizes == 4
+}

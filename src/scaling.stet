@@ -72,6 +72,21 @@ pub spec fn Version.ticks_in_dish(self, dish: Dish, key: Text, scale: Scale) -> 
   range_list(0, dish.parts.size).sum(part_at => @ticks_in_part(dish, part_at, key, scale))
 }
 
+// The ingredients that have a beaten portion.
+pub fn Version.beaten(self, dish: Dish) -> List<Ingredient> {
+  var found = List<Ingredient>()
+  for part_at, part in dish.parts {
+    for at, ingredient in part.recipe.ingredients {
+      portions = @parts[part_at][at].portions
+      if portions.any(portion => ingredient.is_beaten_on(portion.target.scale)) {
+        found.push(ingredient)
+      }
+    }
+  }
+
+  found
+}
+
 // One way to make a size. `batch` is after the nudge, and only a second try `may_beat` anything.
 pub data Plan { batch: Ratio, may_beat: Bool }
 

@@ -309,6 +309,13 @@ pub fn Sheet.remarks(self) -> List<Text> {
     )
   }
 
+  beaten = @version.beaten(@dish)
+  if not beaten.is_empty() {
+    remarks.push(
+      "This size doesn't come out in whole {name_each_once(beaten)}. Where an amount is beaten, beat first and then measure."
+    )
+  }
+
   if @scaled.size != recipe.sizes[0] {
     original = recipe.sizes[0].written(@version.system.length)
     remarks.push(
@@ -326,7 +333,9 @@ fn Sheet.whole_things(self) -> Text {
     factor = part.batches.times(@scaled.asked)
     for at, ingredient in part.recipe.ingredients {
       is_cut = part.recipe.portions[at].any(portion => not portion.times(factor).is_whole())
-      if ingredient.stays_whole() and is_cut { things.push(ingredient) }
+      if scaling.is_nudged_for(ingredient, @scaled.plan.may_beat) and is_cut {
+        things.push(ingredient)
+      }
     }
   }
 

@@ -333,3 +333,153 @@ test "a smaller recipe's steps have its own pans and servings" with scenarios {
     },
   )
 }
+
+const beating = "tolerance: 5%\nbeaten egg: 50 g, 3 tbsp"
+
+// A recipe for 12. Its settings, ingredients and steps are each split at "; ".
+fn for_twelve(settings: Str, ingredients: Str, steps: Str) -> Text {
+  "title: Cake; serves: 12; {settings}; ingredients:; {ingredients}; steps:; {steps}".replace(
+    "; ",
+    "\n",
+  )
+}
+
+// Runs the command on a kitchen and some recipes, which are given by name.
+fn with_kitchen(kitchen: Str, named: [(Text, Text)], look: fn(CommandResult)) {
+  scenarios.run(main, autostart: false, files: [("in/kitchen.txt", kitchen)], () => {
+    for (name, text) in named { write_file("in/{name}.recipe", text) }
+    look(run_command("in site"))
+  })
+}
+
+// Whether a page has some words, once its tags are left out.
+fn page_reads(name: Str, words: Str) -> Bool {
+  html = read_file("site/{name}.html") else return false
+  html.split('<')
+    .map(piece => piece.cut('>').1 else "")
+    .join("")
+    .replace("&#39;", "'")
+    .contains(words)
+}
+
+test "half of a three-egg cake has beaten egg" with scenarios {
+  text = for_twelve(
+    "sizes: 2 servings, 6 servings, 24 servings; {beating}",
+    "3 cups flour; 3 eggs",
+    `Sift {flour}, and beat in {eggs}.; Bake at {350°F} for 30 minutes.`,
+  )
+  with_recipe(text, result => {
+    expect result == CommandResult {
+      stdout: "Wrote 13 pages for 1 recipe.\nBeaten amounts are used in 2 sizes.\n",
+    }
+
+    expect page_reads("a.serves-6.metric", "beat in 75 g beaten egg.")
+    expect page_reads(
+      "a.serves-6.metric",
+      "This size doesn't come out in whole eggs. Where an amount is beaten, beat first and then measure.",
+    )
+    expect page_reads("a.serves-24.metric", "beat in 6 eggs.")
+    expect not page_reads("a.serves-24.metric", "beaten")
+  })
+}
+
+test "sizes that a nudge can make are the same with the setting as without it" with scenarios {
+  text = for_twelve(
+    "sizes: 15 servings, 17 servings",
+    "3 cups flour; 3 eggs",
+    `Sift {flour}, and beat in {eggs}.`,
+  )
+  with_kitchen(beating, [("cake", text)], result => {
+    expect result == CommandResult { stdout: "Wrote 10 pages for 1 recipe.\n" }
+    paths = [15, 17].map(servings => "site/cake.serves-{servings}.metric.html")
+    before = paths.map(path => read_file(path))
+    write_file("in/kitchen.txt", "tolerance: 5%")
+    expect run_command("in site") == result
+    expect paths.map(path => read_file(path)) == before
+  })
+}
+
+test "the cake's leftover egg goes in the glaze" with scenarios {
+  text = for_twelve(
+    "sizes: 6 servings",
+    "3 cups flour; 3 eggs, cold; 1 batch glaze",
+    `Mix {flour} and {2 eggs}.; Fold in {rest of the eggs}, and brush with {glaze}.`,
+  )
+  with_kitchen(beating, [("cake", text), ("glaze", recipe("", "1 egg; 2 tbsp milk"))], result => {
+    expect result == CommandResult {
+      stdout: "Wrote 7 pages for 1 recipe.\nBeaten amounts are used in 1 size.\n",
+    }
+
+    page = "cake.serves-6.metric"
+    expect page_reads(page, "\n1 egg + 25 g beaten egg (takes 2 eggs), cold\n")
+    expect page_reads(page, "\n25 g beaten egg (takes 1 egg)\n")
+    expect page_reads(page, "\n1 egg + 50 g beaten egg (takes 2 eggs)\n")
+  })
+}
+
+test "eggs aren't blamed when only the salt is in the way" with scenarios {
+  text = for_twelve(
+    "sizes: 2 servings, 6 servings",
+    "3 cups flour; 1/4 tsp salt; 3 eggs",
+    `Mix {flour}, {salt} and {eggs}.`,
+  )
+  with_kitchen(beating, [("cake", text)], result => {
+    expect result.exit_code == 1
+    expect result.stdout == "Wrote 7 pages for 1 recipe.\nBeaten amounts are used in 1 size.\n"
+    expect result.stderr.lines().size == 1 and result.stderr.contains("withheld 2 servings: salt ")
+    expect index_has("Not for 2 servings: the salt can't be measured closely enough.")
+  })
+}
+
+test "bananas still have to be whole" with scenarios {
+  text = for_twelve(
+    "sizes: 6 servings, 15 servings",
+    "3 cups flour; 3 bananas; 1 egg",
+    `Mash {bananas}, and mix with {egg} and {flour}.`,
+  )
+  with_kitchen(beating, [("bread", text)], result => {
+    expect result.exit_code == 1
+    expect result.stdout == "Wrote 7 pages for 1 recipe.\nBeaten amounts are used in 1 size.\n"
+    expect result.stderr.lines().size == 1
+      and result.stderr.contains("withheld 6 servings: bananas ")
+    expect page_reads("bread.serves-15.metric", "to suit whole bananas.")
+  })
+}
+
+test "nothing is beaten without her leave" with scenarios {
+  with_yolk = for_twelve(
+    "sizes: 6 servings",
+    "2 cups flour; 1 egg; 1 egg yolk",
+    `Mix {flour}, {egg} and {egg yolk}.`,
+  )
+  salad = for_twelve(
+    "sizes: 6 servings; beaten egg: no",
+    "2 lb potatoes; 3 eggs",
+    `Boil {potatoes} and {eggs}.`,
+  )
+  with_kitchen(beating, [("cookies", with_yolk), ("salad", salad)], result => {
+    expect result.exit_code == 1 and result.stdout == "Wrote 7 pages for 2 recipes.\n"
+    expect result.stderr.lines().size == 2
+    expect result.stderr.contains("egg yolks (cookies.recipe:7)")
+    expect result.stderr.contains("eggs (salad.recipe:7)")
+  })
+}
+
+test "a setting with no volume is refused, and so is an egg that could be cut too" with scenarios {
+  (kitchen, text, place) = each(
+    (
+      "{beating}\nbeaten egg yolk: 18 g",
+      for_twelve("", "3 eggs; 1 egg yolk", `Whisk {eggs} and {egg yolk}.`),
+      "kitchen.txt:3",
+    ),
+    (
+      Text(beating),
+      for_twelve("can be cut: egg", "3 cups flour; 3 eggs", `Mix {flour} and {eggs}.`),
+      "cake.recipe:6",
+    ),
+  )
+  with_kitchen(kitchen, [("cake", text)], result => {
+    expect result.exit_code == 2 and result.stdout == ""
+    expect result.stderr.starts_with("recipe-pages: {place}: ")
+  })
+}

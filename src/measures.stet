@@ -135,3 +135,17 @@ pub fn add_up(measures: [Measure]) -> List<Measure> {
   totals.sort_by(total => Int(total.scale))
   totals
 }
+
+// Returns the measures that count things, and then the others.
+pub fn split_counted(measures: [Measure]) -> (List<Measure>, List<Measure>) {
+  claim every scale: Scale {
+    ticks_on(scale, result.0) + ticks_on(scale, result.1) == ticks_on(scale, measures)
+  }
+
+  var counted = List<Measure>(), others = List<Measure>()
+  for measure in measures {
+    if measure.scale.is_counted() { counted.push(measure) } else { others.push(measure) }
+  }
+
+  (counted, others)
+}

@@ -116,7 +116,9 @@ pub fn Ratio.ceiling(self) -> Nat {
   claim @value().rounds_up_to(result.value())
 
   found = @top.div_rem(@bottom) else panic("a fraction's bottom isn't 0")
-  if found.remainder.is_zero() { take found.quotient } else { found.quotient.add(Nat.from_u64(1)) }
+  above = found.quotient.add(Nat.from_u64(if found.remainder.is_zero() { 0 } else { 1 }))
+  proof exact.rounds_up_in_any_terms(@top.value(), @bottom.value(), above.value())
+  above
 }
 
 // Returns the nearest whole number. A half rounds up.

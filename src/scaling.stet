@@ -174,10 +174,16 @@ spec fn plan_to_blame(dish: Dish, first: Plan, second: Plan) -> Plan {
 }
 
 spec fn blames_whole_things(dish: Dish, plan: Plan) -> Bool {
+  opaque
   any place: Place {
     is_to_blame(dish, place, plan)
       and dish.parts[place.part_at].recipe.ingredients[place.at].stays_whole()
   }
+}
+
+proof fn blames_as_planned(reasons: [Reason], dish: Dish, plan: Plan) {
+  require blame_is_right(reasons, dish, plan)
+  claim blames_whole_things(dish, plan) == any reason in reasons { reason.ingredient.stays_whole() }
 }
 
 spec fn Scaled.is_right_for(self, dish: Dish, size: BatchSize) -> Bool {
@@ -220,6 +226,9 @@ pub fn scale(dish: Dish, size: BatchSize) -> Scaled {
   try_size(dish, size, may_beat: false) catch first {
     if not can_beat(dish) { fail first }
     try_size(dish, size, may_beat: true) catch second {
+      proof blames_as_planned(first.reasons, dish, plans(dish, size, may_beat: false)[0])
+      proof blames_as_planned(second.reasons, dish, plans(dish, size, may_beat: true)[0])
+
       // A size is never withheld for its eggs if a batch within her nudge suits them all.
       if second.blames_whole_things() and not first.blames_whole_things() { fail first }
       fail second

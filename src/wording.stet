@@ -88,13 +88,13 @@ pub fn Sheet.ingredient_list(self, part_at: Int) -> List<List<Span>> {
   claim every at, line in result { takes_fewest(line, @count_at(part_at, at)) }
 
   var lines = List<List<Span>>()
-  for at in 0..@dish.parts[part_at].recipe.ingredients.size {
+  for at, ingredient in @dish.parts[part_at].recipe.ingredients {
     invariant every key: Text, scale: Scale {
       ticks_shown(lines, key, scale)
         == range_list(0, at).sum(i => @version.ticks_at(@dish, part_at, i, key, scale))
     }
 
-    lines.push(@ingredient_line(part_at, at))
+    lines.push(with_note(@listed_amount(part_at, at), ingredient.note))
   }
 
   lines
@@ -104,7 +104,7 @@ spec fn Sheet.count_at(self, part_at: Int, at: Int) -> Fraction {
   @version.parts[part_at][at].exact_count(@dish.parts[part_at].recipe.ingredients[at].handling)
 }
 
-fn Sheet.ingredient_line(self, part_at: Int, at: Int) -> List<Span> {
+fn Sheet.listed_amount(self, part_at: Int, at: Int) -> List<Span> {
   claim every key: Text, scale: Scale {
     result.sum(span => span.ticks(key, scale)) == @version.ticks_at(@dish, part_at, at, key, scale)
   }
@@ -114,29 +114,25 @@ fn Sheet.ingredient_line(self, part_at: Int, at: Int) -> List<Span> {
   part = @dish.parts[part_at]
   ingredient = part.recipe.ingredients[at]
   measured = @version.parts[part_at][at]
-  spans: List<Span> = if cookbook.smaller_recipe(ingredient) is some((file, count)) {
+  if cookbook.smaller_recipe(ingredient) is some((file, count)) {
     prove measured.portions.is_empty()
-    [:share(@dish.share(part, file, count), ingredient.name)]
-  } else if ingredient.is_counted() {
-    counted(measured.total(), ingredient.name, measured.count(ingredient.handling))
-  } else {
-    [:amount(measured.total(), ingredient.name)]
+    return [:share(@dish.share(part, file, count), ingredient.name)]
   }
 
-  with_note(spans, ingredient.note)
+  if not ingredient.is_counted() { return [:amount(measured.total(), ingredient.name)] }
+  counted(measured.total(), ingredient.name, measured.count(ingredient.handling))
 }
 
 // Writes "2 eggs" or "1 egg + 25 g beaten egg (takes 2 eggs)". `count` is how many that comes to.
-fn counted(amount: [Measure], name: Name, count: Ratio) -> List<Span> {
+fn counted(amount: List<Measure>, name: Name, count: Ratio) -> List<Span> {
+  spec unsplit = [Span.amount(amount, name)]
   claim every key: Text, scale: Scale {
-    result.sum(span => span.ticks(key, scale))
-      == if names.key(name.one) == key { measures.ticks_on(scale, amount) } else { 0 }
+    result.sum(span => span.ticks(key, scale)) == unsplit.sum(span => span.ticks(key, scale))
   }
 
   claim takes_fewest(result, count.value())
 
-  whole = amount.filter(measure => measure.scale.is_counted())
-  beaten = amount.filter(measure => not measure.scale.is_counted())
+  (whole, beaten) = measures.split_counted(amount)
   if beaten.is_empty() { return [:amount(whole, name)] }
   if whole.is_empty() {
     return [:beaten(beaten, name), :takes(count.ceiling(), name)]
@@ -255,6 +251,13 @@ fn Sheet.fill(self, part_at: Int, piece: Piece) -> Span {
       } else {
         0
       }
+  }
+
+  // **Nobody measures beaten egg** on a first try, or where she hasn't allowed it.
+  claim if result is :beaten(_, _) {
+    @scaled.plan.may_beat
+      and piece is :portion(at, _)
+      and @dish.parts[part_at].recipe.ingredients[at].handling.beaten is not none
   }
 
   part = @dish.parts[part_at]

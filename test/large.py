@@ -39,8 +39,17 @@ layers = {f"r{n}": recipe([], [f"1/2 batch r{n + 1}", f"1/2 batch r{n + 2}", "30
 ends = {name: recipe([], ["300 g sugar"]) for name in ["r500", "r501"]}
 run("deep", {"a": recipe(SIZES, ["1 batch r0"]), **layers, **ends}, 0, "10 pages")
 
+# Each of these has its own size of egg, so the shopping list's exact count has a very long bottom.
+BEATEN = "beaten egg: 50 g, 3 tbsp"
+eggy = {f"r{n}": recipe([f"beaten egg: 50.{n:03} g, 45.{n:03} ml"], ["1 egg"]) for n in range(500)}
+run("eggy", {"a": recipe(SIZES, [f"1 batch {name}" for name in eggy]), **eggy}, 0, "used in 2 sizes")
+run("beaten", {"a": recipe(SIZES + [BEATEN], ["5000 eggs"], ["Add {1 egg}."] * 5000)}, 0, "used in 2 sizes")
+kinds = [f"beaten egg{n}: 50 g, 3 tbsp" for n in range(5000)]
+run("kinds", {"a": recipe(SIZES + kinds, [f"1 egg{n}" for n in range(5000)])}, 0, "used in 2 sizes")
+
 huge = "9" * 4000
 run("huge", {"a": recipe(SIZES, [f"{huge} eggs"])}, 1, "more than any kitchen can measure")
+run("huge-beaten", {"a": recipe(SIZES + [BEATEN], [f"{huge} eggs"])}, 1, "more than any kitchen can measure")
 run("tiny", {"a": recipe(SIZES, [f"1/{huge} tsp salt"])}, 1, "salt")
 run("heaped", {"a": recipe(SIZES, ["12 eggs"], ["Beat {eggs}" + " 2 level" * 50_000 + " scant" * 50_000 + " cups"])}, 2, '"2 level scant')
 run("numbers", {"a": recipe(SIZES, ["12 large brown eggs"], ["Beat {eggs}" + " 2 big {=red} figs" * 50_000 + " 1,2" * 50_000 + " more eggs"])}, 2, '"2" wouldn')

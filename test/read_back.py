@@ -2,6 +2,7 @@
 """Writes random cakes, runs $PROGRAM on them, and reads the pages back as a cook would.
 
 It shares nothing with the program: the exact amounts are worked out here from what was written.
+It then lets some of their eggs be beaten, and does it all again.
 """
 import math
 import os
@@ -30,6 +31,7 @@ MEASURED = {
 }
 # The kitchen lets lemons be cut, and only some recipes let apples be.
 COUNTED = {"eggs": ["2", "4", "6"], "yolks": ["6", "10"], "lemons": ["2", "3/2", "5"], "apples": ["4", "6", "14"]}
+BEATEN = {"no": None, "18 g, 1 tbsp": {"g": 18, "ml": 15}, "2 oz, 55 ml": {"g": 2 * OUNCE, "ml": 55}}
 AMOUNTS = MEASURED | COUNTED
 SPLITS = [[F(1)], [F(1)], [F(1, 2)] * 2, [F(1, 3), F(2, 3)], [F(1, 8), F(3, 8), F(1, 2)]]
 PI = F(355, 113)
@@ -47,6 +49,10 @@ CASES = [
     "a cut fruit", "a nested recipe", "a recipe that's used twice", "a nudge",
     "eggs that no nudge helps", "too little to measure", "too little to measure after a nudge",
 ]
+BEATEN_CASES = [
+    "a beaten size", "a beaten size with a nudge", "whole and beaten on one line", "a leftover egg that's used",
+    "beaten egg that can't be measured",
+]
 seen = Counter()
 
 
@@ -57,6 +63,7 @@ class Ingredient:
     tolerance: F
     cup_grams: int | None
     can_be_cut: bool
+    beaten: dict | None = None  # The size of one in "g" and in "ml", once it may be beaten.
 
 
 @dataclass
@@ -125,6 +132,8 @@ def mark_for(rng, ingredient, share, portion):
 def convert(ingredient, amount, base):
     if base == ingredient.base:
         return amount
+    if ingredient.beaten:
+        return amount * ingredient.beaten[base]
     assert {base, ingredient.base} == {"g", "ml"}
     return amount * F(ingredient.cup_grams, 240) ** (1 if base == "g" else -1)
 
@@ -165,7 +174,8 @@ def read_amounts(html, cut):
     for text, shown in spans(html):
         if shown.startswith("of the "):
             continue
-        name, amount = f"{shown}s" if f"{shown}s" in COUNTED else shown, Counter()
+        plural = shown.removeprefix("beaten ") + "s"
+        name, amount = plural if plural in COUNTED else shown, Counter()
         for term in text.split(" + "):
             digits, glyph, unit = re.fullmatch(r"(\d*)([^\d ]?) ?([a-z]*)", term).groups()
             assert glyph in ("¼½¾" if name in cut else OWNED.get(unit, "")), f"nobody can measure {text} {name}"
@@ -173,6 +183,7 @@ def read_amounts(html, cut):
             amount[base] += (int(digits or 0) + GLYPHS.get(glyph, 0)) * size
             seen["a cut fruit"] += name in cut and glyph != ""
         if name in COUNTED:
+            assert all(shown.startswith("beaten ") == (base != "") for base in amount), f"{text} {shown}"
             assert (shown != name) == (amount[""] <= 1), f"{text} {shown}"
         found.append((name, amount))
     return found
@@ -242,9 +253,11 @@ def check_shares(html, titles, cake):
 
 def smallest_measures(ingredient, portion, total, system):
     """The least that a system can show of an ingredient, in each way that it has for this portion."""
+    spoon, gram, ounce = ("ml", F(5, 8)), ("g", 1), ("g", OUNCE / 8)
+    if ingredient.beaten:
+        return [("", 1), gram, spoon] + [ounce] * (system != "metric")
     if ingredient.base == "":
         return [("", F(1, 4) if ingredient.can_be_cut else 1)]
-    spoon, gram, ounce = ("ml", F(5, 8)), ("g", 1), ("g", OUNCE / 8)
     if ingredient.base == "g":
         return [gram] + [ounce] * (system != "metric") + [spoon] * bool(ingredient.cup_grams)
     can_weigh = bool(ingredient.cup_grams) and convert(ingredient, portion, "g") >= 5
@@ -271,12 +284,12 @@ def unmeasurable(cake, batch):
 
 
 def whole_things(cake):
-    """Each portion of something that can't be cut, as (how many go in one cake, its tolerance)."""
+    """Each portion of something that can't be cut or beaten, as (how many go in one cake, its tolerance)."""
     return {
         (portion * recipe.batches, ingredient.tolerance)
         for recipe in cake.recipes.values()
         for ingredient, portion in recipe.portions
-        if ingredient.base == "" and not ingredient.can_be_cut
+        if ingredient.base == "" and not ingredient.can_be_cut and not ingredient.beaten
     }
 
 
@@ -306,17 +319,59 @@ def check_footer(html, cake):
             assert percent <= int(usual) or f"{ingredient.name} {percent}%" in exceptions
 
 
+def check_takes(html, counts):
+    """A list's lines with beaten amounts, and no others, say the fewest that supply them."""
+    for line in re.findall("<li>(.*?)</li>", html):
+        text = re.sub("<.*?>", "", line)
+        if "beaten" in text or "takes" in text:
+            whole, one, taken, noun = re.fullmatch(r"(.* (?:egg|yolk)s? \+ )?.* beaten (\w+) \(takes (\d+) (\w+)\)", text).groups()
+            assert int(taken) - 1 < counts[f"{one}s"] <= int(taken), text
+            assert noun == (one if taken == "1" else f"{one}s"), text
+            seen["whole and beaten on one line"] += bool(whole)
+
+
+def check_beaten(html, cake, low, high):
+    """Checks what's beaten on a page whose batch is from `low` to `high`, and what the page says of it."""
+    in_dish, cracked, beaten = Counter(), Counter(), []
+    for title, ingredients, steps in zip(re.findall("<h2>(.*?)</h2>", html), blocks(html, "ingredients"), blocks(html, "steps")):
+        recipe, counts = cake.recipes[title], Counter()
+        by_name = {ingredient.name: ingredient for ingredient, _ in recipe.portions}
+        cut = {name for name, ingredient in by_name.items() if ingredient.can_be_cut}
+        for (ingredient, exact), (name, amount) in zip(recipe.portions, read_amounts(steps, cut)):
+            if name in COUNTED and "" not in amount:
+                count, tolerance = exact * recipe.batches, ingredient.tolerance
+                assert math.ceil(count * high * (1 - tolerance)) > count * low * (1 + tolerance), "whole ones would do"
+        for name, amount in read_amounts(ingredients, cut):
+            if name in COUNTED:
+                counts[name] = sum(value / convert(by_name[name], F(1), base) for base, value in amount.items())
+                beaten += [name for base in amount if base]
+        check_takes(ingredients, counts)
+        in_dish.update(counts)
+        cracked.update({name: math.ceil(count) for name, count in counts.items()})
+    check_takes(blocks(html, "shopping")[0], in_dish)
+    assert re.findall(r"come out in whole (.*?)\. Where", html) == ([joined(beaten)] if beaten else [])
+    seen["a leftover egg that's used"] += any(math.ceil(in_dish[name]) < cracked[name] for name in beaten)
+
+
+def joined(names):
+    *others, last = dict.fromkeys(names)
+    return f"{', '.join(others)} and {last}" if others else last
+
+
 def check_published(cake, asked, pages):
     """One batch, inside the nudge, has to explain every portion in every system."""
     ranges = [nudge_range(cake, asked)]
     for system, html in pages.items():
         ranges += check_page(html, system, cake) + [announced_range(html, asked)]
         check_footer(html, cake)
-    assert max(low for low, _ in ranges) <= min(high for _, high in ranges)
+    low, high = max(low for low, _ in ranges), min(high for _, high in ranges)
+    assert low <= high
+    for html in pages.values():
+        check_beaten(html, cake, low, high)
 
 
-def check_withheld(cake, asked, blamed):
-    """The size had to be withheld, and just the ingredients that were in the way are blamed."""
+def suitable_batches(cake, asked):
+    """Batches within the nudge that suit the things that stay whole, nearest first."""
     things, (low, high) = whole_things(cake), nudge_range(cake, asked)
 
     def suits_eggs(batch):
@@ -329,7 +384,13 @@ def check_withheld(cake, asked, blamed):
         for whole in range(math.floor(count * low), math.ceil(count * high) + 1)
         for sign in [-1, 0, 1]
     }
-    suitable = sorted(filter(suits_eggs, edges), key=lambda batch: abs(batch - asked))
+    return sorted(filter(suits_eggs, edges), key=lambda batch: abs(batch - asked))
+
+
+def check_withheld(cake, asked, blamed):
+    """The size had to be withheld, and just the ingredients that were in the way are blamed."""
+    things, (low, high) = whole_things(cake), nudge_range(cake, asked)
+    suitable = suitable_batches(cake, asked)
     if not suitable:
         assert blamed == unmeasurable(cake, asked), blamed
         seen["eggs that no nudge helps"] += 1
@@ -338,7 +399,7 @@ def check_withheld(cake, asked, blamed):
     assert any(blamed == unmeasurable(cake, batch) for batch in suitable), f"{blamed}, but {suitable[0]} suits the eggs"
     # Nor would it have helped to round any egg up or down, or to leave the batch alone.
     rounded = {way(count * asked) / count for count, _ in things for way in [math.floor, math.ceil]}
-    assert all(unmeasurable(cake, batch) for batch in filter(suits_eggs, rounded | {asked}))
+    assert all(unmeasurable(cake, batch) for batch in rounded | {asked} if batch in suitable)
     seen["too little to measure" if low == high else "too little to measure after a nudge"] += 1
 
 
@@ -346,8 +407,7 @@ def check_index(html, reasons):
     """Each withheld size has a sentence that names what the terminal blamed for it, once each."""
     sentences = re.findall(r"Not for .*?: the (.*?) can", html)
     for blamed, sentence in zip(reasons.values(), sentences, strict=True):
-        *others, last = dict.fromkeys(ingredient for _, ingredient in blamed)
-        assert sentence == (f"{', '.join(others)} and {last}" if others else last), sentence
+        assert sentence == joined(ingredient for _, ingredient in blamed), sentence
 
 
 def read_reasons(stderr):
@@ -362,36 +422,115 @@ def read_reasons(stderr):
     return reasons
 
 
+def run_program():
+    """Returns what it printed, what it blamed, and each published (cake, size)'s pages by system."""
+    run = subprocess.run([os.environ["PROGRAM"], "in", "site"], capture_output=True, encoding="utf-8")
+    assert run.returncode == 1, run.stderr
+    reasons, pages = read_reasons(run.stderr), {}
+    check_index(Path("site/index.html").read_text("utf-8"), reasons)
+    for path in Path("site").glob("*.*.*.html"):
+        name, slug, system, _ = path.name.split(".")
+        pages.setdefault((name, slug), {})[system] = path.read_text("utf-8")
+    assert not pages.keys() & reasons.keys() and all(sorted(each) == SYSTEMS for each in pages.values())
+    return run.stdout, reasons, pages
+
+
+def allow_beating(rng, cakes):
+    """The kitchen lets eggs be beaten. Recipes have their own setting for yolks, and some do for eggs."""
+
+    def add_setting(file, line):
+        path = Path("in", file)
+        path.write_text(f"{line}\n{path.read_text('utf-8')}", encoding="utf-8")
+
+    add_setting("kitchen.txt", "beaten egg: 50 g, 3 tbsp")
+    for cake in cakes.values():
+        for recipe in cake.recipes.values():
+            for name, ingredient in {each.name: each for each, _ in recipe.portions}.items():
+                if name == "eggs":
+                    ingredient.beaten = {"g": 50, "ml": 45}
+                if name == "yolks" or (name == "eggs" and rng.random() < 0.4):
+                    value = rng.choice(sorted(BEATEN))
+                    ingredient.beaten = BEATEN[value]
+                    add_setting(f"{recipe.name}.recipe", f"beaten {name}: {value}")
+
+
+def check_withheld_again(cake, asked, blamed, first_blamed):
+    """It has the second try's reasons, unless those blame eggs that the first try had made whole."""
+    whole = {
+        (recipe.name, ingredient.name)
+        for recipe in cake.recipes.values()
+        for ingredient, _ in recipe.portions
+        if ingredient.base == "" and not ingredient.can_be_cut
+    }
+    if not first_blamed & whole:
+        assert not blamed & whole, "a nudge suits the eggs"
+        if blamed == first_blamed and any(unmeasurable(cake, batch) & whole for batch in suitable_batches(cake, asked)):
+            return
+    check_withheld(cake, asked, blamed)
+    seen["beaten egg that can't be measured"] += any(
+        ingredient.beaten and (recipe.name, ingredient.name) in blamed
+        for recipe in cake.recipes.values()
+        for ingredient, _ in recipe.portions
+    )
+
+
+def without_sizes(pages):
+    return {system: re.sub('<nav aria-label="Size">.*?</nav>', "", html, flags=re.S) for system, html in pages.items()}
+
+
+def for_each_size(cakes, check):
+    for name, cake in cakes.items():
+        for slug, asked in cake.asked.items():
+            try:
+                check((name, slug), cake, asked)
+            except AssertionError as error:
+                raise AssertionError(f"{name} is wrong for {slug}") from error
+
+
+def check_cases(pages, reasons, cases):
+    print(f"{len(pages)} sizes were read back, and {len(reasons)} were withheld: {dict(seen)}")
+    for case in cases:
+        assert seen[case] >= 20, f"too few cases had {case}"
+    seen.clear()
+
+
 def main():
     rng = random.Random(int(os.environ.get("SEED", 2027)))
     os.mkdir("in")
     kitchen = ["tolerance for salt: 20%", "can be cut: lemon"] + [f"cup of {n}: {g} g" for n, g in CUP_GRAMS.items()]
     Path("in/kitchen.txt").write_text("\n".join(kitchen))
     cakes = {f"cake{n}": write_cake(rng, f"cake{n}") for n in range(CAKES)}
-    run = subprocess.run([os.environ["PROGRAM"], "in", "site"], capture_output=True, encoding="utf-8")
-    assert run.returncode == 1, run.stderr
-    reasons = read_reasons(run.stderr)
-    check_index(Path("site/index.html").read_text("utf-8"), reasons)
+    output, reasons, pages = run_program()
 
-    made = 0
-    for name, cake in cakes.items():
-        for slug, asked in cake.asked.items():
-            paths = {system: Path(f"site/{name}.{slug}.{system}.html") for system in SYSTEMS}
-            try:
-                if (name, slug) in reasons:
-                    assert not any(path.exists() for path in paths.values())
-                    check_withheld(cake, asked, set(reasons[name, slug]))
-                else:
-                    check_published(cake, asked, {system: path.read_text("utf-8") for system, path in paths.items()})
-                    made += 1
-            except AssertionError as error:
-                raise AssertionError(f"{name} is wrong for {slug}") from error
+    def check_first_try(size, cake, asked):
+        if size in reasons:
+            check_withheld(cake, asked, set(reasons[size]))
+        else:
+            check_published(cake, asked, pages[size])
 
-    print(f"{made} sizes were read back, and {len(reasons)} were withheld: {dict(seen)}")
-    assert made + len(reasons) == sum(len(cake.asked) for cake in cakes.values())
-    assert made > len(reasons), "most sizes should be possible"
-    for case in CASES:
-        assert seen[case] >= 20, f"too few cases had {case}"
+    for_each_size(cakes, check_first_try)
+    assert "Beaten" not in output
+    assert len(pages) + len(reasons) == sum(len(cake.asked) for cake in cakes.values())
+    assert len(pages) > len(reasons), "most sizes should be possible"
+    check_cases(pages, reasons, CASES)
+
+    allow_beating(rng, cakes)
+    output, later_reasons, later_pages = run_program()
+
+    def check_second_try(size, cake, asked):
+        if size in pages:
+            assert without_sizes(later_pages[size]) == without_sizes(pages[size]), "whole eggs come first"
+        elif size in later_reasons:
+            check_withheld_again(cake, asked, set(later_reasons[size]), set(reasons[size]))
+        else:
+            check_published(cake, asked, later_pages[size])
+            html = later_pages[size]["metric"]
+            seen["a beaten size"] += "(takes" in html
+            seen["a beaten size with a nudge"] += "(takes" in html and "The batch is" in html
+
+    for_each_size(cakes, check_second_try)
+    assert output.endswith(f"\nBeaten amounts are used in {seen['a beaten size']} sizes.\n"), output
+    check_cases(later_pages, later_reasons, BEATEN_CASES)
 
 
 main()

@@ -7,9 +7,9 @@ fills the amounts into your steps, and adds a shopping list that takes in the fr
     stet build
     tmp/main example tmp/site    # the folder of recipes, then the folder for the pages
 
-Then open tmp/site/index.html. The example withholds two of its sizes on purpose, with lines such as:
+Then open tmp/site/index.html. The example's 10-inch cake has beaten egg, and one size is withheld on purpose:
 
-    recipe-pages: chocolate-cake.recipe: withheld one 10-inch round pan: large eggs (chocolate-cake.recipe:13): a step needs about 2.47, and no whole number is within 5% of that
+    recipe-pages: chocolate-cake.recipe: withheld 2 servings: vanilla extract (fudge-frosting.recipe:10): a step needs about 0.17 tsp, and no measure in cups is within 20% of that
 
 It exits with 0 if it wrote every size, 1 if it withheld some and wrote the rest, 2 if it couldn't read
 the recipes or they have a mistake (it then writes nothing), and 3 if it couldn't write the site. Each run
@@ -79,6 +79,31 @@ These settings go at the top of a recipe, or in the folder's kitchen.txt for all
 | `systems: cups, metric, ounces` | which pages to write. This is the default |
 | `cup of flour: 125 g` | your cup weight. Without one, a volume stays a volume and a weight stays a weight |
 | `can be cut: lemon, onion` | things that may be used in quarters |
+| `beaten egg: 50 g, 3 tbsp` | the weight and then the volume of one, so that it may be beaten and measured out |
+
+## Beaten egg
+Half of a three-egg cake is withheld, unless you give `beaten egg: 50 g, 3 tbsp`. Any counted ingredient can
+have that setting, by its whole name, as in `beaten large egg` or `beaten egg yolk: 18 g, 1 tbsp`. A recipe
+with `beaten egg: no` keeps its eggs whole, despite kitchen.txt. A smaller recipe goes by its own setting or
+the kitchen's, and not the cake's. An ingredient that could be both beaten and cut is refused.
+
+Whole eggs come first, so a size that's published without the setting keeps its batch and its amounts. Any
+other gets a second try, which is nudged only for whole things that can't be beaten. A step still gets whole
+eggs if a whole number is within their tolerance. Otherwise all of its portion is beaten, and is measured as a
+weight would be, by the cup weight that the setting implies.
+
+| Where | It reads |
+|-|-|
+| a step | 75 g beaten egg |
+| a list | 1 egg + 25 g beaten egg (takes 2 eggs), cold |
+| the top of the page | This size doesn't come out in whole eggs. Where an amount is beaten, beat first and then measure. |
+| the terminal | Beaten amounts are used in 1 size. |
+
+A line takes the fewest eggs that supply what it shows. The shopping list rounds up just once, since the cake's
+leftover egg can go in the glaze.
+
+If the second try fails too, the size is withheld with that try's reasons. But eggs are never blamed if a nudge
+would have suited them. You're then told what was in the way of that nudged batch.
 
 ## What's proved, and what's tested
 The proofs begin once your words have been read as amounts, marks and settings. They end at a page's
@@ -88,8 +113,13 @@ Proved:
 - An ingredient's portions add up exactly to the amount that you listed, and the steps use each of them
   once. Given an ingredient's marks, each portion is what its mark asks for.
 - Each amount in a step is within its ingredient's tolerance of your portion times the batch, by your cup
-  weight if it's converted. It's never rounded away to nothing, and it's in a unit that its system has,
-  or in grams if you listed a weight. Whatever can't be cut is whole. src/needs.stet says this exactly.
+  weight or your size of one egg if it's converted. It's never rounded away to nothing, and it's in a unit that
+  its system has, or in grams if you listed a weight or it's beaten. Whatever can't be cut is whole, or else is
+  measured and called beaten. src/needs.stet says this exactly.
+- A step's portion is only beaten if you allowed it, if no whole number up to a billion is within its
+  tolerance, and if something was in the way of each batch that was tried with whole eggs.
+- A list's line says how many eggs it takes just if it has a beaten amount. That's enough for the rounded
+  portions of its recipe, or of all the recipes on the shopping list, each by its own setting. One fewer isn't.
 - A recipe's steps add up exactly to its ingredient list, and the lists add up exactly to the shopping
   list, for each name and each way of measuring. This leaves out shares of a smaller recipe. An item on the
   shopping list has one total for each way. Breaking an amount into cups and spoons, or pounds and ounces,
@@ -97,7 +127,8 @@ Proved:
 - A size has the same batch in every system, and that's never nudged past your limit.
 - A size is only withheld if, at each batch that was tried, some step needs an amount that no measure is
   close enough to. It then has at least one reason. Its reasons are all the ingredients that were in the
-  way of the first batch that was tried, and no others.
+  way of one try's first batch, and no others. If anything can be beaten, there's a second try, and the reasons
+  are that one's, unless it blames something that can't be cut and the first try doesn't.
 - Filling in the steps leaves your own words as they are, times included, and writes a temperature the
   same way whatever the batch. A converted temperature is within 2½ degrees of yours, and within
   half a degree if yours isn't a multiple of 5.
@@ -108,9 +139,12 @@ Proved:
 
 Only tested:
 - Reading recipes and settings, and matching each mark to its ingredient and its portion. That includes
-  refusing heaping spoons, a pan's depth, amounts that go on in words, and numbers outside a step's braces.
-- Telling which names are the same, and so which tolerance and cup weight an ingredient gets, and that the
-  shopping list has each food once.
+  refusing heaping spoons, a pan's depth, amounts that go on in words, numbers outside a step's braces, and
+  what could be both beaten and cut.
+- Telling which names are the same, and so which settings an ingredient gets, and that the
+  shopping list has each food once, with eggs that you list by weight apart from those that you count.
+- That the lists call the same amounts beaten as the steps do, the remarks on a page, and the terminal's count of
+  sizes with beaten amounts.
 - Working out the batch that fills a size, how many batches of a smaller recipe go into a cake, and the
   shares of it that a page shows. The proofs take these as given.
 - Working out the pans and the number of servings, for a dish and for its smaller recipes.
@@ -122,6 +156,8 @@ Only tested:
   that are nested or used twice. It reads their pages back, and checks the sums, the shares, the tolerances,
   the measures, the nudge, the times and the temperatures with its own arithmetic. For a withheld size, it
   checks that the right ingredients are blamed, and that rounding an egg the other way wouldn't have helped.
+  It then lets eggs be beaten, checks that no published size has changed, and reads back the new ones, with
+  the eggs that each line takes.
 
 Checked on every run: that a fraction is only reduced by a number that divides its top and its bottom. The
 library that finds that number is only tested, so the command would stop sooner than go on with a wrong one.

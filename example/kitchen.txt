@@ -10,3 +10,6 @@ cup of powdered sugar: 120 g
 cup of cocoa: 85 g
 cup of butter: 227 g
 can be cut: lemon
+
+# The weight and the volume of one, for sizes that whole eggs can't make.
+beaten large egg: 50 g, 3 tbsp

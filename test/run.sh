@@ -24,8 +24,10 @@ expect_exit 2 "$PROGRAM"
 
 # The example in README.md.
 expect_exit 1 "$PROGRAM" "$(dirname "$0")/../example" site
-expect_text out 'Wrote 19 pages for 1 recipe.'
-expect_text err 'withheld one 10-inch round pan: large eggs'
+expect_text out 'Wrote 22 pages for 1 recipe.'
+expect_text out 'Beaten amounts are used in 1 size.'
+expect_text err 'withheld 2 servings: vanilla extract'
+expect_text site/chocolate-cake.10in-round.metric.html '<b>125 g</b> beaten large egg</span> (takes 3 large eggs)'
 expect_text site/chocolate-cake.8in-square.metric.html '<b>125 g</b> flour'
 expect_text site/chocolate-cake.serves-24.metric.html 'Heat the oven to 175°C (350°F).'
 

@@ -149,6 +149,7 @@ fn first_target(
 
   var first_failure: Unmeasurable? = none
   for at, scale in scales {
+    // This is why whole eggs come first: a scale is only tried if no earlier one would do.
     invariant every tried in scales[..at] {
       is_out_of_reach(ticks_for(portion, tried, handling), handling.tolerance)
     }

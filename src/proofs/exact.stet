@@ -85,12 +85,6 @@ pub proof fn order_in_any_terms(a: Int, b: Int, c: Int, d: Int) {
 pub proof fn rounds_up_in_any_terms(a: Int, b: Int, whole: Int) {
   require a >= 0, b > 0, (whole - 1) * b < a <= whole * b
   claim fraction(a, b).rounds_up_to(whole)
-
-  x = fraction(a, b)
-  scaling_keeps_order((whole - 1) * b, a, x.bottom)
-  scaling_keeps_order((whole - 1) * x.bottom, x.top, b)
-  scaling_keeps_order(whole * b, a, x.bottom)
-  scaling_keeps_order(whole * x.bottom, x.top, b)
 }
 
 pub proof fn adds_back(a: Int, b: Int, c: Int, d: Int) {

@@ -164,6 +164,14 @@ spec fn is_blocked(dish: Dish, plans: [Plan]) -> Bool {
   }
 }
 
+spec fn has_second_try(dish: Dish) -> Bool {
+  any part in dish.parts {
+    any ingredient in part.recipe.ingredients {
+      ingredient.amount?.kind == :count and ingredient.handling.beaten is not none
+    }
+  }
+}
+
 // It's the second try's plan, unless that blames things that the first try had made whole.
 spec fn plan_to_blame(dish: Dish, first: Plan, second: Plan) -> Plan {
   if blames_whole_things(dish, second) and not blames_whole_things(dish, first) {
@@ -177,7 +185,9 @@ spec fn blames_whole_things(dish: Dish, plan: Plan) -> Bool {
   opaque
   any place: Place {
     is_to_blame(dish, place, plan)
-      and dish.parts[place.part_at].recipe.ingredients[place.at].stays_whole()
+      and dish.parts[place.part_at].recipe.ingredients.get(place.at) is some(ingredient)
+      and ingredient.amount?.kind == :count
+      and not ingredient.handling.can_be_cut
   }
 }
 
@@ -207,14 +217,14 @@ pub fn scale(dish: Dish, size: BatchSize) -> Scaled {
 
   // **A size is only withheld if something is in the way** of each batch that's tried.
   claim if fails { is_blocked(dish, plans(dish, size, may_beat: false)) }
-  claim if fails and can_beat(dish) { is_blocked(dish, plans(dish, size, may_beat: true)) }
+  claim if fails and has_second_try(dish) { is_blocked(dish, plans(dish, size, may_beat: true)) }
 
   // **A withheld size has its reasons,** which are all that's in the way of one try's best batch,
   // and no more.
   claim if fails withheld { withheld.size == size and withheld.reasons.size > 0 }
   claim if fails withheld {
     best = plans(dish, size, may_beat: false)[0]
-    blamed = if can_beat(dish) {
+    blamed = if has_second_try(dish) {
       plan_to_blame(dish, best, plans(dish, size, may_beat: true)[0])
     } else {
       best

@@ -1,9 +1,7 @@
 # Notes
 
 ## Open questions
-- Whose reasons should a size have if a nudge suits its eggs but not its salt, and the second try then can't
-  measure the beaten egg? The ticket on beaten egg says the second try's, but those blame the eggs, against
-  rule 9. So in just that case it has the first try's, which blame the salt.
+None.
 
 ## Rules that must always hold
 1. The portions in the steps add up exactly to the ingredient list, and the ingredient lists add up
@@ -24,6 +22,8 @@
 12. A smaller recipe's pans and servings on a page are the ones for the amount of it that's made.
 13. The eggs that a line says it takes are always enough for what it shows, and one fewer never is.
 14. Nobody measures beaten egg in a size that would be published with whole ones, or where I haven't allowed it.
+15. Eggs aren't blamed if a nudge would have suited them. If the second try can't measure them beaten, the size
+    keeps the first try's reasons.
 
 ## Other rules
 - The tolerance is measured from the nudged batch, and a page says when it was nudged. `nudge: 0%` turns that off.

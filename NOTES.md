@@ -24,6 +24,9 @@ None.
 14. Nobody measures beaten egg in a size that would be published with whole ones, or where I haven't allowed it.
 15. Eggs aren't blamed if a nudge would have suited them. If the second try can't measure them beaten, the size
     keeps the first try's reasons.
+16. A step's portion only gets a pinch if I've allowed it, and if none of that system's other measures would do.
+    No portion has two.
+17. Without "can be pinched", no page has a pinch that I didn't write, or the note on one.
 
 ## Other rules
 - The tolerance is measured from the nudged batch, and a page says when it was nudged. `nudge: 0%` turns that off.
@@ -38,7 +41,14 @@ None.
 - The tolerance applies to each step's portion, so each step gets whole eggs, or else beaten egg. A list's
   amount is the sum of its portions, which may mix measures, as in "32 g + 1 tbsp".
 - The shopping list says "plus extra" of an item that's also listed with no amount, as in "egg, for brushing".
-- The smallest measures are ⅛ tsp, 1 g, 5 ml and ⅛ oz. A portion that needs over a billion is withheld.
+- The smallest measures are ⅛ tsp, 1 g, 5 ml and ⅛ oz, or a pinch where it's allowed. A portion that needs over
+  a billion is withheld.
+- A pinch is half of ⅛ tsp, and every kitchen owns one. It goes wherever spoons could, so it may follow cups, as in
+  "¼ cup + 1 pinch". Nothing that's counted is pinched, even when it's beaten.
+- A list adds pinches in with the spoons, so two of them make "⅛ tsp". The page still has the note on a pinch,
+  since its steps show one. A pinched portion doesn't affect how the others are rounded.
+- A pinch may be used at any batch that's tried. So allowing it can move a published size to a batch that suits
+  its eggs better, or from beaten egg to whole ones.
 - Within the tolerance, an easy measure is preferred to an awkward one that's a little closer.
 - A heaped amount is also refused with several of the words, with hyphens or parentheses around them, or
   with c, t or T as its unit. It's only marked if its number is inside `{=...}`. "1 generous batch" is
@@ -71,8 +81,9 @@ None.
 - The remark on beaten amounts comes after the nudge's, and before the one on times.
 - A recipe's settings come before kitchen.txt's, but a tolerance that names an ingredient comes before
   any that doesn't. Settings need an ingredient's whole name, so almond flour never gets flour's weight.
-- A smaller recipe keeps its own tolerances, cup weights and "beaten" settings, and takes the nudge and the
-  systems of the recipe that uses it. If it's needed twice it's made once, and steps use shares of it, such as ⅓.
+- A smaller recipe keeps its own tolerances, cup weights, and "beaten" and "can be pinched" settings, and takes
+  the nudge and the systems of the recipe that uses it. If it's needed twice it's made once, and steps use shares
+  of it, such as ⅓.
   So a cake's "tolerance for frosting" is refused, and one in kitchen.txt doesn't reach a batch of it.
 - "3 pans of 4 in round" and "3 x 4 in round" are one size, whose pages are named 3x4in-round. "1 pan of" is
   read too, but "2 pans of 3 x 6 in round" is refused. Every refusal of a pan suggests "pans of".

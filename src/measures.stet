@@ -5,10 +5,12 @@ import ./ratio { Ratio }
 // `grains` are the multiples of a tick that are worth trying as round numbers.
 pub table Scale | grains: [Int] {
   cups          | [96, 128, 24, 8, 4, 2, 1]  // A tick is ⅛ tsp.
+  fine_cups     | [1]                        // a pinch, which is half of that
   ounces        | [8, 4, 2, 1]               // ⅛ oz
   grams         | [10, 5, 1]                 // 1 g
   milliliters   | [5, 2, 1]                  // 5 ml
   spoons        | [24, 8, 4, 2, 1]           // ⅛ tsp, for a kitchen with no cups
+  fine_spoons   | [1]                        // a pinch
   wholes        | [1]                        // one egg
   quarters      | [4, 2, 1]                  // ¼ of a lemon
 }
@@ -17,13 +19,25 @@ pub fn Scale.is_counted(self) -> Bool { self is :wholes | :quarters }
 
 pub data Measure { scale: Scale, ticks: Size }
 
-// One use of a tool measures `ticks` on its scale, and is written as top/bottom of `unit`.
+// The same amount, with any cups and spoons counted in pinches.
+fn Measure.finest(self) -> Measure {
+  match @scale {
+    :cups => Measure { scale: :fine_cups, ticks: 2 * @ticks }
+    :spoons => Measure { scale: :fine_spoons, ticks: 2 * @ticks }
+    else => self
+  }
+}
+
+pub fn Measure.has_pinch(self) -> Bool { @scale is :fine_cups | :fine_spoons and @ticks % 2 == 1 }
+
+// One use of a tool measures `ticks` on its finest scale, and is written as top/bottom of `unit`.
 table Tool      | ticks: Int | top: Int | bottom: Int | unit: Str | units: Str {
-  quarter_cup   | 96         | 1        | 4           | " cup"    | " cups"
-  third_cup     | 128        | 1        | 3           | " cup"    | " cups"
-  tablespoon    | 24         | 1        | 1           | " tbsp"   | " tbsp"
-  quarter_spoon | 2          | 1        | 4           | " tsp"    | " tsp"
-  eighth_spoon  | 1          | 1        | 8           | " tsp"    | " tsp"
+  quarter_cup   | 192        | 1        | 4           | " cup"    | " cups"
+  third_cup     | 256        | 1        | 3           | " cup"    | " cups"
+  tablespoon    | 48         | 1        | 1           | " tbsp"   | " tbsp"
+  quarter_spoon | 4          | 1        | 4           | " tsp"    | " tsp"
+  eighth_spoon  | 2          | 1        | 8           | " tsp"    | " tsp"
+  pinch         | 1          | 1        | 1           | " pinch"  | " pinches"
   pound         | 128        | 1        | 1           | " lb"     | " lb"
   eighth_ounce  | 1          | 1        | 8           | " oz"     | " oz"
   gram          | 1          | 1        | 1           | " g"      | " g"
@@ -36,18 +50,25 @@ data Term { tool: Tool, count: Size }
 
 spec fn ticks_in(terms: [Term]) -> Int { terms.sum(term => term.count * term.tool.ticks) }
 
+spec fn pinches_in(terms: [Term]) -> Int {
+  terms.sum(term => if term.tool == :pinch { term.count } else { 0 })
+}
+
 // Returns how many times to use each tool. Some of the counts may be 0.
 fn Measure.terms(self) -> List<Term> {
   // Breaking an amount into cups and spoons, or pounds and ounces, doesn't change it.
-  claim ticks_in(result) == @ticks
+  claim ticks_in(result) == @ticks_on(total_scale(@scale))
+
+  // **Nothing is written with two pinches.**
+  claim pinches_in(result) == Int(@has_pinch())
 
   match @scale {
-    :cups => {
-      by_quarters = cup_terms(:quarter_cup, @ticks)
-      by_thirds = cup_terms(:third_cup, @ticks)
+    :cups | :fine_cups => {
+      by_quarters = cup_terms(:quarter_cup, @finest().ticks)
+      by_thirds = cup_terms(:third_cup, @finest().ticks)
       if used(by_thirds) < used(by_quarters) { by_thirds } else { by_quarters }
     }
-    :spoons => spoon_terms(@ticks)
+    :spoons | :fine_spoons => spoon_terms(@finest().ticks)
     :ounces => [
       Term { tool: :pound, count: @ticks / Tool.pound.ticks },
       Term { tool: :eighth_ounce, count: @ticks % Tool.pound.ticks },
@@ -72,12 +93,14 @@ fn spoon_terms(ticks: Size) -> List<Term> {
 
   // "4 tsp" is easier than "1 tbsp + 1 tsp".
   tablespoon = Tool.tablespoon.ticks
-  tablespoons = if tablespoon < ticks < 2 * tablespoon { 0 } else { ticks / tablespoon }
-  rest = ticks - tablespoons * tablespoon
+  spooned = ticks - ticks % 2
+  tablespoons = if tablespoon < spooned < 2 * tablespoon { 0 } else { spooned / tablespoon }
+  rest = spooned - tablespoons * tablespoon
   [
     Term { tool: :tablespoon, count: tablespoons },
-    Term { tool: :quarter_spoon, count: rest / 2 },
-    Term { tool: :eighth_spoon, count: rest % 2 },
+    Term { tool: :quarter_spoon, count: rest / 4 },
+    Term { tool: :eighth_spoon, count: rest % 4 / 2 },
+    Term { tool: :pinch, count: ticks % 2 },
   ]
 }
 
@@ -106,18 +129,36 @@ pub fn Measure.fuss(self) -> F64 {
     :ounces => if @ticks % 4 == 0 { 0.0 } else if @ticks % 2 == 0 { 1.0 } else { 2.5 }
     :quarters => if @ticks % 2 == 0 { 0.0 } else { 2.0 }
     :wholes => 0.0
+    :fine_cups | :fine_spoons => 0.0  // If no spoon will do, just one amount is within tolerance.
   }
 }
 
+// The scale that an amount is added up on. Spoons and pinches make one total.
+spec fn total_scale(scale: Scale) -> Scale {
+  match scale {
+    :cups => :fine_cups
+    :spoons => :fine_spoons
+    else => scale
+  }
+}
+
+// What it adds to the total on a scale. ⅛ tsp is two pinches.
+pub spec fn Measure.ticks_on(self, scale: Scale) -> Int {
+  if total_scale(@scale) != scale { return 0 }
+  if @scale is :cups | :spoons { 2 * @ticks } else { @ticks }
+}
+
 pub spec fn ticks_on(scale: Scale, measures: [Measure]) -> Int {
-  measures.sum(measure => if measure.scale == scale { measure.ticks } else { 0 })
+  measures.sum(measure => measure.ticks_on(scale))
 }
 
 pub spec fn is_combined(measures: [Measure]) -> Bool {
-  every scale: Scale { measures.count(measure => measure.scale == scale) <= 1 }
+  every scale: Scale {
+    measures.count(measure => total_scale(measure.scale) == scale) <= 1
+  }
 }
 
-// Adds up measures, giving one for each scale that they use.
+// Adds up measures, giving one for each way of measuring. Two pinches make ⅛ tsp.
 pub fn add_up(measures: [Measure]) -> List<Measure> {
   // **The portions add up.** Nothing is lost, added or rounded on the way to a list.
   claim every scale: Scale { ticks_on(scale, result) == ticks_on(scale, measures) }
@@ -125,10 +166,11 @@ pub fn add_up(measures: [Measure]) -> List<Measure> {
 
   var totals = List<Measure>()
   for measure in measures {
-    if totals.find_where(total => total.scale == measure.scale) is some(at) {
-      totals[at].ticks += measure.ticks
+    fine = measure.finest()
+    if totals.find_where(total => total.scale == fine.scale) is some(at) {
+      totals[at].ticks += fine.ticks
     } else {
-      totals.push(measure)
+      totals.push(fine)
     }
   }
 

@@ -93,6 +93,7 @@ spec fn size_of_one(one: Beaten, kind: Kind) -> Fraction {
 pub spec fn one_tick(scale: Scale) -> (Kind, Fraction) {
   match scale {
     :cups | :spoons => (:volume, fraction(5, 8))
+    :fine_cups | :fine_spoons => (:volume, fraction(5, 16))
     :milliliters => (:volume, fraction(5, 1))
     :ounces => (:weight, fraction(45_359_237, 12_800_000))
     :grams => (:weight, fraction(1, 1))
@@ -112,6 +113,7 @@ pub spec fn Need.may_use(self, scale: Scale) -> Bool {
     :quarters => is_counted and @handling.can_be_cut
     :cups => is_measured and @system != :metric
     :spoons => is_measured and @system == :metric
+    :fine_cups | :fine_spoons => false
     :milliliters => @kind == :volume and @system == :metric and @handling.grams_per_cup is none
     :grams =>
       is_weight or (@kind == :volume and @system == :metric and @handling.grams_per_cup is not none)

@@ -26,7 +26,7 @@ pub fn Measured.total(self) -> List<Measure> {
 }
 
 pub spec fn Measured.ticks_on(self, scale: Scale) -> Int {
-  @portions.sum(portion => if portion.target.scale == scale { portion.ticks } else { 0 })
+  @portions.sum(portion => portion.measure().ticks_on(scale))
 }
 
 // How many of a counted thing the portions use, whether they're whole, cut or beaten.

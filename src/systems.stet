@@ -221,6 +221,7 @@ fn one_tick(scale: Scale) -> (Kind, Ratio) {
   proof fractions.over_in_any_terms(45_359_237, 1_600_000, 8, 1)
   match scale {
     :cups | :spoons => (:volume, Unit.teaspoon.size().over(Ratio(8)))
+    :fine_cups | :fine_spoons => (:volume, Unit.teaspoon.size().over(Ratio(16)))
     :milliliters => (:volume, Ratio(5))
     :ounces => (:weight, Unit.ounce.size().over(Ratio(8)))
     :grams => (:weight, Ratio(1))
@@ -235,6 +236,7 @@ pub fn Unmeasurable.need(self) -> Text {
 
   (per_tick, unit) = match @scale {
     :cups | :spoons => (0.125, " tsp")
+    :fine_cups | :fine_spoons => (0.0625, " tsp")
     :milliliters => (5.0, " ml")
     :ounces => (0.125, " oz")
     :grams => (1.0, " g")

@@ -13,11 +13,7 @@ spec fn portion_ticks(
   part = sheet.dish.parts.get(part_at) else return 0
   ingredient = part.recipe.ingredients.get(at) else return 0
   portion = sheet.version.parts[part_at][at].portions.get(nth) else return 0
-  if names.key(ingredient.name.one) == key and portion.target.scale == scale {
-    portion.ticks
-  } else {
-    0
-  }
+  if names.key(ingredient.name.one) == key { portion.measure().ticks_on(scale) } else { 0 }
 }
 
 proof fn steps_add_up(sheet: Sheet, part_at: Int, lines: [List<Span>], key: Text, scale: Scale) {

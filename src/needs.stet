@@ -37,6 +37,7 @@ pub spec fn of_portions(
 pub spec fn Need.is_met_by(self, scale: Scale, ticks: Int) -> Bool {
   @may_use(scale)
     and @puts_wholes_first(scale)
+    and @puts_pinch_last(scale)
     and in_ticks(@amount, @kind, scale, @handling) is some(wanted)
     and rounding.is_near(ticks, wanted, @handling.tolerance)
 }
@@ -46,6 +47,15 @@ pub spec fn Need.puts_wholes_first(self, scale: Scale) -> Bool {
   @kind != :count
     or scale is :wholes | :quarters
     or is_out_of_reach(in_ticks(@amount, @kind, :wholes, @handling), @handling.tolerance)
+}
+
+// **A pinch comes last.** It's only used if none of the system's other measures is close enough.
+pub spec fn Need.puts_pinch_last(self, scale: Scale) -> Bool {
+  scale is not :fine_cups | :fine_spoons or every other: Scale {
+    if other != scale and @may_use(other) {
+      is_out_of_reach(in_ticks(@amount, @kind, other, @handling), @handling.tolerance)
+    }
+  }
 }
 
 pub spec fn is_out_of_reach(wanted: Fraction?, tolerance: Int) -> Bool {
@@ -107,13 +117,15 @@ pub spec fn Need.may_use(self, scale: Scale) -> Bool {
   is_beatable = is_counted and @handling.beaten is not none and not @handling.can_be_cut
   is_measured = not is_counted or is_beatable
   is_weight = @kind == :weight or is_beatable  // Beaten egg is measured as a listed weight is.
+  is_pinchable = @handling.can_be_pinched and not is_counted
   is_small_volume = @kind == :volume and @total.is_below(fraction(45, 1))
   match scale {
     :wholes => is_counted and not @handling.can_be_cut
     :quarters => is_counted and @handling.can_be_cut
     :cups => is_measured and @system != :metric
     :spoons => is_measured and @system == :metric
-    :fine_cups | :fine_spoons => false
+    :fine_cups => is_pinchable and @system != :metric
+    :fine_spoons => is_pinchable and @system == :metric
     :milliliters => @kind == :volume and @system == :metric and @handling.grams_per_cup is none
     :grams =>
       is_weight or (@kind == :volume and @system == :metric and @handling.grams_per_cup is not none)

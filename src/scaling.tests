@@ -110,3 +110,61 @@ test "eggs that a nudge would suit aren't blamed, even if they can't be measured
   expect outcome("nudge: 10%; {settings}", "3 eggs; 1 tsp salt")
     == "eggs (cake.recipe:9): a step needs about 1.98 oz, and no measure in ounces is within 0% of that"
 }
+
+// The outcome for a dish for 16, whose salt can be pinched.
+fn with_pinching(servings: Int, settings: Str, ingredients: Str) -> Text {
+  outcome(
+    "serves: 16; sizes: {servings} servings; can be pinched: salt; {settings}",
+    ingredients,
+    "1/4 tsp salt",
+  )
+}
+
+test with_pinching {
+  4, "", "1/4 tsp salt"                                         => "¼: 1 pinch"
+  20, "", "1/4 tsp salt"                                        => "1¼: ¼ tsp + 1 pinch"
+  16, "tolerance: 0%; systems: cups", "1/4 cup + 1/16 tsp salt" => "1: ¼ cup + 1 pinch"
+
+  // Any other measure comes first, even if a pinch would be exact, and even in her own size.
+  20, "tolerance: 25%", "1/4 tsp salt"                          => "1¼: ¼ tsp"
+  16, "tolerance: 25%", "5/16 tsp salt"                         => "1: ¼ tsp"
+  4, "cup of salt: 256 g", "4 g salt"                           => "¼: 1 g"
+
+  2, "cup of salt: 288 g", "3 g salt"                           => "⅛: 1 pinch"
+}
+
+test "a size is still withheld if a pinch is no help" {
+  expect with_pinching(2, "", "1/4 tsp salt")
+    == "salt (cake.recipe:7): a step needs about 0.03 tsp, and no measure in cups is within 5% of that"
+}
+
+test "a weight can't be pinched without her cup weight" {
+  expect with_pinching(2, "systems: metric", "3 g salt")
+    == "salt (cake.recipe:7): a step needs about 0.38 g, and no measure in metric is within 5% of that"
+}
+
+test "a cake's leave to pinch its salt doesn't reach its frosting" {
+  expect with_pinching(4, "", "1/4 tsp salt; 1 batch frosting")
+    == "salt (frosting.recipe:4): a step needs about 0.06 tsp, and no measure in cups is within 5% of that"
+}
+
+test "what's counted is never pinched, even if it's beaten" {
+  settings = "serves: 16; sizes: 1 serving; beaten yolk: 6 g, 1 tsp; can be pinched: yolk"
+  expect outcome(settings, "1 yolk")
+    == "yolks (cake.recipe:7): a step needs about 0.06 tsp, and no measure in cups is within 5% of that"
+}
+
+// A nudge to one egg leaves ⅓ tsp of salt.
+const three_of_eight =
+  "serves: 8; sizes: 3 servings; systems: metric; nudge: 12%; tolerance for salt: 7%"
+
+test "a pinch lets a size have the batch that suits its eggs best" {
+  (eggs, unpinched) = each(
+    ("tolerance for egg: 5%", "20/57: 1, ¼ tsp + ⅛ tsp"),
+    ("tolerance for egg: 1%; beaten egg: 50 g, 3 tbsp", "⅜: 56 g, ¼ tsp + ⅛ tsp"),
+  )
+  settings = "{three_of_eight}; {eggs}"
+  expect outcome(settings, "3 eggs; 1 tsp salt") == unpinched
+  expect outcome("{settings}; can be pinched: salt", "3 eggs; 1 tsp salt")
+    == "⅓: 1, ¼ tsp + 1 pinch"
+}

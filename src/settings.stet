@@ -21,7 +21,7 @@ pub data Beaten { grams: Ratio, milliliters: Ratio }
 // A recipe's `no` keeps its eggs whole, whatever the kitchen allows.
 pub type Beating = allowed(Beaten) | no
 
-// The Maps and the Set are keyed by `names.key`.
+// The Maps and the Sets are keyed by `names.key`.
 pub data Settings {
   tolerance: Percent? = none,
   nudge: Percent? = none,
@@ -29,6 +29,7 @@ pub data Settings {
   tolerances: Map<Text, Percent> = Map(),
   cup_weights: Map<Text, Ratio> = Map(),  // in grams
   can_be_cut: Set<Text> = Set(),
+  can_be_pinched: Set<Text> = Set(),
   beaten: Map<Text, Beating> = Map(),
 }
 
@@ -68,6 +69,7 @@ pub fn Settings.set(edit self, key: Str, value: Str) {
       "nudge" => @nudge = parse_percent(value)
       "systems" => @systems = parse_systems(value)
       "can be cut" => for name in value.split(',') { @can_be_cut.add(names.key(name)) }
+      "can be pinched" => for name in value.split(',') { @can_be_pinched.add(names.key(name)) }
       else => fail Problem { message: "there's no setting named \"{key}\"" }
     }
   }
@@ -129,6 +131,7 @@ pub data Handling {
   tolerance: Percent,
   grams_per_cup: Ratio?,
   can_be_cut: Bool,
+  can_be_pinched: Bool = false,
   beaten: Beaten? = none,
 }
 
@@ -140,6 +143,8 @@ pub fn handling(name: Name, own: Settings, kitchen: Settings, usual: Percent) ->
     tolerance: look_up(own.tolerances, name) else look_up(kitchen.tolerances, name) else usual,
     grams_per_cup: look_up(own.cup_weights, name) else look_up(kitchen.cup_weights, name),
     can_be_cut: name.keys().any(key => own.can_be_cut.has(key) or kitchen.can_be_cut.has(key)),
+    can_be_pinched: name.keys()
+      .any(key => own.can_be_pinched.has(key) or kitchen.can_be_pinched.has(key)),
     beaten: if beating is some(:allowed(one)) { one } else { none },
   }
 }
@@ -154,5 +159,9 @@ fn look_up<T: Copy>(map: Map<Text, T>, name: Name) -> T? {
 
 // The keys of the ingredients that the settings mention.
 pub fn Settings.mentioned(self) -> List<Text> {
-  @tolerances.keys() + @cup_weights.keys() + @can_be_cut.keys() + @beaten.keys()
+  @tolerances.keys()
+    + @cup_weights.keys()
+    + @can_be_cut.keys()
+    + @can_be_pinched.keys()
+    + @beaten.keys()
 }

@@ -38,6 +38,20 @@ test "almond flour doesn't get flour's weight" {
   expect found.grams_per_cup is none
 }
 
+// Whether an ingredient can be pinched, in a recipe with these settings.
+fn allows_pinch(name: Str, own: Str) -> Bool {
+  kitchen = parse("Can be pinched: salt, Nutmeg")
+  handling(names.unchanging(name), parse(own), kitchen, 500).can_be_pinched
+}
+
+test allows_pinch {
+  "Salt", ""                       => true
+  "nutmeg", "can be pinched: mace" => true
+  "mace", "can be pinched: mace"   => true
+  "mace", "can be cut: mace"       => false
+  "sea salt", ""                   => false
+}
+
 // What one egg is when it's beaten, in a recipe with these settings.
 fn one_beaten(name: Str, own: Str) -> Text {
   kitchen = parse("beaten egg: 50 g, 3 tbsp")

@@ -11,7 +11,8 @@ import ./settings { Beaten, Handling, System }
 pub data Unmeasurable { scale: Scale, exact: Ratio }
 
 // Scales an ingredient's portions by `batch`, and rounds them to what the system can measure. If
-// `handling` lets it be beaten, so is each portion that no whole number is close enough to.
+// `handling` lets it be beaten, so is each portion that no whole number is close enough to. If it
+// allows a pinch, each portion that nothing else is close enough to may have one.
 pub fn measure(
   kind: Kind,
   portions: [Ratio],
@@ -79,6 +80,7 @@ pub spec fn are_met(wanted: [Need], portions: [Portion]) -> Bool {
 spec fn aims_at(target: Target, need: Need) -> Bool {
   need.may_use(target.scale)
     and need.puts_wholes_first(target.scale)
+    and need.puts_pinch_last(target.scale)
     and target.tolerance <= need.handling.tolerance
     and target.exact.value() == needs.in_ticks(need.amount, need.kind, target.scale, need.handling)
 }
@@ -103,7 +105,7 @@ fn scales_for(total: Quantity, handling: Handling, system: System) -> List<Scale
 
   is_spooned = total.amount.is_below(Unit.tablespoon.size().times(Ratio(3)))
   large: Scale = if handling.grams_per_cup is none { :milliliters } else { :grams }
-  match (total.kind, system) {
+  var scales: List<Scale> = match (total.kind, system) {
     (:batch, _) => panic("a smaller recipe is shared out, and never measured")
     (:count, _) if handling.can_be_cut => [:quarters]
     (:count, _) if handling.beaten is none => [:wholes]
@@ -113,6 +115,12 @@ fn scales_for(total: Quantity, handling: Handling, system: System) -> List<Scale
     (:volume, :ounces) => if is_spooned { [:cups] } else { [:ounces, :cups] }
     (:weight, _) => scales_for_weight(system)
   }
+
+  if handling.can_be_pinched and total.kind != :count {
+    scales.push(if system == :metric { :fine_spoons } else { :fine_cups })
+  }
+
+  scales
 }
 
 fn scales_for_weight(system: System) -> List<Scale> {
@@ -137,8 +145,10 @@ fn first_target(
     result.exact.value() == ticks_for(portion, result.scale, handling)
   }
 
-  claim if succeeds and result.scale != scales[0] {
-    is_out_of_reach(ticks_for(portion, scales[0], handling), handling.tolerance)
+  claim if succeeds and scales.find(result.scale) is some(at) {
+    every tried in scales[..at] {
+      is_out_of_reach(ticks_for(portion, tried, handling), handling.tolerance)
+    }
   }
 
   claim if fails {
@@ -149,7 +159,8 @@ fn first_target(
 
   var first_failure: Unmeasurable? = none
   for at, scale in scales {
-    // This is why whole eggs come first: a scale is only tried if no earlier one would do.
+    // Whole eggs come first and a pinch last, since a scale is only tried if no earlier one would
+    // do.
     invariant every tried in scales[..at] {
       is_out_of_reach(ticks_for(portion, tried, handling), handling.tolerance)
     }

@@ -483,3 +483,96 @@ test "a setting with no volume is refused, and so is an egg that could be cut to
     expect result.stderr.starts_with("recipe-pages: {place}: ")
   })
 }
+
+const pinch_note = " A pinch is half of ⅛ tsp.</footer>"
+
+fn brownies(settings: Str, ingredients: Str = "1/4 tsp salt") -> Text {
+  recipe("serves: 16; tolerance: 5%; {settings}", "1 cup sugar; {ingredients}")
+}
+
+// Checks the step, both lists and the note on rounding, in every system.
+fn expect_salt(size: Str, amount: Str) {
+  for system in ["cups", "metric", "ounces"] {
+    html = read_file("site/a.{size}.{system}.html") else panic("it's published")
+    expect html.count("<b>{amount}</b> salt<") == 3
+    if amount.contains("pinch") {
+      expect html.contains(pinch_note)
+    } else {
+      expect not html.contains("pinch")
+    }
+  }
+}
+
+test "a quarter batch of brownies has a pinch of salt" with scenarios {
+  with_recipe(brownies("sizes: 4 servings; can be pinched: salt"), result => {
+    expect result == CommandResult { stdout: "Wrote 7 pages for 1 recipe.\n" }
+    expect_salt("serves-4", "1 pinch")
+    expect_salt("serves-16", "¼ tsp")
+  })
+}
+
+test "a pinch comes after the spoons" with scenarios {
+  text = brownies("pan: 8 in square; sizes: 9 in square, 12 servings")
+  with_kitchen("can be pinched: salt, nutmeg", [("a", text)], result => {
+    expect result == CommandResult { stdout: "Wrote 10 pages for 1 recipe.\n" }
+    expect_salt("9in-square", "¼ tsp + 1 pinch")
+    expect_salt("serves-12", "⅛ tsp + 1 pinch")
+  })
+}
+
+test "only what can't be pinched is blamed" with scenarios {
+  text = brownies("sizes: 4 servings; can be pinched: salt", "1/4 tsp salt; 1/4 tsp baking soda")
+  with_recipe(text, result => {
+    expect result.exit_code == 1 and result.stdout == "Wrote 4 pages for 1 recipe.\n"
+    expect result.stderr.lines().size == 1 and result.stderr.contains("4 servings: baking soda ")
+    expect index_has("Not for 4 servings: the baking soda can't be measured closely enough.")
+  })
+}
+
+test "there's no word of a pinch if a spoon will do" with scenarios {
+  text = brownies("sizes: 20 servings; tolerance for salt: 25%; can be pinched: salt")
+  with_recipe(text, result => {
+    expect result == CommandResult { stdout: "Wrote 7 pages for 1 recipe.\n" }
+    expect_salt("serves-20", "¼ tsp")
+  })
+}
+
+test "a size can have both beaten egg and a pinch" with scenarios {
+  settings = "sizes: 4 servings; beaten egg: 50 g, 3 tbsp; can be pinched: salt"
+  with_recipe(brownies(settings, "1/4 tsp salt; 2 eggs"), result => {
+    expect result == CommandResult {
+      stdout: "Wrote 7 pages for 1 recipe.\nBeaten amounts are used in 1 size.\n",
+    }
+
+    expect_salt("serves-4", "1 pinch")
+  })
+}
+
+test "a recipe can't pinch what it doesn't list" with scenarios {
+  with_recipe(brownies("sizes: 4 servings; can be pinched: salt, nutmeg"), result => {
+    stderr =
+      "recipe-pages: a.recipe: a setting names \"nutmeg\", which isn't an ingredient's whole name\n"
+    expect result == CommandResult { exit_code: 2, stderr }
+  })
+}
+
+test "a listed weight is pinched by her cup weight" with scenarios {
+  text = brownies("sizes: 2 servings; cup of salt: 288 g; can be pinched: salt", "3 g salt")
+  with_recipe(text, result => {
+    expect result == CommandResult { stdout: "Wrote 7 pages for 1 recipe.\n" }
+    expect_salt("serves-2", "1 pinch")
+  })
+}
+
+test "the lists make ⅛ tsp of two pinches, and the page still says what a pinch is" with scenarios {
+  text = for_twelve("sizes: 3 servings", "1/2 tsp salt; 1 batch glaze", `Mix {salt} and {glaze}.`)
+  glaze = recipe("", "1/2 tsp salt").replace(`{1/2 tsp salt}`, `{1/4 tsp salt}, {1/4 tsp salt}`)
+  with_kitchen("tolerance: 5%\ncan be pinched: salt", [("a", text), ("glaze", glaze)], result => {
+    expect result.exit_code == 0
+    for page in ["a.serves-3.cups", "a.serves-3.metric"] {
+      expect page_reads(page, "\n⅛ tsp salt\n\nSteps\n\nMix 1 pinch salt, 1 pinch salt.")
+      expect page_reads(page, "Shopping list\n\n¼ tsp salt\n")
+      expect has_text("site/{page}.html", pinch_note)
+    }
+  })
+}

@@ -29,6 +29,8 @@ pub spec fn Measured.ticks_on(self, scale: Scale) -> Int {
   @portions.sum(portion => portion.measure().ticks_on(scale))
 }
 
+fn Measured.has_pinch(self) -> Bool { @portions.any(portion => portion.measure().has_pinch()) }
+
 // How many of a counted thing the portions use, whether they're whole, cut or beaten.
 pub fn Measured.count(self, handling: Handling) -> Ratio {
   claim result.value() == @exact_count(handling)
@@ -85,6 +87,10 @@ pub fn Version.beaten(self, dish: Dish) -> List<Ingredient> {
   }
 
   found
+}
+
+pub fn Version.has_pinch(self) -> Bool {
+  @parts.any(list => list.any(measured => measured.has_pinch()))
 }
 
 // One way to make a size. `batch` is after the nudge, and only a second try `may_beat` anything.

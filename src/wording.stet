@@ -375,5 +375,6 @@ pub fn Sheet.rounding_note(self) -> Text {
   }
 
   exceptions = if looser.is_empty() { "" } else { " ({looser.join(", ")})" }
-  "Amounts are rounded by at most {settings.percent_text(usual)}{exceptions}. A cup is 240 ml, a tablespoon 15 ml and a teaspoon 5 ml."
+  pinch = if @version.has_pinch() { " A pinch is half of ⅛ tsp." } else { "" }
+  "Amounts are rounded by at most {settings.percent_text(usual)}{exceptions}. A cup is 240 ml, a tablespoon 15 ml and a teaspoon 5 ml.{pinch}"
 }

@@ -47,6 +47,11 @@ run("beaten", {"a": recipe(SIZES + [BEATEN], ["5000 eggs"], ["Add {1 egg}."] * 5
 kinds = [f"beaten egg{n}: 50 g, 3 tbsp" for n in range(5000)]
 run("kinds", {"a": recipe(SIZES + kinds, [f"1 egg{n}" for n in range(5000)])}, 0, "used in 2 sizes")
 
+PINCHED = ["serves: 4", "sizes: 1 serving, 3 servings"]
+spices = [f"spice{n}" for n in range(5000)]
+run("pinches", {"a": recipe(PINCHED + ["can be pinched: salt"], ["1250 tsp salt"], ["Add {1/4 tsp salt}."] * 5000)}, 0, "10 pages")
+run("spices", {"a": recipe(PINCHED + [f"can be pinched: {', '.join(spices)}"], [f"1/4 tsp {each}" for each in spices])}, 0, "10 pages")
+
 huge = "9" * 4000
 run("huge", {"a": recipe(SIZES, [f"{huge} eggs"])}, 1, "more than any kitchen can measure")
 run("huge-beaten", {"a": recipe(SIZES + [BEATEN], [f"{huge} eggs"])}, 1, "more than any kitchen can measure")

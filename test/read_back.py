@@ -3,6 +3,7 @@
 
 It shares nothing with the program: the exact amounts are worked out here from what was written.
 It then lets some of their eggs be beaten, and does it all again.
+Last, it does both for new cakes, which have small amounts that can be pinched.
 """
 import math
 import os
@@ -10,7 +11,7 @@ import random
 import re
 import subprocess
 from collections import Counter
-from dataclasses import dataclass, field
+from dataclasses import dataclass, field, replace
 from fractions import Fraction as F
 from pathlib import Path
 
@@ -19,7 +20,7 @@ SYSTEMS = ["cups", "metric", "ounces"]
 OUNCE = F("28.349523125")
 UNITS = {
     "cup": ("ml", 240), "cups": ("ml", 240), "tbsp": ("ml", 15), "tsp": ("ml", 5), "ml": ("ml", 1),
-    "g": ("g", 1), "oz": ("g", OUNCE), "lb": ("g", 16 * OUNCE), "": ("", 1),
+    "g": ("g", 1), "oz": ("g", OUNCE), "lb": ("g", 16 * OUNCE), "": ("", 1), "pinch": ("ml", F(5, 16)),
 }
 GLYPHS = dict(zip("½⅓⅔¼¾⅕⅖⅗⅘⅙⅚⅛⅜⅝⅞", map(F, "1/2 1/3 2/3 1/4 3/4 1/5 2/5 3/5 4/5 1/6 5/6 1/8 3/8 5/8 7/8".split())))
 OWNED = {"cup": "¼⅓½⅔¾", "cups": "¼⅓½⅔¾", "tsp": "⅛¼½¾", "oz": "⅛¼⅜½⅝¾⅞"}
@@ -33,6 +34,8 @@ MEASURED = {
 COUNTED = {"eggs": ["2", "4", "6"], "yolks": ["6", "10"], "lemons": ["2", "3/2", "5"], "apples": ["4", "6", "14"]}
 BEATEN = {"no": None, "18 g, 1 tbsp": {"g": 18, "ml": 15}, "2 oz, 55 ml": {"g": 2 * OUNCE, "ml": 55}}
 AMOUNTS = MEASURED | COUNTED
+# With these, the kitchen lets salt and eggs be pinched, and only some recipes let nutmeg be.
+SMALL = {"salt": ["1/2 tsp", "1 tsp", "4 g"], "nutmeg": ["1/2 tsp", "3/4 tsp", "5 g"]}
 SPLITS = [[F(1)], [F(1)], [F(1, 2)] * 2, [F(1, 3), F(2, 3)], [F(1, 8), F(3, 8), F(1, 2)]]
 PI = F(355, 113)
 assert abs(PI - math.pi) < 1e-6
@@ -53,6 +56,10 @@ BEATEN_CASES = [
     "a beaten size", "a beaten size with a nudge", "whole and beaten on one line", "a leftover egg that's used",
     "beaten egg that can't be measured",
 ]
+PINCH_CASES = [
+    "a pinch alone", "a pinch after spoons", "a pinch of a weight", "two pinches in one total",
+    "too little to pinch", "no leave to pinch",
+]
 seen = Counter()
 
 
@@ -63,6 +70,7 @@ class Ingredient:
     tolerance: F
     cup_grams: int | None
     can_be_cut: bool
+    can_be_pinched: bool = False
     beaten: dict | None = None  # The size of one in "g" and in "ml", once it may be beaten.
 
 
@@ -82,15 +90,15 @@ class Cake:
     asked: dict  # The batch that fills each size, by the size's name in a page's name.
 
 
-def write_recipe(rng, name, header, smaller, most_ingredients):
+def write_recipe(rng, name, header, smaller, most_ingredients, small):
     recipe, tolerance = Recipe(name, smaller), rng.choice([2, 5, 10])
     header = [f"title: {name}", f"tolerance: {tolerance}%"] + header
-    lines, uses = [], []
-    for food in rng.sample(sorted(AMOUNTS), rng.randint(1, most_ingredients)):
-        amount = rng.choice(AMOUNTS[food])
+    lines, uses, amounts = [], [], AMOUNTS | small
+    for food in rng.sample(sorted(amounts), rng.randint(1, most_ingredients)):
+        amount = rng.choice(amounts[food])
         number, _, unit = amount.partition(" ")
         base, size = UNITS[unit]
-        percent = 20 if food == "salt" else tolerance
+        percent = 20 if food in SMALL else tolerance
         ingredient = Ingredient(food, base, F(percent, 100), CUP_GRAMS.get(food), food == "lemons")
         if food == "flour" and rng.random() < 0.3:
             ingredient.cup_grams = 150
@@ -98,6 +106,9 @@ def write_recipe(rng, name, header, smaller, most_ingredients):
         if food == "apples" and rng.random() < 0.5:
             ingredient.can_be_cut = True
             header.append("can be cut: apple")
+        ingredient.can_be_pinched = food in small and (food == "salt" or rng.random() < 0.7)
+        if food == "nutmeg" and ingredient.can_be_pinched:
+            header.append("can be pinched: nutmeg")
         if food in COUNTED and rng.random() < 0.4:
             ingredient.tolerance = 0
             header.append(f"tolerance for {food}: 0%")
@@ -138,7 +149,7 @@ def convert(ingredient, amount, base):
     return amount * F(ingredient.cup_grams, 240) ** (1 if base == "g" else -1)
 
 
-def write_cake(rng, name):
+def write_cake(rng, name, small):
     nudge, serves, pan = rng.choice([0, 10, 25]), rng.randint(4, 16), rng.choice(sorted(PANS))
     servings = rng.sample(range(1, 60), 3)
     sizes = [f"{n} servings" for n in servings] + [text for text, _, _ in PANS]
@@ -151,7 +162,7 @@ def write_cake(rng, name):
         for user in rng.sample(names[:at], rng.randint(1, at)):
             smaller[user][names[at]] = rng.choice([F(1, 2), F(1), F(2)])
     most = 5 if len(names) == 2 else 3  # With more, few sizes of a large cake would be published.
-    recipes = {each: write_recipe(rng, each, header if each == name else [], smaller[each], most) for each in names}
+    recipes = {each: write_recipe(rng, each, header if each == name else [], smaller[each], most, small) for each in names}
 
     def make(each, batches):
         recipes[each].batches += batches
@@ -258,6 +269,8 @@ def smallest_measures(ingredient, portion, total, system):
         return [("", 1), gram, spoon] + [ounce] * (system != "metric")
     if ingredient.base == "":
         return [("", F(1, 4) if ingredient.can_be_cut else 1)]
+    if ingredient.can_be_pinched:
+        spoon = UNITS["pinch"]
     if ingredient.base == "g":
         return [gram] + [ounce] * (system != "metric") + [spoon] * bool(ingredient.cup_grams)
     can_weigh = bool(ingredient.cup_grams) and convert(ingredient, portion, "g") >= 5
@@ -353,6 +366,29 @@ def check_beaten(html, cake, low, high):
     seen["a leftover egg that's used"] += any(math.ceil(in_dish[name]) < cracked[name] for name in beaten)
 
 
+def check_pinches(html, system, cake, low, high):
+    """A step only has a pinch with her leave, where nothing else would do, and the page says what one is."""
+    pinched = Counter()
+    for title, steps in zip(re.findall("<h2>(.*?)</h2>", html), blocks(html, "steps")):
+        recipe = cake.recipes[title]
+        texts = [text for text, name in spans(steps) if not name.startswith("of the ")]
+        for (ingredient, portion), text in zip(recipe.portions, texts, strict=True):
+            if "pinch" not in text:
+                continue
+            assert ingredient.can_be_pinched
+            exact, tolerance = portion * recipe.batches, ingredient.tolerance
+            total = sum(amount for other, amount in recipe.portions if other is ingredient) * recipe.batches
+            for base, least in smallest_measures(replace(ingredient, can_be_pinched=False), exact * low, total * low, system):
+                count = convert(ingredient, exact, base) / least
+                assert math.ceil(count * high * (1 - tolerance)) > count * low * (1 + tolerance), "it needs no pinch"
+            pinched[ingredient.name] += 1
+            seen["a pinch alone" if text == "1 pinch" else "a pinch after spoons"] += 1
+            seen["a pinch of a weight"] += ingredient.base == "g"
+    assert all(text.count("pinch") == text.split(" + ").count("1 pinch") <= 1 for text, _ in spans(html))
+    assert (" A pinch is half of ⅛ tsp.</footer>" in html) == ("pinch" in html) == bool(pinched)
+    seen["two pinches in one total"] += any(count > 1 for count in pinched.values())
+
+
 def joined(names):
     *others, last = dict.fromkeys(names)
     return f"{', '.join(others)} and {last}" if others else last
@@ -366,8 +402,9 @@ def check_published(cake, asked, pages):
         check_footer(html, cake)
     low, high = max(low for low, _ in ranges), min(high for _, high in ranges)
     assert low <= high
-    for html in pages.values():
+    for system, html in pages.items():
         check_beaten(html, cake, low, high)
+        check_pinches(html, system, cake, low, high)
 
 
 def suitable_batches(cake, asked):
@@ -391,6 +428,10 @@ def check_withheld(cake, asked, blamed):
     """The size had to be withheld, and just the ingredients that were in the way are blamed."""
     things, (low, high) = whole_things(cake), nudge_range(cake, asked)
     suitable = suitable_batches(cake, asked)
+    for recipe in cake.recipes.values():
+        for ingredient, _ in recipe.portions:
+            if ingredient.name == "nutmeg" and (recipe.name, "nutmeg") in blamed and ingredient.base == "ml":
+                seen["too little to pinch" if ingredient.can_be_pinched else "no leave to pinch"] += 1
     if not suitable:
         assert blamed == unmeasurable(cake, asked), blamed
         seen["eggs that no nudge helps"] += 1
@@ -488,18 +529,19 @@ def for_each_size(cakes, check):
 
 
 def check_cases(pages, reasons, cases):
-    print(f"{len(pages)} sizes were read back, and {len(reasons)} were withheld: {dict(seen)}")
+    print(f"{len(pages)} sizes were read back, and {len(reasons)} were withheld: {dict(+seen)}")
     for case in cases:
         assert seen[case] >= 20, f"too few cases had {case}"
     seen.clear()
 
 
-def main():
-    rng = random.Random(int(os.environ.get("SEED", 2027)))
+def check_cakes(rng, small, cases, later_cases):
     os.mkdir("in")
     kitchen = ["tolerance for salt: 20%", "can be cut: lemon"] + [f"cup of {n}: {g} g" for n, g in CUP_GRAMS.items()]
+    if small:
+        kitchen += ["tolerance for nutmeg: 20%", "can be pinched: salt, egg"]
     Path("in/kitchen.txt").write_text("\n".join(kitchen))
-    cakes = {f"cake{n}": write_cake(rng, f"cake{n}") for n in range(CAKES)}
+    cakes = {f"cake{n}": write_cake(rng, f"cake{n}", small) for n in range(CAKES)}
     output, reasons, pages = run_program()
 
     def check_first_try(size, cake, asked):
@@ -512,7 +554,7 @@ def main():
     assert "Beaten" not in output
     assert len(pages) + len(reasons) == sum(len(cake.asked) for cake in cakes.values())
     assert len(pages) > len(reasons), "most sizes should be possible"
-    check_cases(pages, reasons, CASES)
+    check_cases(pages, reasons, cases)
 
     allow_beating(rng, cakes)
     output, later_reasons, later_pages = run_program()
@@ -527,10 +569,19 @@ def main():
             html = later_pages[size]["metric"]
             seen["a beaten size"] += "(takes" in html
             seen["a beaten size with a nudge"] += "(takes" in html and "The batch is" in html
+            seen["a beaten size with a pinch"] += "(takes" in html and "pinch" in html
 
     for_each_size(cakes, check_second_try)
     assert output.endswith(f"\nBeaten amounts are used in {seen['a beaten size']} sizes.\n"), output
-    check_cases(later_pages, later_reasons, BEATEN_CASES)
+    check_cases(later_pages, later_reasons, later_cases)
+
+
+def main():
+    rng = random.Random(int(os.environ.get("SEED", 2027)))
+    check_cakes(rng, {}, CASES, BEATEN_CASES)
+    os.mkdir("pinched")
+    os.chdir("pinched")
+    check_cakes(rng, SMALL, PINCH_CASES, ["a beaten size with a pinch"])
 
 
 main()

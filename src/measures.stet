@@ -165,7 +165,11 @@ pub fn add_up(measures: [Measure]) -> List<Measure> {
   claim is_combined(result)
 
   var totals = List<Measure>()
-  for measure in measures {
+  for nth, measure in measures {
+    invariant every scale: Scale { ticks_on(scale, totals) == ticks_on(scale, measures[..nth]) }
+    invariant is_combined(totals)
+    invariant every total in totals { total_scale(total.scale) == total.scale }
+
     fine = measure.finest()
     if totals.find_where(total => total.scale == fine.scale) is some(at) {
       totals[at].ticks += fine.ticks

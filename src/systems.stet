@@ -58,7 +58,10 @@ pub fn measure(
       not wanted[nth].can_be_met()
     }
 
-    targets.push(first_target(scaled, scales, handling, is_as_written))
+    target = first_target(scaled, scales, handling, is_as_written)
+    prove wanted[nth].puts_wholes_first(target.scale)
+    prove wanted[nth].puts_pinch_last(target.scale)
+    targets.push(target)
   }
 
   rounded = rounding.round(targets, keep_total: is_as_written)
@@ -103,6 +106,10 @@ fn scales_for(total: Quantity, handling: Handling, system: System) -> List<Scale
     }
   }
 
+  claim every at, scale in result {
+    if scale is :fine_cups | :fine_spoons { at == result.size - 1 }
+  }
+
   is_spooned = total.amount.is_below(Unit.tablespoon.size().times(Ratio(3)))
   large: Scale = if handling.grams_per_cup is none { :milliliters } else { :grams }
   var scales: List<Scale> = match (total.kind, system) {
@@ -143,6 +150,10 @@ fn first_target(
 
   claim if succeeds {
     result.exact.value() == ticks_for(portion, result.scale, handling)
+  }
+
+  claim if succeeds and result.scale != scales[0] {
+    is_out_of_reach(ticks_for(portion, scales[0], handling), handling.tolerance)
   }
 
   claim if succeeds and scales.find(result.scale) is some(at) {

@@ -260,6 +260,13 @@ fn Sheet.fill(self, part_at: Int, piece: Piece) -> Span {
       and @dish.parts[part_at].recipe.ingredients[at].handling.beaten is not none
   }
 
+  // **Nobody adds a pinch** where she hasn't allowed it, or of something that's counted.
+  claim if result is :amount([measure], _) | :beaten([measure], _) and measure.has_pinch() {
+    piece is :portion(at, _)
+      and @dish.parts[part_at].recipe.ingredients[at].handling.can_be_pinched
+      and not @dish.parts[part_at].recipe.ingredients[at].is_counted()
+  }
+
   part = @dish.parts[part_at]
   match piece {
     :words(words) => :plain(words)

@@ -74,12 +74,31 @@ These settings go at the top of a recipe, or in the folder's kitchen.txt for all
 | Setting | Meaning |
 |-|-|
 | `tolerance: 5%` | how far an amount may be rounded. It has no default |
-| `tolerance for salt: 25%` | the same for one ingredient. The smallest spoon is ⅛ tsp, so small amounts often need this |
+| `tolerance for salt: 25%` | the same for one ingredient. The smallest spoon is ⅛ tsp, so small amounts often need this or a pinch |
 | `nudge: 10%` | how far the whole batch may move to suit whole eggs. This is the default |
 | `systems: cups, metric, ounces` | which pages to write. This is the default |
 | `cup of flour: 125 g` | your cup weight. Without one, a volume stays a volume and a weight stays a weight |
 | `can be cut: lemon, onion` | things that may be used in quarters |
+| `can be pinched: salt, nutmeg` | things that may have a pinch, where no other measure will do |
 | `beaten egg: 50 g, 3 tbsp` | the weight and then the volume of one, so that it may be beaten and measured out |
+
+## A pinch
+A quarter of ¼ tsp of salt is too little for any spoon, so that size is withheld, unless you give
+`can be pinched: salt`. The setting needs the whole name. A smaller recipe goes by its own setting and the
+kitchen's, and not the cake's.
+
+A pinch is half of ⅛ tsp in every system. A step's portion only gets one if none of that system's other measures
+is within its tolerance, and it never gets two. It goes wherever spoons could, so a listed weight needs your cup
+weight. The setting does nothing for a counted ingredient, even a beaten one.
+
+| Where | It reads |
+|-|-|
+| a step or a list | 1 pinch salt, or ¼ tsp + 1 pinch salt |
+| a list, if two steps have a pinch each | ⅛ tsp salt |
+| the end of the note on rounding | A pinch is half of ⅛ tsp. |
+
+A pinch isn't one of the units that you can write. In the list, `1 pinch salt` counts whole pinches, so write
+`1/16 tsp salt` to have it measured.
 
 ## Beaten egg
 Half of a three-egg cake is withheld, unless you give `beaten egg: 50 g, 3 tbsp`. Any counted ingredient can
@@ -118,17 +137,20 @@ Proved:
   measured and called beaten. src/needs.stet says this exactly.
 - A step's portion is only beaten if you allowed it, if no whole number up to a billion is within its
   tolerance, and if something was in the way of each batch that was tried with whole eggs.
+- A step's portion only has a pinch if you allowed it, if it isn't counted, and if none of the system's other
+  measures for it, up to a billion of the smallest, is within its tolerance. Breaking an amount into spoons
+  never gives two pinches.
 - A list's line says how many eggs it takes just if it has a beaten amount. That's enough for the rounded
   portions of its recipe, or of all the recipes on the shopping list, each by its own setting. One fewer isn't.
 - A recipe's steps add up exactly to its ingredient list, and the lists add up exactly to the shopping
-  list, for each name and each way of measuring. This leaves out shares of a smaller recipe. An item on the
-  shopping list has one total for each way. Breaking an amount into cups and spoons, or pounds and ounces,
-  doesn't change it.
+  list, for each name and each way of measuring. Pinches count with the spoons. This leaves out shares of a
+  smaller recipe. An item on the shopping list has one total for each way. Breaking an amount into cups, spoons
+  and a pinch, or pounds and ounces, doesn't change it.
 - A size has the same batch in every system, and that's never nudged past your limit.
 - A size is only withheld if, at each batch that was tried, some step needs an amount that no measure is
-  close enough to. It then has at least one reason. Its reasons are all the ingredients that were in the
-  way of one try's first batch, and no others. If anything can be beaten, there's a second try, and the reasons
-  are that one's, unless it blames something that can't be cut and the first try doesn't.
+  close enough to, even with a pinch where you allow one. It then has at least one reason. Its reasons are all the
+  ingredients that were in the way of one try's first batch, and no others. If anything can be beaten, there's a
+  second try, and the reasons are that one's, unless it blames something that can't be cut and the first try doesn't.
 - Filling in the steps leaves your own words as they are, times included, and writes a temperature the
   same way whatever the batch. A converted temperature is within 2½ degrees of yours, and within
   half a degree if yours isn't a multiple of 5.
@@ -145,6 +167,7 @@ Only tested:
   shopping list has each food once, with eggs that you list by weight apart from those that you count.
 - That the lists call the same amounts beaten as the steps do, the remarks on a page, and the terminal's count of
   sizes with beaten amounts.
+- That a page says what a pinch is just if one of its portions has one.
 - Working out the batch that fills a size, how many batches of a smaller recipe go into a cake, and the
   shares of it that a page shows. The proofs take these as given.
 - Working out the pans and the number of servings, for a dish and for its smaller recipes.
@@ -157,7 +180,7 @@ Only tested:
   the measures, the nudge, the times and the temperatures with its own arithmetic. For a withheld size, it
   checks that the right ingredients are blamed, and that rounding an egg the other way wouldn't have helped.
   It then lets eggs be beaten, checks that no published size has changed, and reads back the new ones, with
-  the eggs that each line takes.
+  the eggs that each line takes. It does all that again for 600 cakes in a kitchen that allows pinches.
 
 Checked on every run: that a fraction is only reduced by a number that divides its top and its bottom. The
 library that finds that number is only tested, so the command would stop sooner than go on with a wrong one.

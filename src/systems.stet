@@ -106,6 +106,11 @@ fn scales_for(total: Quantity, handling: Handling, system: System) -> List<Scale
     }
   }
 
+  // Whole things come first, and a pinch last.
+  claim if total.kind == :count {
+    result[0] == if handling.can_be_cut { :quarters } else { :wholes }
+  }
+
   claim every at, scale in result {
     if scale is :fine_cups | :fine_spoons { at == result.size - 1 }
   }

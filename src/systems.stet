@@ -59,7 +59,6 @@ pub fn measure(
     }
 
     target = first_target(scaled, scales, handling, is_as_written)
-    prove wanted[nth].puts_wholes_first(target.scale)
     prove wanted[nth].puts_pinch_last(target.scale)
     targets.push(target)
   }

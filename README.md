@@ -125,39 +125,41 @@ If the second try fails too, the size is withheld with that try's reasons. But e
 would have suited them. You're then told what was in the way of that nudged batch.
 
 ## What's proved, and what's tested
-The proofs begin once your words have been read as amounts, marks and settings. They end at a page's
-lines, just before their numbers are written out and laid out as HTML.
+The proofs begin once your words have been read as amounts, marks and settings, so they can't catch a pan or an
+amount that's misread. They end at a page's lines, just before the numbers are written out. They take the batch that
+fills a size as given. An amount of over a billion of the smallest measure counts as one that can't be measured.
 
 Proved:
-- An ingredient's portions add up exactly to the amount that you listed, and the steps use each of them
-  once. Given an ingredient's marks, each portion is what its mark asks for.
-- Each amount in a step is within its ingredient's tolerance of your portion times the batch, by your cup
-  weight or your size of one egg if it's converted. It's never rounded away to nothing, and it's in a unit that
-  its system has, or in grams if you listed a weight or it's beaten. Whatever can't be cut is whole, or else is
-  measured and called beaten. src/needs.stet says this exactly.
-- A step's portion is only beaten if you allowed it, if no whole number up to a billion is within its
-  tolerance, and if something was in the way of each batch that was tried with whole eggs.
-- A step's portion only has a pinch if you allowed it, if it isn't counted, and if none of the system's other
-  measures for it, up to a billion of the smallest, is within its tolerance. Breaking an amount into spoons
-  never gives two pinches.
-- A list's line says how many eggs it takes just if it has a beaten amount. That's enough for the rounded
-  portions of its recipe, or of all the recipes on the shopping list, each by its own setting. One fewer isn't.
-- A recipe's steps add up exactly to its ingredient list, and the lists add up exactly to the shopping
-  list, for each name and each way of measuring. Pinches count with the spoons. This leaves out shares of a
-  smaller recipe. An item on the shopping list has one total for each way. Breaking an amount into cups, spoons
-  and a pinch, or pounds and ounces, doesn't change it.
-- A size has the same batch in every system, and that's never nudged past your limit.
-- A size is only withheld if, at each batch that was tried, some step needs an amount that no measure is
-  close enough to, even with a pinch where you allow one. It then has at least one reason. Its reasons are all the
-  ingredients that were in the way of one try's first batch, and no others. If anything can be beaten, there's a
-  second try, and the reasons are that one's, unless it blames something that can't be cut and the first try doesn't.
-- Filling in the steps leaves your own words as they are, times included, and writes a temperature the
-  same way whatever the batch. A converted temperature is within 2½ degrees of yours, and within
-  half a degree if yours isn't a multiple of 5.
-- A step's {pan} and {servings} are those that were worked out for its own recipe. Working them out is only
-  tested.
-- A file in the site is removed or saved over only after it's been recognized as the command's own page,
-  and the command has no other way to change one.
+- **Your portions add up.** An ingredient's portions add up exactly to the amount that you listed. Each is what
+  its mark asks for, and the steps use it once.
+- **A page adds up.** Its steps add up exactly to its ingredient lists, and those to its shopping list. An item
+  there has one total for each way that it's measured, as in "32 g + 1 tbsp". Shares such as "⅓ of the frosting"
+  aren't covered.
+- **A size has one batch** in all of its systems, and that's never nudged past your limit.
+- **Amounts are within tolerance.** Each amount in a step is within its ingredient's tolerance of your portion
+  times the nudged batch. If it's converted, that's by your cup weight or your size of one egg. Nothing is rounded
+  away to nothing.
+- **Amounts can be measured.** Each is in a unit that its system has, or in grams if you listed a weight or it's
+  beaten. A counted thing that can't be cut is whole, or else it's measured and called beaten. src/needs.stet says
+  this exactly.
+- **Whole eggs come first.** A step's portion is only beaten if you allowed it, no whole number is within its
+  tolerance, and none of the batches that were tried with whole eggs could be measured.
+- **A line takes just enough eggs.** A list's line says how many it takes if it has a beaten amount, and only then.
+  That many are enough for the rounded portions that the line stands for, and one fewer isn't.
+- **A pinch comes last.** A step's portion only has one if you allowed it, it isn't counted, and no other measure
+  that the system uses for it is within its tolerance. No amount has two.
+- **A size isn't withheld for nothing.** It's only withheld if each batch that was tried has an amount that one of
+  your systems can't measure closely enough, even with a pinch where you allow one. If anything can be beaten,
+  that's tried too.
+- **A withheld size has its reasons.** They're all the ingredients that were in the way of one try's first batch,
+  and no others. If anything can be beaten, that's the second try. But you get the first try's reasons if only
+  the second blames a counted thing that can't be cut.
+- **Times and temperatures aren't scaled.** Your own words in a step stay as they are, and a temperature reads the
+  same in every size. A conversion is worked out to within 2½ of the reader's degrees, or half of one if your
+  figure isn't a multiple of 5.
+- **A step's {pan} and {servings}** are the ones that were worked out for its own recipe.
+- **Your files are safe.** A file in the site is only removed or saved over once it's been recognized as the
+  command's own page. That goes by its last line, so a page that you've edited is still saved over.
 
 Only tested:
 - Reading recipes and settings, and matching each mark to its ingredient and its portion. That includes
@@ -165,16 +167,19 @@ Only tested:
   what could be both beaten and cut.
 - Telling which names are the same, and so which settings an ingredient gets, and that the
   shopping list has each food once, with eggs that you list by weight apart from those that you count.
+- Working out the batch that fills a size, how many batches of a smaller recipe go into a cake, and the
+  shares of it that a page shows.
+- Working out the pans and the number of servings, for a dish and for its smaller recipes.
+- Choosing the batches to try. If some batch within the nudge suits the eggs and everything else that has to be
+  whole, one such is tried.
+- Choosing the easiest measures, and writing out amounts, temperatures and the HTML. Breaking an amount into cups
+  and spoons, or pounds and ounces, is proved not to change it, but the size of each of those is only tested.
 - That the lists call the same amounts beaten as the steps do, the remarks on a page, and the terminal's count of
   sizes with beaten amounts.
-- That a page says what a pinch is just if one of its portions has one.
-- Working out the batch that fills a size, how many batches of a smaller recipe go into a cake, and the
-  shares of it that a page shows. The proofs take these as given.
-- Working out the pans and the number of servings, for a dish and for its smaller recipes.
-- Choosing the batches to try, and that if any batch within the nudge suits all the eggs, one such is tried.
-- Choosing the easiest measures, writing the numbers and the HTML, and recognizing the command's own pages.
+- That a page says what a pinch is if one of its portions has one, and only then.
 - That a withheld size has no pages, that its reasons reach the terminal, and that the index names each
   ingredient that's to blame only once.
+- Recognizing the command's own pages.
 - The whole path. test/read_back.py writes 600 random cakes, with fruit that can be cut and smaller recipes
   that are nested or used twice. It reads their pages back, and checks the sums, the shares, the tolerances,
   the measures, the nudge, the times and the temperatures with its own arithmetic. For a withheld size, it

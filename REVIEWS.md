@@ -102,3 +102,109 @@ These follow README.md or NOTES.md, or could fairly be wanted, but they could hu
   "3 + 1 lemons".
 - **Should an edited page be kept?** Changes above its last line are saved over without a word. But if a line is
   added after that one, the page stays in the site when its size is dropped, also without a word.
+
+## 2027-01-07, a second look, at d09ffa3
+The code hasn't changed, so the bugs above are still open. I looked where that review didn't, and ran the built command
+on shares in marks, `{=...}`, names and notes on the shopping list, temperatures, the choice of a nudge, and recipes
+that are nested three deep. I read the pages as text, and not in a browser. These turned up nothing:
+- 12,000 sizes with up to four counted things, against a model of my own. Each was withheld just if no batch within
+  the nudge suited them all, and no link was broken.
+- 1,000 pairs of pans, against their areas. Also every temperature up to 600, which converts to within 2½ degrees.
+- 40 runs that were killed at random. No page was ever cut short, and the next run always put the site right.
+- A renamed recipe, one pasted twice into its file, other encodings, a folder inside the recipes', and 500 sizes.
+
+### Bugs, worst first
+They're numbered on from the last review's. Each recipe also has a title and `tolerance: 5%`, and unless it says
+otherwise, `serves: 8` and `sizes: 16 servings`. Each run exits with 0 and gives no warning.
+
+**6. `{1/2 the apples}` is read as half of one apple.** `{half the apples}` is refused, so it's a natural next try.
+
+    can be cut: apple
+    ingredients:
+    6 apples
+    steps:
+    Layer {1/2 the apples} in the dish.
+    Top with {rest of the apples}.
+
+- Right: 3 apples in each step, as `{1/2 of the apples}` gives, or it's refused. The words can't mean half of one.
+- Seen: "Layer ½ apple in the dish" and "Top with 5½ apples", or 1 and 11 for 16 servings. With `4 eggs` and
+  `beaten egg: 50 g, 3 tbsp`, `{1/2 the eggs}` is "25 g beaten egg", where 2 eggs are meant.
+
+**7. An amount that's the same in every size is only bought once, however often it's listed.** This is how README.md
+says to list a heaping spoon.
+
+    # cake.recipe                           # glaze.recipe, with no serves or sizes
+    ingredients:                            ingredients:
+    2 cups flour                            1 cup sugar
+    {=1 heaping tbsp} cocoa                 {=1 heaping tbsp} cocoa
+    1 batch glaze                           steps:
+    steps:                                  Mix {sugar} and cocoa.
+    Mix {flour}, cocoa and {glaze}.
+
+- Right: the shopping list has both spoons. By rule 1, the ingredient lists add up exactly to it.
+- Seen: each ingredient list has "1 heaping tbsp cocoa", and the shopping list has it once. In one recipe,
+  `{=1} egg, for sealing` and `{=1} egg, for brushing` also make just "1 egg".
+
+**8. Common oven settings are converted to figures that no dial has.**
+- Input: the ingredient `1 cup flour`, and the step `Bake {flour} at {175°C}.`
+- Right: a multiple of 5. NOTES.md says that an oven's setting goes to the nearest 5 degrees, and 175°C is what the
+  command itself gives for 350°F.
+- Seen: "347°F (175°C)". Likewise 165°C is 329°F, 205°C is 401°F, and 360°F is 182°C. The rule's other half fails too:
+  a syrup's `{120°C}` should go to the nearest degree, 248°F, but is "250°F".
+
+**9. A size is nudged all the way back to the original batch, when a small nudge would do.**
+
+    serves: 18
+    sizes: 20 servings
+    ingredients:
+    24 ladyfingers
+    35 raspberries
+    steps:
+    Layer {ladyfingers} and {raspberries}.
+
+- Right: "Serves 20". The size needs 26.7 and 38.9, and NOTES.md says that the nudge goes to a batch that rounds one of
+  them up or down. With `nudge: 9%` or `nudge: 11%` it does, and gives 26 and 38.
+- Seen, with the default of 10%: the page for 20 servings says "Serves 18", and has the original 24 and 35. It says that
+  the batch is 10% smaller "to suit whole ladyfingers and raspberries". With `serves: 22`, that page serves 22.
+
+**10. A `{=` that isn't closed swallows the next mark.**
+
+    ingredients:
+    1 cup sugar
+    steps:
+    Beat in {rest of the sugar}.
+    Roll each {=1 tbsp of dough in {1/4 cup sugar}.
+
+- Right: it's refused, as any other mark with no closing brace is.
+- Seen, for 16 servings: "Beat in 2 cups sugar", where 1½ are meant, and "Roll each 1 tbsp of dough in {1/4 cup sugar."
+  The list has 2 cups, so the steps use more than it has, against rule 1.
+
+**11. A number with a period after it or inside it can be published unscaled.**
+- Input: the ingredient `1 cup mashed bananas, about 3.`, and the step `Add {bananas}.`
+- Right: it's refused, as it is without the period, since the 3 is wrong in every other size.
+- Seen: "2 cups mashed bananas, about 3." for 16 servings. `1.1/2 cups milk`, for 1½, is also copied into every size,
+  both as a line of the list and in a step, where rule 11 forbids it.
+
+### For the owner to decide
+These follow README.md or NOTES.md, or could fairly be wanted, but they could hurt a cook. I saw each one.
+
+- **Should the shopping list keep what follows a comma?** The cake's `8 oz chocolate, dark` and the glaze's
+  `4 oz chocolate, white` make "12 oz chocolate". `2 cans of tomatoes, {=14 oz} each` and `1 can of tomatoes, {=28 oz}`
+  make "3 cans of tomatoes". `warm, crusty bread, to serve` is just "warm".
+- **Should a temperature's mark take a range, a minus or a change?** `105-{110°F}` reads "105-43°C (110°F)". `{-18°C}`
+  is refused, and `-{18°C}` reads "-64°F (18°C)", where 0°F is right. "Lower by {25°F}" reads "by -4°C (25°F)", where
+  14 is right.
+- **Should a line of the list be refused if its amount is in words, or comes last?** `Two eggs`, `a cup of milk`,
+  `Juice of half a lemon` and `eggs x3` are the same in every size. README.md only warns of that for steps.
+- **Should the original size warn about a smaller recipe's time?** With `1/4 batch sponge`, a 10-inch sponge is baked
+  "in one 5-inch round pan for 60 minutes", and that page has no remark on times.
+- **Should a crust follow a smaller recipe's pan?** A cake in `2 x 9 in round` uses a cheesecake in `9 in round`, which
+  uses half of a crust for `2 x 9 in round`. For two 8-inch layers, the crust goes into "two 5½-inch round pans", and
+  the cheesecake goes over it in "one 8-inch round pan".
+- **Should shares be ones that a cook can judge?** A cake uses 1 batch of cream, and 1⅓ of a filling that uses ⅓ batch.
+  The cake's `{1/4 of the cream}` then reads "9/52 of the cream".
+- **Is "pepper" extra to "peppers"?** `4 peppers` and `pepper, to taste` make one item, "4 peppers, plus extra".
+- **Should a name that starts like a unit be queried?** Doubled, `1 pound cake, cubed` is "910 g cake, cubed", and
+  `3 L eggs` is "6000 ml eggs".
+- **Should a file that's nearly named right get a warning?** Kitchen.txt, b.RECIPE and c.recipe.txt are passed over
+  without a word, so a recipe with its own tolerance is published without the kitchen's settings.

@@ -576,3 +576,27 @@ test "the lists make ⅛ tsp of two pinches, and the page still says what a pinc
     }
   })
 }
+
+// A loaf, with its pan on line 2 and its sizes on line 3.
+fn loaf(pan: Str, sizes: Str) -> Text {
+  "title: Loaf\npan: {pan}\nsizes: {sizes}\ntolerance: 5%\ningredients:\n4 cups flour\nsteps:\nPut \{flour} in \{pan}.\n"
+}
+
+test "a Pullman pan isn't taken for several pans" with scenarios {
+  (text, line) = each(
+    (loaf("9 x 5 in", "9 x 4 x 4 in"), 3),
+    (loaf("9 x 5 in", "4 x 9 x 4 in"), 3),
+    (loaf("9 x 5 in", "3 x 5 x 3 in"), 3),
+    (loaf("10 x 20 x 10 cm", "9 x 5 in"), 2),
+  )
+  expect_refused(text, line, each("Leave out a pan's depth", "pans of"))
+}
+
+test "a first number that's less than both sides still counts pans" with scenarios {
+  sizes = "9 x 4 in, 2 x 9 x 5 in, 2 x 8 x 8 in, 3 pans of 5 x 3 in"
+  with_recipe(loaf("9 x 5 in", sizes), result => {
+    expect result == CommandResult { stdout: "Wrote 16 pages for 1 recipe.\n" }
+    expect page_reads("a.2x9x5in.cups", "Put 8 cups flour in two 9 × 5-inch pans.")
+    expect page_reads("a.3x5x3in.cups", "Put 4 cups flour in three 5 × 3-inch pans.")
+  })
+}

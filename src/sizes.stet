@@ -28,6 +28,11 @@ pub fn parse_pan(text: Str) -> Pan? {
 
 // Reads "9 in round", "20 cm square" or "9 x 13 in". Two pans may begin with "2 x".
 fn parse_label(text: Str) -> Pan? {
+  // **A label only means several pans** if there are fewer of them than any side is long.
+  claim if result is some(pan) and pan.count != Ratio(1) {
+    every side in pan.sides { pan.count.is_below(side) }
+  }
+
   var numbers = List<Ratio>(), rest = text
   loop {
     (number, after) = try ratio.parse_start(rest)

@@ -92,6 +92,21 @@ test "a width and a depth are never several pans, but a count and a greater widt
   }
 }
 
+test "three numbers are several pans if the first is the least, and are otherwise refused" {
+  unit = each(" in", "cm")
+  for first in 1..=10 {
+    for width in 1..=22 {
+      for length in 1..=22 {
+        sides = "{Ratio(width, 2).written()} x {Ratio(length, 2).written()}{unit}"
+        is_least = 2 * first < min(width, length)
+        expected = if is_least { Pan { ..pan(sides), count: Ratio(first) } } else { none }
+        expect parse_pan("{first} x {sides}") == expected
+        if expected is none { expect parse("2 pans of {first} x {sides}") is none }
+      }
+    }
+  }
+}
+
 test "any number of any pan can be written" (count: PanCount, a: Side, b: Side) {
   expect pan("{count} x {min(a, b)} x {max(a, b)} cm").area() == Ratio(count * a * b)
   expect pan("{count} pans of {a} cm round").count == Ratio(count)

@@ -27,6 +27,7 @@ None.
 16. A step's portion only gets a pinch if I've allowed it, and if none of that system's other measures would do.
     No portion has two.
 17. Without "can be pinched", no page has a pinch that I didn't write, or the note on one.
+18. Without "pans of", a pan's label never means several pans unless its first number is less than all of its others.
 
 ## Other rules
 - The tolerance is measured from the nudged batch, and a page says when it was nudged. `nudge: 0%` turns that off.

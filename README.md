@@ -63,8 +63,10 @@ temperature or a length is left alone, as in "5 minutes until eggs are pale". Ma
   `1 cup packed brown sugar`, or `{=1 heaping tbsp}` if it's the same in every size.
 - **Pans** look like `9 in round`, `20 cm square`, `9 x 13 in` and, for two layers, `2 x 9 in round`.
   Several pans of any shape can be written as `12 pans of 2 in round` or `6 pans of 5 x 3 in`.
-  Leave out the depth. `9 x 2 in round`, `8 x 8 in square` and `9 x 13 x 2 in` are refused, as they could be
-  one pan or several. A round or square pan's first number only counts pans if it's less than the second.
+  Leave out the depth. Without "pans of", a first number only counts pans if it's less than all of the others,
+  as in `2 x 9 x 5 in`. So `9 x 2 in round`, `8 x 8 in square`, `9 x 13 x 2 in` and `9 x 4 x 4 in` are refused, as
+  they could be one pan or several. A depth that's written first is still taken for a count, so `3 x 9 x 5 in` is
+  three pans.
 - **A smaller recipe** has its own file. The ingredient `1 batch fudge frosting` uses
   fudge-frosting.recipe, which is scaled with the cake and shown on its pages. It has pages of its own
   only if it gives `serves` or `pan`.

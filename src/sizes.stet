@@ -45,22 +45,15 @@ fn parse_label(text: Str) -> Pan? {
   (unit_word, shape_word) = rest.trim_prefix("-").cut(' ')
   unit = try Length.all.first_where(unit => unit.spellings.words().has(unit_word))
   shape = try Shape.from_name((shape_word else "rectangle").trim())
-  if could_be_one_pan(numbers, shape) { return none }
-
   side_count = if shape == :rectangle { 2 } else { 1 }
-  count = if numbers.size > side_count { numbers.remove(0) } else { Ratio(1) }
-  if numbers.size != side_count or not count.is_whole() { return none }
-  Pan { count, shape, sides: numbers, unit }
-}
+  if numbers.size == side_count { return Pan { count: Ratio(1), shape, sides: numbers, unit } }
 
-// Whether the first number may be a side and not a count, as in "8 x 8 in square" or, with a depth,
-// "9 x 2 in round" or "9 x 13 x 2 in".
-fn could_be_one_pan(numbers: [Ratio], shape: Shape) -> Bool {
-  match shape {
-    :round | :square => numbers is [first, last] and not first.is_below(last)
-    :rectangle =>
-      numbers is [first, second, last] and last.is_below(first) and last.is_below(second)
-  }
+  // Unless it's the least, the first number may be a side, as in "8 x 8 in square" or, with a
+  // depth, "9 x 2 in round" or "9 x 4 x 4 in".
+  count = numbers.remove(0)
+  if numbers.size != side_count or not count.is_whole() { return none }
+  if not numbers.all(side => count.is_below(side)) { return none }
+  Pan { count, shape, sides: numbers, unit }
 }
 
 pub fn parse_count(text: Str) -> Ratio? {

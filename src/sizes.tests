@@ -108,7 +108,10 @@ test "three numbers are several pans if the first is the least, and are otherwis
 }
 
 test "any number of any pan can be written" (count: PanCount, a: Side, b: Side) {
-  expect pan("{count} x {min(a, b)} x {max(a, b)} cm").area() == Ratio(count * a * b)
+  sides = "{min(a, b)} x {max(a, b)} cm"
+  expect pan("{count} pans of {sides}").area() == Ratio(count * a * b)
+  expect parse_pan("{count} x {sides}")?.area()
+    == if count < min(a, b) { Ratio(count * a * b) } else { none }
   expect pan("{count} pans of {a} cm round").count == Ratio(count)
   if count < a {
     expect pan("{count} x {a} cm round").count == Ratio(count)

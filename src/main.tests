@@ -600,3 +600,40 @@ test "a first number that's less than both sides still counts pans" with scenari
     expect page_reads("a.3x5x3in.cups", "Put 4 cups flour in three 5 × 3-inch pans.")
   })
 }
+
+test "half the apples is half of all of them" with scenarios {
+  text = """
+    title: Apple Cake
+    serves: 8
+    sizes: 16 servings
+    can be cut: apple, lemon
+    ingredients:
+    2 cups flour
+    4 eggs
+    6 apples
+    2 lemons
+    1 batch glaze
+    steps:
+    Mix \{half the flour}, \{1/2 the eggs} and \{1/2 lemon}.
+    Layer \{1/3 the apples} and \{1/2 the glaze}.
+    Top with \{rest of the flour}, \{rest of the eggs}, \{rest of the apples}, \{rest of the lemons} and \{rest of the glaze}.
+    """
+  with_kitchen("tolerance: 5%", [("a", text), ("glaze", recipe("", "1 cup sugar"))], result => {
+    expect result == CommandResult { stdout: "Wrote 7 pages for 1 recipe.\n" }
+    page = "a.serves-8.cups"
+    expect page_reads(page, "Mix 1 cup flour, 2 eggs and ½ lemon.")
+    expect page_reads(page, "Layer 2 apples and ½ of the glaze.")
+    expect page_reads(page, "Top with 1 cup flour, 2 eggs, 4 apples, 1½ lemons and ½ of the glaze.")
+  })
+}
+
+test "1/2 the apples isn't half of one apple" with scenarios {
+  text = for_twelve(
+    "tolerance: 5%; can be cut: apple",
+    "6 apples",
+    `Layer {1/2 the apples}.; Top with {rest of the apples}.`,
+  )
+  with_recipe(text, _ => {
+    expect page_reads("a.serves-12.cups", "Layer 3 apples.\nTop with 3 apples.")
+  })
+}

@@ -374,3 +374,51 @@ test "every refusal of a pan says how to write several" {
     expect mistake.starts_with("{line}: ") and mistake.contains(`"12 pans of 2 in round"`)
   }
 }
+
+// What a step's mark takes of an ingredient, when another takes the rest.
+fn portion_for(line: Str, name: Str, mark: Str) -> Ratio {
+  text = "title: Pie\ningredients:\n{line}\nsteps:\nAdd \{{mark}}, then \{rest of the {name}}."
+  recipe = parse(text, settings.parse("tolerance: 5%") catch _ {
+    panic("it's a setting")
+  }) catch e {
+    panic("{e.message}")
+  }
+
+  recipe.portions[0][0]
+}
+
+test "a fraction of \"the\" ingredient is a share of all that's listed" (
+  top: Numeral,
+  more: Numeral,
+) {
+  share = Ratio(top, top + more)
+  for (line, name, listed) in [
+    ("6 apples", "apples", 6),
+    ("12 large eggs", "egg", 12),
+    ("2 cups flour", "flour", 480),
+    ("200 g 70% chocolate", "70% chocolate", 200),
+    ("1 cup half and half", "half and half", 240),
+    ("3 batches glaze", "glaze", 3),
+  ] {
+    for (words, expected) in [
+      ("{top}/{top + more}", share),
+      (share.written(), share),
+      ("0.{top.zero_pad(2)}", Ratio(top, 100)),
+      ("half", Ratio(1, 2)),
+    ] {
+      for joint in ["the", "of the"] {
+        expect portion_for(line, name, "{words} {joint} {name}") == expected.times(Ratio(listed))
+      }
+    }
+  }
+}
+
+test "any other number in a mark counts things" (quarters: Numeral) {
+  count = Ratio(quarters, 4)
+  for name in ["apples", "theobroma pods"] {
+    expect portion_for("30 {name}", name, "{count.written()} {name}") == count
+    if quarters >= 4 {
+      expect portion_for("30 {name}", name, "{count.written()} the {name}") == count
+    }
+  }
+}

@@ -39,7 +39,8 @@ Save it as NAME.recipe, with one ingredient or step on each line. A line that st
 | In a step | Stands for |
 |-|-|
 | `{flour}` | all of it. The last words of a name will do, if only one ingredient with an amount ends that way |
-| `{2 tbsp flour}`, `{1 egg}`, `{1/3 of the flour}`, `{half of the flour}` | a portion |
+| `{2 tbsp flour}`, `{1 egg}`, `{1/2 apple}`, `{2 of the apples}` | that much of it |
+| `{1/3 of the flour}`, `{1/2 the apples}`, `{half of the flour}`, `{half the glaze}` | a share of all that's listed, if the fraction is below 1 |
 | `{rest of the flour}` | whatever the other steps leave |
 | `{pan}`, `{servings}` | this size's pans or servings. A smaller recipe has its own, scaled, unless it shares the dish's pans |
 | `{350°F}`, `{180°C}` | a temperature, which is converted to the reader's degrees |

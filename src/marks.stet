@@ -35,7 +35,7 @@ fn parse_mark(text: Str) -> Mark {
   if text == "pan" or text == "pans" { return :pan }
   if text == "servings" { return :servings }
   if text.strip_prefix("rest of ") is some(name) { return :ingredient(bare(name), :rest) }
-  if text.strip_prefix("half of ") is some(name) {
+  if text.strip_prefix("half ") is some(name) and means_all_of_it(name) {
     return :ingredient(bare(name), :share(Ratio(1, 2)))
   }
 
@@ -43,8 +43,11 @@ fn parse_mark(text: Str) -> Mark {
   if amount.amount.is_zero() { fail Problem { message: "\{{text}} uses nothing" } }
 
   // {1/3 of the eggs} is a share of them, but {2 of the eggs} counts them.
-  is_share = amount.kind == :count and name.starts_with("of ") and amount.amount.is_below(Ratio(1))
+  is_share = amount.kind == :count and means_all_of_it(name) and amount.amount.is_below(Ratio(1))
   :ingredient(bare(name), if is_share { :share(amount.amount) } else { :quantity(amount) })
 }
+
+// "Of the apples" and "the apples" are all that she listed, where "apple" is one of them.
+fn means_all_of_it(name: Str) -> Bool { name.starts_with("of ") or name.starts_with("the ") }
 
 fn bare(name: Str) -> Str { name.trim_prefix("of ").trim_prefix("the ").trim() }

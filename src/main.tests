@@ -637,3 +637,16 @@ test "1/2 the apples isn't half of one apple" with scenarios {
     expect page_reads("a.serves-12.cups", "Layer 3 apples.\nTop with 3 apples.")
   })
 }
+
+test "a brace that isn't closed doesn't swallow the next mark" with scenarios {
+  (listed, steps, line) = each(
+    (
+      "1 cup sugar",
+      `Beat in {rest of the sugar}.; Roll each {=1 tbsp of dough in {1/4 cup sugar}.`,
+      9,
+    ),
+    (`1 {=14 oz can {=drained} beans`, `Simmer {beans}.`, 6),
+  )
+  text = for_twelve("sizes: 24 servings; tolerance: 5%", listed, steps)
+  expect_refused(text, line, "isn't closed")
+}

@@ -15,7 +15,16 @@ pub type Mark =
   | servings
   | ingredient(name: Text, use: Use)
 
+pub spec fn has_brace(words: Str) -> Bool { words.has('{') or words.has('}') }
+
 pub fn parse(text: Str) -> List<Mark> {
+  // No brace is left in the words that a page copies.
+  claim if succeeds {
+    every mark in result {
+      if mark is :words(words) | :fixed(words) { not has_brace(words) }
+    }
+  }
+
   var marks = List<Mark>(), rest = text
   loop {
     (words, after_open) = rest.cut('{')

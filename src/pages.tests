@@ -126,3 +126,37 @@ test "the sizes with beaten portions are counted over all recipes" {
   text = recipe("serves: 12; sizes: 2 servings, 4 servings, 6 servings", "3 eggs")
   expect site_with_beating([("a.recipe", text), ("b.recipe", text)]).beaten_sizes == 4
 }
+
+// Every line that's made of up to five of these.
+fn lines_with_braces() -> List<Text> {
+  pieces = [`{=`, `{`, `}`, " big ", ", ", `{milk}`]
+  var all = List<Text>(), longest: List<Text> = [""]
+  for _ in 0..5 {
+    longest = longest.flat_map(line => pieces.map(piece => line + piece))
+    all.extend(longest)
+  }
+
+  all
+}
+
+test "no page has a brace, and one that meets another is said not to be closed" {
+  (start, at) = each(("1 cup milk", 6), ("salt", 7), ("Mix", 9))
+  text = "title: A\nserves: 1\ntolerance: 5%\nsystems: cups\ningredients:\n1 cup milk\nsalt\nsteps:\nMix\nAdd \{milk}"
+  var published = 0
+  for line in lines_with_braces() {
+    dishes = cookbook.read("", [("a.recipe", text.replace(start, "{start} {line}"))]) catch e {
+      braces = line.bytes.filter(byte => byte is '{' | '}')
+      if braces.starts_with(`{{`) or braces.starts_with(`{}{{`) {
+        expect e.lines[0].starts_with("a.recipe:{at}: ") and e.lines[0].contains("isn't closed")
+      }
+
+      continue
+    }
+
+    body = text_between(build(dishes).pages[0].html, "<body>", "</body>")
+    expect body.contains("milk") and not body.has('{') and not body.has('}')
+    published += 1
+  }
+
+  expect published > 0
+}

@@ -40,6 +40,14 @@ pub type Recipe {
   claim every at: Int, nth: Int {
     times_used(at, nth, @steps) == Int(has_item(@portions, at, nth))
   }
+  // **No brace is left** in a step's own words.
+  claim every step in @steps { has_no_brace(step) }
+
+spec fn has_no_brace(step: [Piece]) -> Bool {
+  every piece in step {
+    if piece is :words(words) { not marks.has_brace(words) }
+  }
+}
 
 spec fn make_up(portions: [Ratio], ingredient: Ingredient) -> Bool {
   listed = ingredient.amount else return portions.is_empty()
@@ -199,6 +207,10 @@ fn parse_steps(
 ) -> (List<List<Piece>>, List<List<Use>>) {
   claim if succeeds { result.1.size == list.size }
   claim if succeeds {
+    every step in result.0 { has_no_brace(step) }
+  }
+
+  claim if succeeds {
     every at: Int, nth: Int {
       times_used(at, nth, result.0) == Int(has_item(result.1, at, nth))
     }
@@ -223,6 +235,7 @@ fn parse_step(
   edit uses: List<List<Use>>,
 ) -> List<Piece> {
   claim uses.size == old uses.size
+  claim if succeeds { has_no_brace(result) }
   claim if succeeds {
     every at: Int, nth: Int {
       Int(has_item(old uses, at, nth)) + times_in(at, nth, result) == Int(has_item(uses, at, nth))

@@ -28,6 +28,7 @@ None.
     No portion has two.
 17. Without "can be pinched", no page has a pinch that I didn't write, or the note on one.
 18. Without "pans of", a pan's label never means several pans unless its first number is less than all of its others.
+19. No step or ingredient is ever published with a brace in it.
 
 ## Other rules
 - The tolerance is measured from the nudged batch, and a page says when it was nudged. `nudge: 0%` turns that off.

@@ -51,7 +51,8 @@ ingredient or its mark comes next, or after one or two words, since it wouldn't 
 "2 more tbsp", "1 large beaten egg". Punctuation ends the search, a batch isn't a unit here, and a time, a
 temperature or a length is left alone, as in "5 minutes until eggs are pale". Mark a harmless number, as in
 `{=12} muffin cups`. All else is copied as you wrote it. That includes numbers that are further away, as in
-"2 of the beaten eggs", and numbers in words, so those stay the same in every size.
+"2 of the beaten eggs", and numbers in words, so those stay the same in every size. In a step or an ingredient's
+line, each `{` has to be closed before the next one.
 
 - **Units** are tsp, tbsp, fl oz, cup, pint or pt, quart or qt, gallon, ml, cl, dl, l, g, kg, oz and lb.
   A number with no unit counts things. If a plural comes out wrong, give both forms: `2 goose | geese`.
@@ -160,6 +161,8 @@ Proved:
 - **Times and temperatures aren't scaled.** Your own words in a step stay as they are, and a temperature reads the
   same in every size. A conversion is worked out to within 2½ of the reader's degrees, or half of one if your
   figure isn't a multiple of 5.
+- **Your own words in a step have no brace left in them.** That an ingredient's name and note have none is only
+  tested.
 - **A step's {pan} and {servings}** are the ones that were worked out for its own recipe.
 - **Your files are safe.** A file in the site is only removed or saved over once it's been recognized as the
   command's own page. That goes by its last line, so a page that you've edited is still saved over.

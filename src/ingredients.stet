@@ -29,6 +29,7 @@ pub fn Ingredient.key(self) -> (Text, Bool) { (names.key(@name.one), @is_counted
 
 // Reads a line such as "3 eggs, beaten".
 pub fn parse(line: Int, text: Str, handling_for: fn(Name) -> Handling) -> Ingredient {
+  _ = marks.parse(text)  // Cutting the line at its comma could hide which brace is loose.
   heaps.refuse(text, _ => true)
 
   var amount: Quantity? = none, rest = text

@@ -31,10 +31,13 @@ pub fn parse(text: Str) -> List<Mark> {
     if words.has('}') { fail Problem { message: "a } has no \{ before it" } }
     if not words.is_empty() { marks.push(:words(words)) }
 
-    (inside, some(after)) = (after_open else return marks).cut('}')
-      else fail Problem { message: "a \{ has no } after it" }
+    (inside, after_close) = (after_open else return marks).cut('}')
+    if inside.cut('{') is (start, some(_)) {
+      fail Problem { message: "\"\{{start.trim_end()}\" isn't closed before the next \{" }
+    }
+
+    rest = after_close else fail Problem { message: "a \{ has no } after it" }
     marks.push(parse_mark(inside.trim()))
-    rest = after
   }
 }
 

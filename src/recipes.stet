@@ -242,9 +242,9 @@ fn parse_step(
     }
   }
 
+  step = marks.parse(text)
   heaps.refuse(text, kind => kind != :batch)  // "In 2 generous batches" isn't an amount.
   var pieces = List<Piece>()
-  step = marks.parse(text)
   for mark in step { pieces.push(to_piece(mark, header, list, index, edit uses)) }
 
   unmarked.refuse(step, list, index)

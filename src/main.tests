@@ -650,3 +650,23 @@ test "a brace that isn't closed doesn't swallow the next mark" with scenarios {
   text = for_twelve("sizes: 24 servings; tolerance: 5%", listed, steps)
   expect_refused(text, line, "isn't closed")
 }
+
+test "what's the same in every size is bought as often as it's listed" with scenarios {
+  buns = recipe(
+    "serves: 8; sizes: 16 servings",
+    `2 cups flour; {=1 heaping tbsp} cocoa; {=1} egg, for sealing; {=1} egg, for brushing; salt, to taste; 2 batches glaze`,
+  )
+  glaze =
+    recipe("", `1 cup sugar; {=1 heaping tbsp} cocoa; {=1} egg; {=1} vanilla pod; salt, to taste`)
+  with_kitchen("tolerance: 5%", [("a", buns), ("glaze", glaze)], result => {
+    expect result == CommandResult { stdout: "Wrote 7 pages for 1 recipe.\n" }
+    for (page, cups) in [("a.serves-8.cups", 2), ("a.serves-16.cups", 4)] {
+      expect page_reads(
+        page,
+        "Shopping list\n\n{cups} cups sugar\n1 heaping tbsp cocoa (×2)\n1 egg (×3)\n1 vanilla pod\nsalt\n{cups} cups flour\n\n",
+      )
+      expect page_reads(page, "\n1 heaping tbsp cocoa\n1 egg\n1 vanilla pod\nsalt, to taste\n")
+      expect page_reads(page, "\n1 heaping tbsp cocoa\n1 egg, for sealing\n1 egg, for brushing\n")
+    }
+  })
+}

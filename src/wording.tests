@@ -257,3 +257,55 @@ test "the shopping list takes enough for an egg that another recipe cuts" {
   expect half_shopping("3 eggs", "beaten egg: no; can be cut: egg", "3/2 eggs")
     == "[¾ egg] + [75 g beaten egg] (takes 3 eggs)"
 }
+
+// Lines with no amount to scale. `item` is the shopping list's, for a cake that has rum and eggs.
+table Unscaled | line: Str                           | item: Str                       | is_tallied: Bool {
+  cocoa        | `{=1 heaping tbsp} cocoa`           | "1 heaping tbsp cocoa"          | true
+  loud_cocoa   | `{ =1 Heaping tbsp}  COCOA, sifted` | "1 heaping tbsp cocoa"          | true
+  more_cocoa   | `{=2 heaping tbsp} cocoa`           | "2 heaping tbsp cocoa"          | true
+  ginger       | `ginger ({=1 inch}), grated`        | "ginger (1 inch)"               | true
+  vanilla      | `vanilla, {=1} pod`                 | "vanilla"                       | false
+  salt         | "a pinch of salt, to taste"         | "a pinch of salt"               | false
+  marked_salt  | `{=a pinch} of salt`                | "a pinch of salt"               | true
+  rum          | `{=dark} rum, to flame`             | "[2 cups dark rum], plus extra" | true
+  egg_wash     | `{=large} egg, for brushing`        | "[4 large eggs], plus extra"    | true
+  spare_eggs   | `{=large} eggs`                     | "[4 large eggs], plus extra"    | true
+  spare_egg    | "large egg, if it's dry"            | "[4 large eggs], plus extra"    | false
+}
+
+type UnscaledLines = List<Unscaled> where it.size <= 6
+
+// The cake is doubled. It uses the glaze by itself, and through its filling too.
+test "the shopping list says how many lines with \{=...} each item stands for" (
+  in_cake: UnscaledLines,
+  in_filling: UnscaledLines,
+  in_glaze: UnscaledLines,
+  batches: Batches,
+) {
+  cake_lines = "1 cup dark rum; 2 large eggs; {batches} batches filling; 1 batch glaze"
+  dish = samples.dish([
+    (
+      "cake.recipe",
+      with_unscaled("serves: 8; sizes: 16 servings", cake_lines, in_cake)
+        .replace("\n1 cup dark rum", "\n1 cup \{=dark} rum"),
+    ),
+    ("filling.recipe", with_unscaled("", "{batches} batches glaze", in_filling)),
+    ("glaze.recipe", with_unscaled("", "1 cup sugar", in_glaze)),
+  ])
+  scaled = scaling.scale(dish, :servings(Ratio(16)))
+  shown =
+    plain(Sheet(dish, scaled, scaled.versions[0]).shopping_list()).map(line => names.key(line))
+
+  drawn = in_cake + in_filling + in_glaze
+  for line in drawn {
+    count = drawn.count(other => other.item == line.item and other.is_tallied)
+    expected = if count > 1 { "{line.item} (×{count})" } else { Text(line.item) }
+    expect shown.filter(item => item.starts_with(line.item)) == [expected]
+  }
+
+  expect shown.all(item => not item.contains("×") or drawn.any(line => item.starts_with(line.item)))
+}
+
+fn with_unscaled(settings: Str, scaled: Str, unscaled: [Unscaled]) -> Text {
+  samples.recipe(settings, scaled + unscaled.map(each => "; {each.line}").join(""))
+}

@@ -29,6 +29,8 @@ None.
 17. Without "can be pinched", no page has a pinch that I didn't write, or the note on one.
 18. Without "pans of", a pan's label never means several pans unless its first number is less than all of its others.
 19. No step or ingredient is ever published with a brace in it.
+20. The shopping list accounts for every line that has no amount to scale and has `{=...}` before any comma, as
+    often as the page's ingredient lists have it.
 
 ## Other rules
 - The tolerance is measured from the nudged batch, and a page says when it was nudged. `nudge: 0%` turns that off.
@@ -43,6 +45,8 @@ None.
 - The tolerance applies to each step's portion, so each step gets whole eggs, or else beaten egg. A list's
   amount is the sum of its portions, which may mix measures, as in "32 g + 1 tbsp".
 - The shopping list says "plus extra" of an item that's also listed with no amount, as in "egg, for brushing".
+- An item's "(×2)" only counts the lines of rule 20, and comes last. So `1 cup dark rum` and two lines of
+  `{=dark} rum` make "1 cup dark rum, plus extra (×2)". `{=1} egg` is a different item from `3 eggs` or `{=2} eggs`.
 - The smallest measures are ⅛ tsp, 1 g, 5 ml and ⅛ oz, or a pinch where it's allowed. A portion that needs over
   a billion is withheld.
 - A pinch is half of ⅛ tsp, and every kitchen owns one. It goes wherever spoons could, so it may follow cups, as in

@@ -63,6 +63,10 @@ line, each `{` has to be closed before the next one.
   rounded, generous and packed, in any case, alone or after firmly, lightly, loosely or tightly. No others
   are recognized, so in the list `1 big tbsp cocoa` counts things. Write `1 tbsp cocoa, heaping` or
   `1 cup packed brown sugar`, or `{=1 heaping tbsp}` if it's the same in every size.
+- **The shopping list** leaves off what follows a comma, so `salt, to taste` is "salt", however often it's listed.
+  But a line with no amount to scale, and with `{=...}` before any comma, is bought each time. If the cake and its
+  glaze both list `{=1 heaping tbsp} cocoa`, that's "1 heaping tbsp cocoa (×2)". A smaller recipe's line counts
+  once, however much of that recipe is made.
 - **Pans** look like `9 in round`, `20 cm square`, `9 x 13 in` and, for two layers, `2 x 9 in round`.
   Several pans of any shape can be written as `12 pans of 2 in round` or `6 pans of 5 x 3 in`.
   Leave out the depth. Without "pans of", a first number only counts pans if it's less than all of the others,
@@ -138,7 +142,7 @@ Proved:
   its mark asks for, and the steps use it once.
 - **A page adds up.** Its steps add up exactly to its ingredient lists, and those to its shopping list. An item
   there has one total for each way that it's measured, as in "32 g + 1 tbsp". Shares such as "⅓ of the frosting"
-  aren't covered.
+  aren't covered, and nor are lines with no amount to scale.
 - **A size has one batch** in all of its systems, and that's never nudged past your limit.
 - **Amounts are within tolerance.** Each amount in a step is within its ingredient's tolerance of your portion
   times the nudged batch. If it's converted, that's by your cup weight or your size of one egg. Nothing is rounded
@@ -173,6 +177,7 @@ Only tested:
   what could be both beaten and cut.
 - Telling which names are the same, and so which settings an ingredient gets, and that the
   shopping list has each food once, with eggs that you list by weight apart from those that you count.
+- That the shopping list counts each line such as `{=1} egg`, as in "1 egg (×2)".
 - Working out the batch that fills a size, how many batches of a smaller recipe go into a cake, and the
   shares of it that a page shows.
 - Working out the pans and the number of servings, for a dish and for its smaller recipes.

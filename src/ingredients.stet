@@ -9,8 +9,16 @@ import ./quantity { Quantity }
 import ./ratio { Ratio }
 import ./settings { Handling }
 
-// One with no amount, such as "salt, to taste", is the same in every size.
-pub data Ingredient { line: Int, name: Name, note: Text, amount: Quantity?, handling: Handling }
+// One with no amount, such as "salt, to taste", is the same in every size. It `is_fixed` if its
+// name says how much, as in "{=1 heaping tbsp} cocoa".
+pub data Ingredient {
+  line: Int,
+  name: Name,
+  note: Text,
+  amount: Quantity?,
+  is_fixed: Bool,
+  handling: Handling,
+}
 
 pub fn Ingredient.is_counted(self) -> Bool { @amount is some(amount) and amount.kind == :count }
 
@@ -78,7 +86,8 @@ pub fn parse(line: Int, text: Str, handling_for: fn(Name) -> Handling) -> Ingred
     fail Problem { message: "to use part of one, add the setting \"can be cut: {name.one}\"" }
   }
 
-  Ingredient { line, name, note, amount, handling }
+  is_fixed = amount is none and marks.parse(name_text).any(mark => mark is :fixed(_))
+  Ingredient { line, name, note, amount, is_fixed, handling }
 }
 
 // A second number, as in "1 cup butter (2 sticks)", would be wrong in every other size.

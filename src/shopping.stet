@@ -1,13 +1,26 @@
 // Combines the ingredient lists of a dish and its smaller recipes.
 import ./cookbook { Dish }
 import ./exact { Fraction, fraction }
+import ./ingredients { Ingredient }
 import ./measures { Measure, Scale }
 import ./names { Name }
 import ./ratio { Ratio }
 import ./scaling { Version }
 
 // `has_extra` is true if some recipe also lists it with no amount, as in "butter, for the pan".
-pub data Item { name: Name, is_counted: Bool, amount: List<Measure> = [], has_extra: Bool = false }
+// `fixed_lines` counts those of such lines that say how much, as in "{=1} egg, for brushing".
+pub data Item {
+  name: Name,
+  is_counted: Bool,
+  amount: List<Measure> = [],
+  has_extra: Bool = false,
+  fixed_lines: Int = 0,
+}
+
+fn Item.add_extra(edit self, ingredient: Ingredient) {
+  @has_extra = true
+  if ingredient.is_fixed { @fixed_lines += 1 }
+}
 
 pub spec fn Item.ticks(self, key: Text, scale: Scale) -> Int {
   if names.key(@name.one) == key { measures.ticks_on(scale, @amount) } else { 0 }
@@ -46,10 +59,8 @@ pub fn list(dish: Dish, version: Version) -> List<Item> {
 
       // "Eggs, for brushing" is extra to "1 egg".
       if ingredient.amount is none and counted.get(names.key(ingredient.name.one)) is some(name) {
-        items.get_or_insert((names.key(name.one), true), Item {
-          name,
-          is_counted: true,
-        }).has_extra = true
+        items.get_or_insert((names.key(name.one), true), Item { name, is_counted: true })
+          .add_extra(ingredient)
 
         continue
       }
@@ -60,7 +71,7 @@ pub fn list(dish: Dish, version: Version) -> List<Item> {
       })
 
       item.amount = measures.add_up(item.amount + version.parts[part_at][at].total())
-      if ingredient.amount is none { item.has_extra = true }
+      if ingredient.amount is none { item.add_extra(ingredient) }
     }
   }
 

@@ -94,7 +94,8 @@ pub fn Sheet.ingredient_list(self, part_at: Int) -> List<List<Span>> {
         == range_list(0, at).sum(i => @version.ticks_at(@dish, part_at, i, key, scale))
     }
 
-    lines.push(with_note(@listed_amount(part_at, at), ingredient.note))
+    note = if ingredient.note.is_empty() { "" } else { ", {ingredient.note}" }
+    lines.push(with_ending(@listed_amount(part_at, at), note))
   }
 
   lines
@@ -178,10 +179,12 @@ fn Sheet.shopping_line(self, item: shopping.Item, counts: Map<Text, Ratio>) -> L
     [:amount(item.amount, item.name)]
   }
 
-  with_note(spans, if item.has_extra and not item.amount.is_empty() { "plus extra" } else { "" })
+  extra = if item.has_extra and not item.amount.is_empty() { ", plus extra" } else { "" }
+  times = if item.fixed_lines > 1 { " (×{item.fixed_lines})" } else { "" }
+  with_ending(spans, extra + times)
 }
 
-fn with_note(take spans: List<Span>, note: Str) -> List<Span> {
+fn with_ending(take spans: List<Span>, ending: Str) -> List<Span> {
   claim every key: Text, scale: Scale {
     result.sum(span => span.ticks(key, scale)) == (old spans).sum(span => span.ticks(key, scale))
   }
@@ -190,7 +193,7 @@ fn with_note(take spans: List<Span>, note: Str) -> List<Span> {
     takes_fewest(result, count) == takes_fewest(old spans, count)
   }
 
-  if not note.is_empty() { spans.push(:plain(", {note}")) }
+  if not ending.is_empty() { spans.push(:plain(ending)) }
   spans
 }
 

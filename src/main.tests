@@ -670,3 +670,25 @@ test "what's the same in every size is bought as often as it's listed" with scen
     }
   })
 }
+
+test "a crust has the dish's pan, though it writes that another way" with scenarios {
+  bars = recipe("pan: 9 x 13 in; sizes: 8 in square", "4 cups cream; 1 batch crust")
+  tart = recipe("pan: 9 in square; sizes: 10 in round", "2 cups jam; 1 batch base")
+  named = [
+    ("bars", bars + ` Pour into {pan}.`),
+    ("crust", recipe("pan: 13 x 9 in", "2 cups crumbs") + ` Press into {pan}.`),
+    ("tart", tart + ` Pour into {pan}.`),
+    ("base", recipe("pan: 9 x 9 in", "2 cups oats") + ` Press into {pan}.`),
+  ]
+  with_kitchen("tolerance: 5%", named, result => {
+    expect result == CommandResult { stdout: "Wrote 19 pages for 4 recipes.\n" }
+    for verb in ["Press", "Pour"] {
+      expect page_reads("bars.8in-square.cups", "{verb} into one 8-inch square pan.")
+      expect page_reads("tart.10in-round.cups", "{verb} into one 10-inch round pan.")
+    }
+
+    // Their own pages keep her wording.
+    expect page_reads("crust.13x9in.cups", "Press into one 13 × 9-inch pan.")
+    expect page_reads("base.9x9in.cups", "Press into one 9 × 9-inch pan.")
+  })
+}

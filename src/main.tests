@@ -674,7 +674,7 @@ test "what's the same in every size is bought as often as it's listed" with scen
 test "a crust has the dish's pan, though it writes that another way" with scenarios {
   bars = recipe("pan: 9 x 13 in; sizes: 8 in square", "4 cups cream; 1 batch crust")
   tart = recipe("pan: 9 in square; sizes: 10 in round", "2 cups jam; 1 batch base")
-  named = [
+  named: List<(Text, Text)> = [
     ("bars", bars + ` Pour into {pan}.`),
     ("crust", recipe("pan: 13 x 9 in", "2 cups crumbs") + ` Press into {pan}.`),
     ("tart", tart + ` Pour into {pan}.`),

@@ -107,6 +107,36 @@ test "a crust that lines the pie's pans does so in every size" (
   }
 }
 
+// Labels with the same `pan` are the same pan on the shelf.
+table Label      | text: Str            | pan: Int {
+  oblong         | "9 x 4 in"           | 0
+  turned         | "4 x 9 in"           | 0
+  square         | "6 in square"        | 1
+  two_sides      | "6 x 6 in"           | 1
+  round          | "6 in round"         | 2
+  narrow         | "3 x 12 in"          | 3
+  one_side_alike | "6 x 9 in"           | 4
+  metric         | "15.24 cm square"    | 5
+  same_figures   | "4 x 9 cm"           | 6
+  halves         | "2 pans of 6 x 3 in" | 7
+  turned_halves  | "2 x 3 x 6 in"       | 7
+  one_half       | "3 x 6 in"           | 8
+}
+
+test "a crust gets the dish's pans just if its own are the same, however they're written" {
+  (crust, pie) = (each(Label.all), each(Label.all))
+  pans = crust_and_pie_pans(crust.text, "1", pie.text, "11 x 17 in")
+  expect pans[1] == "one 11 × 17-inch pan"
+  expect (pans[0] == pans[1]) == (crust.pan == pie.pan)
+}
+
+test "several batches of a crust line as many pans, whichever side comes first" (pies: Pans) {
+  for (crust, pie) in [("13 x 9 in", "9 x 13 in"), ("20 cm square", "20 x 20 cm")] {
+    expect crust_and_pie_pans(crust, "{pies}", "{pies} pans of {pie}", "10 in round")
+      == ["one 10-inch round pan", "one 10-inch round pan"]
+  }
+}
+
 // A sample whose last step is just its pans and its servings.
 fn with_yield(settings: Str, ingredients: Str) -> Text {
   samples.recipe(settings, ingredients) + "\n" + `{pan}; {servings}`

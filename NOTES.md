@@ -97,8 +97,9 @@ None.
   "12 pans (5 × 3-inch)", on pages and in the terminal.
 - Pans are compared by area alone, so the batter keeps its depth. A size in servings gets more or
   fewer of the recipe's pans if that comes out even, and otherwise wider or narrower ones.
-- A smaller recipe whose batches fill just the dish's pans, such as a crust, gets the dish's pans in every size.
-  Any other gets its own pans, scaled by the nudged batch. The dish's pans don't follow the nudge.
+- A smaller recipe that doesn't share the dish's pans gets its own, scaled by the nudged batch. The dish's pans
+  don't follow the nudge.
+- As sizes, "9 x 13 in" and "13 x 9 in" each have their own wording and pages. So do "9 x 9 in" and "9 in square".
 - The number of servings on a page is that of the nudged batch, to the nearest one.
 - A converted temperature is shown beside hers. An oven's setting goes to the nearest 5 degrees, and any
   other to the nearest one.

@@ -75,7 +75,9 @@ line, each `{` has to be closed before the next one.
   three pans.
 - **A smaller recipe** has its own file. The ingredient `1 batch fudge frosting` uses
   fudge-frosting.recipe, which is scaled with the cake and shown on its pages. It has pages of its own
-  only if it gives `serves` or `pan`.
+  only if it gives `serves` or `pan`. If its batches fill just the dish's pans, as a crust does, it shares them
+  in every size. For that, the order of the sides doesn't matter, and `9 x 9 in` is `9 in square`. Pans that only
+  have the same area, or are in different units, are different.
 
 These settings go at the top of a recipe, or in the folder's kitchen.txt for all of them:
 

@@ -77,6 +77,19 @@ pub fn Pan.area(self) -> Ratio {
   if @shape == :round { square.times(Ratio(355, 4 * 113)) } else { square }
 }
 
+// Whether they're the same pans on the shelf, as "9 x 13 in" and "13 x 9 in" are, or "9 x 9 in" and
+// "9 in square". `==` tells those apart, since a size keeps her wording.
+pub fn Pan.is_same_as(self, other: Pan) -> Bool { @normalized() == other.normalized() }
+
+// A rectangle gets its shorter side first, or is a square if it has none.
+fn Pan.normalized(self) -> Pan {
+  match @sides {
+    [first, second] if first == second => Pan { ..self, shape: :square, sides: [first] }
+    [first, second] if second.is_below(first) => Pan { ..self, sides: [second, first] }
+    else => self
+  }
+}
+
 const count_words: List<Text> = ["two", "three", "four", "five", "six", "seven", "eight", "nine"]
 
 // Describes it in a reader's unit, as in "two 23 cm round pans".

@@ -296,7 +296,7 @@ fn Sheet.fill(self, part_at: Int, piece: Piece) -> Span {
 // keeps to them. Any others hold what the nudged batch makes.
 pub fn Sheet.pan(self, part: Part) -> Pan? {
   own = try part.recipe.pan
-  if @dish.main().recipe.pan is some(shared) and own.scaled(part.batches) == shared {
+  if @dish.main().recipe.pan is some(shared) and own.scaled(part.batches).is_same_as(shared) {
     return if @scaled.size is :pan(pan) { pan } else { shared.scaled(@scaled.asked) }
   }
 

@@ -59,3 +59,14 @@ run("tiny", {"a": recipe(SIZES, [f"1/{huge} tsp salt"])}, 1, "salt")
 run("heaped", {"a": recipe(SIZES, ["12 eggs"], ["Beat {eggs}" + " 2 level" * 50_000 + " scant" * 50_000 + " cups"])}, 2, '"2 level scant')
 run("numbers", {"a": recipe(SIZES, ["12 large brown eggs"], ["Beat {eggs}" + " 2 big {=red} figs" * 50_000 + " 1,2" * 50_000 + " more eggs"])}, 2, '"2" wouldn')
 run("wordy", {"a": recipe(SIZES, ["12 eggs"], ["Beat {eggs}" + " for 2 minutes" * 50_000])}, 0, "10 pages")
+
+run("shares", {"a": recipe(SIZES, ["60000 apples"], ["Add {1/5000 the apples}."] * 5000)}, 0, "10 pages")
+run("braces", {"a": recipe(SIZES, ["12 eggs"], ["Beat {eggs}" + " {=big}" * 50_000 + " {=red" * 50_000 + "}"])}, 2, "isn't closed")
+
+# Each of these writes the dish's pan the other way around, and has ten eggs that aren't scaled.
+crust = recipe(["pan: 13 x 9 in"], ["{=1} egg"] * 10, ["Brush {pan}."])
+crusts = {f"r{n}": crust for n in range(500)}
+bars = recipe(["pan: 9 x 13 in", "sizes: 8 in square"], [f"1 batch {name}" for name in crusts])
+run("crusts", {"a": bars, **crusts}, 0, "501 recipes")
+page = Path("crusts-site/a.8in-square.cups.html").read_text(encoding="utf-8")
+assert "1 egg (×5000)" in page and page.count("Brush one 8-inch square pan.") == 500

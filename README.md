@@ -135,7 +135,7 @@ If the second try fails too, the size is withheld with that try's reasons. But e
 would have suited them. You're then told what was in the way of that nudged batch.
 
 ## What's proved, and what's tested
-The proofs begin once your words have been read as amounts, marks and settings, so they can't catch a pan or an
+Most proofs begin once your words have been read as amounts, marks and settings, so they can't catch a pan or an
 amount that's misread. They end at a page's lines, just before the numbers are written out. They take the batch that
 fills a size as given. An amount of over a billion of the smallest measure counts as one that can't be measured.
 
@@ -169,6 +169,8 @@ Proved:
   figure isn't a multiple of 5.
 - **Your own words in a step have no brace left in them.** That an ingredient's name and note have none is only
   tested.
+- **Without "pans of", a label only means several pans** if there are fewer of them than any side is long. That
+  those are the numbers that you wrote, and that a label such as `9 x 4 x 4 in` is refused, is only tested.
 - **A step's {pan} and {servings}** are the ones that were worked out for its own recipe.
 - **Your files are safe.** A file in the site is only removed or saved over once it's been recognized as the
   command's own page. That goes by its last line, so a page that you've edited is still saved over.
@@ -182,7 +184,8 @@ Only tested:
 - That the shopping list counts each line such as `{=1} egg`, as in "1 egg (×2)".
 - Working out the batch that fills a size, how many batches of a smaller recipe go into a cake, and the
   shares of it that a page shows.
-- Working out the pans and the number of servings, for a dish and for its smaller recipes.
+- Working out the pans and the number of servings, for a dish and for its smaller recipes, and telling whether
+  they share their pans.
 - Choosing the batches to try. If some batch within the nudge suits the eggs and everything else that has to be
   whole, one such is tried.
 - Choosing the easiest measures, and writing out amounts, temperatures and the HTML. Breaking an amount into cups

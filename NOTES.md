@@ -5,32 +5,27 @@ None.
 
 ## Rules that must always hold
 1. The portions in the steps add up exactly to the ingredient list, and the ingredient lists add up
-   exactly to the shopping list.
+   exactly to the shopping list. That also accounts for every line that has no amount to scale and has `{=...}`
+   before any comma, as often as the page's ingredient lists have it.
 2. No amount, whole or beaten, is further from the exact one than my tolerance. If that can't be done, the
-   size isn't published, and I'm told which ingredient is why.
+   size isn't published, and I'm told which ingredients are why. The index names every one, and each only once.
 3. Oven temperatures and baking times are never multiplied by the batch size.
 4. No page counts out part of an egg, or asks for a measure that kitchens don't own.
 5. A batch is never nudged further than I allow, and it's the same batch in every system.
-6. A file that the command didn't write is never replaced or removed.
-7. An amount with "heaping", or another of README.md's words, between its number and its unit is never
-   published, unless I've marked it as the same in every size.
-8. For a withheld size, the index names every ingredient that's to blame, and each only once.
-9. A size is never withheld for its eggs if a batch within my nudge suits them all.
-10. A round or square pan that's labeled with its width and a smaller depth is never taken for several pans.
-11. Apart from README.md's exceptions, a step never publishes an unmarked number with two words or fewer
-    between it and a unit or counted ingredient.
-12. A smaller recipe's pans and servings on a page are the ones for the amount of it that's made.
-13. The eggs that a line says it takes are always enough for what it shows, and one fewer never is.
-14. Nobody measures beaten egg in a size that would be published with whole ones, or where I haven't allowed it.
-15. Eggs aren't blamed if a nudge would have suited them. If the second try can't measure them beaten, the size
-    keeps the first try's reasons.
-16. A step's portion only gets a pinch if I've allowed it, and if none of that system's other measures would do.
-    No portion has two.
-17. Without "can be pinched", no page has a pinch that I didn't write, or the note on one.
-18. Without "pans of", a pan's label never means several pans unless its first number is less than all of its others.
-19. No step or ingredient is ever published with a brace in it.
-20. The shopping list accounts for every line that has no amount to scale and has `{=...}` before any comma, as
-    often as the page's ingredient lists have it.
+6. Eggs are never blamed for a size if a batch within my nudge suits them and all else that has to be whole.
+   If the second try then can't measure them beaten, the size keeps the first try's reasons.
+7. Nobody measures beaten egg in a size that would be published with whole ones, or where I haven't allowed it.
+8. The eggs that a line says it takes are always enough for what it shows, and one fewer never is.
+9. A page only has a pinch that I didn't write, or the note on one, if "can be pinched" allows it. A step's
+   portion only gets one if none of that system's other measures would do, and no portion has two.
+10. Unless I've marked it as the same in every size, no page has an amount with "heaping", or another of
+    README.md's words, between its number and its unit. Nor, apart from README.md's exceptions, does a step have
+    an unmarked number with two words or fewer between it and a unit or counted ingredient.
+11. No step or ingredient is ever published with a brace in it.
+12. Without "pans of", a pan's label never means several pans unless its first number is less than all of its
+    others. So a round or square pan's width and smaller depth are never taken for several pans.
+13. A smaller recipe's pans and servings on a page are the ones for the amount of it that's made.
+14. A file that the command didn't write is never replaced or removed.
 
 ## Other rules
 - The tolerance is measured from the nudged batch, and a page says when it was nudged. `nudge: 0%` turns that off.
@@ -45,8 +40,8 @@ None.
 - The tolerance applies to each step's portion, so each step gets whole eggs, or else beaten egg. A list's
   amount is the sum of its portions, which may mix measures, as in "32 g + 1 tbsp".
 - The shopping list says "plus extra" of an item that's also listed with no amount, as in "egg, for brushing".
-- An item's "(×2)" only counts the lines of rule 20, and comes last. So `1 cup dark rum` and two lines of
-  `{=dark} rum` make "1 cup dark rum, plus extra (×2)". `{=1} egg` is a different item from `3 eggs` or `{=2} eggs`.
+- An item's "(×2)" only counts the `{=...}` lines of rule 1, and comes last. So `1 cup dark rum` and two lines
+  of `{=dark} rum` make "1 cup dark rum, plus extra (×2)". `{=1} egg` is a different item from `3 eggs` or `{=2} eggs`.
 - The smallest measures are ⅛ tsp, 1 g, 5 ml and ⅛ oz, or a pinch where it's allowed. A portion that needs over
   a billion is withheld.
 - A pinch is half of ⅛ tsp, and every kitchen owns one. It goes wherever spoons could, so it may follow cups, as in
@@ -75,9 +70,10 @@ None.
 - A volume of under 3 tbsp is spooned where that's close enough, and is never weighed in ounces. No
   volume is weighed on a page in cups, or if it weighs under 5 g. A weight that cups or ounces can't show
   falls back to grams.
-- The nudge goes to the batch whose counted things are nearest to whole, of those that round one of them
-  up or down. If none of those suits them all, it goes as far as it has to, within her limit. It's never
-  used when they're whole already, or for things that can be cut.
+- The nudge goes to the batch whose counted things are nearest to whole. It chooses among those that round one of
+  them up or down, and the two at its limit, so it can go to its limit where less would do. If none of those suits
+  them all, it goes as far as it has to, within her limit. It's never used when they're whole already, or for
+  things that can be cut.
 - A size that whole eggs can't make gets a second try, which is nudged only for whole things that can't be
   beaten. A portion is then beaten, all of it, just if no whole number is within its tolerance.
 - A "beaten" setting does nothing for an ingredient that isn't counted, and gives it no cup weight. Nor does
@@ -101,8 +97,8 @@ None.
   don't follow the nudge.
 - As sizes, "9 x 13 in" and "13 x 9 in" each have their own wording and pages. So do "9 x 9 in" and "9 in square".
 - The number of servings on a page is that of the nudged batch, to the nearest one.
-- A converted temperature is shown beside hers. An oven's setting goes to the nearest 5 degrees, and any
-  other to the nearest one.
+- A converted temperature is shown beside hers. Only multiples of 25 from 250°F, and of 10 from 120°C, convert to
+  the nearest 5 degrees. Any other goes to the nearest one, so `{175°C}` is 347°F.
 - A withheld size has no pages. The terminal has a line for each recipe's ingredient that's to blame, and
   the index names each where it first comes there, as in "salt and eggs" or "vanilla, salt and eggs".
   Names are the same if the shopping list takes them as one item. The nudge's remark joins names that way too.

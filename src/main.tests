@@ -4,23 +4,55 @@ import server/scenarios {
 }
 import ./samples { recipe }
 
-const cake = recipe("serves: 4; sizes: 2 servings, 8 servings", "2 eggs; 1 cup milk")
+// Plays a scene on a machine whose folder `in` has these recipes, which are given by name, and a
+// kitchen.txt unless `kitchen` is empty.
+fn with_folder(named: [(Text, Text)], kitchen: Str = "", scene: fn()) {
+  var files = named.map(((name, text)) => ("in/{name}.recipe", text))
+  if not kitchen.is_empty() { files.push(("in/kitchen.txt", kitchen)) }
 
-fn with_tool(scene: fn()) {
-  scenarios.run(
-    main,
-    autostart: false,
-    files: [("in/kitchen.txt", "tolerance: 5%\nsystems: cups, metric"), ("in/cake.recipe", cake)],
-    scene,
-  )
+  var borrowed = List<(Str, [u8])>()
+  for (path, text) in files { borrowed.push((path, text.bytes)) }
+  scenarios.run(main, autostart: false, files: borrowed, scene)
+}
+
+// The command names the line and says what to write in its place, and writes nothing. If it has to
+// quote her `words`, those come first.
+fn expect_refused(text: Str, line: Int, advice: Str, words: Str = "") {
+  with_folder([("a", text)], () => {
+    result = run_command("in site")
+    expect result.exit_code == 2 and result.stdout == ""
+    expect result.stderr.starts_with("recipe-pages: a.recipe:{line}: {words}")
+    expect result.stderr.contains(advice)
+    expect read_file("site/index.html") is none
+  })
 }
 
 fn has_text(path: Str, text: Str) -> Bool {
   read_file(path) is some(found) and found.contains(text)
 }
 
+fn index_has(sentence: Str) -> Bool { has_text("site/index.html", ">{sentence}<") }
+
+// Whether a page has some words, once its tags are left out.
+fn page_reads(name: Str, words: Str) -> Bool {
+  html = read_file("site/{name}.html") else return false
+  html.split('<')
+    .map(piece => piece.cut('>').1 else "")
+    .join("")
+    .replace("&#39;", "'")
+    .contains(words)
+}
+
+// A recipe for 12, whose other settings start on line 3.
+fn for_twelve(settings: Str, ingredients: Str, steps: Str) -> Text {
+  recipe("serves: 12; {settings}", ingredients, steps)
+}
+
+const cake = recipe("serves: 4; sizes: 2 servings, 8 servings", "2 eggs; 1 cup milk")
+const two_systems = "tolerance: 5%\nsystems: cups, metric"
+
 test "writes a page for each size and system" with scenarios {
-  with_tool(() => {
+  with_folder([("cake", cake)], two_systems, () => {
     expect run_command("in site") == CommandResult { stdout: "Wrote 7 pages for 1 recipe.\n" }
     expect has_text("site/cake.serves-2.cups.html", "<b>½ cup</b> milk")
     expect has_text("site/cake.serves-8.metric.html", "<b>480 ml</b> milk")
@@ -29,7 +61,7 @@ test "writes a page for each size and system" with scenarios {
 }
 
 test "a size that's now withheld loses its old pages, and the others are updated" with scenarios {
-  with_tool(() => {
+  with_folder([("cake", cake)], two_systems, () => {
     _ = run_command("in site")
     write_file("in/cake.recipe", cake.replace("2 eggs", "3 eggs"))
     result = run_command("in site")
@@ -41,10 +73,10 @@ test "a size that's now withheld loses its old pages, and the others are updated
 }
 
 test "a mistake changes nothing" with scenarios {
-  with_tool(() => {
+  with_folder([("cake", cake)], two_systems, () => {
     _ = run_command("in site")
     before = read_file("site/index.html")
-    write_file("in/pie.recipe", recipe("serves: 1", "2 eggs").replace(`{2 eggs}`, `{1 egg}`))
+    write_file("in/pie.recipe", recipe("serves: 1", "2 eggs", `Mix {1 egg}.`))
     stderr = "recipe-pages: pie.recipe:4: the steps use only ½ of the eggs\n"
     expect run_command("in site") == CommandResult { exit_code: 2, stderr }
     expect run_command("site site").exit_code == 2
@@ -54,7 +86,7 @@ test "a mistake changes nothing" with scenarios {
 }
 
 test "her own files are kept, even a copy of a page" with scenarios {
-  with_tool(() => {
+  with_folder([("cake", cake)], two_systems, () => {
     _ = run_command("in site")
     page = read_file("site/index.html") else panic("it was written")
     write_file("site/copy.html", page)
@@ -65,7 +97,7 @@ test "her own files are kept, even a copy of a page" with scenarios {
 }
 
 test "her own index stops the run before anything is written" with scenarios {
-  with_tool(() => {
+  with_folder([("cake", cake)], two_systems, () => {
     write_file("site/index.html", "My blog")
     expect run_command("in site").exit_code == 3
     expect read_file("site/index.html") == "My blog"
@@ -74,7 +106,7 @@ test "her own index stops the run before anything is written" with scenarios {
 }
 
 test "a full disk is reported, and the next run finishes the site" with scenarios {
-  with_tool(() => {
+  with_folder([("cake", cake)], two_systems, () => {
     set_disk_fault(:full)
     result = run_command("in site")
     expect result.exit_code == 3 and result.stderr.contains("the site is incomplete")
@@ -84,44 +116,38 @@ test "a full disk is reported, and the next run finishes the site" with scenario
 }
 
 test "two runs at once act as if one ran after the other" with scenarios {
-  with_tool(() => {
+  with_folder([("cake", cake)], two_systems, () => {
     write_file("other/pie.recipe", recipe("serves: 1; tolerance: 5%; systems: cups", "1 egg"))
     check_concurrent("in site", "other site")
   })
 }
 
-// Cookies for 12, with flour on line 6 and more ingredients from line 7.
-fn cookies(ingredients: Str, steps: Str) -> Text {
-  "title: Cookies\nserves: 12\nsizes: 6 servings, 24 servings\ntolerance: 5%\ningredients:\n2 cups flour\n{ingredients}steps:\n{steps}\n"
-}
+// With these settings, a recipe for 12 has its first ingredient on line 6.
+const half_and_double = "sizes: 6 servings, 24 servings; tolerance: 5%"
 
 test "a heaping spoon is refused in her own words, and nothing is written" with scenarios {
-  (text, line, words) = each(
-    (cookies("1 heaping tbsp cocoa\n", `Mix {flour} and {cocoa}.`), 7, "1 heaping tbsp"),
+  (listed, step, line, words) = each(
+    ("2 cups flour; 1 heaping tbsp cocoa", `Mix {flour} and {cocoa}.`, 7, "1 heaping tbsp"),
     (
-      cookies("1 Firmly Packed cup brown sugar\n", `Mix {flour} and {brown sugar}.`),
+      "2 cups flour; 1 Firmly Packed cup brown sugar",
+      `Mix {flour} and {brown sugar}.`,
       7,
       "1 Firmly Packed cup",
     ),
-    (cookies("", `Mix {flour} with 2 scant teaspoons water.`), 8, "2 scant teaspoons"),
+    ("2 cups flour", `Mix {flour} with 2 scant teaspoons water.`, 8, "2 scant teaspoons"),
   )
-  scenarios.run(main, autostart: false, files: [("in/a.recipe", text)], () => {
-    result = run_command("in site")
-    expect result.exit_code == 2 and result.stdout == ""
-    expect result.stderr.starts_with("recipe-pages: a.recipe:{line}: \"{words}\" ")
-    expect result.stderr.contains("1 tbsp cocoa, heaping")
-    expect read_file("site/index.html") is none
-  })
+  text = for_twelve(half_and_double, listed, step)
+  expect_refused(text, line, "1 tbsp cocoa, heaping", words: "\"{words}\" ")
 }
 
 test "those words may follow the unit, or be marked as the same in every size" with scenarios {
-  text = cookies(
-    "1 cup packed brown sugar\n2 tbsp cocoa, heaping\n12 peanut butter cups\n",
-    `Mix {flour}, {brown sugar} and {cocoa}.`
-      + "\n"
+  text = for_twelve(
+    half_and_double,
+    "2 cups flour; 1 cup packed brown sugar; 2 tbsp cocoa, heaping; 12 peanut butter cups",
+    `Mix {flour}, {brown sugar} and {cocoa}.; `
       + `Wrap {=1 heaping tbsp} of dough around each of {peanut butter cups}.`,
   )
-  scenarios.run(main, autostart: false, files: [("in/a.recipe", text)], () => {
+  with_folder([("a", text)], () => {
     expect run_command("in site") == CommandResult { stdout: "Wrote 10 pages for 1 recipe.\n" }
     page = "site/a.serves-24.cups.html"
     expect has_text(page, "<b>2 cups</b> packed brown sugar")
@@ -131,41 +157,19 @@ test "those words may follow the unit, or be marked as the same in every size" w
   })
 }
 
-// Runs the command on a cake and its buttercream, which both have salt.
-fn with_salted_cake(size: Str, flavors: Str, marks: Str, look: fn(CommandResult)) {
-  salted = """
-    title: Cake
-    serves: 12
-    sizes: {size}
-    tolerance: 5%
-    ingredients:
-    3 cups flour
-    1/2 tsp salt
-    3 eggs
-    1 batch buttercream
-    steps:
-    Mix \{flour}, \{salt} and \{eggs}.
-    Bake at \{350°F} for 30 minutes, and spread with \{buttercream}.
-    """
-  buttercream = """
-    title: Buttercream
-    tolerance: 5%
-    ingredients:
-    3 cups powdered sugar
-    {flavors}
-    steps:
-    Beat \{powdered sugar}{marks}.
-    """
-  scenarios.run(
-    main,
-    autostart: false,
-    files: [("in/cake.recipe", salted), ("in/buttercream.recipe", buttercream)],
-    () => look(run_command("in site")),
+// A cake and its buttercream, which both have salt.
+fn salted_cake(size: Str, flavors: Str) -> List<(Text, Text)> {
+  salted = for_twelve(
+    "sizes: {size}; tolerance: 5%",
+    "3 cups flour; 1/2 tsp salt; 3 eggs; 1 batch buttercream",
+    `Mix {flour}, {salt} and {eggs}.; Bake at {350°F} for 30 minutes, and spread with {buttercream}.`,
   )
+  [("cake", salted), ("buttercream", recipe("tolerance: 5%", "3 cups powdered sugar; {flavors}"))]
 }
 
 test "the index names salt once, and the terminal gives both of its lines" with scenarios {
-  with_salted_cake("4 servings", "1/4 tsp salt", ` and {salt}`, result => {
+  with_folder(salted_cake("4 servings", "1/4 tsp salt"), () => {
+    result = run_command("in site")
     expect result.exit_code == 1 and result.stdout == "Wrote 4 pages for 1 recipe.\n"
     expect result.stderr.contains("salt (buttercream.recipe:5)")
     expect result.stderr.contains("salt (cake.recipe:7)")
@@ -174,55 +178,29 @@ test "the index names salt once, and the terminal gives both of its lines" with 
 }
 
 test "the index lists three names with a comma" with scenarios {
-  with_salted_cake(
-    "2 servings",
-    "1 tsp vanilla\n3/8 tsp salt",
-    `, {vanilla} and {salt}`,
-    result => {
-      expect result.exit_code == 1 and result.stdout == "Wrote 4 pages for 1 recipe.\n"
-      expect result.stderr.lines().size == 4 and result.stderr.contains("salt (cake.recipe:7)")
-      expect index_has(
-        "Not for 2 servings: the vanilla, salt and eggs can't be measured closely enough."
-      )
-    },
-  )
-}
-
-fn index_has(sentence: Str) -> Bool { has_text("site/index.html", ">{sentence}<") }
-
-// Runs the command on a folder that has just a.recipe.
-fn with_recipe(text: Str, look: fn(CommandResult)) {
-  scenarios.run(
-    main,
-    autostart: false,
-    files: [("in/a.recipe", text)],
-    () => look(run_command("in site")),
-  )
+  with_folder(salted_cake("2 servings", "1 tsp vanilla; 3/8 tsp salt"), () => {
+    result = run_command("in site")
+    expect result.exit_code == 1 and result.stdout == "Wrote 4 pages for 1 recipe.\n"
+    expect result.stderr.lines().size == 4 and result.stderr.contains("salt (cake.recipe:7)")
+    expect index_has(
+      "Not for 2 servings: the vanilla, salt and eggs can't be measured closely enough."
+    )
+  })
 }
 
 // A crust, with its pan on line 2 and its sizes on line 3.
-fn crust(pan: Str, sizes: Str) -> Text {
-  "title: Crust\npan: {pan}\nsizes: {sizes}\ntolerance: 5%\ningredients:\n2 cups flour\nsteps:\nPress \{flour} into \{pan}.\n"
+fn crust(pan: Str, sizes: Str, listed: Str = "2 cups flour") -> Text {
+  recipe("pan: {pan}; sizes: {sizes}; tolerance: 5%", listed, "Press \{{listed}} into \{pan}.")
 }
 
 test "several pans have one page however they're written, under its usual name" with scenarios {
   sizes = "24 pans of 2 in round, 3 pans of 4 in round, 3 x 4 in round, 6 pans of 4 in square"
-  with_recipe(crust("12 pans of 2 in round", sizes), result => {
-    expect result == CommandResult { stdout: "Wrote 13 pages for 1 recipe.\n" }
+  with_folder([("a", crust("12 pans of 2 in round", sizes))], () => {
+    expect run_command("in site") == CommandResult { stdout: "Wrote 13 pages for 1 recipe.\n" }
     expect has_text("site/a.12x2in-round.cups.html", "<b>2 cups</b> flour")
     expect has_text("site/a.24x2in-round.cups.html", "<b>4 cups</b> flour")
     expect has_text("site/a.3x4in-round.cups.html", "<b>2 cups</b> flour")
     expect has_text("site/a.6x4in-square.cups.html", "into six 4-inch square pans.")
-  })
-}
-
-// The command names the line and says what to write in its place, and writes nothing.
-fn expect_refused(text: Str, line: Int, advice: Str) {
-  with_recipe(text, result => {
-    expect result.exit_code == 2 and result.stdout == ""
-    expect result.stderr.starts_with("recipe-pages: a.recipe:{line}: ")
-    expect result.stderr.contains(advice)
-    expect read_file("site/index.html") is none
   })
 }
 
@@ -235,14 +213,15 @@ test "a round pan's width isn't taken for a number of tins" with scenarios {
 }
 
 test "a dozen tins don't read like one deep pan, on any page or in the terminal" with scenarios {
-  text = crust("12 pans of 2 in round", "12 pans of 5 x 3 in, 10 pans of 2 in round")
-  with_recipe(text.replace("2 cups flour", "2 eggs").replace(`{flour}`, `{eggs}`), result => {
+  text = crust("12 pans of 2 in round", "12 pans of 5 x 3 in, 10 pans of 2 in round", "2 eggs")
+  with_folder([("a", text)], () => {
+    result = run_command("in site")
     expect result.stderr.contains("withheld 10 pans (2-inch round): eggs")
     expect index_has("12 pans (2-inch round)") and index_has("12 pans (5 × 3-inch)")
     expect has_text("site/index.html", "Not for 10 pans (2-inch round): ")
 
     page = "site/a.12x5x3in.metric.html"
-    expect has_text(page, "<title>Crust: 12 pans (13 × 8 cm), Metric</title>")
+    expect has_text(page, "<title>Sample: 12 pans (13 × 8 cm), Metric</title>")
     expect has_text(page, "Fills 12 pans (13 × 8 cm)")
     expect has_text(page, "into 12 pans (13 × 8 cm).")
     expect has_text(page, "the original recipe, for 12 pans (5 cm round).")
@@ -255,7 +234,8 @@ test "a word or two after its number doesn't hide an amount in a step" with scen
     ("2 eggs", "eggs", "Brush with 1 large beaten egg.", 1),
     ("4 cloves garlic", "garlic", "Rub with 2 cloves of garlic.", 2),
   )
-  text = cookies("{listed}\n", "Mix \{flour} and \{{name}}.\n{step}")
+  text =
+    for_twelve(half_and_double, "2 cups flour; {listed}", "Mix \{flour} and \{{name}}.; {step}")
   expect_refused(text, 10, "write \{={number}}")
 }
 
@@ -276,8 +256,8 @@ test "a qt and a pt are scaled as volumes, and harmless numbers stay" with scena
     Pour over \{peanut butter cups}, and bake in 2 tins, cups facing up.
     If it splits, whisk in \{=1 more tbsp} of cold water.
     """
-  with_recipe(text, result => {
-    expect result == CommandResult { stdout: "Wrote 10 pages for 1 recipe.\n" }
+  with_folder([("a", text)], () => {
+    expect run_command("in site") == CommandResult { stdout: "Wrote 10 pages for 1 recipe.\n" }
     expect has_text("site/a.serves-4.cups.html", "<b>2 cups</b> milk<")
     expect has_text("site/a.serves-16.cups.html", "<b>8 cups</b> milk<")
     expect has_text("site/a.serves-16.metric.html", "<b>960 ml</b> cream<")
@@ -290,77 +270,35 @@ test "a number that goes on in words is refused" with scenarios {
     ("1 and 1/2 cups sugar", "sugar", `"1 1/2 cups"`),
     ("1 dozen eggs", "eggs", `"12 eggs"`),
   )
-  expect_refused(cookies("{line}\n", "Mix \{flour} and \{{name}}."), 7, advice)
+  text = for_twelve(half_and_double, "2 cups flour; {line}", "Mix \{flour} and \{{name}}.")
+  expect_refused(text, 7, advice)
 }
 
 test "a smaller recipe's steps have its own pans and servings" with scenarios {
-  iced = """
-    title: Cake
-    pan: 9 in round
-    serves: 12
-    sizes: 24 servings
-    tolerance: 5%
-    ingredients:
-    2 cups flour
-    1 batch truffles
-    steps:
-    Bake \{flour} in \{pan}, top with \{truffles}, and cut into \{servings} slices.
-    """
-  truffles = """
-    title: Truffles
-    serves: 8
-    pan: 8 in square
-    tolerance: 5%
-    ingredients:
-    1 cup ganache
-    steps:
-    Chill \{ganache} in \{pan}, and roll into \{servings} balls.
-    """
-  scenarios.run(
-    main,
-    autostart: false,
-    files: [("in/cake.recipe", iced), ("in/truffles.recipe", truffles)],
-    () => {
-      expect run_command("in site") == CommandResult { stdout: "Wrote 10 pages for 2 recipes.\n" }
-      page = "site/cake.serves-24.cups.html"
-      expect has_text(
-        page,
-        `<li>Chill <span class="amount"><b>2 cups</b> ganache</span> in two 8-inch square pans, and roll into 16 balls.</li>`,
-      )
-      expect has_text(page, "in two 9-inch round pans, top with")
-      expect has_text(page, "cut into 24 slices.")
-      expect has_text(page, "Serves 24 · Fills two 9-inch round pans")
-    },
+  iced = for_twelve(
+    "pan: 9 in round; sizes: 24 servings; tolerance: 5%",
+    "2 cups flour; 1 batch truffles",
+    `Bake {flour} in {pan}, top with {truffles}, and cut into {servings} slices.`,
   )
-}
-
-const beating = "tolerance: 5%\nbeaten egg: 50 g, 3 tbsp"
-
-// A recipe for 12. Its settings, ingredients and steps are each split at "; ".
-fn for_twelve(settings: Str, ingredients: Str, steps: Str) -> Text {
-  "title: Cake; serves: 12; {settings}; ingredients:; {ingredients}; steps:; {steps}".replace(
-    "; ",
-    "\n",
+  truffles = recipe(
+    "serves: 8; pan: 8 in square; tolerance: 5%",
+    "1 cup ganache",
+    `Chill {ganache} in {pan}, and roll into {servings} balls.`,
   )
-}
-
-// Runs the command on a kitchen and some recipes, which are given by name.
-fn with_kitchen(kitchen: Str, named: [(Text, Text)], look: fn(CommandResult)) {
-  scenarios.run(main, autostart: false, files: [("in/kitchen.txt", kitchen)], () => {
-    for (name, text) in named { write_file("in/{name}.recipe", text) }
-    look(run_command("in site"))
+  with_folder([("cake", iced), ("truffles", truffles)], () => {
+    expect run_command("in site") == CommandResult { stdout: "Wrote 10 pages for 2 recipes.\n" }
+    page = "site/cake.serves-24.cups.html"
+    expect has_text(
+      page,
+      `<li>Chill <span class="amount"><b>2 cups</b> ganache</span> in two 8-inch square pans, and roll into 16 balls.</li>`,
+    )
+    expect has_text(page, "in two 9-inch round pans, top with")
+    expect has_text(page, "cut into 24 slices.")
+    expect has_text(page, "Serves 24 · Fills two 9-inch round pans")
   })
 }
 
-// Whether a page has some words, once its tags are left out.
-fn page_reads(name: Str, words: Str) -> Bool {
-  html = read_file("site/{name}.html") else return false
-  html.split('<')
-    .map(piece => piece.cut('>').1 else "")
-    .join("")
-    .replace("&#39;", "'")
-    .contains(words)
-}
+const beating = "tolerance: 5%\nbeaten egg: 50 g, 3 tbsp"
 
 test "half of a three-egg cake has beaten egg" with scenarios {
   text = for_twelve(
@@ -368,8 +306,8 @@ test "half of a three-egg cake has beaten egg" with scenarios {
     "3 cups flour; 3 eggs",
     `Sift {flour}, and beat in {eggs}.; Bake at {350°F} for 30 minutes.`,
   )
-  with_recipe(text, result => {
-    expect result == CommandResult {
+  with_folder([("a", text)], () => {
+    expect run_command("in site") == CommandResult {
       stdout: "Wrote 13 pages for 1 recipe.\nBeaten amounts are used in 2 sizes.\n",
     }
 
@@ -389,7 +327,8 @@ test "sizes that a nudge can make are the same with the setting as without it" w
     "3 cups flour; 3 eggs",
     `Sift {flour}, and beat in {eggs}.`,
   )
-  with_kitchen(beating, [("cake", text)], result => {
+  with_folder([("cake", text)], beating, () => {
+    result = run_command("in site")
     expect result == CommandResult { stdout: "Wrote 10 pages for 1 recipe.\n" }
     paths = [15, 17].map(servings => "site/cake.serves-{servings}.metric.html")
     before = paths.map(path => read_file(path))
@@ -405,8 +344,8 @@ test "the cake's leftover egg goes in the glaze" with scenarios {
     "3 cups flour; 3 eggs, cold; 1 batch glaze",
     `Mix {flour} and {2 eggs}.; Fold in {rest of the eggs}, and brush with {glaze}.`,
   )
-  with_kitchen(beating, [("cake", text), ("glaze", recipe("", "1 egg; 2 tbsp milk"))], result => {
-    expect result == CommandResult {
+  with_folder([("cake", text), ("glaze", recipe("", "1 egg; 2 tbsp milk"))], beating, () => {
+    expect run_command("in site") == CommandResult {
       stdout: "Wrote 7 pages for 1 recipe.\nBeaten amounts are used in 1 size.\n",
     }
 
@@ -423,7 +362,8 @@ test "eggs aren't blamed when only the salt is in the way" with scenarios {
     "3 cups flour; 1/4 tsp salt; 3 eggs",
     `Mix {flour}, {salt} and {eggs}.`,
   )
-  with_kitchen(beating, [("cake", text)], result => {
+  with_folder([("cake", text)], beating, () => {
+    result = run_command("in site")
     expect result.exit_code == 1
     expect result.stdout == "Wrote 7 pages for 1 recipe.\nBeaten amounts are used in 1 size.\n"
     expect result.stderr.lines().size == 1 and result.stderr.contains("withheld 2 servings: salt ")
@@ -437,7 +377,8 @@ test "bananas still have to be whole" with scenarios {
     "3 cups flour; 3 bananas; 1 egg",
     `Mash {bananas}, and mix with {egg} and {flour}.`,
   )
-  with_kitchen(beating, [("bread", text)], result => {
+  with_folder([("bread", text)], beating, () => {
+    result = run_command("in site")
     expect result.exit_code == 1
     expect result.stdout == "Wrote 7 pages for 1 recipe.\nBeaten amounts are used in 1 size.\n"
     expect result.stderr.lines().size == 1
@@ -457,7 +398,8 @@ test "nothing is beaten without her leave" with scenarios {
     "2 lb potatoes; 3 eggs",
     `Boil {potatoes} and {eggs}.`,
   )
-  with_kitchen(beating, [("cookies", with_yolk), ("salad", salad)], result => {
+  with_folder([("cookies", with_yolk), ("salad", salad)], beating, () => {
+    result = run_command("in site")
     expect result.exit_code == 1 and result.stdout == "Wrote 7 pages for 2 recipes.\n"
     expect result.stderr.lines().size == 2
     expect result.stderr.contains("egg yolks (cookies.recipe:7)")
@@ -478,7 +420,8 @@ test "a setting with no volume is refused, and so is an egg that could be cut to
       "cake.recipe:6",
     ),
   )
-  with_kitchen(kitchen, [("cake", text)], result => {
+  with_folder([("cake", text)], kitchen, () => {
+    result = run_command("in site")
     expect result.exit_code == 2 and result.stdout == ""
     expect result.stderr.starts_with("recipe-pages: {place}: ")
   })
@@ -504,8 +447,8 @@ fn expect_salt(size: Str, amount: Str) {
 }
 
 test "a quarter batch of brownies has a pinch of salt" with scenarios {
-  with_recipe(brownies("sizes: 4 servings; can be pinched: salt"), result => {
-    expect result == CommandResult { stdout: "Wrote 7 pages for 1 recipe.\n" }
+  with_folder([("a", brownies("sizes: 4 servings; can be pinched: salt"))], () => {
+    expect run_command("in site") == CommandResult { stdout: "Wrote 7 pages for 1 recipe.\n" }
     expect_salt("serves-4", "1 pinch")
     expect_salt("serves-16", "¼ tsp")
   })
@@ -513,8 +456,8 @@ test "a quarter batch of brownies has a pinch of salt" with scenarios {
 
 test "a pinch comes after the spoons" with scenarios {
   text = brownies("pan: 8 in square; sizes: 9 in square, 12 servings")
-  with_kitchen("can be pinched: salt, nutmeg", [("a", text)], result => {
-    expect result == CommandResult { stdout: "Wrote 10 pages for 1 recipe.\n" }
+  with_folder([("a", text)], "can be pinched: salt, nutmeg", () => {
+    expect run_command("in site") == CommandResult { stdout: "Wrote 10 pages for 1 recipe.\n" }
     expect_salt("9in-square", "¼ tsp + 1 pinch")
     expect_salt("serves-12", "⅛ tsp + 1 pinch")
   })
@@ -522,7 +465,8 @@ test "a pinch comes after the spoons" with scenarios {
 
 test "only what can't be pinched is blamed" with scenarios {
   text = brownies("sizes: 4 servings; can be pinched: salt", "1/4 tsp salt; 1/4 tsp baking soda")
-  with_recipe(text, result => {
+  with_folder([("a", text)], () => {
+    result = run_command("in site")
     expect result.exit_code == 1 and result.stdout == "Wrote 4 pages for 1 recipe.\n"
     expect result.stderr.lines().size == 1 and result.stderr.contains("4 servings: baking soda ")
     expect index_has("Not for 4 servings: the baking soda can't be measured closely enough.")
@@ -531,16 +475,16 @@ test "only what can't be pinched is blamed" with scenarios {
 
 test "there's no word of a pinch if a spoon will do" with scenarios {
   text = brownies("sizes: 20 servings; tolerance for salt: 25%; can be pinched: salt")
-  with_recipe(text, result => {
-    expect result == CommandResult { stdout: "Wrote 7 pages for 1 recipe.\n" }
+  with_folder([("a", text)], () => {
+    expect run_command("in site") == CommandResult { stdout: "Wrote 7 pages for 1 recipe.\n" }
     expect_salt("serves-20", "¼ tsp")
   })
 }
 
 test "a size can have both beaten egg and a pinch" with scenarios {
   settings = "sizes: 4 servings; beaten egg: 50 g, 3 tbsp; can be pinched: salt"
-  with_recipe(brownies(settings, "1/4 tsp salt; 2 eggs"), result => {
-    expect result == CommandResult {
+  with_folder([("a", brownies(settings, "1/4 tsp salt; 2 eggs"))], () => {
+    expect run_command("in site") == CommandResult {
       stdout: "Wrote 7 pages for 1 recipe.\nBeaten amounts are used in 1 size.\n",
     }
 
@@ -549,7 +493,8 @@ test "a size can have both beaten egg and a pinch" with scenarios {
 }
 
 test "a recipe can't pinch what it doesn't list" with scenarios {
-  with_recipe(brownies("sizes: 4 servings; can be pinched: salt, nutmeg"), result => {
+  with_folder([("a", brownies("sizes: 4 servings; can be pinched: salt, nutmeg"))], () => {
+    result = run_command("in site")
     stderr =
       "recipe-pages: a.recipe: a setting names \"nutmeg\", which isn't an ingredient's whole name\n"
     expect result == CommandResult { exit_code: 2, stderr }
@@ -558,16 +503,17 @@ test "a recipe can't pinch what it doesn't list" with scenarios {
 
 test "a listed weight is pinched by her cup weight" with scenarios {
   text = brownies("sizes: 2 servings; cup of salt: 288 g; can be pinched: salt", "3 g salt")
-  with_recipe(text, result => {
-    expect result == CommandResult { stdout: "Wrote 7 pages for 1 recipe.\n" }
+  with_folder([("a", text)], () => {
+    expect run_command("in site") == CommandResult { stdout: "Wrote 7 pages for 1 recipe.\n" }
     expect_salt("serves-2", "1 pinch")
   })
 }
 
 test "the lists make ⅛ tsp of two pinches, and the page still says what a pinch is" with scenarios {
   text = for_twelve("sizes: 3 servings", "1/2 tsp salt; 1 batch glaze", `Mix {salt} and {glaze}.`)
-  glaze = recipe("", "1/2 tsp salt").replace(`{1/2 tsp salt}`, `{1/4 tsp salt}, {1/4 tsp salt}`)
-  with_kitchen("tolerance: 5%\ncan be pinched: salt", [("a", text), ("glaze", glaze)], result => {
+  glaze = recipe("", "1/2 tsp salt", `Mix {1/4 tsp salt}, {1/4 tsp salt}.`)
+  with_folder([("a", text), ("glaze", glaze)], "tolerance: 5%\ncan be pinched: salt", () => {
+    result = run_command("in site")
     expect result.exit_code == 0
     for page in ["a.serves-3.cups", "a.serves-3.metric"] {
       expect page_reads(page, "\n⅛ tsp salt\n\nSteps\n\nMix 1 pinch salt, 1 pinch salt.")
@@ -577,27 +523,22 @@ test "the lists make ⅛ tsp of two pinches, and the page still says what a pinc
   })
 }
 
-// A loaf, with its pan on line 2 and its sizes on line 3.
-fn loaf(pan: Str, sizes: Str) -> Text {
-  "title: Loaf\npan: {pan}\nsizes: {sizes}\ntolerance: 5%\ningredients:\n4 cups flour\nsteps:\nPut \{flour} in \{pan}.\n"
-}
-
 test "a Pullman pan isn't taken for several pans" with scenarios {
   (text, line) = each(
-    (loaf("9 x 5 in", "9 x 4 x 4 in"), 3),
-    (loaf("9 x 5 in", "4 x 9 x 4 in"), 3),
-    (loaf("9 x 5 in", "3 x 5 x 3 in"), 3),
-    (loaf("10 x 20 x 10 cm", "9 x 5 in"), 2),
+    (crust("9 x 5 in", "9 x 4 x 4 in"), 3),
+    (crust("9 x 5 in", "4 x 9 x 4 in"), 3),
+    (crust("9 x 5 in", "3 x 5 x 3 in"), 3),
+    (crust("10 x 20 x 10 cm", "9 x 5 in"), 2),
   )
   expect_refused(text, line, each("Leave out a pan's depth", "pans of"))
 }
 
 test "a first number that's less than both sides still counts pans" with scenarios {
   sizes = "9 x 4 in, 2 x 9 x 5 in, 2 x 8 x 8 in, 3 pans of 5 x 3 in"
-  with_recipe(loaf("9 x 5 in", sizes), result => {
-    expect result == CommandResult { stdout: "Wrote 16 pages for 1 recipe.\n" }
-    expect page_reads("a.2x9x5in.cups", "Put 8 cups flour in two 9 × 5-inch pans.")
-    expect page_reads("a.3x5x3in.cups", "Put 4 cups flour in three 5 × 3-inch pans.")
+  with_folder([("a", crust("9 x 5 in", sizes, "4 cups flour"))], () => {
+    expect run_command("in site") == CommandResult { stdout: "Wrote 16 pages for 1 recipe.\n" }
+    expect page_reads("a.2x9x5in.cups", "Press 8 cups flour into two 9 × 5-inch pans.")
+    expect page_reads("a.3x5x3in.cups", "Press 4 cups flour into three 5 × 3-inch pans.")
   })
 }
 
@@ -618,8 +559,8 @@ test "half the apples is half of all of them" with scenarios {
     Layer \{1/3 the apples} and \{1/2 the glaze}.
     Top with \{rest of the flour}, \{rest of the eggs}, \{rest of the apples}, \{rest of the lemons} and \{rest of the glaze}.
     """
-  with_kitchen("tolerance: 5%", [("a", text), ("glaze", recipe("", "1 cup sugar"))], result => {
-    expect result == CommandResult { stdout: "Wrote 7 pages for 1 recipe.\n" }
+  with_folder([("a", text), ("glaze", recipe("", "1 cup sugar"))], "tolerance: 5%", () => {
+    expect run_command("in site") == CommandResult { stdout: "Wrote 7 pages for 1 recipe.\n" }
     page = "a.serves-8.cups"
     expect page_reads(page, "Mix 1 cup flour, 2 eggs and ½ lemon.")
     expect page_reads(page, "Layer 2 apples and ½ of the glaze.")
@@ -633,7 +574,8 @@ test "1/2 the apples isn't half of one apple" with scenarios {
     "6 apples",
     `Layer {1/2 the apples}.; Top with {rest of the apples}.`,
   )
-  with_recipe(text, _ => {
+  with_folder([("a", text)], () => {
+    _ = run_command("in site")
     expect page_reads("a.serves-12.cups", "Layer 3 apples.\nTop with 3 apples.")
   })
 }
@@ -658,8 +600,8 @@ test "what's the same in every size is bought as often as it's listed" with scen
   )
   glaze =
     recipe("", `1 cup sugar; {=1 heaping tbsp} cocoa; {=1} egg; {=1} vanilla pod; salt, to taste`)
-  with_kitchen("tolerance: 5%", [("a", buns), ("glaze", glaze)], result => {
-    expect result == CommandResult { stdout: "Wrote 7 pages for 1 recipe.\n" }
+  with_folder([("a", buns), ("glaze", glaze)], "tolerance: 5%", () => {
+    expect run_command("in site") == CommandResult { stdout: "Wrote 7 pages for 1 recipe.\n" }
     for (page, cups) in [("a.serves-8.cups", 2), ("a.serves-16.cups", 4)] {
       expect page_reads(
         page,
@@ -680,8 +622,8 @@ test "a crust has the dish's pan, though it writes that another way" with scenar
     ("tart", tart + ` Pour into {pan}.`),
     ("base", recipe("pan: 9 x 9 in", "2 cups oats") + ` Press into {pan}.`),
   ]
-  with_kitchen("tolerance: 5%", named, result => {
-    expect result == CommandResult { stdout: "Wrote 19 pages for 4 recipes.\n" }
+  with_folder(named, "tolerance: 5%", () => {
+    expect run_command("in site") == CommandResult { stdout: "Wrote 19 pages for 4 recipes.\n" }
     for verb in ["Press", "Pour"] {
       expect page_reads("bars.8in-square.cups", "{verb} into one 8-inch square pan.")
       expect page_reads("tart.10in-round.cups", "{verb} into one 10-inch round pan.")

@@ -1,11 +1,13 @@
 // Short recipes for other tests.
 import ./cookbook { Dish }
 
-// A recipe with these settings and ingredients, which are each split at "; ". One step uses it all.
-pub fn recipe(settings: Str, ingredients: Str) -> Text {
-  lines = ingredients.split_text("; ")
-  marks = lines.filter(line => line.bytes[0].is_digit()).map(line => "\{{line}}")
-  "title: Sample\n{settings.replace("; ", "\n")}\ningredients:\n{lines.join("\n")}\nsteps:\nMix {marks.join(", ")}."
+// A recipe with these settings, ingredients and steps, which are each split at "; ". If no steps
+// are given, one step uses it all.
+pub fn recipe(settings: Str, ingredients: Str, steps: Str = "") -> Text {
+  marks =
+    ingredients.split_text("; ").filter(line => line.bytes[0].is_digit()).map(line => "\{{line}}")
+  method = if steps.is_empty() { "Mix {marks.join(", ")}." } else { Text(steps) }
+  "title: Sample; {settings}; ingredients:; {ingredients}; steps:; {method}".replace("; ", "\n")
 }
 
 // The first dish of these files, in a kitchen whose tolerance is 5%.

@@ -48,6 +48,8 @@ fn for_twelve(settings: Str, ingredients: Str, steps: Str) -> Text {
   recipe("serves: 12; {settings}", ingredients, steps)
 }
 
+// ---- The site and its files ----
+
 const cake = recipe("serves: 4; sizes: 2 servings, 8 servings", "2 eggs; 1 cup milk")
 const two_systems = "tolerance: 5%\nsystems: cups, metric"
 
@@ -122,8 +124,35 @@ test "two runs at once act as if one ran after the other" with scenarios {
   })
 }
 
+// ---- Amounts that are read, and those that are refused ----
+
 // With these settings, a recipe for 12 has its first ingredient on line 6.
 const half_and_double = "sizes: 6 servings, 24 servings; tolerance: 5%"
+
+test "a qt and a pt are scaled as volumes, and harmless numbers stay" with scenarios {
+  text = """
+    title: Custard
+    serves: 8
+    sizes: 4 servings, 16 servings
+    tolerance: 5%
+    ingredients:
+    1 qt milk
+    1 pt cream
+    4 eggs
+    8 peanut butter cups
+    steps:
+    Beat \{eggs} for 5 minutes until eggs are pale.
+    Whisk in \{milk} and \{cream}, in 2 generous batches.
+    Pour over \{peanut butter cups}, and bake in 2 tins, cups facing up.
+    If it splits, whisk in \{=1 more tbsp} of cold water.
+    """
+  with_folder([("a", text)], () => {
+    expect run_command("in site") == CommandResult { stdout: "Wrote 10 pages for 1 recipe.\n" }
+    expect has_text("site/a.serves-4.cups.html", "<b>2 cups</b> milk<")
+    expect has_text("site/a.serves-16.cups.html", "<b>8 cups</b> milk<")
+    expect has_text("site/a.serves-16.metric.html", "<b>960 ml</b> cream<")
+  })
+}
 
 test "a heaping spoon is refused in her own words, and nothing is written" with scenarios {
   (listed, step, line, words) = each(
@@ -157,6 +186,209 @@ test "those words may follow the unit, or be marked as the same in every size" w
   })
 }
 
+test "a number that goes on in words is refused" with scenarios {
+  (line, name, advice) = each(
+    ("1 and a half cups sugar", "sugar", `"1 1/2 cups"`),
+    ("1 and 1/2 cups sugar", "sugar", `"1 1/2 cups"`),
+    ("1 dozen eggs", "eggs", `"12 eggs"`),
+  )
+  text = for_twelve(half_and_double, "2 cups flour; {line}", "Mix \{flour} and \{{name}}.")
+  expect_refused(text, 7, advice)
+}
+
+test "a word or two after its number doesn't hide an amount in a step" with scenarios {
+  (listed, name, step, number) = each(
+    ("1/2 cup sugar", "sugar", "Sprinkle with 2 more tbsp sugar.", 2),
+    ("2 eggs", "eggs", "Brush with 1 large beaten egg.", 1),
+    ("4 cloves garlic", "garlic", "Rub with 2 cloves of garlic.", 2),
+  )
+  text =
+    for_twelve(half_and_double, "2 cups flour; {listed}", "Mix \{flour} and \{{name}}.; {step}")
+  expect_refused(text, 10, "write \{={number}}")
+}
+
+test "a brace that isn't closed doesn't swallow the next mark" with scenarios {
+  (listed, steps, line) = each(
+    (
+      "1 cup sugar",
+      `Beat in {rest of the sugar}.; Roll each {=1 tbsp of dough in {1/4 cup sugar}.`,
+      9,
+    ),
+    (`1 {=14 oz can {=drained} beans`, `Simmer {beans}.`, 6),
+  )
+  text = for_twelve("sizes: 24 servings; tolerance: 5%", listed, steps)
+  expect_refused(text, line, "isn't closed")
+}
+
+test "half the apples is half of all of them" with scenarios {
+  text = """
+    title: Apple Cake
+    serves: 8
+    sizes: 16 servings
+    can be cut: apple, lemon
+    ingredients:
+    2 cups flour
+    4 eggs
+    6 apples
+    2 lemons
+    1 batch glaze
+    steps:
+    Mix \{half the flour}, \{1/2 the eggs} and \{1/2 lemon}.
+    Layer \{1/3 the apples} and \{1/2 the glaze}.
+    Top with \{rest of the flour}, \{rest of the eggs}, \{rest of the apples}, \{rest of the lemons} and \{rest of the glaze}.
+    """
+  with_folder([("a", text), ("glaze", recipe("", "1 cup sugar"))], "tolerance: 5%", () => {
+    expect run_command("in site") == CommandResult { stdout: "Wrote 7 pages for 1 recipe.\n" }
+    page = "a.serves-8.cups"
+    expect page_reads(page, "Mix 1 cup flour, 2 eggs and ½ lemon.")
+    expect page_reads(page, "Layer 2 apples and ½ of the glaze.")
+    expect page_reads(page, "Top with 1 cup flour, 2 eggs, 4 apples, 1½ lemons and ½ of the glaze.")
+  })
+}
+
+test "1/2 the apples isn't half of one apple" with scenarios {
+  text = for_twelve(
+    "tolerance: 5%; can be cut: apple",
+    "6 apples",
+    `Layer {1/2 the apples}.; Top with {rest of the apples}.`,
+  )
+  with_folder([("a", text)], () => {
+    _ = run_command("in site")
+    expect page_reads("a.serves-12.cups", "Layer 3 apples.\nTop with 3 apples.")
+  })
+}
+
+// ---- Pans ----
+
+// A crust, with its pan on line 2 and its sizes on line 3.
+fn crust(pan: Str, sizes: Str, listed: Str = "2 cups flour") -> Text {
+  recipe("pan: {pan}; sizes: {sizes}; tolerance: 5%", listed, "Press \{{listed}} into \{pan}.")
+}
+
+test "several pans have one page however they're written, under its usual name" with scenarios {
+  sizes = "24 pans of 2 in round, 3 pans of 4 in round, 3 x 4 in round, 6 pans of 4 in square"
+  with_folder([("a", crust("12 pans of 2 in round", sizes))], () => {
+    expect run_command("in site") == CommandResult { stdout: "Wrote 13 pages for 1 recipe.\n" }
+    expect has_text("site/a.12x2in-round.cups.html", "<b>2 cups</b> flour")
+    expect has_text("site/a.24x2in-round.cups.html", "<b>4 cups</b> flour")
+    expect has_text("site/a.3x4in-round.cups.html", "<b>2 cups</b> flour")
+    expect has_text("site/a.6x4in-square.cups.html", "into six 4-inch square pans.")
+  })
+}
+
+test "a first number that's less than both sides still counts pans" with scenarios {
+  sizes = "9 x 4 in, 2 x 9 x 5 in, 2 x 8 x 8 in, 3 pans of 5 x 3 in"
+  with_folder([("a", crust("9 x 5 in", sizes, "4 cups flour"))], () => {
+    expect run_command("in site") == CommandResult { stdout: "Wrote 16 pages for 1 recipe.\n" }
+    expect page_reads("a.2x9x5in.cups", "Press 8 cups flour into two 9 × 5-inch pans.")
+    expect page_reads("a.3x5x3in.cups", "Press 4 cups flour into three 5 × 3-inch pans.")
+  })
+}
+
+test "a round pan's width isn't taken for a number of tins" with scenarios {
+  (text, line) = each(
+    (crust("9 x 2 in round", "9 x 13 in"), 2),
+    (crust("9 in round", "3 x 6 in round, 4 x 4 in round"), 3),
+  )
+  expect_refused(text, line, `Leave out a pan's depth`)
+}
+
+test "a Pullman pan isn't taken for several pans" with scenarios {
+  (text, line) = each(
+    (crust("9 x 5 in", "9 x 4 x 4 in"), 3),
+    (crust("9 x 5 in", "4 x 9 x 4 in"), 3),
+    (crust("9 x 5 in", "3 x 5 x 3 in"), 3),
+    (crust("10 x 20 x 10 cm", "9 x 5 in"), 2),
+  )
+  expect_refused(text, line, each("Leave out a pan's depth", "pans of"))
+}
+
+test "a dozen tins don't read like one deep pan, on any page or in the terminal" with scenarios {
+  text = crust("12 pans of 2 in round", "12 pans of 5 x 3 in, 10 pans of 2 in round", "2 eggs")
+  with_folder([("a", text)], () => {
+    result = run_command("in site")
+    expect result.stderr.contains("withheld 10 pans (2-inch round): eggs")
+    expect index_has("12 pans (2-inch round)") and index_has("12 pans (5 × 3-inch)")
+    expect has_text("site/index.html", "Not for 10 pans (2-inch round): ")
+
+    page = "site/a.12x5x3in.metric.html"
+    expect has_text(page, "<title>Sample: 12 pans (13 × 8 cm), Metric</title>")
+    expect has_text(page, "Fills 12 pans (13 × 8 cm)")
+    expect has_text(page, "into 12 pans (13 × 8 cm).")
+    expect has_text(page, "the original recipe, for 12 pans (5 cm round).")
+  })
+}
+
+test "a smaller recipe's steps have its own pans and servings" with scenarios {
+  iced = for_twelve(
+    "pan: 9 in round; sizes: 24 servings; tolerance: 5%",
+    "2 cups flour; 1 batch truffles",
+    `Bake {flour} in {pan}, top with {truffles}, and cut into {servings} slices.`,
+  )
+  truffles = recipe(
+    "serves: 8; pan: 8 in square; tolerance: 5%",
+    "1 cup ganache",
+    `Chill {ganache} in {pan}, and roll into {servings} balls.`,
+  )
+  with_folder([("cake", iced), ("truffles", truffles)], () => {
+    expect run_command("in site") == CommandResult { stdout: "Wrote 10 pages for 2 recipes.\n" }
+    page = "site/cake.serves-24.cups.html"
+    expect has_text(
+      page,
+      `<li>Chill <span class="amount"><b>2 cups</b> ganache</span> in two 8-inch square pans, and roll into 16 balls.</li>`,
+    )
+    expect has_text(page, "in two 9-inch round pans, top with")
+    expect has_text(page, "cut into 24 slices.")
+    expect has_text(page, "Serves 24 · Fills two 9-inch round pans")
+  })
+}
+
+test "a crust has the dish's pan, though it writes that another way" with scenarios {
+  bars = recipe("pan: 9 x 13 in; sizes: 8 in square", "4 cups cream; 1 batch crust")
+  tart = recipe("pan: 9 in square; sizes: 10 in round", "2 cups jam; 1 batch base")
+  named: List<(Text, Text)> = [
+    ("bars", bars + ` Pour into {pan}.`),
+    ("crust", recipe("pan: 13 x 9 in", "2 cups crumbs") + ` Press into {pan}.`),
+    ("tart", tart + ` Pour into {pan}.`),
+    ("base", recipe("pan: 9 x 9 in", "2 cups oats") + ` Press into {pan}.`),
+  ]
+  with_folder(named, "tolerance: 5%", () => {
+    expect run_command("in site") == CommandResult { stdout: "Wrote 19 pages for 4 recipes.\n" }
+    for verb in ["Press", "Pour"] {
+      expect page_reads("bars.8in-square.cups", "{verb} into one 8-inch square pan.")
+      expect page_reads("tart.10in-round.cups", "{verb} into one 10-inch round pan.")
+    }
+
+    // Their own pages keep her wording.
+    expect page_reads("crust.13x9in.cups", "Press into one 13 × 9-inch pan.")
+    expect page_reads("base.9x9in.cups", "Press into one 9 × 9-inch pan.")
+  })
+}
+
+// ---- The shopping list ----
+
+test "what's the same in every size is bought as often as it's listed" with scenarios {
+  buns = recipe(
+    "serves: 8; sizes: 16 servings",
+    `2 cups flour; {=1 heaping tbsp} cocoa; {=1} egg, for sealing; {=1} egg, for brushing; salt, to taste; 2 batches glaze`,
+  )
+  glaze =
+    recipe("", `1 cup sugar; {=1 heaping tbsp} cocoa; {=1} egg; {=1} vanilla pod; salt, to taste`)
+  with_folder([("a", buns), ("glaze", glaze)], "tolerance: 5%", () => {
+    expect run_command("in site") == CommandResult { stdout: "Wrote 7 pages for 1 recipe.\n" }
+    for (page, cups) in [("a.serves-8.cups", 2), ("a.serves-16.cups", 4)] {
+      expect page_reads(
+        page,
+        "Shopping list\n\n{cups} cups sugar\n1 heaping tbsp cocoa (×2)\n1 egg (×3)\n1 vanilla pod\nsalt\n{cups} cups flour\n\n",
+      )
+      expect page_reads(page, "\n1 heaping tbsp cocoa\n1 egg\n1 vanilla pod\nsalt, to taste\n")
+      expect page_reads(page, "\n1 heaping tbsp cocoa\n1 egg, for sealing\n1 egg, for brushing\n")
+    }
+  })
+}
+
+// ---- Withheld sizes ----
+
 // A cake and its buttercream, which both have salt.
 fn salted_cake(size: Str, flavors: Str) -> List<(Text, Text)> {
   salted = for_twelve(
@@ -188,115 +420,7 @@ test "the index lists three names with a comma" with scenarios {
   })
 }
 
-// A crust, with its pan on line 2 and its sizes on line 3.
-fn crust(pan: Str, sizes: Str, listed: Str = "2 cups flour") -> Text {
-  recipe("pan: {pan}; sizes: {sizes}; tolerance: 5%", listed, "Press \{{listed}} into \{pan}.")
-}
-
-test "several pans have one page however they're written, under its usual name" with scenarios {
-  sizes = "24 pans of 2 in round, 3 pans of 4 in round, 3 x 4 in round, 6 pans of 4 in square"
-  with_folder([("a", crust("12 pans of 2 in round", sizes))], () => {
-    expect run_command("in site") == CommandResult { stdout: "Wrote 13 pages for 1 recipe.\n" }
-    expect has_text("site/a.12x2in-round.cups.html", "<b>2 cups</b> flour")
-    expect has_text("site/a.24x2in-round.cups.html", "<b>4 cups</b> flour")
-    expect has_text("site/a.3x4in-round.cups.html", "<b>2 cups</b> flour")
-    expect has_text("site/a.6x4in-square.cups.html", "into six 4-inch square pans.")
-  })
-}
-
-test "a round pan's width isn't taken for a number of tins" with scenarios {
-  (text, line) = each(
-    (crust("9 x 2 in round", "9 x 13 in"), 2),
-    (crust("9 in round", "3 x 6 in round, 4 x 4 in round"), 3),
-  )
-  expect_refused(text, line, `Leave out a pan's depth`)
-}
-
-test "a dozen tins don't read like one deep pan, on any page or in the terminal" with scenarios {
-  text = crust("12 pans of 2 in round", "12 pans of 5 x 3 in, 10 pans of 2 in round", "2 eggs")
-  with_folder([("a", text)], () => {
-    result = run_command("in site")
-    expect result.stderr.contains("withheld 10 pans (2-inch round): eggs")
-    expect index_has("12 pans (2-inch round)") and index_has("12 pans (5 × 3-inch)")
-    expect has_text("site/index.html", "Not for 10 pans (2-inch round): ")
-
-    page = "site/a.12x5x3in.metric.html"
-    expect has_text(page, "<title>Sample: 12 pans (13 × 8 cm), Metric</title>")
-    expect has_text(page, "Fills 12 pans (13 × 8 cm)")
-    expect has_text(page, "into 12 pans (13 × 8 cm).")
-    expect has_text(page, "the original recipe, for 12 pans (5 cm round).")
-  })
-}
-
-test "a word or two after its number doesn't hide an amount in a step" with scenarios {
-  (listed, name, step, number) = each(
-    ("1/2 cup sugar", "sugar", "Sprinkle with 2 more tbsp sugar.", 2),
-    ("2 eggs", "eggs", "Brush with 1 large beaten egg.", 1),
-    ("4 cloves garlic", "garlic", "Rub with 2 cloves of garlic.", 2),
-  )
-  text =
-    for_twelve(half_and_double, "2 cups flour; {listed}", "Mix \{flour} and \{{name}}.; {step}")
-  expect_refused(text, 10, "write \{={number}}")
-}
-
-test "a qt and a pt are scaled as volumes, and harmless numbers stay" with scenarios {
-  text = """
-    title: Custard
-    serves: 8
-    sizes: 4 servings, 16 servings
-    tolerance: 5%
-    ingredients:
-    1 qt milk
-    1 pt cream
-    4 eggs
-    8 peanut butter cups
-    steps:
-    Beat \{eggs} for 5 minutes until eggs are pale.
-    Whisk in \{milk} and \{cream}, in 2 generous batches.
-    Pour over \{peanut butter cups}, and bake in 2 tins, cups facing up.
-    If it splits, whisk in \{=1 more tbsp} of cold water.
-    """
-  with_folder([("a", text)], () => {
-    expect run_command("in site") == CommandResult { stdout: "Wrote 10 pages for 1 recipe.\n" }
-    expect has_text("site/a.serves-4.cups.html", "<b>2 cups</b> milk<")
-    expect has_text("site/a.serves-16.cups.html", "<b>8 cups</b> milk<")
-    expect has_text("site/a.serves-16.metric.html", "<b>960 ml</b> cream<")
-  })
-}
-
-test "a number that goes on in words is refused" with scenarios {
-  (line, name, advice) = each(
-    ("1 and a half cups sugar", "sugar", `"1 1/2 cups"`),
-    ("1 and 1/2 cups sugar", "sugar", `"1 1/2 cups"`),
-    ("1 dozen eggs", "eggs", `"12 eggs"`),
-  )
-  text = for_twelve(half_and_double, "2 cups flour; {line}", "Mix \{flour} and \{{name}}.")
-  expect_refused(text, 7, advice)
-}
-
-test "a smaller recipe's steps have its own pans and servings" with scenarios {
-  iced = for_twelve(
-    "pan: 9 in round; sizes: 24 servings; tolerance: 5%",
-    "2 cups flour; 1 batch truffles",
-    `Bake {flour} in {pan}, top with {truffles}, and cut into {servings} slices.`,
-  )
-  truffles = recipe(
-    "serves: 8; pan: 8 in square; tolerance: 5%",
-    "1 cup ganache",
-    `Chill {ganache} in {pan}, and roll into {servings} balls.`,
-  )
-  with_folder([("cake", iced), ("truffles", truffles)], () => {
-    expect run_command("in site") == CommandResult { stdout: "Wrote 10 pages for 2 recipes.\n" }
-    page = "site/cake.serves-24.cups.html"
-    expect has_text(
-      page,
-      `<li>Chill <span class="amount"><b>2 cups</b> ganache</span> in two 8-inch square pans, and roll into 16 balls.</li>`,
-    )
-    expect has_text(page, "in two 9-inch round pans, top with")
-    expect has_text(page, "cut into 24 slices.")
-    expect has_text(page, "Serves 24 · Fills two 9-inch round pans")
-  })
-}
+// ---- Beaten egg ----
 
 const beating = "tolerance: 5%\nbeaten egg: 50 g, 3 tbsp"
 
@@ -427,6 +551,8 @@ test "a setting with no volume is refused, and so is an egg that could be cut to
   })
 }
 
+// ---- Pinches ----
+
 const pinch_note = " A pinch is half of ⅛ tsp.</footer>"
 
 fn brownies(settings: Str, ingredients: Str = "1/4 tsp salt") -> Text {
@@ -520,117 +646,5 @@ test "the lists make ⅛ tsp of two pinches, and the page still says what a pinc
       expect page_reads(page, "Shopping list\n\n¼ tsp salt\n")
       expect has_text("site/{page}.html", pinch_note)
     }
-  })
-}
-
-test "a Pullman pan isn't taken for several pans" with scenarios {
-  (text, line) = each(
-    (crust("9 x 5 in", "9 x 4 x 4 in"), 3),
-    (crust("9 x 5 in", "4 x 9 x 4 in"), 3),
-    (crust("9 x 5 in", "3 x 5 x 3 in"), 3),
-    (crust("10 x 20 x 10 cm", "9 x 5 in"), 2),
-  )
-  expect_refused(text, line, each("Leave out a pan's depth", "pans of"))
-}
-
-test "a first number that's less than both sides still counts pans" with scenarios {
-  sizes = "9 x 4 in, 2 x 9 x 5 in, 2 x 8 x 8 in, 3 pans of 5 x 3 in"
-  with_folder([("a", crust("9 x 5 in", sizes, "4 cups flour"))], () => {
-    expect run_command("in site") == CommandResult { stdout: "Wrote 16 pages for 1 recipe.\n" }
-    expect page_reads("a.2x9x5in.cups", "Press 8 cups flour into two 9 × 5-inch pans.")
-    expect page_reads("a.3x5x3in.cups", "Press 4 cups flour into three 5 × 3-inch pans.")
-  })
-}
-
-test "half the apples is half of all of them" with scenarios {
-  text = """
-    title: Apple Cake
-    serves: 8
-    sizes: 16 servings
-    can be cut: apple, lemon
-    ingredients:
-    2 cups flour
-    4 eggs
-    6 apples
-    2 lemons
-    1 batch glaze
-    steps:
-    Mix \{half the flour}, \{1/2 the eggs} and \{1/2 lemon}.
-    Layer \{1/3 the apples} and \{1/2 the glaze}.
-    Top with \{rest of the flour}, \{rest of the eggs}, \{rest of the apples}, \{rest of the lemons} and \{rest of the glaze}.
-    """
-  with_folder([("a", text), ("glaze", recipe("", "1 cup sugar"))], "tolerance: 5%", () => {
-    expect run_command("in site") == CommandResult { stdout: "Wrote 7 pages for 1 recipe.\n" }
-    page = "a.serves-8.cups"
-    expect page_reads(page, "Mix 1 cup flour, 2 eggs and ½ lemon.")
-    expect page_reads(page, "Layer 2 apples and ½ of the glaze.")
-    expect page_reads(page, "Top with 1 cup flour, 2 eggs, 4 apples, 1½ lemons and ½ of the glaze.")
-  })
-}
-
-test "1/2 the apples isn't half of one apple" with scenarios {
-  text = for_twelve(
-    "tolerance: 5%; can be cut: apple",
-    "6 apples",
-    `Layer {1/2 the apples}.; Top with {rest of the apples}.`,
-  )
-  with_folder([("a", text)], () => {
-    _ = run_command("in site")
-    expect page_reads("a.serves-12.cups", "Layer 3 apples.\nTop with 3 apples.")
-  })
-}
-
-test "a brace that isn't closed doesn't swallow the next mark" with scenarios {
-  (listed, steps, line) = each(
-    (
-      "1 cup sugar",
-      `Beat in {rest of the sugar}.; Roll each {=1 tbsp of dough in {1/4 cup sugar}.`,
-      9,
-    ),
-    (`1 {=14 oz can {=drained} beans`, `Simmer {beans}.`, 6),
-  )
-  text = for_twelve("sizes: 24 servings; tolerance: 5%", listed, steps)
-  expect_refused(text, line, "isn't closed")
-}
-
-test "what's the same in every size is bought as often as it's listed" with scenarios {
-  buns = recipe(
-    "serves: 8; sizes: 16 servings",
-    `2 cups flour; {=1 heaping tbsp} cocoa; {=1} egg, for sealing; {=1} egg, for brushing; salt, to taste; 2 batches glaze`,
-  )
-  glaze =
-    recipe("", `1 cup sugar; {=1 heaping tbsp} cocoa; {=1} egg; {=1} vanilla pod; salt, to taste`)
-  with_folder([("a", buns), ("glaze", glaze)], "tolerance: 5%", () => {
-    expect run_command("in site") == CommandResult { stdout: "Wrote 7 pages for 1 recipe.\n" }
-    for (page, cups) in [("a.serves-8.cups", 2), ("a.serves-16.cups", 4)] {
-      expect page_reads(
-        page,
-        "Shopping list\n\n{cups} cups sugar\n1 heaping tbsp cocoa (×2)\n1 egg (×3)\n1 vanilla pod\nsalt\n{cups} cups flour\n\n",
-      )
-      expect page_reads(page, "\n1 heaping tbsp cocoa\n1 egg\n1 vanilla pod\nsalt, to taste\n")
-      expect page_reads(page, "\n1 heaping tbsp cocoa\n1 egg, for sealing\n1 egg, for brushing\n")
-    }
-  })
-}
-
-test "a crust has the dish's pan, though it writes that another way" with scenarios {
-  bars = recipe("pan: 9 x 13 in; sizes: 8 in square", "4 cups cream; 1 batch crust")
-  tart = recipe("pan: 9 in square; sizes: 10 in round", "2 cups jam; 1 batch base")
-  named: List<(Text, Text)> = [
-    ("bars", bars + ` Pour into {pan}.`),
-    ("crust", recipe("pan: 13 x 9 in", "2 cups crumbs") + ` Press into {pan}.`),
-    ("tart", tart + ` Pour into {pan}.`),
-    ("base", recipe("pan: 9 x 9 in", "2 cups oats") + ` Press into {pan}.`),
-  ]
-  with_folder(named, "tolerance: 5%", () => {
-    expect run_command("in site") == CommandResult { stdout: "Wrote 19 pages for 4 recipes.\n" }
-    for verb in ["Press", "Pour"] {
-      expect page_reads("bars.8in-square.cups", "{verb} into one 8-inch square pan.")
-      expect page_reads("tart.10in-round.cups", "{verb} into one 10-inch round pan.")
-    }
-
-    // Their own pages keep her wording.
-    expect page_reads("crust.13x9in.cups", "Press into one 13 × 9-inch pan.")
-    expect page_reads("base.9x9in.cups", "Press into one 9 × 9-inch pan.")
   })
 }

@@ -133,6 +133,21 @@ fn problem_with(text: Str) -> Text {
   "none"
 }
 
+test "of two faults in a line, the same one is always reported" {
+  (text, start) = each(
+    (`1 heaping cup sugar, {0 g}`, `{0 g} uses nothing`),
+    (`0 cups sugar, or 1 level tbsp`, `"1 level tbsp" can't be scaled`),
+    (`0 c sugar`, "an amount can't be 0"),
+    (`9-inch {=deep, round} crust`, "it starts with a size"),
+    (`1 cup {pan} or 2 {=big, red} figs`, `a { has no } after it`),
+    (`1 cup {pan} or 2 figs`, "only steps can have marks"),
+    (`1 cup figs or 2, {pan}`, `"2" wouldn't be scaled`),
+    (`1 cup, or 2`, `"2" wouldn't be scaled`),
+    (`1/2, big`, "the ingredient has no name"),
+  )
+  expect problem_with(text).starts_with(start)
+}
+
 test "an amount that goes on in words is refused, with how to write it" (figure: Figure) {
   endings = "and a half cups flour|and 1/2 cups flour|and ½ cup milk|and-a-half lemons|dozen eggs|dozen, beaten|dozen"
   for amount in ["{figure}", "{figure} 1/2", "½", "{figure} cups"] {

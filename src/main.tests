@@ -101,7 +101,8 @@ test "her own files are kept, even a copy of a page" with scenarios {
 test "her own index stops the run before anything is written" with scenarios {
   with_folder([("cake", cake)], two_systems, () => {
     write_file("site/index.html", "My blog")
-    expect run_command("in site").exit_code == 3
+    stderr = "recipe-pages: index.html is in the way, since this command didn't write it\n"
+    expect run_command("in site") == CommandResult { exit_code: 3, stderr }
     expect read_file("site/index.html") == "My blog"
     expect read_file("site/cake.serves-4.cups.html") is none
   })
@@ -205,6 +206,30 @@ test "a word or two after its number doesn't hide an amount in a step" with scen
   text =
     for_twelve(half_and_double, "2 cups flour; {listed}", "Mix \{flour} and \{{name}}.; {step}")
   expect_refused(text, 10, "write \{={number}}")
+}
+
+test "what only looks like a measure is scaled, and times and lengths stay" with scenarios {
+  text = recipe(
+    "serves: 4; sizes: 8 servings; tolerance: 5%",
+    "2 T-bone steaks; 2 inches ginger; 1 cup V8 juice; 2 in-shell walnuts",
+    `Rub {steaks} with {ginger} and {juice}.; `
+      + `Chill 2 days until steaks are tender. Cut 1-inch-thick steaks, and add {walnuts}.`,
+  )
+  with_folder([("a", text)], () => {
+    expect run_command("in site") == CommandResult { stdout: "Wrote 7 pages for 1 recipe.\n" }
+    page = "a.serves-8.cups"
+    expect page_reads(page, "Rub 4 T-bone steaks with 4 inches ginger and 2 cups V8 juice.")
+    expect page_reads(
+      page,
+      "Chill 2 days until steaks are tender. Cut 1-inch-thick steaks, and add 4 in-shell walnuts.",
+    )
+  })
+}
+
+test "a line is refused for a size, and for a loose brace before all else" with scenarios {
+  (listed, advice) =
+    each(("2 cm ginger", "starts with a size"), (`1 heaping tbsp {=dark cocoa`, "has no }"))
+  expect_refused(for_twelve("tolerance: 5%", listed, "Stir."), 5, advice)
 }
 
 test "a brace that isn't closed doesn't swallow the next mark" with scenarios {
@@ -365,7 +390,49 @@ test "a crust has the dish's pan, though it writes that another way" with scenar
   })
 }
 
-// ---- The shopping list ----
+// ---- Smaller recipes and the shopping list ----
+
+test "a glaze that's needed twice is shared out, and bought once" with scenarios {
+  named: List<(Text, Text)> = [
+    (
+      "cake",
+      recipe(
+        "serves: 8; sizes: 16 servings",
+        "3 eggs; egg, for brushing; 1 batch filling; 1 batch glaze",
+        `Beat {eggs}, spread with {filling}, and top with {glaze}.`,
+      ),
+    ),
+    ("filling", recipe("", "100 g eggs; 1/2 batch glaze", `Whisk {eggs} with {glaze}.`)),
+    ("glaze", recipe("", "100 g sugar")),
+  ]
+  with_folder(named, "tolerance: 5%\nsystems: metric", () => {
+    expect run_command("in site") == CommandResult { stdout: "Wrote 3 pages for 1 recipe.\n" }
+    page = "cake.serves-16.metric"
+    expect page_reads(page, "Whisk 200 g eggs with ⅓ of the glaze.")
+    expect page_reads(page, "and top with ⅔ of the glaze.")
+    expect page_reads(page, "Shopping list\n\n300 g sugar\n200 g eggs\n6 eggs, plus extra\n\n")
+  })
+}
+
+test "a smaller recipe can't be given a tolerance, or be part of itself" with scenarios {
+  (settings, glaze, mistake) = each(
+    (
+      "serves: 8; tolerance for glaze: 1%",
+      "100 g sugar",
+      "cake.recipe:5: the glaze is rounded by its own recipe, so give its tolerance there",
+    ),
+    (
+      "serves: 8",
+      "100 g sugar; 1/2 batch glaze",
+      "glaze.recipe:5: glaze.recipe would be part of itself",
+    ),
+  )
+  text = recipe(settings, "1 batch glaze")
+  with_folder([("cake", text), ("glaze", recipe("", glaze))], "tolerance: 5%", () => {
+    stderr = "recipe-pages: {mistake}\n"
+    expect run_command("in site") == CommandResult { exit_code: 2, stderr }
+  })
+}
 
 test "what's the same in every size is bought as often as it's listed" with scenarios {
   buns = recipe(
@@ -388,6 +455,18 @@ test "what's the same in every size is bought as often as it's listed" with scen
 }
 
 // ---- Withheld sizes ----
+
+test "the terminal says what a step needs, in lemons or in grams" with scenarios {
+  settings = "serves: 6; sizes: 1 serving; tolerance: 5%; systems: metric; can be cut: lemon"
+  with_folder([("a", recipe(settings, "1 lemon; 2 g yeast"))], () => {
+    result = run_command("in site")
+    expect result.exit_code == 1 and result.stdout == "Wrote 2 pages for 1 recipe.\n"
+    expect result.stderr.lines() == [
+      "recipe-pages: a.recipe: withheld 1 serving: lemons (a.recipe:8): a step needs about 0.17, and no measure in metric is within 5% of that",
+      "recipe-pages: a.recipe: withheld 1 serving: yeast (a.recipe:9): a step needs about 0.33 g, and no measure in metric is within 5% of that",
+    ]
+  })
+}
 
 // A cake and its buttercream, which both have salt.
 fn salted_cake(size: Str, flavors: Str) -> List<(Text, Text)> {

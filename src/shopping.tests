@@ -1,5 +1,4 @@
 import ./samples { recipe }
-import ./scaling
 
 test "adds up what the cake and its frosting share, and leaves out the frosting itself" {
   dish = samples.dish([
@@ -10,7 +9,7 @@ test "adds up what the cake and its frosting share, and leaves out the frosting 
     ("frosting.recipe", recipe("", "4 tbsp butter; 1 egg; 1 batch glaze")),
     ("glaze.recipe", recipe("", "4 oz egg")),
   ])
-  version = scaling.scale(dish, dish.main().recipe.sizes[0]).versions[0]
+  version = samples.scaled(dish).versions[0]
   expect list(dish, version)
       .map(item => "{item.name.one}: {measures.written(item.amount)}: {item.has_extra}")
     == ["egg: 4 oz: false", "butter: ¾ cup: true", "egg: 4: false", "salt: : true"]
@@ -22,8 +21,7 @@ fn items_for(cake: Str, glaze: Str) -> List<Text> {
     ("cake.recipe", recipe("serves: 8", "1 batch glaze; {cake}")),
     ("glaze.recipe", recipe("", glaze)),
   ])
-  scaled = scaling.scale(dish, dish.main().recipe.sizes[0]) catch _ { panic("it isn't withheld") }
-  list(dish, scaled.versions[0]).map(item => {
+  list(dish, samples.scaled(dish).versions[0]).map(item => {
     "{measures.written(item.amount)} {item.name.many}{if item.has_extra { "+" } else { "" }}".trim()
   })
 }
@@ -56,7 +54,7 @@ test "each food is one item, which needs extra just if some line has no amount" 
 
   files.push(("cake.recipe", recipe("serves: 8", cake.join("; "))))
   dish = samples.dish(files)
-  items = list(dish, scaling.scale(dish, dish.main().recipe.sizes[0]).versions[0])
+  items = list(dish, samples.scaled(dish).versions[0])
   for food in ["egg", "cherr", "butter"] {
     lines = drawn.filter(listed => listed.food == food)
     found = items.filter(item => item.name.one.lower_ascii().starts_with(food))

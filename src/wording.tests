@@ -28,18 +28,20 @@ fn plain(lines: [List<Span>]) -> List<Text> {
   )
 }
 
-fn with_sheet(size: Int, system: Int, look: fn(Sheet)) {
-  frosting = samples.recipe("", "150 g sugar").replace("Sample", "Frosting\ncup of sugar: 200 g")
-  dish = samples.dish([("cake.recipe", cake), ("frosting.recipe", frosting)])
-  scaled = scaling.scale(dish, dish.main().recipe.sizes[size]) catch _ {
-    panic("it isn't withheld")
-  }
-
+// Returns what `look` finds on a dish's sheet. That's for its last size and its first system,
+// unless other positions are given.
+fn on_sheet<T: Owned>(dish: Dish, size: Int? = none, system: Int = 0, look: fn(Sheet) -> T) -> T {
+  scaled = samples.scaled(dish, size)
   look(Sheet(dish, scaled, scaled.versions[system]))
 }
 
+fn frosted_cake() -> Dish {
+  frosting = samples.recipe("cup of sugar: 200 g", "150 g sugar")
+  samples.dish([("cake.recipe", cake), ("frosting.recipe", frosting)])
+}
+
 test "her own size reads as she wrote it" {
-  with_sheet(0, 0, sheet => {
+  on_sheet(frosted_cake(), size: 0, system: 0, sheet => {
     expect plain(sheet.ingredient_list(1))
       == ["[1½ cups sugar]", "[3 eggs], beaten", "[all of the frosting]", "sugar, for dusting"]
     expect plain(sheet.steps(1)) == [
@@ -53,7 +55,7 @@ test "her own size reads as she wrote it" {
 }
 
 test "a double batch doubles the amounts and the pans, but not the heat or the time" {
-  with_sheet(1, 1, sheet => {
+  on_sheet(frosted_cake(), size: 1, system: 1, sheet => {
     expect plain(sheet.steps(1)) == [
       "Beat [6 eggs] with [500 g sugar]. Pour into four 23 cm round pans, and top with [100 g sugar].",
       "Bake at 175°C (350°F) for 30 minutes. Spread [⅓ of the frosting], then [⅔ of the frosting]. Cut in 24.",
@@ -62,14 +64,14 @@ test "a double batch doubles the amounts and the pans, but not the heat or the t
 }
 
 test "a nudge is explained" {
-  with_sheet(2, 1, sheet => {
+  on_sheet(frosted_cake(), size: 2, system: 1, sheet => {
     expect sheet.remarks()[0]
       == "The batch is 6% smaller than this size calls for, to suit whole eggs."
   })
 }
 
 test "one egg is singular, and a third of a batch gets smaller pans" {
-  with_sheet(3, 0, sheet => {
+  on_sheet(frosted_cake(), size: 3, system: 0, sheet => {
     expect plain(sheet.steps(1))[0].starts_with("Beat [1 egg] with")
     expect plain(sheet.steps(1))[0].contains("two 5-inch round pans")
   })
@@ -81,10 +83,9 @@ fn crust_and_pie_pans(crust_pan: Str, batches: Str, pie_pan: Str, size: Str) -> 
     ("a.recipe", samples.recipe("serves: 16; pan: {pie_pan}; sizes: {size}", "{batches} batch b")),
     ("b.recipe", samples.recipe("pan: {crust_pan}", "10 kg flour")),
   ])
-  sizes = dish.main().recipe.sizes
-  scaled = scaling.scale(dish, sizes[sizes.size - 1]) catch _ { panic("it isn't withheld") }
-  sheet = Sheet(dish, scaled, scaled.versions[0])
-  dish.parts.filter_map(part => sheet.pan(part)).map(pan => pan.written(:inches))
+  on_sheet(dish, sheet => {
+    dish.parts.filter_map(part => sheet.pan(part)).map(pan => pan.written(:inches))
+  })
 }
 
 test "two batches of crust for two pies go in the pies' pan" {
@@ -144,10 +145,7 @@ fn with_yield(settings: Str, ingredients: Str) -> Text {
 
 // That step of each part, in the dish's last size.
 fn yields(dish: Dish) -> List<Text> {
-  sizes = dish.main().recipe.sizes
-  scaled = scaling.scale(dish, sizes[sizes.size - 1]) catch _ { panic("it isn't withheld") }
-  sheet = Sheet(dish, scaled, scaled.versions[0])
-  List.filled_by(dish.parts.size, at => plain(sheet.steps(at))[1])
+  on_sheet(dish, sheet => List.filled_by(dish.parts.size, at => plain(sheet.steps(at))[1]))
 }
 
 type Batches = Int where 1 <= it <= 5
@@ -204,8 +202,7 @@ test "there's a tin and a serving for each shell that's made, however it's nudge
     ("a.recipe", with_yield("serves: 10; pan: 10 x 6 in; sizes: {size}", "3 eggs; 2 batches b")),
     ("b.recipe", with_yield("serves: 30; pan: 30 pans of 2 in round", "30 shells")),
   ])
-  scaled = scaling.scale(dish, dish.main().recipe.sizes[1]) catch _ { panic("it isn't withheld") }
-  steps = plain(Sheet(dish, scaled, scaled.versions[0]).steps(0))
+  steps = on_sheet(dish, size: 1, sheet => plain(sheet.steps(0)))
   shells = steps[0].trim_prefix("Mix [").trim_suffix(" shells].")
   expect steps[1] == "{shells} pans (2-inch round); {shells}"
 }
@@ -215,27 +212,17 @@ test "a smaller recipe with another pan keeps to its own kind" {
     == ["two 8-inch square pans", "two 9-inch round pans"]
 }
 
-// Half of a cake that has a batch of glaze, in a kitchen where an egg is 50 g.
-fn with_half_cake(system: Str, cake_text: Str, glaze: Str, look: fn(Sheet)) {
+// A cake whose last size is half of it, and its glaze, in a kitchen where an egg is 50 g.
+fn half_cake(system: Str, listed: Str, steps: Str, glaze: Str) -> Dish {
+  text = samples.recipe("serves: 12; sizes: 6 servings", "{listed}; 1 batch glaze", steps)
   kitchen = "tolerance: 5%\nsystems: {system}\nbeaten egg: 50 g, 3 tbsp"
-  dishes = cookbook.read(kitchen, [("cake.recipe", cake_text), ("glaze.recipe", glaze)]) catch e {
-    panic("{e.lines[0]}")
-  }
-
-  dish = dishes[0]
-  scaled = scaling.scale(dish, :servings(Ratio(6))) catch _ { panic("it isn't withheld") }
-  look(Sheet(dish, scaled, scaled.versions[0]))
+  samples.dish([("cake.recipe", text), ("glaze.recipe", glaze)], kitchen)
 }
 
 // The step and the list's line for half of a cake's eggs.
 fn half_of_eggs(system: Str, line: Str, step: Str) -> Text {
-  text = "title: Cake\nserves: 12\ningredients:\n{line}\n1 batch glaze\nsteps:\n{step}\n\{glaze}"
-  var found = ""
-  with_half_cake(system, text, samples.recipe("", "2 cups milk"), sheet => {
-    found = "{plain(sheet.steps(1))[0]} = {plain(sheet.ingredient_list(1))[0]}"
-  })
-
-  found
+  dish = half_cake(system, line, "{step}; \{glaze}", samples.recipe("", "2 cups milk"))
+  on_sheet(dish, sheet => "{plain(sheet.steps(1))[0]} = {plain(sheet.ingredient_list(1))[0]}")
 }
 
 test "a beaten portion has the singular name, and its line says how many to crack" {
@@ -260,13 +247,8 @@ test "a line takes enough for what it shows, even if that was rounded up" {
 
 // The metric shopping list for half of a cake and its glaze.
 fn half_shopping(listed: Str, glaze_settings: Str, glaze: Str) -> Text {
-  cake_text = samples.recipe("serves: 12", "{listed}; 1 batch glaze")
-  var found = ""
-  with_half_cake("metric", cake_text, samples.recipe(glaze_settings, glaze), sheet => {
-    found = plain(sheet.shopping_list()).join("; ")
-  })
-
-  found
+  dish = half_cake("metric", listed, "", samples.recipe(glaze_settings, glaze))
+  on_sheet(dish, sheet => plain(sheet.shopping_list()).join("; "))
 }
 
 test half_shopping {
@@ -322,9 +304,7 @@ test "the shopping list says how many lines with \{=...} each item stands for" (
     ("filling.recipe", with_unscaled("", "{batches} batches glaze", in_filling)),
     ("glaze.recipe", with_unscaled("", "1 cup sugar", in_glaze)),
   ])
-  scaled = scaling.scale(dish, :servings(Ratio(16)))
-  shown =
-    plain(Sheet(dish, scaled, scaled.versions[0]).shopping_list()).map(line => names.key(line))
+  shown = on_sheet(dish, sheet => plain(sheet.shopping_list())).map(line => names.key(line))
 
   drawn = in_cake + in_filling + in_glaze
   for line in drawn {

@@ -37,7 +37,8 @@ test "amounts that were pasted from a web page are still amounts" {
 test "a raised fraction or a hair space doesn't hide an amount" {
   expect parse(scones.replace("300 g", "299¹\u{2044}₂ g + ½ g"), Settings {}).portions[0][0]
     == Ratio(280)
-  expect mistake_after("and salt", "and 2\u{200a}tsp salt") == `13: "2 tsp" wouldn't be scaled`
+  expect first_mistake(scones.replace("and salt", "and 2\u{200a}tsp salt"))
+    .starts_with(`13: "2 tsp" wouldn't be scaled. `)
 }
 
 // An amount is read the same in the list, and is refused the same outside braces.
@@ -45,7 +46,8 @@ fn expect_same_amount(typeset: Str, plain: Str) {
   listed = scones.replace("300 g", "300 g + @")
   expect parse(listed.replace("@", typeset), Settings {}).portions
     == parse(listed.replace("@", plain), Settings {}).portions
-  expect mistake_after("and salt", "and {typeset} of salt").ends_with("wouldn't be scaled")
+  expect first_mistake(scones.replace("and salt", "and {typeset} of salt"))
+    .contains("wouldn't be scaled. ")
 }
 
 test "every space, digit and fraction in Unicode reads like its plain form" {
@@ -93,36 +95,37 @@ test "the kitchen fills in what the recipe doesn't say" {
   expect parse(scones.replace("tolerance: 5%", ""), kitchen).tolerance == 100
 }
 
-// Changes the scones, and returns the start of what's then wrong with them.
-fn mistake_after(before: Str, after: Str) -> Text {
-  _ = parse(scones.replace(before, after), Settings {}) catch e {
-    return "{e.line else 0}: {e.message.cut_text(". ").0.cut_text(", ").0}"
-  }
-
+// What's wrong with a recipe, after the line that's at fault or a 0.
+fn first_mistake(text: Str) -> Text {
+  _ = parse(text, Settings {}) catch e { return "{e.line else 0}: {e.message}" }
   "none"
 }
 
-test mistake_after {
-  "title: Scones", ""                 => "0: it has no title"
-  "tolerance: 5%", ""                 => "0: say how far amounts may be rounded"
-  "serves: 8", ""                     => "0: to scale by servings"
-  "pan: 20 cm square", ""             => "0: to scale by pan"
-  "Steps:", ""                        => `0: it needs a line "ingredients:"`
-  "serves: 8", "serves: 0"            => "2: expected a whole number of servings"
-  "12 servings", "12"                 => `4: "12" isn't a size`
-  "5%", "5%\ncup of flour: 125 g"     => `0: a setting names "flour"`
-  "rest of the", "200 g"              => "8: the steps use only 11/15 of the plain flour"
-  "salt, to taste", "1 cup rye flour" => `13: "flour" could be plain flour or rye flour`
-  "12 minutes", `{12 minutes}`        => `14: "minutes" isn't listed with an amount`
-  "and salt", "and 2 tsp salt"        => `13: "2 tsp" wouldn't be scaled`
-  "and salt", "and 1 large egg"       => `13: "1" wouldn't be scaled`
-  "and salt", "and 1 of the eggs"     => `13: "1" wouldn't be scaled`
-  "12 minutes", "12-15 minutes at 200 C, 2 inches apart" => "none"
+// A message's first clause says what's wrong, and the rest is advice.
+test "a mistake has its line, and starts with what's wrong" {
+  (before, after, clause) = each(
+    ("title: Scones", "", "0: it has no title"),
+    ("tolerance: 5%", "", "0: say how far amounts may be rounded"),
+    ("serves: 8", "", "0: to scale by servings"),
+    ("pan: 20 cm square", "", "0: to scale by pan"),
+    ("Steps:", "", `0: it needs a line "ingredients:"`),
+    ("serves: 8", "serves: 0", "2: expected a whole number of servings"),
+    ("12 servings", "12", `4: "12" isn't a size`),
+    ("5%", "5%\ncup of flour: 125 g", `0: a setting names "flour"`),
+    ("rest of the", "200 g", "8: the steps use only 11/15 of the plain flour"),
+    ("salt, to taste", "1 cup rye flour", `13: "flour" could be plain flour or rye flour`),
+    ("12 minutes", `{12 minutes}`, `14: "minutes" isn't listed with an amount`),
+    ("and salt", "and 2 tsp salt", `13: "2 tsp" wouldn't be scaled`),
+    ("and salt", "and 1 large egg", `13: "1" wouldn't be scaled`),
+    ("and salt", "and 1 of the eggs", `13: "1" wouldn't be scaled`),
+    ("12 minutes", "12-15 minutes at 200 C, 2 inches apart", "none"),
+  )
+  expect first_mistake(scones.replace(before, after)).cut_text(". ").0.cut_text(", ").0 == clause
 }
 
 test "a spoon of one letter, or a count just before a mark, isn't left unscaled" {
   (before, after) = each(("and salt", "and 2 T salt"), (`{eggs}`, `1 of the {eggs}`))
-  expect mistake_after(before, after).ends_with("wouldn't be scaled")
+  expect first_mistake(scones.replace(before, after)).contains("wouldn't be scaled. ")
 }
 
 const step_numbers = "1|2|9|1/2|1 1/2|¾|2.5"
@@ -132,7 +135,8 @@ test "no spelling of a unit is counted in the list, or left unscaled in a step" 
   for unit in "{units} c C t T".words() {
     for (joint, end) in [(" ", " "), ("", ". "), (" ", "."), ("\t", "\t"), (" ", ", ")] {
       amount = pick(step_numbers, nth) + joint + unit + end
-      expect mistake_after("and salt", "and {amount}salt").ends_with("wouldn't be scaled")
+      expect first_mistake(scones.replace("and salt", "and {amount}salt"))
+        .contains("wouldn't be scaled. ")
 
       listed = ingredients.parse(1, "{amount}salt", _ => settings.Handling {
         tolerance: 0,
@@ -151,8 +155,9 @@ test "a count outside braces is refused, whether or not the name is in them" (nt
   for joint in [" ", " of ", " of the ", " Of The ", "  of  the  "] {
     for name in [`{eggs}`, `{2 large eggs}`, `{rest of the eggs}`, `eggs, {eggs}`] {
       count = pick(step_numbers, nth)
-      expect mistake_after(`{eggs}`, count + joint + name).ends_with("wouldn't be scaled")
-      expect mistake_after(`{eggs}`, "\{={count}}{joint}{name}") == "none"
+      expect first_mistake(scones.replace(`{eggs}`, count + joint + name))
+        .contains("wouldn't be scaled. ")
+      expect first_mistake(scones.replace(`{eggs}`, "\{={count}}{joint}{name}")) == "none"
     }
   }
 }
@@ -165,7 +170,7 @@ test "a number that isn't an amount may stand in a step" {
     (`{eggs}`, `on speed {=2} the {eggs}`),
     (`{rest of the flour}`, `1/2 of the {rest of the flour}`),
   )
-  expect mistake_after(before, after) == "none"
+  expect first_mistake(scones.replace(before, after)) == "none"
 }
 
 const pantry = """
@@ -328,11 +333,6 @@ test "a heaped amount is refused wherever it stands, unless it's marked" (heaped
   }
 }
 
-fn first_mistake(text: Str) -> Text {
-  _ = parse(text, Settings {}) catch e { return "{e.line else 0}: {e.message}" }
-  "none"
-}
-
 test "a heaped amount is only marked if its number is" {
   amount = each(`2 {=heaping} tbsp`, `2 heaping {=tbsp}`, `{servings} heaping tbsp`)
   mistake = first_mistake(scones.replace("of jam", "and {amount}"))
@@ -358,7 +358,8 @@ test "other words before a unit are no heap, so they're counted in the list" {
   cups = each("8 levelled cups", "8 firmly cups", "8 rounded paper cups")
   listed = scones.replace("salt, to taste", cups)
   expect first_mistake(listed.replace("and salt", `and {cups}`)) == "none"
-  expect mistake_after("12 minutes", "12 minutes in {cups}") == `14: "8" wouldn't be scaled`
+  expect first_mistake(scones.replace("12 minutes", "12 minutes in {cups}"))
+    .starts_with(`14: "8" wouldn't be scaled. `)
 }
 
 test "a generous batch of a smaller recipe isn't counted either" {

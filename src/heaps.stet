@@ -1,6 +1,7 @@
 // Refuses amounts such as "1 heaping tbsp", since nobody can say how much they are.
 import unicode
 import ./mistakes { Problem }
+import ./prose { NumberScan }
 import ./quantity { Kind }
 import ./ratio
 
@@ -10,14 +11,14 @@ const adverbs = "firmly lightly loosely tightly"
 // Fails if such an amount is anywhere in a line, unless its number is inside {=...}. This reads the
 // line as it's written, so that a mark or a comma in the middle of one can't hide it.
 pub fn refuse(line: Str, is_amount: fn(Kind) -> Bool) {
-  var is_fixed = false, is_in_number = false
+  var is_fixed = false, scan = NumberScan()
   for (at, c) in unicode.char_indices(line) {
     if c is '{' | '}' {
       is_fixed = c == '{' and line[at + 1..].trim_start().starts_with("=")
     }
 
-    can_start_number = not (is_fixed or is_in_number or unicode.is_letter(c) or c.is_space())
-    if can_start_number
+    if scan.step(c)
+        and not is_fixed
         and after_number(line[at..]) is some(after)
         and parse_heaped_unit(after) is some((kind, rest))
         and is_amount(kind) {
@@ -26,8 +27,6 @@ pub fn refuse(line: Str, is_amount: fn(Kind) -> Bool) {
         message: "\"{found}\" can't be scaled, since nobody can say how much it is. List a plain amount, as in \"1 tbsp cocoa, heaping\", and write \{cocoa} in a step. If it's the same in every size, mark it, as in \{=1 heaping tbsp}",
       }
     }
-
-    is_in_number = c.is_digit() or (is_in_number and c is '.' | '/')
   }
 }
 
@@ -48,12 +47,12 @@ fn parse_heaped_unit(text: Str) -> (Kind, Str)? {
 }
 
 fn after_heap_word(text: Str) -> Str? {
-  after_word(after_word(text, adverbs) else text, heap_words)
+  after_one_of(after_one_of(text, adverbs) else text, heap_words)
 }
 
 // Returns what follows a text's first word, if that's one of `words`.
-fn after_word(text: Str, words: Str) -> Str? {
-  (word, rest) = unicode.split_prefix_where(skip_gap(text), c => unicode.is_letter(c))
+fn after_one_of(text: Str, words: Str) -> Str? {
+  (word, rest) = prose.split_letters(skip_gap(text))
   if words.words().has(word.lower_ascii()) { rest } else { none }
 }
 

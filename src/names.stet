@@ -1,5 +1,6 @@
 // Ingredients' names, which may need to be singular on one page and plural on another.
 import unicode
+import ./prose
 
 pub data Name { one: Text, many: Text }
 
@@ -86,20 +87,10 @@ pub fn key(text: Str) -> Text { unicode.words(unicode.name_key(text)).join(" ") 
 
 pub fn Name.keys(self) -> List<Text> { [key(@one), key(@many)] }
 
-pub fn is_hyphen(c: Char) -> Bool { c is '-' | '\u{2010}' | '\u{2011}' }
-
-// Splits off the letters, with their accents, and the hyphens that start a text.
-pub fn split_word(text: Str) -> (Str, Str) {
-  unicode.split_prefix_where(
-    text,
-    c => unicode.is_letter(c) or unicode.category(c) == :nonspacing_mark or is_hyphen(c),
-  )
-}
-
 // A name's pieces are its words and each other character but a space, so "M&Ms" has three. Returns
 // what follows a text's first piece.
 pub fn after_piece(text: Str) -> Str? {
-  (word, rest) = split_word(text.trim_start())
+  (word, rest) = prose.split_word(text.trim_start())
   if word.is_empty() { rest[(try rest.bytes.decode_char(0)).1..] } else { rest }
 }
 

@@ -1,6 +1,7 @@
 // Amounts as the cook writes them, such as "1 cup + 2 tbsp" or "250g".
 import unicode
 import ./exact { Fraction, fraction }
+import ./prose { NumberScan }
 import ./ratio { Ratio }
 
 // Volumes are kept in milliliters, and weights in grams. A smaller recipe is used by the batch.
@@ -35,9 +36,9 @@ fn Unit.is_metric(self) -> Bool {
 
 // Reads the unit that starts a text. Returns it and what follows.
 pub fn parse_unit(text: Str) -> (Unit, Str)? {
-  (word, rest) = first_word(text)
+  (word, rest) = split_keyword(text)
   if word == "fl" or word == "fluid" {
-    (second, after) = first_word(rest)
+    (second, after) = split_keyword(rest)
     return if Unit.ounce.spellings.words().has(second) { (:fluid_ounce, after) } else { none }
   }
 
@@ -47,12 +48,13 @@ pub fn parse_unit(text: Str) -> (Unit, Str)? {
 // Returns what follows a c, t or T that starts a text. These aren't read as units, since t and T
 // differ only in case, and C may be Celsius.
 pub fn after_one_letter_unit(text: Str) -> Str? {
-  word = leading_word(text)
-  if word is "c" | "C" | "t" | "T" { text[word.size..] } else { none }
+  (word, rest) = prose.split_typed_word(text)
+  if word is "c" | "C" | "t" | "T" { rest } else { none }
 }
 
-fn first_word(text: Str) -> (Text, Str) {
-  (word, rest) = unicode.split_prefix_where(text, c => unicode.is_letter(c))
+// Returns the first word in lower case, and what follows it and its period, as in "Tbsp. sugar".
+fn split_keyword(text: Str) -> (Text, Str) {
+  (word, rest) = prose.split_letters(text)
   (word.lower_ascii(), rest.trim_prefix(".").trim_start())
 }
 
@@ -90,7 +92,7 @@ fn is_left_over(amount: Ratio, unit: Unit, extra: Ratio, extra_unit: Unit) -> Bo
 
 // Whether what follows a quantity is the rest of it, as in "1 and a half cups" or "1 dozen eggs".
 pub fn goes_on_in_words(after: Str) -> Bool {
-  first_word(after.trim_prefix("-")).0 is "and" | "dozen"
+  split_keyword(after.trim_prefix("-")).0 is "and" | "dozen"
 }
 
 // "Inches" isn't here, since "2 inches ginger" can only be an amount.
@@ -101,8 +103,11 @@ const heats_and_times = "f degree degrees min mins minute minutes hr hrs hour ho
 // "8-ounce package" or "110°F water".
 pub fn is_description(found: Quantity, after: Str) -> Bool {
   (signs, rest) = unicode.split_prefix_where(after, c => not (unicode.is_letter(c) or c.is_space()))
-  word = leading_word(rest).lower_ascii()
-  if signs is "-" | "–" | "\u{2010}" | "\u{2011}" { return not word.is_empty() }
+  word = prose.split_typed_word(rest).0.lower_ascii()
+
+  // An en dash joins them too, as in "2–quart". In a step it doesn't, since there it's punctuation.
+  is_joined = signs.char_count() == 1 and signs.chars.all(c => prose.is_hyphen(c) or c == '–')
+  if is_joined { return not word.is_empty() }
   if found.kind != :count { return false }
 
   match signs {
@@ -110,11 +115,6 @@ pub fn is_description(found: Quantity, after: Str) -> Bool {
     "\"" | "”" | "\u{2033}" => word.is_empty()  // Before a word, it opens a quotation.
     else => signs is "°" | "℃" | "℉"
   }
-}
-
-// A hyphen is part of a word, so that "T-bone" and "in-shell" aren't measures.
-fn leading_word(text: Str) -> Str {
-  unicode.split_prefix_where(text, c => unicode.is_letter(c) or c == '-').0
 }
 
 // An amount of one kind as another, where 240 ml weigh `grams_per_cup`.
@@ -144,15 +144,14 @@ pub fn Quantity.as_kind(self, kind: Kind, grams_per_cup: Ratio?) -> Ratio? {
 // Returns the first quantity anywhere in a text that `accepts` picks, as it's written there.
 // `accepts` is given the position where it starts.
 pub fn find(text: Str, accepts: fn(Int) -> Bool) -> Str? {
-  var is_in_number = false, is_after_letter = false
+  var scan = NumberScan(), is_after_letter = false
   for (at, c) in unicode.char_indices(text) {
-    if not is_in_number and parse_start(text[at..]) is some((quantity, rest)) {
+    if scan.step(c) and parse_start(text[at..]) is some((quantity, rest)) {
       is_in_name = is_after_letter and quantity.kind == :count  // As in "V8 juice".
       if not is_in_name and accepts(at) { return text[at..text.size - rest.size].trim() }
     }
 
     is_after_letter = unicode.is_letter(c)
-    is_in_number = c.is_digit() or (is_in_number and c is '.' | '/')
   }
 
   none

@@ -4,7 +4,7 @@ import unicode
 import ./ingredients { Index, Ingredient }
 import ./marks { Mark }
 import ./mistakes { Problem }
-import ./names
+import ./prose
 import ./quantity
 import ./ratio { Ratio }
 
@@ -42,23 +42,18 @@ fn any_counted(found: [Int], list: [Ingredient]) -> Bool { found.any(at => list[
 // Whether a text starts with a number that's soon followed by a unit, or by something counted.
 fn starts_with_amount(text: Str, list: [Ingredient], index: Index) -> Bool {
   (number, after_number) = ratio.parse_start(text) else return false
-  (hyphen, words) = unicode.split_prefix_where(after_number, names.is_hyphen)
+  (hyphen, words) = unicode.split_prefix_where(after_number, prose.is_hyphen)
   var rest = words.trim_start()
   for between in 0..=most_words_between {
     if rest.starts_with(counted_mark) or any_counted(index.find_at_start(rest), list) {
       return true
     }
 
-    (word, after) = names.split_word(rest)
+    (word, after) = prose.split_word(rest)
     if word.is_empty() { return false }
     if between == 0 {
       // "1-inch-thick" is a length, but "2 in-shell" isn't.
-      unit = if hyphen.is_empty() {
-        word
-      } else {
-        unicode.split_prefix_where(word, unicode.is_letter).0
-      }
-
+      unit = if hyphen.is_empty() { word } else { prose.split_letters(word).0 }
       if is_time_heat_or_length(number, unit.lower_ascii()) { return false }
     }
 

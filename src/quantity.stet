@@ -1,5 +1,6 @@
 // Amounts as the cook writes them, such as "1 cup + 2 tbsp" or "250g".
 import unicode
+import ./dimensions
 import ./exact { Fraction, fraction }
 import ./prose { NumberScan }
 import ./ratio { Ratio }
@@ -95,10 +96,6 @@ pub fn goes_on_in_words(after: Str) -> Bool {
   split_keyword(after.trim_prefix("-")).0 is "and" | "dozen"
 }
 
-// "Inches" isn't here, since "2 inches ginger" can only be an amount.
-const lengths = "in inch mm cm centimeter centimeters centimetre centimetres"
-const heats_and_times = "f degree degrees min mins minute minutes hr hrs hour hours"
-
 // Whether a quantity says what kind of thing follows, and not how much of it, as in "9 inch crust",
 // "8-ounce package" or "110°F water".
 pub fn is_description(found: Quantity, after: Str) -> Bool {
@@ -111,7 +108,7 @@ pub fn is_description(found: Quantity, after: Str) -> Bool {
   if found.kind != :count { return false }
 
   match signs {
-    "" => word.starts_with("º") or lengths.words().has(word) or heats_and_times.words().has(word)
+    "" => dimensions.is_one_in_list(word)
     "\"" | "”" | "\u{2033}" => word.is_empty()  // Before a word, it opens a quotation.
     else => signs is "°" | "℃" | "℉"
   }

@@ -1,12 +1,13 @@
 // Refuses an amount outside a step's braces, such as "2 tbsp" or "2 beaten eggs", which would be
 // wrong in every other size.
 import unicode
+import ./dimensions
 import ./ingredients { Index, Ingredient }
 import ./marks { Mark }
 import ./mistakes { Problem }
 import ./prose
 import ./quantity
-import ./ratio { Ratio }
+import ./ratio
 
 const most_words_between = 2
 
@@ -54,7 +55,7 @@ fn starts_with_amount(text: Str, list: [Ingredient], index: Index) -> Bool {
     if between == 0 {
       // "1-inch-thick" is a length, but "2 in-shell" isn't.
       unit = if hyphen.is_empty() { word } else { prose.split_letters(word).0 }
-      if is_time_heat_or_length(number, unit.lower_ascii()) { return false }
+      if dimensions.is_one_in_step(number, unit.lower_ascii()) { return false }
     }
 
     if starts_with_unit(rest) { return true }
@@ -68,13 +69,4 @@ fn starts_with_amount(text: Str, list: [Ingredient], index: Index) -> Bool {
 fn starts_with_unit(text: Str) -> Bool {
   if quantity.parse_unit(text) is some((unit, _)) { return unit != :batch }
   quantity.after_one_letter_unit(text) is not none
-}
-
-const times = "s sec secs second seconds min mins minute minutes h hr hrs hour hours day days night nights week weeks month months year years"
-const heats = "f deg degs degree degrees fahrenheit celsius centigrade"
-const lengths = "in ins inch inches ft foot feet yard yards mm cm m millimeter millimeters millimetre millimetres centimeter centimeters centimetre centimetres meter meters metre metres"
-
-fn is_time_heat_or_length(number: Ratio, word: Str) -> Bool {
-  if word == "c" { return not number.is_below(Ratio(10)) }  // "2 C" is a volume.
-  word.starts_with("º") or [times, heats, lengths].any(units => units.words().has(word))
 }

@@ -1,7 +1,7 @@
 // A recipe's ingredient list, and how its steps share each ingredient out.
 import ./exact
 import ./heaps
-import ./marks { Use }
+import ./marks { Mark, Use }
 import ./measures { Scale }
 import ./mistakes { Mistake, Problem }
 import ./names { Name }
@@ -35,81 +35,99 @@ pub fn Ingredient.is_beaten_on(self, scale: Scale) -> Bool {
 // apart from the same thing by weight.
 pub fn Ingredient.key(self) -> (Text, Bool) { (names.key(@name.one), @is_counted()) }
 
-// Reads a line such as "3 eggs, beaten".
+// Reads a line such as "3 eggs, beaten". If it has several faults, the first refusal is reported.
 pub fn parse(line: Int, text: Str, handling_for: fn(Name) -> Handling) -> Ingredient {
-  _ = marks.parse(text)  // Cutting the line at its comma could hide which brace is loose.
+  start = quantity.parse_start(text)
+  amount = start?.0
+  rest = if start is some((_, after)) { after.trim_prefix("of ") } else { text }
+  (name_marks, note_marks) = marks.cut_at_comma(marks.parse(rest))
+
   heaps.refuse(text, _ => true)
+  if start is some((found, after)) { refuse_unclear_amount(found, after) }
+  marks.refuse_first_comma_in_braces(rest)
+  refuse_unscaled(name_marks)
+  refuse_unscaled(note_marks)
 
-  var amount: Quantity? = none, rest = text
-  if quantity.parse_start(text) is some((found, after)) {
-    if found.amount.is_zero() { fail Problem { message: "an amount can't be 0" } }
-    if found.kind == :count and quantity.after_one_letter_unit(after) is not none {
-      fail Problem { message: "write the unit as cup, tbsp or tsp" }
-    }
-
-    if quantity.goes_on_in_words(after) {
-      fail Problem {
-        message: `its amount goes on in words, which wouldn't be scaled. Write it all in figures, as in "1 1/2 cups" or "12 eggs"`,
-      }
-    }
-
-    if quantity.is_description(found, after) {
-      fail Problem {
-        message: `it starts with a size, a temperature or a time, which can't be scaled. Start with the amount, and mark the rest, as in "1 {=9-inch} pie crust" or "2 {=cm} ginger"`,
-      }
-    }
-
-    amount = found
-    rest = after.trim_prefix("of ")
+  name = name_for(amount, plain_text(name_marks))
+  ingredient = Ingredient {
+    line,
+    name,
+    note: plain_text(note_marks),
+    amount,
+    is_fixed: amount is none and name_marks.any(mark => mark is :fixed(_)),
+    handling: handling_for(name),
   }
 
-  (name_text, note_text) = rest.cut(',')
-  written = plain_text(name_text)
-  note = plain_text(note_text else "")
-  if written.is_empty() { fail Problem { message: "the ingredient has no name" } }
-
-  count = if amount is some(found) and found.kind == :count { found.amount } else { none }
-  name = if count is some(n) {
-    names.counted(written, Ratio(1).is_below(n))
-  } else {
-    names.unchanging(written)
-  }
-
-  handling = handling_for(name)
-  if count is not none and handling.can_be_cut and handling.beaten is not none {
-    fail Problem {
-      message: "the {name.many} can't be both beaten and cut. Take them out of \"can be cut\", or give this recipe the setting \"beaten {name.one}: no\"",
-    }
-  }
-
-  if count is some(n) and not n.is_whole() and not handling.can_be_cut {
-    fail Problem { message: "to use part of one, add the setting \"can be cut: {name.one}\"" }
-  }
-
-  is_fixed = amount is none and marks.parse(name_text).any(mark => mark is :fixed(_))
-  Ingredient { line, name, note, amount, is_fixed, handling }
+  ingredient.refuse_unclear_parts()
+  ingredient
 }
 
-// A second number, as in "1 cup butter (2 sticks)", would be wrong in every other size.
-fn plain_text(text: Str) -> Text {
+// Her words, without their braces.
+fn plain_text(line_marks: [Mark]) -> Text {
   var plain = ""
-  for mark in marks.parse(text) {
-    match mark {
-      :words(words) => {
-        if quantity.find(words, _ => true) is some(found) {
-          fail Problem {
-            message: "\"{found}\" wouldn't be scaled. Leave it out, or write \{={found}} if it's the same in every size",
-          }
-        }
-
-        plain.add(words)
-      }
-      :fixed(words) => plain.add(words)
-      else => fail Problem { message: "only steps can have marks, apart from \{=...}" }
-    }
+  for mark in line_marks {
+    if mark is :words(words) | :fixed(words) { plain.add(words) }
   }
 
   plain.trim()
+}
+
+fn name_for(amount: Quantity?, written: Str) -> Name {
+  if written.is_empty() { fail Problem { message: "the ingredient has no name" } }
+  if amount is some(found) and found.kind == :count {
+    names.counted(written, Ratio(1).is_below(found.amount))
+  } else {
+    names.unchanging(written)
+  }
+}
+
+// Fails if the quantity that starts a line, and is followed by `after`, isn't its whole amount.
+fn refuse_unclear_amount(found: Quantity, after: Str) {
+  if found.amount.is_zero() { fail Problem { message: "an amount can't be 0" } }
+  if found.kind == :count and quantity.after_one_letter_unit(after) is not none {
+    fail Problem { message: "write the unit as cup, tbsp or tsp" }
+  }
+
+  if quantity.goes_on_in_words(after) {
+    fail Problem {
+      message: `its amount goes on in words, which wouldn't be scaled. Write it all in figures, as in "1 1/2 cups" or "12 eggs"`,
+    }
+  }
+
+  if quantity.is_description(found, after) {
+    fail Problem {
+      message: `it starts with a size, a temperature or a time, which can't be scaled. Start with the amount, and mark the rest, as in "1 {=9-inch} pie crust" or "2 {=cm} ginger"`,
+    }
+  }
+}
+
+// A second number, as in "1 cup butter (2 sticks)", would be wrong in every other size.
+fn refuse_unscaled(line_marks: [Mark]) {
+  for mark in line_marks {
+    match mark {
+      :words(words) => if quantity.find(words, _ => true) is some(found) {
+        fail Problem {
+          message: "\"{found}\" wouldn't be scaled. Leave it out, or write \{={found}} if it's the same in every size",
+        }
+      }
+      :fixed(_) => {}
+      else => fail Problem { message: "only steps can have marks, apart from \{=...}" }
+    }
+  }
+}
+
+// Fails if her settings give two ways to use part of a counted thing, or if she lists part of one
+// that can't be cut.
+fn Ingredient.refuse_unclear_parts(self) {
+  if @can_be_beaten() and @handling.can_be_cut {
+    fail Problem {
+      message: "the {@name.many} can't be both beaten and cut. Take them out of \"can be cut\", or give this recipe the setting \"beaten {@name.one}: no\"",
+    }
+  }
+
+  if @stays_whole() and @amount is some(listed) and not listed.amount.is_whole() {
+    fail Problem { message: "to use part of one, add the setting \"can be cut: {@name.one}\"" }
+  }
 }
 
 // Finds ingredients by their names, or by the last words of them: "flour" for "bread flour".

@@ -15,6 +15,8 @@ pub type Mark =
   | servings
   | ingredient(name: Text, use: Use)
 
+const unclosed = `a { has no } after it`
+
 pub spec fn has_brace(words: Str) -> Bool { words.has('{') or words.has('}') }
 
 pub fn parse(text: Str) -> List<Mark> {
@@ -36,9 +38,32 @@ pub fn parse(text: Str) -> List<Mark> {
       fail Problem { message: "\"\{{start.trim_end()}\" isn't closed before the next \{" }
     }
 
-    rest = after_close else fail Problem { message: "a \{ has no } after it" }
+    rest = after_close else fail Problem { message: unclosed }
     marks.push(parse_mark(inside.trim()))
   }
+}
+
+// Returns the marks before the first comma that's outside braces, and those after it.
+pub fn cut_at_comma(take marks: List<Mark>) -> (List<Mark>, List<Mark>) {
+  var before = List<Mark>(), after = List<Mark>()
+  for mark in take marks {
+    if not after.is_empty() {
+      after.push(mark)
+    } else if mark is :words(words) and words.cut(',') is (head, some(tail)) {
+      before.push(:words(head))
+      after.push(:words(tail))
+    } else {
+      before.push(mark)
+    }
+  }
+
+  (before, after)
+}
+
+// An ingredient's name ends at its line's first comma, so one inside braces leaves them open.
+pub fn refuse_first_comma_in_braces(text: Str) {
+  name = text.cut(',').0
+  if name.count("\{") > name.count("}") { fail Problem { message: unclosed } }
 }
 
 fn parse_mark(text: Str) -> Mark {

@@ -20,6 +20,12 @@ expect parse_mark("1/2 cup of sugar")
 
 expect parse(`Butter {pan}.`) == [:words("Butter "), :pan, :words(".")]
 
+test "marks are cut at the first comma outside braces" {
+  expect cut_at_comma(parse(`{=1} egg, cold, {=50 g, or so}`))
+    == ([:fixed("1"), :words(" egg")], [:words(" cold, "), :fixed("50 g, or so")])
+  expect cut_at_comma(parse("salt")) == ([:words("salt")], [])
+}
+
 test "refuses loose braces and empty portions" {
   expect parse(each(`Add {flour`, `Add flour}`, `Add {0 g flour}`)) fails Problem { .. }
 }

@@ -95,21 +95,7 @@ pub fn parse(text: Str, kitchen: Settings) -> Recipe {
   }))
 
   if list.is_empty() { fail mistake("it has no ingredients") }
-
-  listed = Set.of(list.flat_map(ingredient => ingredient.name.keys()))
-  if own.mentioned().first_where(key => not listed.has(key)) is some(key) {
-    fail mistake("a setting names \"{key}\", which isn't an ingredient's whole name")
-  }
-
-  for ingredient in list {
-    has_tolerance = ingredient.name.keys().any(key => own.tolerances.has(key))
-    if has_tolerance and ingredient.amount?.kind == :batch {
-      fail Mistake {
-        line: ingredient.line,
-        message: "the {ingredient.name.one} is rounded by its own recipe, so give its tolerance there",
-      }
-    }
-  }
+  refuse_idle_settings(own, list)
 
   (steps, uses) = parse_steps(lines[steps_at + 1..], header, list)
   if steps.is_empty() { fail mistake("it has no steps") }
@@ -142,6 +128,24 @@ pub fn parse(text: Str, kitchen: Settings) -> Recipe {
     ingredients: list,
     portions,
     steps,
+  }
+}
+
+// Fails if one of a recipe's own settings would be ignored, since it doesn't suit the list.
+fn refuse_idle_settings(own: Settings, list: [Ingredient]) {
+  listed = Set.of(list.flat_map(ingredient => ingredient.name.keys()))
+  if own.mentioned().first_where(key => not listed.has(key)) is some(key) {
+    fail mistake("a setting names \"{key}\", which isn't an ingredient's whole name")
+  }
+
+  for ingredient in list {
+    has_tolerance = ingredient.name.keys().any(key => own.tolerances.has(key))
+    if has_tolerance and ingredient.amount?.kind == :batch {
+      fail Mistake {
+        line: ingredient.line,
+        message: "the {ingredient.name.one} is rounded by its own recipe, so give its tolerance there",
+      }
+    }
   }
 }
 

@@ -33,7 +33,13 @@ pub fn Ingredient.is_beaten_on(self, scale: Scale) -> Bool {
 
 // Ingredients with the same key are one item on the shopping list. Things that are counted stay
 // apart from the same thing by weight.
-pub fn Ingredient.key(self) -> (Text, Bool) { (names.key(@name.one), @is_counted()) }
+pub data ItemKey { name: Text, is_counted: Bool }
+
+pub fn ItemKey.new(name: Name, is_counted: Bool) -> ItemKey {
+  ItemKey { name: names.key(name.one), is_counted }
+}
+
+pub fn Ingredient.key(self) -> ItemKey { ItemKey(@name, @is_counted()) }
 
 // Reads a line such as "3 eggs, beaten". If it has several faults, the first refusal is reported.
 pub fn parse(line: Int, text: Str, handling_for: fn(Name) -> Handling) -> Ingredient {

@@ -1,7 +1,7 @@
 // Combines the ingredient lists of a dish and its smaller recipes.
 import ./cookbook { Dish }
 import ./exact { Fraction, fraction }
-import ./ingredients { Ingredient }
+import ./ingredients { Ingredient, ItemKey }
 import ./measures { Measure, Scale }
 import ./names { Name }
 import ./ratio { Ratio }
@@ -37,9 +37,9 @@ pub fn list(dish: Dish, version: Version) -> List<Item> {
   claim every item in result { measures.is_combined(item.amount) }
 
   counted = counted_names(dish)
-  var items = Map<(Text, Bool), Item>()
+  var items = Map<ItemKey, Item>()
   for part_at, part in dish.parts {
-    invariant every key, item in items { names.key(item.name.one) == key.0 }
+    invariant every key, item in items { names.key(item.name.one) == key.name }
     invariant every _, item in items { measures.is_combined(item.amount) }
     invariant every key: Text, scale: Scale {
       items.values().sum(item => item.ticks(key, scale))
@@ -47,7 +47,7 @@ pub fn list(dish: Dish, version: Version) -> List<Item> {
     }
 
     for at, ingredient in part.recipe.ingredients {
-      invariant every key, item in items { names.key(item.name.one) == key.0 }
+      invariant every key, item in items { names.key(item.name.one) == key.name }
       invariant every _, item in items { measures.is_combined(item.amount) }
       invariant every key: Text, scale: Scale {
         items.values().sum(item => item.ticks(key, scale))
@@ -57,25 +57,27 @@ pub fn list(dish: Dish, version: Version) -> List<Item> {
 
       if cookbook.smaller_recipe(ingredient) is not none { continue }
 
-      // "Eggs, for brushing" is extra to "1 egg".
-      if ingredient.amount is none and counted.get(names.key(ingredient.name.one)) is some(name) {
-        items.get_or_insert((names.key(name.one), true), Item { name, is_counted: true })
-          .add_extra(ingredient)
-
-        continue
+      empty = empty_item(ingredient, counted)
+      edit item = items.get_or_insert(ItemKey(empty.name, empty.is_counted), empty)
+      if ingredient.amount is none {
+        item.add_extra(ingredient)
+      } else {
+        item.amount = measures.add_up(item.amount + version.parts[part_at][at].total())
       }
-
-      edit item = items.get_or_insert(ingredient.key(), Item {
-        name: ingredient.name,
-        is_counted: ingredient.is_counted(),
-      })
-
-      item.amount = measures.add_up(item.amount + version.parts[part_at][at].total())
-      if ingredient.amount is none { item.add_extra(ingredient) }
     }
   }
 
   items.values()
+}
+
+// The item that a line belongs to, with nothing in it yet. A line with no amount joins the thing
+// that's counted, if there is one, so "eggs, for brushing" is extra to "1 egg".
+fn empty_item(ingredient: Ingredient, counted: Map<Text, Name>) -> Item {
+  if ingredient.amount is none and counted.get(names.key(ingredient.name.one)) is some(name) {
+    return Item { name, is_counted: true }
+  }
+
+  Item { name: ingredient.name, is_counted: ingredient.is_counted() }
 }
 
 // How many of each counted thing the dish uses, by its name's key. Each recipe's beaten amounts go

@@ -4,7 +4,7 @@ part proofs/wording
 import big { Nat }
 import ./cookbook { Dish, Part }
 import ./exact { Fraction }
-import ./ingredients { Ingredient }
+import ./ingredients { Ingredient, ItemKey }
 import ./measures { Measure, Scale }
 import ./names { Name }
 import ./ratio { Ratio }
@@ -357,7 +357,7 @@ fn Sheet.whole_things(self) -> Text {
 
 // Names each ingredient where it first comes, as in "vanilla, salt and eggs".
 pub fn name_each_once(list: [Ingredient]) -> Text {
-  var items = Set<(Text, Bool)>(), spellings = Set<Text>(), named = List<Text>()
+  var items = Set<ItemKey>(), spellings = Set<Text>(), named = List<Text>()
   for ingredient in list {
     // Eggs by count and by weight are two items, but "eggs and eggs" would tell a reader nothing.
     name = ingredient.name.many

@@ -130,9 +130,10 @@ fn recipe_page(sheet: Sheet, shown: [BatchSize]) -> Page {
 }
 
 fn yield_line(sheet: Sheet) -> Text {
+  main = sheet.dish.main()
   var facts = List<Text>()
-  if sheet.servings(sheet.dish.main()) is some(count) { facts.push("Serves {count.written()}") }
-  if sheet.pan(sheet.dish.main()) is some(pan) {
+  if sheet.scaled.servings(main) is some(count) { facts.push("Serves {count.written()}") }
+  if sheet.scaled.pan(sheet.dish, main) is some(pan) {
     facts.push("Fills {pan.written(sheet.version.system.length)}")
   }
 

@@ -9,7 +9,7 @@ import ./nudging { Count }
 import ./ratio { Ratio }
 import ./rounding { Portion }
 import ./settings { Handling, System }
-import ./sizes { BatchSize }
+import ./sizes { BatchSize, Pan }
 import ./systems
 
 // An ingredient's portions, in the order that the steps use them. There are none for a smaller
@@ -98,6 +98,23 @@ pub data Plan { batch: Ratio, may_beat: Bool }
 
 // `asked` is the batch that would fill the size exactly.
 pub data Scaled { size: BatchSize, asked: Ratio, plan: Plan, versions: List<Version> }
+
+// A part's pans, if it has any. The dish's are those of the size, and a crust that shares them
+// keeps to them. Any others hold what the nudged batch makes.
+pub fn Scaled.pan(self, dish: Dish, part: Part) -> Pan? {
+  own = try part.recipe.pan
+  if dish.main().recipe.pan is some(shared) and own.scaled(part.batches).is_same_as(shared) {
+    return if @size is :pan(pan) { pan } else { shared.scaled(@asked) }
+  }
+
+  own.scaled(@plan.batch.times(part.batches))
+}
+
+// How many servings of a part the nudged batch makes, if its recipe says.
+pub fn Scaled.servings(self, part: Part) -> Ratio? {
+  count = (try part.recipe.serves).times(part.batches).times(@plan.batch).rounded()
+  if count.is_zero() { Ratio(1) } else { count }
+}
 
 pub data Withheld { size: BatchSize, reasons: List<Reason> }
 

@@ -168,3 +168,68 @@ test "a pinch lets a size have the batch that suits its eggs best" {
   expect outcome("{settings}; can be pinched: salt", "3 eggs; 1 tsp salt")
     == "⅓: 1, ¼ tsp + 1 pinch"
 }
+
+// The pans of a crust, and of the pie that it lines, in one of the pie's other sizes.
+fn crust_and_pie_pans(crust_pan: Str, batches: Str, pie_pan: Str, size: Str) -> List<Text> {
+  dish = samples.dish([
+    ("a.recipe", recipe("serves: 16; pan: {pie_pan}; sizes: {size}", "{batches} batch b")),
+    ("b.recipe", recipe("pan: {crust_pan}", "10 kg flour")),
+  ])
+  scaled = samples.scaled(dish)
+  dish.parts.filter_map(part => scaled.pan(dish, part)).map(pan => pan.written(:inches))
+}
+
+test "two batches of crust for two pies go in the pies' pan" {
+  expect crust_and_pie_pans("9 in round", "2", "2 x 9 in round", "9 x 13 in")
+    == ["one 9 × 13-inch pan", "one 9 × 13-inch pan"]
+}
+
+type Pans = Int where 1 <= it <= 4
+type Servings = Int where 1 <= it <= 60
+
+test "a crust that lines the pie's pans does so in every size" (
+  crusts: Pans,
+  pies: Pans,
+  servings: Servings,
+) {
+  for size in ["{servings} servings", "9 x 13 in", "3 x 20 cm square"] {
+    pans =
+      crust_and_pie_pans("{crusts} x 9 in round", "{pies}/{crusts}", "{pies} x 9 in round", size)
+    expect pans.size == 2 and pans[0] == pans[1]
+  }
+}
+
+// Labels with the same `pan` are the same pan on the shelf.
+table Label      | text: Str            | pan: Int {
+  oblong         | "9 x 4 in"           | 0
+  turned         | "4 x 9 in"           | 0
+  square         | "6 in square"        | 1
+  two_sides      | "6 x 6 in"           | 1
+  round          | "6 in round"         | 2
+  narrow         | "3 x 12 in"          | 3
+  one_side_alike | "6 x 9 in"           | 4
+  metric         | "15.24 cm square"    | 5
+  same_figures   | "4 x 9 cm"           | 6
+  halves         | "2 pans of 6 x 3 in" | 7
+  turned_halves  | "2 x 3 x 6 in"       | 7
+  one_half       | "3 x 6 in"           | 8
+}
+
+test "a crust gets the dish's pans just if its own are the same, however they're written" {
+  (crust, pie) = (each(Label.all), each(Label.all))
+  pans = crust_and_pie_pans(crust.text, "1", pie.text, "11 x 17 in")
+  expect pans[1] == "one 11 × 17-inch pan"
+  expect (pans[0] == pans[1]) == (crust.pan == pie.pan)
+}
+
+test "several batches of a crust line as many pans, whichever side comes first" (pies: Pans) {
+  for (crust, pie) in [("13 x 9 in", "9 x 13 in"), ("20 cm square", "20 x 20 cm")] {
+    expect crust_and_pie_pans(crust, "{pies}", "{pies} pans of {pie}", "10 in round")
+      == ["one 10-inch round pan", "one 10-inch round pan"]
+  }
+}
+
+test "a smaller recipe with another pan keeps to its own kind" {
+  expect crust_and_pie_pans("8 in square", "1", "9 in round", "2 x 9 in round")
+    == ["two 8-inch square pans", "two 9-inch round pans"]
+}

@@ -2,7 +2,7 @@
 part proofs/wording
 
 import big { Nat }
-import ./cookbook { Dish, Part }
+import ./cookbook { Dish }
 import ./exact { Fraction }
 import ./ingredients { Ingredient, ItemKey }
 import ./measures { Measure, Scale }
@@ -12,7 +12,6 @@ import ./recipes { Piece }
 import ./scaling { Scaled, Version }
 import ./settings
 import ./shopping
-import ./sizes { Pan }
 
 // A stretch of a sentence. A page makes an amount stand out, along with what it's an amount of.
 pub type Span =
@@ -229,8 +228,9 @@ pub spec fn Sheet.is_filled_in(self, part_at: Int, piece: Piece, span: Span) -> 
     :words(words) => span == :plain(words)
     :temperature(heat) => span is :plain(text) and text == heat.written(@version.system.degrees)
     // **A smaller recipe's pans and servings are its own,** and not those of another part.
-    :pan => @pan(part) is some(pan) and span == :plain(pan.written(@version.system.length))
-    :servings => @servings(part) is some(count) and span == :plain(count.written())
+    :pan =>
+      @scaled.pan(@dish, part) is some(pan) and span == :plain(pan.written(@version.system.length))
+    :servings => @scaled.servings(part) is some(count) and span == :plain(count.written())
     // **Within tolerance.** It's close to what she wrote for that step, times the batch.
     :portion(at, nth) => match scaling.needs_of(part, at, @scaled.plan, @version.system).get(nth) {
       some(need) => span is :amount([measure], name) | :beaten([measure], name)
@@ -274,8 +274,11 @@ fn Sheet.fill(self, part_at: Int, piece: Piece) -> Span {
   match piece {
     :words(words) => :plain(words)
     :temperature(heat) => :plain(heat.written(@version.system.degrees))
-    :pan => :plain((@pan(part) else panic("a step's pan is set")).written(@version.system.length))
-    :servings => :plain((@servings(part) else panic("a step's servings are set")).written())
+    :pan => {
+      pan = @scaled.pan(@dish, part) else panic("a step's pan is set")
+      :plain(pan.written(@version.system.length))
+    }
+    :servings => :plain((@scaled.servings(part) else panic("a step's servings are set")).written())
     :portion(at, nth) => {
       ingredient = part.recipe.ingredients[at]
       if cookbook.smaller_recipe(ingredient) is some((file, _)) {
@@ -290,23 +293,6 @@ fn Sheet.fill(self, part_at: Int, piece: Piece) -> Span {
       }
     }
   }
-}
-
-// The recipe's pans, if it has any. The dish's are those of the size, and a crust that shares them
-// keeps to them. Any others hold what the nudged batch makes.
-pub fn Sheet.pan(self, part: Part) -> Pan? {
-  own = try part.recipe.pan
-  if @dish.main().recipe.pan is some(shared) and own.scaled(part.batches).is_same_as(shared) {
-    return if @scaled.size is :pan(pan) { pan } else { shared.scaled(@scaled.asked) }
-  }
-
-  own.scaled(@scaled.plan.batch.times(part.batches))
-}
-
-// How many servings the nudged batch makes, if the recipe says.
-pub fn Sheet.servings(self, part: Part) -> Ratio? {
-  count = (try part.recipe.serves).times(part.batches).times(@scaled.plan.batch).rounded()
-  if count.is_zero() { Ratio(1) } else { count }
 }
 
 // What the reader should know about this size, a sentence at a time.

@@ -77,67 +77,6 @@ test "one egg is singular, and a third of a batch gets smaller pans" {
   })
 }
 
-// The pans of a crust, and of the pie that it lines, in one of the pie's other sizes.
-fn crust_and_pie_pans(crust_pan: Str, batches: Str, pie_pan: Str, size: Str) -> List<Text> {
-  dish = samples.dish([
-    ("a.recipe", samples.recipe("serves: 16; pan: {pie_pan}; sizes: {size}", "{batches} batch b")),
-    ("b.recipe", samples.recipe("pan: {crust_pan}", "10 kg flour")),
-  ])
-  on_sheet(dish, sheet => {
-    dish.parts.filter_map(part => sheet.pan(part)).map(pan => pan.written(:inches))
-  })
-}
-
-test "two batches of crust for two pies go in the pies' pan" {
-  expect crust_and_pie_pans("9 in round", "2", "2 x 9 in round", "9 x 13 in")
-    == ["one 9 × 13-inch pan", "one 9 × 13-inch pan"]
-}
-
-type Pans = Int where 1 <= it <= 4
-type Servings = Int where 1 <= it <= 60
-
-test "a crust that lines the pie's pans does so in every size" (
-  crusts: Pans,
-  pies: Pans,
-  servings: Servings,
-) {
-  for size in ["{servings} servings", "9 x 13 in", "3 x 20 cm square"] {
-    pans =
-      crust_and_pie_pans("{crusts} x 9 in round", "{pies}/{crusts}", "{pies} x 9 in round", size)
-    expect pans.size == 2 and pans[0] == pans[1]
-  }
-}
-
-// Labels with the same `pan` are the same pan on the shelf.
-table Label      | text: Str            | pan: Int {
-  oblong         | "9 x 4 in"           | 0
-  turned         | "4 x 9 in"           | 0
-  square         | "6 in square"        | 1
-  two_sides      | "6 x 6 in"           | 1
-  round          | "6 in round"         | 2
-  narrow         | "3 x 12 in"          | 3
-  one_side_alike | "6 x 9 in"           | 4
-  metric         | "15.24 cm square"    | 5
-  same_figures   | "4 x 9 cm"           | 6
-  halves         | "2 pans of 6 x 3 in" | 7
-  turned_halves  | "2 x 3 x 6 in"       | 7
-  one_half       | "3 x 6 in"           | 8
-}
-
-test "a crust gets the dish's pans just if its own are the same, however they're written" {
-  (crust, pie) = (each(Label.all), each(Label.all))
-  pans = crust_and_pie_pans(crust.text, "1", pie.text, "11 x 17 in")
-  expect pans[1] == "one 11 × 17-inch pan"
-  expect (pans[0] == pans[1]) == (crust.pan == pie.pan)
-}
-
-test "several batches of a crust line as many pans, whichever side comes first" (pies: Pans) {
-  for (crust, pie) in [("13 x 9 in", "9 x 13 in"), ("20 cm square", "20 x 20 cm")] {
-    expect crust_and_pie_pans(crust, "{pies}", "{pies} pans of {pie}", "10 in round")
-      == ["one 10-inch round pan", "one 10-inch round pan"]
-  }
-}
-
 // A sample whose last step is just its pans and its servings.
 fn with_yield(settings: Str, ingredients: Str) -> Text {
   samples.recipe(settings, ingredients) + "\n" + `{pan}; {servings}`
@@ -149,6 +88,7 @@ fn yields(dish: Dish) -> List<Text> {
 }
 
 type Batches = Int where 1 <= it <= 5
+type Servings = Int where 1 <= it <= 60
 
 // The cake has truffles, and both have praline, which is made once for the two of them.
 test "each recipe's steps have the pans and servings for as much of it as is made" (
@@ -205,11 +145,6 @@ test "there's a tin and a serving for each shell that's made, however it's nudge
   steps = on_sheet(dish, size: 1, sheet => plain(sheet.steps(0)))
   shells = steps[0].trim_prefix("Mix [").trim_suffix(" shells].")
   expect steps[1] == "{shells} pans (2-inch round); {shells}"
-}
-
-test "a smaller recipe with another pan keeps to its own kind" {
-  expect crust_and_pie_pans("8 in square", "1", "9 in round", "2 x 9 in round")
-    == ["two 8-inch square pans", "two 9-inch round pans"]
 }
 
 // A cake whose last size is half of it, and its glaze, in a kitchen where an egg is 50 g.

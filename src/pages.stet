@@ -42,7 +42,7 @@ pub fn build(dishes: [Dish]) -> Site {
     for failure in withheld {
       size = failure.size.written(failure.size.own_unit())
       for reason in failure.reasons {
-        site.withheld.push("{dish.main().file}: withheld {size}: {reason.text}")
+        site.withheld.push("{dish.main().file}: withheld {size}: {wording.explain(reason, dish)}")
       }
     }
 

@@ -10,7 +10,7 @@ import ./ratio { Ratio }
 import ./rounding { Portion }
 import ./settings { Handling, System }
 import ./sizes { BatchSize, Pan }
-import ./systems
+import ./systems { Unmeasurable }
 
 // An ingredient's portions, in the order that the steps use them. There are none for a smaller
 // recipe, or for an ingredient with no amount.
@@ -118,8 +118,8 @@ pub fn Scaled.servings(self, part: Part) -> Ratio? {
 
 pub data Withheld { size: BatchSize, reasons: List<Reason> }
 
-// An ingredient that can't be measured, and the whole story for the cook.
-pub data Reason { place: Place, ingredient: Ingredient, text: Text }
+// An ingredient that can't be measured, and how it failed in the first system that couldn't.
+pub data Reason { place: Place, ingredient: Ingredient, system: System, failure: Unmeasurable }
 
 // An ingredient's position in one of the dish's parts.
 pub data Place { part_at: Int, at: Int }
@@ -443,14 +443,10 @@ fn measure_part(
         handling,
         factor,
         system,
-      ) catch e {
+      ) catch failure {
         place = Place { part_at, at }
         if not reasons.has(place) {
-          reasons[place] = Reason {
-            place,
-            ingredient,
-            text: story(ingredient, part.file, e, system),
-          }
+          reasons[place] = Reason { place, ingredient, system, failure }
         }
 
         []
@@ -461,10 +457,4 @@ fn measure_part(
   }
 
   list
-}
-
-fn story(ingredient: Ingredient, file: Str, failure: systems.Unmeasurable, system: System) -> Text {
-  tolerance = settings.percent_text(ingredient.handling.tolerance)
-  nearest = if failure.scale == :wholes { "no whole number" } else { "no measure in {system.name}" }
-  "{ingredient.name.many} ({file}:{ingredient.line}): a step needs {failure.need()}, and {nearest} is within {tolerance} of that"
 }

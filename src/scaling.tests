@@ -1,4 +1,5 @@
 import ./samples { recipe }
+import ./wording
 
 // Scales to the last size. Returns the batch and the first system's lists, or why it's withheld.
 fn outcome(settings: Str, ingredients: Str, frosting: Str = "1 g salt") -> Text {
@@ -8,7 +9,7 @@ fn outcome(settings: Str, ingredients: Str, frosting: Str = "1 g salt") -> Text 
   ])
   sizes = dish.main().recipe.sizes
   scaled = scale(dish, sizes[sizes.size - 1]) catch e {
-    return e.reasons.map(reason => reason.text).join("\n")
+    return e.reasons.map(reason => wording.explain(reason, dish)).join("\n")
   }
 
   lists = scaled.versions[0].parts.map(

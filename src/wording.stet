@@ -9,7 +9,7 @@ import ./measures { Measure, Scale }
 import ./names { Name }
 import ./ratio { Ratio }
 import ./recipes { Piece }
-import ./scaling { Scaled, Version }
+import ./scaling { Reason, Scaled, Version }
 import ./settings
 import ./shopping
 
@@ -373,4 +373,14 @@ pub fn Sheet.rounding_note(self) -> Text {
   exceptions = if looser.is_empty() { "" } else { " ({looser.join(", ")})" }
   pinch = if @version.has_pinch() { " A pinch is half of ⅛ tsp." } else { "" }
   "Amounts are rounded by at most {settings.percent_text(usual)}{exceptions}. A cup is 240 ml, a tablespoon 15 ml and a teaspoon 5 ml.{pinch}"
+}
+
+// Tells the cook, in the terminal, why an ingredient kept a size back.
+pub fn explain(reason: Reason, dish: Dish) -> Text {
+  ingredient = reason.ingredient
+  file = dish.parts[reason.place.part_at].file
+  tolerance = settings.percent_text(ingredient.handling.tolerance)
+  is_whole = reason.failure.scale == :wholes
+  nearest = if is_whole { "no whole number" } else { "no measure in {reason.system.name}" }
+  "{ingredient.name.many} ({file}:{ingredient.line}): a step needs {reason.failure.need()}, and {nearest} is within {tolerance} of that"
 }

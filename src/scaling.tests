@@ -1,5 +1,6 @@
 import ./samples { recipe }
 import ./wording
+import ./measures
 
 // Scales to the last size. Returns the batch and the first system's lists, or why it's withheld.
 fn outcome(settings: Str, ingredients: Str, frosting: Str = "1 g salt") -> Text {

@@ -1,11 +1,11 @@
 // Combines the ingredient lists of a dish and its smaller recipes.
+import ./amounts { Version }
 import ./cookbook { Dish }
 import ./exact { Fraction, fraction }
 import ./ingredients { Ingredient, ItemKey }
 import ./measures { Measure, Scale }
 import ./names { Name }
 import ./ratio { Ratio }
-import ./scaling { Version }
 
 // `has_extra` is true if some recipe also lists it with no amount, as in "butter, for the pan".
 // `fixed_lines` counts those of such lines that say how much, as in "{=1} egg, for brushing".

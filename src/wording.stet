@@ -2,6 +2,7 @@
 part proofs/wording
 
 import big { Nat }
+import ./amounts { Version }
 import ./cookbook { Dish }
 import ./exact { Fraction }
 import ./ingredients { Ingredient, ItemKey }
@@ -9,7 +10,7 @@ import ./measures { Measure, Scale }
 import ./names { Name }
 import ./ratio { Ratio }
 import ./recipes { Piece }
-import ./scaling { Reason, Scaled, Version }
+import ./scaling { Reason, Scaled }
 import ./settings
 import ./shopping
 
@@ -232,7 +233,7 @@ pub spec fn Sheet.is_filled_in(self, part_at: Int, piece: Piece, span: Span) -> 
       @scaled.pan(@dish, part) is some(pan) and span == :plain(pan.written(@version.system.length))
     :servings => @scaled.servings(part) is some(count) and span == :plain(count.written())
     // **Within tolerance.** It's close to what she wrote for that step, times the batch.
-    :portion(at, nth) => match scaling.needs_of(part, at, @scaled.plan, @version.system).get(nth) {
+    :portion(at, nth) => match amounts.needs_of(part, at, @scaled.plan, @version.system).get(nth) {
       some(need) => span is :amount([measure], name) | :beaten([measure], name)
         and (span is :beaten(_, _))
           == (need.kind == :count and measure.scale is not :wholes | :quarters)

@@ -1,13 +1,12 @@
-// Scales a dish to one of its sizes, or withholds that size.
-import ./amounts { Measured, Plan, Version }
+// Scales a dish to one of its sizes, or withholds that size. The first try has whole eggs. If that
+// fails, and she allows it, a second may beat them.
+import ./amounts { Plan, Version }
 import ./cookbook { Dish, Part }
 import ./ingredients { Ingredient }
+import ./measuring { Place, Reason, blame_is_right, is_to_blame }
 import ./nudging { Count }
 import ./ratio { Ratio }
-import ./rounding { Portion }
-import ./settings { System }
 import ./sizes { BatchSize, Pan }
-import ./systems { Unmeasurable }
 
 // `asked` is the batch that would fill the size exactly.
 pub data Scaled { size: BatchSize, asked: Ratio, plan: Plan, versions: List<Version> }
@@ -31,25 +30,125 @@ pub fn Scaled.servings(self, part: Part) -> Ratio? {
 
 pub data Withheld { size: BatchSize, reasons: List<Reason> }
 
-// An ingredient that can't be measured, and how it failed in the first system that couldn't.
-pub data Reason { place: Place, ingredient: Ingredient, system: System, failure: Unmeasurable }
+pub fn scale(dish: Dish, size: BatchSize) -> Scaled {
+  claim if succeeds { result.asked == dish.main().recipe.batches_for(size) }
 
-// An ingredient's position in one of the dish's parts.
-pub data Place { part_at: Int, at: Int }
+  // **Within tolerance.** One batch, within her nudge, accounts for every portion, in every one of
+  // her systems.
+  claim if succeeds { result.is_right_for(dish, size) }
 
-// Whether some step needs an amount of the ingredient that the system has no measure for.
-spec fn is_unmeasurable(dish: Dish, place: Place, plan: Plan, system: System) -> Bool {
-  part = dish.parts.get(place.part_at) else return false
-  any need in amounts.needs_of(part, place.at, plan, system) { not need.can_be_met() }
+  // **Whole eggs come first.** Nothing is beaten in a size that could be made without that.
+  claim if succeeds and result.plan.may_beat {
+    is_blocked(dish, plans(dish, size, may_beat: false))
+  }
+
+  // **A size is only withheld if something is in the way** of each batch that's tried.
+  claim if fails { is_blocked(dish, plans(dish, size, may_beat: false)) }
+  claim if fails and has_second_try(dish) { is_blocked(dish, plans(dish, size, may_beat: true)) }
+
+  // **A withheld size has its reasons,** which are all that's in the way of one try's best batch,
+  // and no more.
+  claim if fails withheld { withheld.size == size and withheld.reasons.size > 0 }
+  claim if fails withheld {
+    best = plans(dish, size, may_beat: false)[0]
+    blamed = if has_second_try(dish) {
+      plan_to_blame(dish, best, plans(dish, size, may_beat: true)[0])
+    } else {
+      best
+    }
+
+    blame_is_right(withheld.reasons, dish, blamed)
+  }
+
+  try_size(dish, size, may_beat: false) catch first {
+    if not can_beat(dish) { fail first }
+    try_size(dish, size, may_beat: true) catch second {
+      proof blames_as_planned(first.reasons, dish, plans(dish, size, may_beat: false)[0])
+      proof blames_as_planned(second.reasons, dish, plans(dish, size, may_beat: true)[0])
+      fail blamed_try(first, second)
+    }
+  }
 }
 
-spec fn is_to_blame(dish: Dish, place: Place, plan: Plan) -> Bool {
-  any system in dish.main().recipe.systems { is_unmeasurable(dish, place, plan, system) }
+// **Which try is blamed** when both fail. It's the second, unless only that one blames whole
+// things. A nudge then suited the eggs, so the cook is told what was in the way of that batch.
+fn blamed_try(take first: Withheld, take second: Withheld) -> Withheld {
+  if second.blames_whole_things() and not first.blames_whole_things() { first } else { second }
 }
 
-spec fn is_at(ingredient: Ingredient, dish: Dish, place: Place) -> Bool {
-  dish.parts.get(place.part_at) is some(part)
-    and part.recipe.ingredients.get(place.at) == ingredient
+fn Withheld.blames_whole_things(self) -> Bool {
+  @reasons.any(reason => reason.ingredient.stays_whole())
+}
+
+fn can_beat(dish: Dish) -> Bool {
+  dish.parts.any(part => part.recipe.ingredients.any(ingredient => ingredient.can_be_beaten()))
+}
+
+fn try_size(dish: Dish, size: BatchSize, may_beat: Bool) -> Scaled {
+  claim if succeeds { result.asked == dish.main().recipe.batches_for(size) }
+  claim if succeeds {
+    result.is_right_for(dish, size) and result.plan.may_beat == may_beat
+  }
+
+  claim if fails { is_blocked(dish, plans(dish, size, may_beat)) }
+  claim if fails withheld { withheld.size == size and withheld.reasons.size > 0 }
+  claim if fails withheld {
+    blame_is_right(withheld.reasons, dish, plans(dish, size, may_beat)[0])
+  }
+
+  asked = dish.main().recipe.batches_for(size)
+  all = plans(dish, size, may_beat)
+  var best_reasons = List<Reason>()
+  for nth, plan in all {
+    invariant best_reasons.is_empty() == (nth == 0)
+    invariant nth == 0 or blame_is_right(best_reasons, dish, all[0])
+    invariant is_blocked(dish, all[..nth])
+
+    (versions, reasons) = measuring.measure_batch(dish, plan)
+    if reasons.is_empty() { return Scaled { size, asked, plan, versions } }
+    prove is_to_blame(dish, reasons[0].place, plan)
+    if best_reasons.is_empty() { best_reasons = reasons }
+  }
+
+  fail Withheld { size, reasons: best_reasons }
+}
+
+// Returns the batch that fills a size, or else those that the nudge offers, best first.
+fn plans(dish: Dish, size: BatchSize, may_beat: Bool) -> List<Plan> {
+  recipe = dish.main().recipe
+  nudging.batches(recipe.batches_for(size), recipe.nudge, whole_counts(dish, may_beat))
+    .map(batch => Plan { batch, may_beat })
+}
+
+pub fn is_nudged_for(ingredient: Ingredient, may_beat: Bool) -> Bool {
+  ingredient.stays_whole() and not (may_beat and ingredient.can_be_beaten())
+}
+
+// Each step has to get whole eggs, and not just the list.
+fn whole_counts(dish: Dish, may_beat: Bool) -> List<Count> {
+  var counts = List<Count>()
+  for part in dish.parts {
+    for at, ingredient in part.recipe.ingredients {
+      if not is_nudged_for(ingredient, may_beat) { continue }
+      for portion in part.recipe.portions[at] {
+        counts.push_unique(Count {
+          per_batch: portion.times(part.batches),
+          tolerance: ingredient.handling.tolerance,
+        })
+      }
+    }
+  }
+
+  counts
+}
+
+// ---- The rest is only for claims ----
+
+spec fn Scaled.is_right_for(self, dish: Dish, size: BatchSize) -> Bool {
+  @size == size
+    and nudging.is_within(@plan.batch, @asked, dish.main().recipe.nudge)
+    and @versions.map(version => version.system) == dish.main().recipe.systems
+    and every version in @versions { version.is_right_for(dish, @plan) }
 }
 
 // Whether something is in the way of each of a try's plans. Which those are is only tested.
@@ -89,244 +188,4 @@ spec fn blames_whole_things(dish: Dish, plan: Plan) -> Bool {
 proof fn blames_as_planned(reasons: [Reason], dish: Dish, plan: Plan) {
   require blame_is_right(reasons, dish, plan)
   claim blames_whole_things(dish, plan) == any reason in reasons { reason.ingredient.stays_whole() }
-}
-
-spec fn Scaled.is_right_for(self, dish: Dish, size: BatchSize) -> Bool {
-  @size == size
-    and nudging.is_within(@plan.batch, @asked, dish.main().recipe.nudge)
-    and @versions.map(version => version.system) == dish.main().recipe.systems
-    and every version in @versions { version.is_right_for(dish, @plan) }
-}
-
-pub fn scale(dish: Dish, size: BatchSize) -> Scaled {
-  claim if succeeds { result.asked == dish.main().recipe.batches_for(size) }
-
-  // **Within tolerance.** One batch, within her nudge, accounts for every portion, in every one of
-  // her systems.
-  claim if succeeds { result.is_right_for(dish, size) }
-
-  // **Whole eggs come first.** Nothing is beaten in a size that could be made without that.
-  claim if succeeds and result.plan.may_beat {
-    is_blocked(dish, plans(dish, size, may_beat: false))
-  }
-
-  // **A size is only withheld if something is in the way** of each batch that's tried.
-  claim if fails { is_blocked(dish, plans(dish, size, may_beat: false)) }
-  claim if fails and has_second_try(dish) { is_blocked(dish, plans(dish, size, may_beat: true)) }
-
-  // **A withheld size has its reasons,** which are all that's in the way of one try's best batch,
-  // and no more.
-  claim if fails withheld { withheld.size == size and withheld.reasons.size > 0 }
-  claim if fails withheld {
-    best = plans(dish, size, may_beat: false)[0]
-    blamed = if has_second_try(dish) {
-      plan_to_blame(dish, best, plans(dish, size, may_beat: true)[0])
-    } else {
-      best
-    }
-
-    blame_is_right(withheld.reasons, dish, blamed)
-  }
-
-  try_size(dish, size, may_beat: false) catch first {
-    if not can_beat(dish) { fail first }
-    try_size(dish, size, may_beat: true) catch second {
-      proof blames_as_planned(first.reasons, dish, plans(dish, size, may_beat: false)[0])
-      proof blames_as_planned(second.reasons, dish, plans(dish, size, may_beat: true)[0])
-
-      // A size is never withheld for its eggs if a batch within her nudge suits them all.
-      if second.blames_whole_things() and not first.blames_whole_things() { fail first }
-      fail second
-    }
-  }
-}
-
-fn can_beat(dish: Dish) -> Bool {
-  dish.parts.any(part => part.recipe.ingredients.any(ingredient => ingredient.can_be_beaten()))
-}
-
-fn Withheld.blames_whole_things(self) -> Bool {
-  @reasons.any(reason => reason.ingredient.stays_whole())
-}
-
-fn try_size(dish: Dish, size: BatchSize, may_beat: Bool) -> Scaled {
-  claim if succeeds { result.asked == dish.main().recipe.batches_for(size) }
-  claim if succeeds {
-    result.is_right_for(dish, size) and result.plan.may_beat == may_beat
-  }
-
-  claim if fails { is_blocked(dish, plans(dish, size, may_beat)) }
-  claim if fails withheld { withheld.size == size and withheld.reasons.size > 0 }
-  claim if fails withheld {
-    blame_is_right(withheld.reasons, dish, plans(dish, size, may_beat)[0])
-  }
-
-  asked = dish.main().recipe.batches_for(size)
-  all = plans(dish, size, may_beat)
-  var best_reasons = List<Reason>()
-  for nth, plan in all {
-    invariant best_reasons.is_empty() == (nth == 0)
-    invariant nth == 0 or blame_is_right(best_reasons, dish, all[0])
-    invariant is_blocked(dish, all[..nth])
-
-    (versions, reasons) = measure_batch(dish, plan)
-    if reasons.is_empty() { return Scaled { size, asked, plan, versions } }
-    prove is_to_blame(dish, reasons[0].place, plan)
-    if best_reasons.is_empty() { best_reasons = reasons }
-  }
-
-  fail Withheld { size, reasons: best_reasons }
-}
-
-spec fn blame_is_right(reasons: [Reason], dish: Dish, plan: Plan) -> Bool {
-  (every reason in reasons {
-    is_at(reason.ingredient, dish, reason.place) and is_to_blame(dish, reason.place, plan)
-  })
-    and every place: Place {
-      if is_to_blame(dish, place, plan) {
-        any reason in reasons { reason.place == place }
-      }
-    }
-}
-
-// Returns the batch that fills a size, or else those that the nudge offers, best first.
-fn plans(dish: Dish, size: BatchSize, may_beat: Bool) -> List<Plan> {
-  recipe = dish.main().recipe
-  nudging.batches(recipe.batches_for(size), recipe.nudge, whole_counts(dish, may_beat))
-    .map(batch => Plan { batch, may_beat })
-}
-
-pub fn is_nudged_for(ingredient: Ingredient, may_beat: Bool) -> Bool {
-  ingredient.stays_whole() and not (may_beat and ingredient.can_be_beaten())
-}
-
-// Each step has to get whole eggs, and not just the list.
-fn whole_counts(dish: Dish, may_beat: Bool) -> List<Count> {
-  var counts = List<Count>()
-  for part in dish.parts {
-    for at, ingredient in part.recipe.ingredients {
-      if not is_nudged_for(ingredient, may_beat) { continue }
-      for portion in part.recipe.portions[at] {
-        counts.push_unique(Count {
-          per_batch: portion.times(part.batches),
-          tolerance: ingredient.handling.tolerance,
-        })
-      }
-    }
-  }
-
-  counts
-}
-
-// Returns a version for each system, and one reason for each ingredient that can't be measured. If
-// there are any, the versions are of no use.
-fn measure_batch(dish: Dish, plan: Plan) -> (List<Version>, List<Reason>) {
-  claim result.0.map(version => version.system) == dish.main().recipe.systems
-  claim if result.1.is_empty() {
-    every version in result.0 { version.is_right_for(dish, plan) }
-  }
-
-  claim blame_is_right(result.1, dish, plan)
-
-  var versions = List<Version>(), reasons = Map<Place, Reason>()
-  all = dish.main().recipe.systems
-  for nth, system in all {
-    invariant versions.map(version => version.system) == all[..nth]
-    invariant every place: Place {
-      reasons.has(place) == any done in all[..nth] { is_unmeasurable(dish, place, plan, done) }
-    }
-
-    versions.push(measure_version(dish, plan, system, edit reasons))
-  }
-
-  (versions, reasons.values())
-}
-
-spec fn are_filed(reasons: Map<Place, Reason>, dish: Dish) -> Bool {
-  every place, reason in reasons {
-    reason.place == place and is_at(reason.ingredient, dish, place)
-  }
-}
-
-fn measure_version(
-  dish: Dish,
-  plan: Plan,
-  system: System,
-  edit reasons: Map<Place, Reason>,
-) -> Version {
-  proved require are_filed(reasons, dish)
-  claim are_filed(reasons, dish) and reasons.size >= old reasons.size
-  claim every place: Place {
-    reasons.has(place) == ((old reasons).has(place) or is_unmeasurable(dish, place, plan, system))
-  }
-
-  claim result.system == system and (reasons.size > 0 or result.is_right_for(dish, plan))
-
-  var parts = List<List<Measured>>()
-  for part_at in 0..dish.parts.size {
-    parts.push(measure_part(dish, part_at, plan, system, edit reasons))
-  }
-
-  Version { system, parts }
-}
-
-fn measure_part(
-  dish: Dish,
-  part_at: Int,
-  plan: Plan,
-  system: System,
-  edit reasons: Map<Place, Reason>,
-) -> List<Measured> {
-  require 0 <= part_at < dish.parts.size
-  proved require are_filed(reasons, dish)
-  claim are_filed(reasons, dish) and reasons.size >= old reasons.size
-  claim every place: Place {
-    reasons.has(place)
-      == ((old reasons).has(place)
-        or (place.part_at == part_at and is_unmeasurable(dish, place, plan, system)))
-  }
-
-  claim reasons.size > 0 or amounts.is_right_for_part(result, dish.parts[part_at], plan, system)
-
-  part = dish.parts[part_at]
-  factor = plan.batch.times(part.batches)
-  var list = List<Measured>()
-  for at, ingredient in part.recipe.ingredients {
-    invariant list.size == at and are_filed(reasons, dish) and reasons.size >= old reasons.size
-    invariant every place: Place {
-      reasons.has(place)
-        == ((old reasons).has(place)
-          or (place.part_at == part_at
-            and place.at < at
-            and is_unmeasurable(dish, place, plan, system)))
-    }
-
-    invariant reasons.size > 0 or every i in 0..at {
-      systems.are_met(amounts.needs_of(part, i, plan, system), list[i].portions)
-    }
-
-    var portions = List<Portion>()
-    if ingredient.amount is some(amount) and amount.kind != :batch {
-      var handling = copy ingredient.handling
-      if not plan.may_beat { handling.beaten = none }
-      portions = systems.measure(
-        amount.kind,
-        part.recipe.portions[at],
-        handling,
-        factor,
-        system,
-      ) catch failure {
-        place = Place { part_at, at }
-        if not reasons.has(place) {
-          reasons[place] = Reason { place, ingredient, system, failure }
-        }
-
-        []
-      }
-    }
-
-    list.push(Measured { portions })
-  }
-
-  list
 }

@@ -7,10 +7,11 @@ import ./cookbook { Dish }
 import ./exact { Fraction }
 import ./ingredients { Ingredient, ItemKey }
 import ./measures { Measure, Scale }
+import ./measuring { Reason }
 import ./names { Name }
 import ./ratio { Ratio }
 import ./recipes { Piece }
-import ./scaling { Reason, Scaled }
+import ./scaling { Scaled }
 import ./settings
 import ./shopping
 

@@ -1,18 +1,21 @@
 // The measures that real kitchens own, and how to write an amount with them.
+import ./quantity { Unit }
 import ./ratio { Ratio }
 
 // A way to measure. An amount is a whole number of its ticks, which are the least that it can show.
-// `grains` are the multiples of a tick that are worth trying as round numbers.
-pub table Scale | grains: [Int] {
-  cups          | [96, 128, 24, 8, 4, 2, 1]  // A tick is ⅛ tsp.
-  fine_cups     | [1]                        // a pinch, which is half of that
-  ounces        | [8, 4, 2, 1]               // ⅛ oz
-  grams         | [10, 5, 1]                 // 1 g
-  milliliters   | [5, 2, 1]                  // 5 ml
-  spoons        | [24, 8, 4, 2, 1]           // ⅛ tsp, for a kitchen with no cups
-  fine_spoons   | [1]                        // a pinch
-  wholes        | [1]                        // one egg
-  quarters      | [4, 2, 1]                  // ¼ of a lemon
+// A tick is top/bottom of `unit`, or of one thing if it has none. `grains` are the multiples of a
+// tick that are worth trying as round numbers: for cups, ¼ cup (96), ⅓ cup (128), a tablespoon
+// (24), and a teaspoon and its halves.
+pub table Scale | top: Int | bottom: Int | unit: Unit? | grains: [Int] {
+  cups          | 1        | 8           | :teaspoon   | [96, 128, 24, 8, 4, 2, 1]
+  fine_cups     | 1        | 16          | :teaspoon   | [1]
+  ounces        | 1        | 8           | :ounce      | [8, 4, 2, 1]
+  grams         | 1        | 1           | :gram       | [10, 5, 1]
+  milliliters   | 5        | 1           | :milliliter | [5, 2, 1]
+  spoons        | 1        | 8           | :teaspoon   | [24, 8, 4, 2, 1]  // for a kitchen with no cups
+  fine_spoons   | 1        | 16          | :teaspoon   | [1]
+  wholes        | 1        | 1           | none        | [1]        // eggs
+  quarters      | 1        | 4           | none        | [4, 2, 1]  // lemons
 }
 
 pub fn Scale.is_counted(self) -> Bool { self is :wholes | :quarters }

@@ -31,6 +31,8 @@ pub table Unit | kind: Kind | top: Int   | bottom: Int | spellings: Str {
 
 pub fn Unit.size(self) -> Ratio { Ratio(@top, @bottom) }
 
+pub fn Unit.symbol(self) -> Str { @spellings.cut(' ').0 }
+
 fn Unit.is_metric(self) -> Bool {
   self is :milliliter | :centiliter | :deciliter | :liter | :gram | :kilogram
 }

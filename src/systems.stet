@@ -243,32 +243,15 @@ fn size_of_one(one: Beaten, kind: Kind) -> read Ratio {
 fn one_tick(scale: Scale) -> (Kind, Ratio) {
   claim result.0 == needs.one_tick(scale).0 and result.1.value() == needs.one_tick(scale).1
 
-  proof fractions.over_in_any_terms(5, 1, 8, 1)
-  proof fractions.over_in_any_terms(45_359_237, 1_600_000, 8, 1)
-  match scale {
-    :cups | :spoons => (:volume, Unit.teaspoon.size().over(Ratio(8)))
-    :fine_cups | :fine_spoons => (:volume, Unit.teaspoon.size().over(Ratio(16)))
-    :milliliters => (:volume, Ratio(5))
-    :ounces => (:weight, Unit.ounce.size().over(Ratio(8)))
-    :grams => (:weight, Ratio(1))
-    :wholes => (:count, Ratio(1))
-    :quarters => (:count, Ratio(1, 4))
-  }
+  unit = scale.unit else return (:count, Ratio(scale.top, scale.bottom))
+  (unit.kind, Ratio(scale.top * unit.top, scale.bottom * unit.bottom))
 }
 
 // Says what was needed, as in "about 0.33 tsp".
 pub fn Unmeasurable.need(self) -> Text {
   if Ratio(rounding.max_ticks).is_below(@exact) { return "more than any kitchen can measure" }
 
-  (per_tick, unit) = match @scale {
-    :cups | :spoons => (0.125, " tsp")
-    :fine_cups | :fine_spoons => (0.0625, " tsp")
-    :milliliters => (5.0, " ml")
-    :ounces => (0.125, " oz")
-    :grams => (1.0, " g")
-    :wholes => (1.0, "")
-    :quarters => (0.25, "")
-  }
-
-  "about {(@exact.to_float() * per_tick).to_fixed(2).without_trailing_zeros()}{unit}"
+  amount = @exact.to_float() * (F64(@scale.top) / F64(@scale.bottom))
+  symbol = if @scale.unit is some(unit) { " {unit.symbol()}" } else { "" }
+  "about {amount.to_fixed(2).without_trailing_zeros()}{symbol}"
 }

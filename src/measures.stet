@@ -5,42 +5,45 @@ import ./ratio { Ratio }
 // A way to measure. An amount is a whole number of its ticks, which are the least that it can show.
 // A tick is top/bottom of `unit`, or of one thing if it has none. `grains` are the multiples of a
 // tick that are worth trying as round numbers: for cups, ¼ cup (96), ⅓ cup (128), a tablespoon
-// (24), and a teaspoon and its halves.
-pub table Scale | top: Int | bottom: Int | unit: Unit? | grains: [Int] {
-  cups          | 1        | 8           | :teaspoon   | [96, 128, 24, 8, 4, 2, 1]
-  fine_cups     | 1        | 16          | :teaspoon   | [1]
-  ounces        | 1        | 8           | :ounce      | [8, 4, 2, 1]
-  grams         | 1        | 1           | :gram       | [10, 5, 1]
-  milliliters   | 5        | 1           | :milliliter | [5, 2, 1]
-  spoons        | 1        | 8           | :teaspoon   | [24, 8, 4, 2, 1]  // for a kitchen with no cups
-  fine_spoons   | 1        | 16          | :teaspoon   | [1]
-  wholes        | 1        | 1           | none        | [1]        // eggs
-  quarters      | 1        | 4           | none        | [4, 2, 1]  // lemons
+// (24), and a teaspoon and its halves. The pinched scales are only for amounts that have a pinch.
+pub table Scale  | top: Int | bottom: Int | unit: Unit? | grains: [Int] {
+  cups           | 1        | 8           | :teaspoon   | [96, 128, 24, 8, 4, 2, 1]
+  pinched_cups   | 1        | 16          | :teaspoon   | [1]
+  ounces         | 1        | 8           | :ounce      | [8, 4, 2, 1]
+  grams          | 1        | 1           | :gram       | [10, 5, 1]
+  milliliters    | 5        | 1           | :milliliter | [5, 2, 1]
+  spoons         | 1        | 8           | :teaspoon   | [24, 8, 4, 2, 1]  // for a kitchen with no cups
+  pinched_spoons | 1        | 16          | :teaspoon   | [1]
+  wholes         | 1        | 1           | none        | [1]        // eggs
+  quarters       | 1        | 4           | none        | [4, 2, 1]  // lemons
 }
 
 pub fn Scale.is_counted(self) -> Bool { self is :wholes | :quarters }
 
 pub data Measure { scale: Scale, ticks: Size }
 
-// The same amount, with any cups and spoons counted in pinches.
-fn Measure.finest(self) -> Measure {
+pub fn Measure.has_pinch(self) -> Bool {
+  @scale is :pinched_cups | :pinched_spoons and @ticks % 2 == 1
+}
+
+// What's left when any pinch is set aside, on a scale that has none.
+fn Measure.without_pinch(self) -> Measure {
   match @scale {
-    :cups => Measure { scale: :fine_cups, ticks: 2 * @ticks }
-    :spoons => Measure { scale: :fine_spoons, ticks: 2 * @ticks }
+    :pinched_cups => Measure { scale: :cups, ticks: @ticks / 2 }
+    :pinched_spoons => Measure { scale: :spoons, ticks: @ticks / 2 }
     else => self
   }
 }
 
-pub fn Measure.has_pinch(self) -> Bool { @scale is :fine_cups | :fine_spoons and @ticks % 2 == 1 }
-
-// One use of a tool measures `ticks` on its finest scale, and is written as top/bottom of `unit`.
+// One use of a tool measures `ticks` of its scale, and is written as top/bottom of `unit`. For cups
+// and spoons a tick is ⅛ tsp, so a pinch is less than one, and is counted apart.
 table Tool      | ticks: Int | top: Int | bottom: Int | unit: Str | units: Str {
-  quarter_cup   | 192        | 1        | 4           | " cup"    | " cups"
-  third_cup     | 256        | 1        | 3           | " cup"    | " cups"
-  tablespoon    | 48         | 1        | 1           | " tbsp"   | " tbsp"
-  quarter_spoon | 4          | 1        | 4           | " tsp"    | " tsp"
-  eighth_spoon  | 2          | 1        | 8           | " tsp"    | " tsp"
-  pinch         | 1          | 1        | 1           | " pinch"  | " pinches"
+  quarter_cup   | 96         | 1        | 4           | " cup"    | " cups"
+  third_cup     | 128        | 1        | 3           | " cup"    | " cups"
+  tablespoon    | 24         | 1        | 1           | " tbsp"   | " tbsp"
+  quarter_spoon | 2          | 1        | 4           | " tsp"    | " tsp"
+  eighth_spoon  | 1          | 1        | 8           | " tsp"    | " tsp"
+  pinch         | 0          | 1        | 1           | " pinch"  | " pinches"
   pound         | 128        | 1        | 1           | " lb"     | " lb"
   eighth_ounce  | 1          | 1        | 8           | " oz"     | " oz"
   gram          | 1          | 1        | 1           | " g"      | " g"
@@ -60,18 +63,22 @@ spec fn pinches_in(terms: [Term]) -> Int {
 // Returns how many times to use each tool. Some of the counts may be 0.
 fn Measure.terms(self) -> List<Term> {
   // Breaking an amount into cups and spoons, or pounds and ounces, doesn't change it.
-  claim ticks_in(result) == @ticks_on(total_scale(@scale))
+  claim if @scale is :pinched_cups | :pinched_spoons {
+    2 * ticks_in(result) + pinches_in(result) == @ticks
+  } else {
+    ticks_in(result) == @ticks
+  }
 
   // **Nothing is written with two pinches.**
   claim pinches_in(result) == Int(@has_pinch())
 
-  match @scale {
-    :cups | :fine_cups => {
-      by_quarters = cup_terms(:quarter_cup, @finest().ticks)
-      by_thirds = cup_terms(:third_cup, @finest().ticks)
+  var terms: List<Term> = match @scale {
+    :cups | :pinched_cups => {
+      by_quarters = cup_terms(:quarter_cup, @without_pinch().ticks)
+      by_thirds = cup_terms(:third_cup, @without_pinch().ticks)
       if used(by_thirds) < used(by_quarters) { by_thirds } else { by_quarters }
     }
-    :spoons | :fine_spoons => spoon_terms(@finest().ticks)
+    :spoons | :pinched_spoons => spoon_terms(@without_pinch().ticks)
     :ounces => [
       Term { tool: :pound, count: @ticks / Tool.pound.ticks },
       Term { tool: :eighth_ounce, count: @ticks % Tool.pound.ticks },
@@ -81,6 +88,9 @@ fn Measure.terms(self) -> List<Term> {
     :wholes => [Term { tool: :whole, count: @ticks }]
     :quarters => [Term { tool: :quarter, count: @ticks }]
   }
+
+  if @has_pinch() { terms.push(Term { tool: :pinch, count: 1 }) }
+  terms
 }
 
 fn cup_terms(cup: Tool, ticks: Size) -> List<Term> {
@@ -96,14 +106,12 @@ fn spoon_terms(ticks: Size) -> List<Term> {
 
   // "4 tsp" is easier than "1 tbsp + 1 tsp".
   tablespoon = Tool.tablespoon.ticks
-  spooned = ticks - ticks % 2
-  tablespoons = if tablespoon < spooned < 2 * tablespoon { 0 } else { spooned / tablespoon }
-  rest = spooned - tablespoons * tablespoon
+  tablespoons = if tablespoon < ticks < 2 * tablespoon { 0 } else { ticks / tablespoon }
+  rest = ticks - tablespoons * tablespoon
   [
     Term { tool: :tablespoon, count: tablespoons },
-    Term { tool: :quarter_spoon, count: rest / 4 },
-    Term { tool: :eighth_spoon, count: rest % 4 / 2 },
-    Term { tool: :pinch, count: ticks % 2 },
+    Term { tool: :quarter_spoon, count: rest / 2 },
+    Term { tool: :eighth_spoon, count: rest % 2 },
   ]
 }
 
@@ -132,15 +140,16 @@ pub fn Measure.fuss(self) -> F64 {
     :ounces => if @ticks % 4 == 0 { 0.0 } else if @ticks % 2 == 0 { 1.0 } else { 2.5 }
     :quarters => if @ticks % 2 == 0 { 0.0 } else { 2.0 }
     :wholes => 0.0
-    :fine_cups | :fine_spoons => 0.0  // If no spoon will do, just one amount is within tolerance.
+    // If no spoon will do, just one amount is within tolerance.
+    :pinched_cups | :pinched_spoons => 0.0
   }
 }
 
-// The scale that an amount is added up on. Spoons and pinches make one total.
+// Spoons and pinches make one total, so claims count both on the scale that has the smaller tick.
 spec fn total_scale(scale: Scale) -> Scale {
   match scale {
-    :cups => :fine_cups
-    :spoons => :fine_spoons
+    :cups => :pinched_cups
+    :spoons => :pinched_spoons
     else => scale
   }
 }
@@ -171,18 +180,29 @@ pub fn add_up(measures: [Measure]) -> List<Measure> {
   for nth, measure in measures {
     invariant every scale: Scale { ticks_on(scale, totals) == ticks_on(scale, measures[..nth]) }
     invariant is_combined(totals)
-    invariant every total in totals { total_scale(total.scale) == total.scale }
 
-    fine = measure.finest()
-    if totals.find_where(total => total.scale == fine.scale) is some(at) {
-      totals[at].ticks += fine.ticks
+    scale = measure.without_pinch().scale
+    if totals.find_where(total => total.without_pinch().scale == scale) is some(at) {
+      totals[at] = totals[at].plus(measure)
     } else {
-      totals.push(fine)
+      totals.push(measure)
     }
   }
 
   totals.sort_by(total => Int(total.scale))
   totals
+}
+
+// Adds two measures whose scales only differ in having a pinch, if at all.
+fn Measure.plus(self, other: Measure) -> Measure {
+  var sum = @without_pinch()
+  sum.ticks += other.without_pinch().ticks
+  match (@has_pinch(), other.has_pinch()) {
+    (false, false) => sum
+    (true, true) => Measure { ..sum, ticks: sum.ticks + 1 }
+    (true, false) => Measure { ..self, ticks: 2 * sum.ticks + 1 }
+    (false, true) => Measure { ..other, ticks: 2 * sum.ticks + 1 }
+  }
 }
 
 // Returns the measures that count things, and then the others.

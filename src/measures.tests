@@ -1,26 +1,26 @@
 fn shown(scale: Scale, ticks: Size) -> Text { written([Measure { scale, ticks }]) }
 
 test shown {
-  :cups, 384        => "1 cup"
-  :cups, 512        => "1⅓ cups"
-  :cups, 432        => "1 cup + 2 tbsp"
-  :cups, 280        => "⅔ cup + 1 tbsp"
-  :cups, 72         => "3 tbsp"
-  :cups, 32         => "4 tsp"
-  :cups, 3          => "¼ tsp + ⅛ tsp"
-  :spoons, 100      => "4 tbsp + ½ tsp"
-  :ounces, 146      => "1 lb + 2¼ oz"
-  :grams, 1250      => "1250 g"
-  :milliliters, 36  => "180 ml"
-  :wholes, 3        => "3"
-  :quarters, 6      => "1½"
+  :cups, 384           => "1 cup"
+  :cups, 512           => "1⅓ cups"
+  :cups, 432           => "1 cup + 2 tbsp"
+  :cups, 280           => "⅔ cup + 1 tbsp"
+  :cups, 72            => "3 tbsp"
+  :cups, 32            => "4 tsp"
+  :cups, 3             => "¼ tsp + ⅛ tsp"
+  :spoons, 100         => "4 tbsp + ½ tsp"
+  :ounces, 146         => "1 lb + 2¼ oz"
+  :grams, 1250         => "1250 g"
+  :milliliters, 36     => "180 ml"
+  :wholes, 3           => "3"
+  :quarters, 6         => "1½"
 
   // A pinch comes last, and leaves the rest as it would have been.
-  :fine_cups, 1     => "1 pinch"
-  :fine_cups, 7     => "¼ tsp + ⅛ tsp + 1 pinch"
-  :fine_cups, 49    => "1 tbsp + 1 pinch"
-  :fine_cups, 257   => "⅓ cup + 1 pinch"
-  :fine_spoons, 193 => "4 tbsp + 1 pinch"
+  :pinched_cups, 1     => "1 pinch"
+  :pinched_cups, 7     => "¼ tsp + ⅛ tsp + 1 pinch"
+  :pinched_cups, 49    => "1 tbsp + 1 pinch"
+  :pinched_cups, 257   => "⅓ cup + 1 pinch"
+  :pinched_spoons, 193 => "4 tbsp + 1 pinch"
 }
 
 test "every volume reads back the same, and needs only the usual cups and spoons" {
@@ -55,12 +55,13 @@ test "a total keeps weights and spoons apart, with the weight first" {
 }
 
 test "a total has at most one pinch, after its cups and spoons" {
-  (scale, fine) = each((Scale.cups, Scale.fine_cups), (Scale.spoons, Scale.fine_spoons))
-  pinch = Measure { scale: fine, ticks: 1 }
+  (scale, pinched) = each((Scale.cups, Scale.pinched_cups), (Scale.spoons, Scale.pinched_spoons))
+  pinch = Measure { scale: pinched, ticks: 1 }
   expect written(add_up([pinch, pinch])) == "⅛ tsp"
   for ticks in 1..=400 {
     spooned = Measure { scale, ticks }
     expect written(add_up([pinch, spooned])) == "{shown(scale, ticks)} + 1 pinch"
     expect written(add_up([pinch, spooned, pinch])) == shown(scale, ticks + 1)
+    expect add_up([spooned, pinch, pinch]) == [Measure { scale, ticks: ticks + 1 }]
   }
 }

@@ -51,7 +51,7 @@ pub spec fn Need.puts_wholes_first(self, scale: Scale) -> Bool {
 
 // **A pinch comes last.** It's only used if none of the system's other measures is close enough.
 pub spec fn Need.puts_pinch_last(self, scale: Scale) -> Bool {
-  scale is not :fine_cups | :fine_spoons or every other: Scale {
+  scale is not :pinched_cups | :pinched_spoons or every other: Scale {
     if other != scale and @may_use(other) {
       is_out_of_reach(in_ticks(@amount, @kind, other, @handling), @handling.tolerance)
     }
@@ -103,7 +103,7 @@ spec fn size_of_one(one: Beaten, kind: Kind) -> Fraction {
 pub spec fn one_tick(scale: Scale) -> (Kind, Fraction) {
   match scale {
     :cups | :spoons => (:volume, fraction(5, 8))
-    :fine_cups | :fine_spoons => (:volume, fraction(5, 16))
+    :pinched_cups | :pinched_spoons => (:volume, fraction(5, 16))
     :milliliters => (:volume, fraction(5, 1))
     :ounces => (:weight, fraction(45_359_237, 12_800_000))
     :grams => (:weight, fraction(1, 1))
@@ -124,8 +124,8 @@ pub spec fn Need.may_use(self, scale: Scale) -> Bool {
     :quarters => is_counted and @handling.can_be_cut
     :cups => is_measured and @system != :metric
     :spoons => is_measured and @system == :metric
-    :fine_cups => is_pinchable and @system != :metric
-    :fine_spoons => is_pinchable and @system == :metric
+    :pinched_cups => is_pinchable and @system != :metric
+    :pinched_spoons => is_pinchable and @system == :metric
     :milliliters => @kind == :volume and @system == :metric and @handling.grams_per_cup is none
     :grams =>
       is_weight or (@kind == :volume and @system == :metric and @handling.grams_per_cup is not none)

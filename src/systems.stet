@@ -111,7 +111,7 @@ fn scales_for(total: Quantity, handling: Handling, system: System) -> List<Scale
   }
 
   claim every at, scale in result {
-    if scale is :fine_cups | :fine_spoons { at == result.size - 1 }
+    if scale is :pinched_cups | :pinched_spoons { at == result.size - 1 }
   }
 
   is_spooned = total.amount.is_below(Unit.tablespoon.size().times(Ratio(3)))
@@ -128,7 +128,7 @@ fn scales_for(total: Quantity, handling: Handling, system: System) -> List<Scale
   }
 
   if handling.can_be_pinched and total.kind != :count {
-    scales.push(if system == :metric { :fine_spoons } else { :fine_cups })
+    scales.push(if system == :metric { :pinched_spoons } else { :pinched_cups })
   }
 
   scales

@@ -51,13 +51,13 @@ test measured {
 fn needed(scale: Scale, ticks: Int) -> Text { Unmeasurable { scale, exact: Ratio(ticks) }.need() }
 
 test needed {
-  :cups, 4        => "about 0.5 tsp"
-  :fine_cups, 4   => "about 0.25 tsp"
-  :ounces, 4      => "about 0.5 oz"
-  :grams, 4       => "about 4 g"
-  :milliliters, 4 => "about 20 ml"
-  :spoons, 4      => "about 0.5 tsp"
-  :fine_spoons, 4 => "about 0.25 tsp"
-  :wholes, 4      => "about 4"
-  :quarters, 4    => "about 1"
+  :cups, 4           => "about 0.5 tsp"
+  :pinched_cups, 4   => "about 0.25 tsp"
+  :ounces, 4         => "about 0.5 oz"
+  :grams, 4          => "about 4 g"
+  :milliliters, 4    => "about 20 ml"
+  :spoons, 4         => "about 0.5 tsp"
+  :pinched_spoons, 4 => "about 0.25 tsp"
+  :wholes, 4         => "about 4"
+  :quarters, 4       => "about 1"
 }

@@ -55,7 +55,7 @@ const endings: List<(Text, Text)> = [
 
 fn plural(word: Str) -> Text {
   for (one, many) in endings {
-    if with_ending(word, one, many) is some(changed) { return changed }
+    if swap_ending(word, one, many) is some(changed) { return changed }
   }
 
   word
@@ -63,7 +63,7 @@ fn plural(word: Str) -> Text {
 
 fn singular(word: Str) -> Text {
   for (one, many) in endings {
-    if with_ending(word, many, one) is some(changed) { return changed }
+    if swap_ending(word, many, one) is some(changed) { return changed }
   }
 
   word
@@ -71,7 +71,7 @@ fn singular(word: Str) -> Text {
 
 // Swaps one ending for another, and keeps her capitals. Returns none if the word has another
 // ending.
-fn with_ending(word: Str, from: Str, to: Str) -> Text? {
+fn swap_ending(word: Str, from: Str, to: Str) -> Text? {
   if not word.lower_ascii().ends_with(from) { return none }
 
   var same = 0

@@ -94,7 +94,7 @@ fn Measure.terms(self) -> List<Term> {
 }
 
 fn cup_terms(cup: Tool, ticks: Size) -> List<Term> {
-  claim ticks_in(result) == ticks
+  claim ticks_in(result) == ticks and pinches_in(result) == 0
 
   var terms = spoon_terms(ticks % cup.ticks)
   terms.insert(0, Term { tool: cup, count: ticks / cup.ticks })
@@ -102,7 +102,7 @@ fn cup_terms(cup: Tool, ticks: Size) -> List<Term> {
 }
 
 fn spoon_terms(ticks: Size) -> List<Term> {
-  claim ticks_in(result) == ticks
+  claim ticks_in(result) == ticks and pinches_in(result) == 0
 
   // "4 tsp" is easier than "1 tbsp + 1 tsp".
   tablespoon = Tool.tablespoon.ticks

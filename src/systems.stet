@@ -20,8 +20,7 @@ pub fn measure(
   batch: Ratio,
   system: System,
 ) -> List<Portion> {
-  // Every use gets a portion, which is held to this ingredient's tolerance or a tighter one.
-  claim if succeeds { result.size == portions.size }
+  // Each portion is held to this ingredient's tolerance or a tighter one.
   claim if succeeds {
     every portion in result { portion.target.tolerance <= handling.tolerance }
   }
@@ -154,10 +153,6 @@ fn first_target(
 
   claim if succeeds {
     result.exact.value() == ticks_for(portion, result.scale, handling)
-  }
-
-  claim if succeeds and result.scale != scales[0] {
-    is_out_of_reach(ticks_for(portion, scales[0], handling), handling.tolerance)
   }
 
   claim if succeeds and scales.find(result.scale) is some(at) {

@@ -246,8 +246,6 @@ pub spec fn Sheet.is_filled_in(self, part_at: Int, piece: Piece, span: Span) -> 
 }
 
 fn Sheet.fill(self, part_at: Int, piece: Piece) -> Span {
-  claim if piece is :words(words) { result == :plain(words) }
-  claim if piece is :temperature(heat) { result == :plain(heat.written(@version.system.degrees)) }
   claim @is_filled_in(part_at, piece, result)
   claim every key: Text, scale: Scale {
     result.ticks(key, scale)

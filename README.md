@@ -1,40 +1,56 @@
 # recipe-pages
 
-Writes each recipe as a web page in every batch size and measuring system that you ask for. It scales
-by servings or by pan area, nudges the batch to suit whole eggs, rounds to measures that kitchens own,
-fills the amounts into your steps, and adds a shopping list that takes in the frosting too.
+This command is for a cook who publishes recipes, and whose readers want them in other sizes. It writes each
+recipe as a web page in every batch size and measuring system that you ask for. It scales by servings or by pan,
+rounds to measures that kitchens own, fills the amounts into your steps, and adds a shopping list.
 
-    stet build
-    tmp/main example tmp/site    # the folder of recipes, then the folder for the pages
+## A first recipe
+This is example/pancakes/pancakes.recipe. The braces in its steps mark where the amounts go.
 
-Then open tmp/site/index.html. The example's 10-inch cake has beaten egg, and one size is withheld on purpose:
-
-    recipe-pages: chocolate-cake.recipe: withheld 2 servings: vanilla extract (fudge-frosting.recipe:10): a step needs about 0.17 tsp, and no measure in cups is within 20% of that
-
-It exits with 0 if it wrote every size, 1 if it withheld some and wrote the rest, 2 if it couldn't read
-the recipes or they have a mistake (it then writes nothing), and 3 if it couldn't write the site. Each run
-removes its own pages that are out of date, so give each folder of recipes its own site folder.
-
-## Writing a recipe
-Save it as NAME.recipe, with one ingredient or step on each line. A line that starts with # is a comment.
-
-    title: Scones
-    serves: 8
-    pan: 8 in square
-    sizes: 16 servings, 9 x 13 in
+    title: Pancakes
+    serves: 4
+    sizes: 2 servings, 8 servings
     tolerance: 5%
     cup of flour: 125 g
 
     ingredients:
-    2 cups + 2 tbsp flour
-    2 eggs, beaten
-    1/2 cup cream
-    salt, to taste
+    2 cups flour
+    2 eggs
+    1 1/2 cups milk
+    butter, for the pan
 
     steps:
-    Heat the oven to {400°F}, and dust {pan} with {2 tbsp flour}.
-    Mix {rest of the flour}, {eggs}, {cream} and salt.
-    Cut into {servings} pieces, and bake for 15 minutes.
+    Whisk {flour}, {eggs} and {1 cup milk} until smooth.
+    Stir in {rest of the milk}, and fry in butter for 2 minutes a side.
+
+Build the command, and then give it the folder of recipes and a folder for the pages:
+
+    stet build
+    tmp/main example/pancakes tmp/site
+
+It prints this:
+
+    Wrote 10 pages for 1 recipe.
+
+There's a page for each of the three sizes in cups, in metric and in ounces, and tmp/site/index.html leads to
+them. The metric page for 8 servings lists 500 g flour, 4 eggs and 720 ml milk, and its steps read:
+
+> 1. Whisk **500 g** flour, **4** eggs and **480 ml** milk until smooth.
+> 2. Stir in **240 ml** milk, and fry in butter for 2 minutes a side.
+
+Each run removes its own pages that are out of date, so give each folder of recipes its own site folder.
+
+## Writing a recipe
+Save it as NAME.recipe, with one ingredient or step on each line. A line that starts with # is a comment. At the
+top, say what it makes with `serves` or `pan`, and list the other `sizes` that you want.
+
+An ingredient's line has an amount, a name, and perhaps a note after a comma. The units are tsp, tbsp, fl oz, cup,
+pint or pt, quart or qt, gallon, ml, cl, dl, l, g, kg, oz and lb, and you can add them, as in `2 cups + 2 tbsp flour`.
+A number with no unit counts things. If a plural comes out wrong, give both forms, as in `2 goose | geese`. A line
+with no amount, such as `salt, to taste`, is the same in every size.
+
+The steps have to use up each ingredient exactly, by these marks. Your other words are copied as you wrote them,
+so baking times never change.
 
 | In a step | Stands for |
 |-|-|
@@ -46,40 +62,22 @@ Save it as NAME.recipe, with one ingredient or step on each line. A line that st
 | `{350°F}`, `{180°C}` | a temperature, which is converted to the reader's degrees |
 | `{=2 tbsp}` | an amount that's the same in every size, such as the dough for one cookie |
 
-The steps have to use each ingredient exactly. A number outside braces is refused if a unit, a counted
-ingredient or its mark comes next, or after one or two words, since it wouldn't be scaled: "2 tbsp",
-"2 more tbsp", "1 large beaten egg". Punctuation ends the search, a batch isn't a unit here, and a time, a
-temperature or a length is left alone, as in "5 minutes until eggs are pale". Mark a harmless number, as in
-`{=12} muffin cups`. All else is copied as you wrote it. That includes numbers that are further away, as in
-"2 of the beaten eggs", and numbers in words, so those stay the same in every size. In a step or an ingredient's
-line, each `{` has to be closed before the next one.
+### Pans
+Write a pan as `9 in round`, `20 cm square` or `9 x 13 in`, and leave out its depth. Write several as
+`2 x 9 in round` or `12 pans of 2 in round`. A recipe with `pan: 8 in square` can then have
+`sizes: 9 x 13 in, 2 x 9 in round`, and is scaled by their area.
 
-- **Units** are tsp, tbsp, fl oz, cup, pint or pt, quart or qt, gallon, ml, cl, dl, l, g, kg, oz and lb.
-  A number with no unit counts things. If a plural comes out wrong, give both forms: `2 goose | geese`.
-  A line can't start with a size, a temperature or a time, so write `1 {=9-inch} pie crust`. Nor can its
-  amount go on with "and" or "dozen", so write `1 1/2 cups` or `12 eggs`.
-- **A heaping spoon** can't be scaled, since nobody can say how much a heap is. These words are refused
-  between a number and a unit, in an ingredient's line or in a step: heaping, heaped, scant, level,
-  rounded, generous and packed, in any case, alone or after firmly, lightly, loosely or tightly. No others
-  are recognized, so in the list `1 big tbsp cocoa` counts things. Write `1 tbsp cocoa, heaping` or
-  `1 cup packed brown sugar`, or `{=1 heaping tbsp}` if it's the same in every size.
-- **The shopping list** leaves off what follows a comma, so `salt, to taste` is "salt", however often it's listed.
-  But a line with no amount to scale, and with `{=...}` before any comma, is bought each time. If the cake and its
-  glaze both list `{=1 heaping tbsp} cocoa`, that's "1 heaping tbsp cocoa (×2)". A smaller recipe's line counts
-  once, however much of that recipe is made.
-- **Pans** look like `9 in round`, `20 cm square`, `9 x 13 in` and, for two layers, `2 x 9 in round`.
-  Several pans of any shape can be written as `12 pans of 2 in round` or `6 pans of 5 x 3 in`.
-  Leave out the depth. Without "pans of", a first number only counts pans if it's less than all of the others,
-  as in `2 x 9 x 5 in`. So `9 x 2 in round`, `8 x 8 in square`, `9 x 13 x 2 in` and `9 x 4 x 4 in` are refused, as
-  they could be one pan or several. A depth that's written first is still taken for a count, so `3 x 9 x 5 in` is
-  three pans.
-- **A smaller recipe** has its own file. The ingredient `1 batch fudge frosting` uses
-  fudge-frosting.recipe, which is scaled with the cake and shown on its pages. It has pages of its own
-  only if it gives `serves` or `pan`. If its batches fill just the dish's pans, as a crust does, it shares them
-  in every size. For that, the order of the sides doesn't matter, and `9 x 9 in` is `9 in square`. Pans that only
-  have the same area, or are in different units, are different.
+### Smaller recipes
+A frosting has its own file. The ingredient `1 batch fudge frosting` uses fudge-frosting.recipe, which is scaled
+with the cake and shown on its pages. It has pages of its own only if it gives `serves` or `pan`. If its batches
+fill just the dish's pans, as a crust does, it shares them in every size.
 
-These settings go at the top of a recipe, or in the folder's kitchen.txt for all of them:
+The shopping list adds up the cake and its frosting, and leaves off what follows a comma. An amount that's the same
+in every size is bought each time that it's listed, so two lines of `{=1} egg` make "1 egg (×2)".
+
+### Settings
+These settings go at the top of a recipe, or in the folder's kitchen.txt for all of them. One that names an
+ingredient needs its whole name.
 
 | Setting | Meaning |
 |-|-|
@@ -92,54 +90,71 @@ These settings go at the top of a recipe, or in the folder's kitchen.txt for all
 | `can be pinched: salt, nutmeg` | things that may have a pinch, where no other measure will do |
 | `beaten egg: 50 g, 3 tbsp` | the weight and then the volume of one, so that it may be beaten and measured out |
 
-## A pinch
-A quarter of ¼ tsp of salt is too little for any spoon, so that size is withheld, unless you give
-`can be pinched: salt`. The setting needs the whole name. A smaller recipe goes by its own setting and the
-kitchen's, and not the cake's.
+## When a size is withheld
+The command nudges a batch a little so that its eggs come out whole, and the page says so. If an amount still
+can't be measured within your tolerance, that size gets no pages, and you're told which ingredient is why. The
+larger example has pans, a frosting and a kitchen.txt, and asks for one size that's too small:
 
-A pinch is half of ⅛ tsp in every system. A step's portion only gets one if none of that system's other measures
-is within its tolerance, and it never gets two. It goes wherever spoons could, so a listed weight needs your cup
-weight. The setting does nothing for a counted ingredient, even a beaten one.
+    tmp/main example/cake tmp/cake
 
-| Where | It reads |
-|-|-|
-| a step or a list | 1 pinch salt, or ¼ tsp + 1 pinch salt |
-| a list, if two steps have a pinch each | ⅛ tsp salt |
-| the end of the note on rounding | A pinch is half of ⅛ tsp. |
+It writes the other sizes, and says:
 
-A pinch isn't one of the units that you can write. In the list, `1 pinch salt` counts whole pinches, so write
-`1/16 tsp salt` to have it measured.
+    recipe-pages: chocolate-cake.recipe: withheld 2 servings: vanilla extract (fudge-frosting.recipe:10): a step needs about 0.17 tsp, and no measure in cups is within 20% of that
 
-## Beaten egg
-Half of a three-egg cake is withheld, unless you give `beaten egg: 50 g, 3 tbsp`. Any counted ingredient can
-have that setting, by its whole name, as in `beaten large egg` or `beaten egg yolk: 18 g, 1 tbsp`. A recipe
-with `beaten egg: no` keeps its eggs whole, despite kitchen.txt. A smaller recipe goes by its own setting or
-the kitchen's, and not the cake's. An ingredient that could be both beaten and cut is refused.
+You can loosen that ingredient's tolerance, or allow one of these:
 
-Whole eggs come first, so a size that's published without the setting keeps its batch and its amounts. Any
-other gets a second try, which is nudged only for whole things that can't be beaten. A step still gets whole
-eggs if a whole number is within their tolerance. Otherwise all of its portion is beaten, and is measured as a
-weight would be, by the cup weight that the setting implies.
+- **A pinch** is half of ⅛ tsp. With `can be pinched: salt`, a step may say "1 pinch salt" or "¼ tsp + 1 pinch salt"
+  where no other measure will do, and the page says what a pinch is.
+- **Beaten egg** saves a size that whole eggs can't make. With `beaten egg: 50 g, 3 tbsp`, half of a three-egg cake
+  lists "75 g beaten egg (takes 2 eggs)". Any counted ingredient can have that setting, as in
+  `beaten egg yolk: 18 g, 1 tbsp`. A recipe with `beaten egg: no` keeps its eggs whole, despite kitchen.txt.
 
-| Where | It reads |
-|-|-|
-| a step | 75 g beaten egg |
-| a list | 1 egg + 25 g beaten egg (takes 2 eggs), cold |
-| the top of the page | This size doesn't come out in whole eggs. Where an amount is beaten, beat first and then measure. |
-| the terminal | Beaten amounts are used in 1 size. |
+The command exits with 0 if it wrote every size, and with 1 if it withheld some and wrote the rest. It exits with 2,
+and writes nothing, if it couldn't read the recipes or they have a mistake. It exits with 3 if it couldn't write
+the site.
 
-A line takes the fewest eggs that supply what it shows. The shopping list rounds up just once, since the cake's
-leftover egg can go in the glaze.
+## What's refused
+The command refuses what would be wrong in another size, and names the file and the line.
 
-If the second try fails too, the size is withheld with that try's reasons. But eggs are never blamed if a nudge
-would have suited them. You're then told what was in the way of that nudged batch.
+- **A number outside a step's braces** is refused if a unit, a counted ingredient or its mark comes next, or after
+  one or two words, as in "2 tbsp" or "1 large beaten egg". Put it in braces with its ingredient, or mark a harmless
+  one, as in `{=12} muffin cups`. Punctuation ends the search, a batch isn't a unit here, and a time, a temperature
+  or a length is left alone. Numbers that are further away, as in "2 of the beaten eggs", and numbers in words
+  stay the same in every size.
+- **A heaping spoon** can't be scaled. The words heaping, heaped, scant, level, rounded, generous and packed are
+  refused between a number and a unit, alone or after firmly, lightly, loosely or tightly. Write
+  `1 tbsp cocoa, heaping` or `1 cup packed brown sugar`, or `{=1 heaping tbsp}` if it's the same in every size.
+- **An ingredient's line** can't start with a size, a temperature or a time, so write `1 {=9-inch} pie crust`. Nor
+  can its amount go on with "and" or "dozen", so write `1 1/2 cups` or `12 eggs`.
+- **A label that could be one pan or several** is refused, as `9 x 2 in round`, `8 x 8 in square` and `9 x 4 x 4 in`
+  are. Without "pans of", a first number only counts pans if it's less than all of the others.
+
+## Known limits
+Only the last of these is refused. The command publishes the others without a warning.
+
+- An amount that goes on in other words, as in `1 cup plus two tablespoons flour` or `1 & a half cups flour`, is only
+  partly scaled. Write it all in figures, as in `1 cup + 2 tbsp flour`.
+- If the list has `3 eggs (cold)`, an unmarked "1 egg" in a step is copied into every size. List `3 eggs, cold`.
+- A pasted 1½ that has a zero-width space after its whole number is read as 11/2. Type `1 1/2` yourself.
+- A number with a period after it or inside it, as in `1 cup bananas, about 3.` or `1.1/2 cups milk`, is copied into
+  every size. Leave out the period, and write `1 1/2 cups milk`.
+- The nudge can go to its limit where less would do. With 24 ladyfingers and 35 raspberries for 18, the page for
+  20 servings has the original batch. Try a slightly different limit, such as `nudge: 9%`.
+- A minus or a range beside a temperature's mark isn't converted with it, so `-{18°C}` reads "-64°F (18°C)" and
+  `105-{110°F}` reads "105-43°C (110°F)". Write `-18°C (0°F)` without braces, and `{105°F} to {110°F}`.
+- A pinch isn't a unit that you can write, so "2 pinches" in a step is the same in every size, and is on neither
+  list. List `1/8 tsp salt`, and write `{salt}` in the step.
+- Separated eggs are beaten like any others, so half of `3 eggs, separated` can read "Separate 75 g beaten egg".
+  Give that recipe `beaten egg: no`.
+- A comma inside `{=...}` in a name, as in `{=1, big} egg`, is refused with "a { has no } after it". Put the comma
+  after the name, as in `{=1} egg, big`.
 
 ## What's proved, and what's tested
 Most proofs begin once your words have been read as amounts, marks and settings, so they can't catch a pan or an
 amount that's misread. They end at a page's lines, just before the numbers are written out. They take the batch that
 fills a size as given. An amount of over a billion of the smallest measure counts as one that can't be measured.
 
-Proved:
+These rules are proved:
 - **Your portions add up.** An ingredient's portions add up exactly to the amount that you listed. Each is what
   its mark asks for, and the steps use it once.
 - **A page adds up.** Its steps add up exactly to its ingredient lists, and those to its shopping list. An item
@@ -175,33 +190,33 @@ Proved:
 - **Your files are safe.** A file in the site is only removed or saved over once it's been recognized as the
   command's own page. That goes by its last line, so a page that you've edited is still saved over.
 
-Only tested:
-- Reading recipes and settings, and matching each mark to its ingredient and its portion. That includes
-  refusing heaping spoons, a pan's depth, amounts that go on in words, numbers outside a step's braces, and
-  what could be both beaten and cut.
-- Telling which names are the same, and so which settings an ingredient gets, and that the
-  shopping list has each food once, with eggs that you list by weight apart from those that you count.
-- That the shopping list counts each line such as `{=1} egg`, as in "1 egg (×2)".
-- Working out the batch that fills a size, how many batches of a smaller recipe go into a cake, and the
-  shares of it that a page shows.
-- Working out the pans and the number of servings, for a dish and for its smaller recipes, and telling whether
-  they share their pans.
-- Choosing the batches to try. If some batch within the nudge suits the eggs and everything else that has to be
-  whole, one such is tried.
-- Choosing the easiest measures, and writing out amounts, temperatures and the HTML. Breaking an amount into cups
-  and spoons, or pounds and ounces, is proved not to change it, but the size of each of those is only tested.
-- That the lists call the same amounts beaten as the steps do, the remarks on a page, and the terminal's count of
-  sizes with beaten amounts.
-- That a page says what a pinch is if one of its portions has one, and only then.
-- That a withheld size has no pages, that its reasons reach the terminal, and that the index names each
-  ingredient that's to blame only once.
-- Recognizing the command's own pages.
-- The whole path. test/read_back.py writes 600 random cakes, with fruit that can be cut and smaller recipes
-  that are nested or used twice. It reads their pages back, and checks the sums, the shares, the tolerances,
-  the measures, the nudge, the times and the temperatures with its own arithmetic. For a withheld size, it
-  checks that the right ingredients are blamed, and that rounding an egg the other way wouldn't have helped.
-  It then lets eggs be beaten, checks that no published size has changed, and reads back the new ones, with
-  the eggs that each line takes. It does all that again for 600 cakes in a kitchen that allows pinches.
+The rest is only tested:
+- **Reading your files** is only tested. That covers recipes and settings, matching each mark to its ingredient and
+  its portion, and everything that's refused.
+- **Telling which names are the same** is only tested. It decides which settings an ingredient gets, and that the
+  shopping list has each food once, with eggs that you list by weight apart from those that you count. So is
+  counting the lines such as `{=1} egg`, as in "1 egg (×2)".
+- **Working out the batches** is only tested. That covers the batch that fills a size, how many batches of a smaller
+  recipe go into a cake, and the shares of it that a page shows. The tests also check that if some batch within the
+  nudge suits the eggs and everything else that has to be whole, one such is tried.
+- **Working out the pans and the servings** is only tested, for a dish and for its smaller recipes, and so is telling
+  whether they share their pans.
+- **Choosing the easiest measures and writing them out** is only tested, as are writing temperatures and the HTML.
+  Breaking an amount into cups and spoons, or pounds and ounces, is proved not to change it, but the size of each of
+  those is only tested.
+- **A page's remarks** are only tested. The tests check that the lists call the same amounts beaten as the steps do,
+  and that a page says what a pinch is if one of its portions has one, and only then.
+- **What you're told** is only tested. The tests check that a withheld size has no pages, that its reasons reach the
+  terminal, that the index names each ingredient that's to blame only once, and the count of sizes with beaten amounts.
+- **Recognizing the command's own pages** is only tested.
 
-Checked on every run: that a fraction is only reduced by a number that divides its top and its bottom. The
-library that finds that number is only tested, so the command would stop sooner than go on with a wrong one.
+The whole path is tested by test/read_back.py, which writes 600 random cakes, with fruit that can be cut and smaller
+recipes that are nested or used twice. It reads their pages back, and checks the sums, the shares, the tolerances,
+the measures, the nudge, the times and the temperatures with its own arithmetic. For a withheld size, it checks that
+the right ingredients are blamed, and that rounding an egg the other way wouldn't have helped. It then lets eggs be
+beaten, checks that no published size has changed, and reads back the new ones, with the eggs that each line takes.
+It does all that again for 600 cakes in a kitchen that allows pinches.
+
+One rule is checked on every run, which is that a fraction is only reduced by a number that divides its top and its
+bottom. The library that finds that number is only tested, so the command would stop sooner than go on with a
+wrong one.

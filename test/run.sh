@@ -22,8 +22,18 @@ expect_exit 0 "$PROGRAM" --help
 expect_text out usage
 expect_exit 2 "$PROGRAM"
 
-# The example in README.md.
-expect_exit 1 "$PROGRAM" "$(dirname "$0")/../example" site
+examples="$(dirname "$0")/../example"
+
+# The first run in README.md.
+expect_exit 0 "$PROGRAM" "$examples/pancakes" first
+expect_text out 'Wrote 10 pages for 1 recipe.'
+sed 's/<[^>]*>//g' first/pancakes.serves-8.metric.html > words
+expect_text words 'Whisk 500 g flour, 4 eggs and 480 ml milk until smooth.'
+expect_text words 'Stir in 240 ml milk, and fry in butter for 2 minutes a side.'
+expect_text words '720 ml milk'
+
+# Its larger example.
+expect_exit 1 "$PROGRAM" "$examples/cake" site
 expect_text out 'Wrote 22 pages for 1 recipe.'
 expect_text out 'Beaten amounts are used in 1 size.'
 expect_text err 'withheld 2 servings: vanilla extract'
@@ -39,5 +49,5 @@ done
 # A symbolic link in a page's place isn't followed.
 mv site/index.html mine.html
 ln -s ../mine.html site/index.html
-expect_exit 3 "$PROGRAM" "$(dirname "$0")/../example" site
+expect_exit 3 "$PROGRAM" "$examples/cake" site
 expect_text err 'index.html is in the way'
